@@ -1,0 +1,23 @@
+// Tests that find every route by themselves, including any that's added later.
+import server/access_test { Customer }
+import server/request_search
+import server/scenarios
+import ./scenes { add_house, log_in, sign_up, with_server }
+
+with scenarios
+
+fn set_up_customer(name: Str) -> Customer {
+  (owner, registrar) = (sign_up(name), log_in("registrar"))
+  _ = add_house(registrar, owner)
+  Customer { people: [owner.client], staff: [registrar], staff_only: ["POST /houses"] }
+}
+
+test "each route keeps owners apart" {
+  set_time_limit(5m)
+  access_test.run(with_server, set_up_customer)
+}
+
+// This fails if a generated request breaks a rule in state.stet, causes a panic or gets a 500.
+test "no sequence of requests breaks a rule" (seed: request_search.Seed) {
+  request_search.run(with_server, seed, set_up_customer)
+}

@@ -1,0 +1,34 @@
+// Steps that the scenes share. A scene runs the real server on a simulated network, disk and clock,
+// which starts at 18:00 in Japan.
+import json
+import server/scenarios { Reply, TestClient, anonymous, as_user }
+import ./main
+
+pub fn with_server(scene: fn()) {
+  settings = ["REGISTRAR_NAME=registrar", "REGISTRAR_PASSWORD=registrar password"]
+  scenarios.run(main.main, settings: settings, scene)
+}
+
+pub data Person { id: Text, client: TestClient }
+
+fn enter(path: Str, name: Str) -> Person {
+  reply = anonymous().post(path, "name={name}&password={name}+password", :form)
+  Person { id: reply.text_at("id"), client: as_user(name).with_login(reply) }
+}
+
+pub fn sign_up(name: Str) -> Person { enter("/join", name) }
+pub fn log_in(name: Str) -> TestClient { enter("/login", name).client }
+
+pub fn new_house(owner_id: Str, address: Str, budget: Int) -> Text {
+  json.object()
+    .put("owner_id", owner_id)
+    .put("address", address)
+    .put("daily_budget_wh", budget)
+    .finish()
+}
+
+// Returns the path of a new house.
+pub fn add_house(registrar: TestClient, owner: Person, budget: Int = 10_000) -> Text {
+  reply = registrar.post("/houses", new_house(owner.id, "{owner.client.name}'s house", budget))
+  "/houses/{reply.text_at("id")}"
+}

@@ -1,0 +1,27 @@
+// The stored data, and the rules that every change to it has to pass.
+import server/private_rows { Private }
+import server/saved_state { Tx }
+import server/store
+import ./access { Role }
+import ./house { House }
+
+pub type State {
+  // By id. A row's owner is the member who owns the house.
+  pub houses: store.Table<Text, Private<House>> = store.Table(),
+}
+
+pub State is store.Tables
+
+pub const database = saved_state.Database<State>.new()
+
+pub State is saved_state.Stored {
+  keeps_members = true
+
+  fn rules(before: State, after: State, edit tx: Tx) {
+    State { houses } = after  // A new table won't compile until it's listed here.
+
+    registered = tx.role >= Role.registrar.rank
+      or houses.all_changes(before.houses, (_, was, now) => was?.owner == now?.owner)
+    tx.guard_rule("only a registrar adds, removes or hands over a house", registered)
+  }
+}

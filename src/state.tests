@@ -1,0 +1,22 @@
+// These tests break each rule in `State.rules` on purpose. The routes never do, so nothing else
+// would notice if a rule were weakened or removed.
+
+// Returns whether the rules let a member with no role make this edit, starting from a State in
+// which Ann has one house.
+fn is_allowed(user_id: Str, make_edit: fn(edit State)) -> Bool {
+  var before = State {}
+  before.houses.put("h", Private("ann", farmhouse()))
+  var after = copy before, tx = saved_state.fake_tx(user_id, Moment.epoch())
+  make_edit(edit after)
+  saved_state.run_rules(before, after, edit tx)
+  tx.broken_rule is none
+}
+
+fn farmhouse() -> House { House("1 Kamiyama", 1000) }
+
+test "only a registrar adds, removes or hands over a house" {
+  expect is_allowed("ann", state => state.houses.put("h", Private("ann", farmhouse())))
+  expect not is_allowed("ann", state => state.houses.put("new", Private("ann", farmhouse())))
+  expect not is_allowed("ann", state => state.houses.remove("h"))
+  expect not is_allowed("bo", state => state.houses.put("h", Private("bo", farmhouse())))
+}
