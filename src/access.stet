@@ -1,8 +1,49 @@
 // Who may do what. Handlers look inside a house only through these functions.
+import error
+import server/http
+import server/private_rows { Private }
+import server/saved_state { Tx }
+import ./house { House }
+import ./state { State }
 
 // Members start as owners. Each role includes the ones before it.
 pub table Role | rank: Int {
   owner        | 0
   caretaker    | 1
   registrar    | 2
+}
+
+// The member who is asking. The fields are private, so that a handler can't make one up.
+pub check Viewer { id: Text, rank: Int }
+
+pub fn viewer_for(caller: http.SignedIn<Text>) -> Viewer {
+  claim result.id == caller.id and result.rank == caller.role
+
+  Viewer { id: caller.id, rank: caller.role }
+}
+
+// Use this inside a change, so that a proof of the rules knows who the change is for.
+pub fn writer_for(tx: Tx) -> Viewer {
+  claim result.id == tx.user_id and result.rank == tx.role
+
+  Viewer { id: tx.user_id, rank: tx.role }
+}
+
+pub fn Viewer.sees_every_house(self) -> Bool { @rank >= Role.caretaker.rank }
+
+// Returns none if the viewer may not see this house.
+pub fn read_house(viewer: Viewer, stored: Private<House>) -> House? {
+  claim (result is not none) == (stored.owner == viewer.id or viewer.rank >= Role.caretaker.rank)
+
+  stored.read(
+    private_rows.read_as(if viewer.sees_every_house() { stored.owner } else { viewer.id })
+  )
+}
+
+pub data Found { owner_id: Text, house: House }
+
+// Someone else's house gets 404, as if it didn't exist.
+pub fn find_house(state: State, viewer: Viewer, id: Str) -> Found {
+  stored = error.found(state.houses.get(id))
+  Found { owner_id: stored.owner, house: error.found(read_house(viewer, stored)) }
 }

@@ -1,13 +1,19 @@
 // The routes that register houses and show them.
 import error
 import json { Json }
-import server/http { Created, Reply, Request, Response, Staff }
+import server/http { Created, Reply, Request, Response, SignedIn, Staff }
 import server/private_rows { Private }
 import server/verbs { Verbs }
+import ./access
+import ./views { HouseView }
 import ./house { Budget, House, Name }
 import ./state { database }
 
-pub fn add_routes(edit router: http.Router<Text>) { router.write("POST /houses", register) }
+pub fn add_routes(edit router: http.Router<Text>) {
+  router.write("POST /houses", register)
+  router.read("GET /houses", list)
+  router.read("GET /houses/:id", show)
+}
 
 data NewHouse is Json { owner_id: Text, address: Name, daily_budget_wh: Budget }
 data Added is Json { id: Text }
@@ -18,5 +24,35 @@ fn register(registrar: Staff<Text>, request: Request, new: NewHouse) -> Response
     id = tx.new_id()
     state.houses.insert(id, Private(owner.id, House(new.address, new.daily_budget_wh)))
     Created(Added { id }).respond()
+  })
+}
+
+pub type PageSize = Int where 1 <= it <= 200
+pub data WantedPage is http.Query { from: Text = "", limit: PageSize = 50 }
+
+data Houses { houses: List<HouseView>, next: Text? }
+Houses is Json { writes_null = true }
+
+fn list(caller: SignedIn<Text>, request: Request, wanted: WantedPage) -> Houses {
+  database.read(request, state => {
+    viewer = access.viewer_for(caller)
+    rows = if viewer.sees_every_house() {
+      state.houses.all_by(it => it.owner)
+    } else {
+      state.houses.all_by(it => it.owner).from(caller.id).through(caller.id)
+    }
+
+    page = rows.page(wanted.from, wanted.limit, (id, stored) => {
+      views.house_view(id, stored.owner, try access.read_house(viewer, stored))
+    })
+
+    Houses { houses: page.items, next: page.next }
+  })
+}
+
+fn show(caller: SignedIn<Text>, request: Request, id: Str) -> HouseView {
+  database.read(request, state => {
+    found = access.find_house(state, access.viewer_for(caller), id)
+    views.house_view(id, found.owner_id, found.house)
   })
 }

@@ -1,5 +1,5 @@
-import server/scenarios { kill, start, stored_rows }
-import ./scenes { log_in, new_house, sign_up, with_server }
+import server/scenarios { anonymous, kill, start, stored_rows }
+import ./scenes { add_house, log_in, new_house, sign_up, with_server }
 
 with scenarios
 
@@ -27,5 +27,25 @@ test "a house needs a registrar, a real owner, an address and a budget in range"
       reply = registrar.post("/houses", body)
       expect reply.status() == 400 and reply.text_at("field") == field
     }
+  })
+}
+
+test "an owner sees their own houses, a page at a time, and a registrar sees them all" {
+  with_server(() => {
+    (registrar, ann, bo) = (log_in("registrar"), sign_up("ann"), sign_up("bo"))
+    (first, other, second) =
+      (add_house(registrar, ann), add_house(registrar, bo), add_house(registrar, ann))
+    expect ann.client.get(first).text_at("address") == "ann's house"
+    expect ann.client.get(other).status() == 404
+    expect anonymous().get(first).status() == 401
+
+    page = ann.client.get("/houses?limit=1")
+    rest = ann.client.get("/houses?from={page.text_at("next")}")
+    expect page.int_at("houses.size") == 1 and rest.int_at("houses.size") == 1
+    expect "/houses/{page.text_at("houses.0.id")}" == first
+    expect "/houses/{rest.text_at("houses.0.id")}" == second
+
+    expect registrar.get("/houses").int_at("houses.size") == 3
+    expect registrar.get(other).text_at("owner_id") == bo.id
   })
 }

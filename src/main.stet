@@ -8,11 +8,15 @@ import server/auth
 import server/config
 import server/http
 import server/members
+import server/private_rows
 import server/saved_state
 import ./access { Role }
 import ./accounts
 import ./house_routes
 import ./state { database }
+
+// A stored house can only be looked into through these, each of which claims whom it lets in.
+claim never uses private_rows.read_as except [access.read_house]
 
 fn add_routes(edit router: http.Router<Text>) {
   accounts.add_routes(edit router)

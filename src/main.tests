@@ -1,15 +1,21 @@
 // Tests that find every route by themselves, including any that's added later.
 import server/access_test { Customer }
 import server/request_search
-import server/scenarios
-import ./scenes { add_house, log_in, sign_up, with_server }
+import server/scenarios { anonymous }
+import server/two_worlds
+import ./scenes { add_house, log_in, new_house, sign_up, with_server }
 
 with scenarios
 
 fn set_up_customer(name: Str) -> Customer {
-  (owner, registrar) = (sign_up(name), log_in("registrar"))
+  (owner, spare, registrar) = (sign_up(name), log_in(name), log_in("registrar"))
   _ = add_house(registrar, owner)
-  Customer { people: [owner.client], staff: [registrar], staff_only: ["POST /houses"] }
+  Customer {
+    people: [owner.client],
+    staff: [registrar],
+    staff_only: ["POST /houses"],
+    leavers: [(spare, spare.new_request("POST", "/logout", ""))],
+  }
 }
 
 test "each route keeps owners apart" {
@@ -20,4 +26,16 @@ test "each route keeps owners apart" {
 // This fails if a generated request breaks a rule in state.stet, causes a panic or gets a 500.
 test "no sequence of requests breaks a rule" (seed: request_search.Seed) {
   request_search.run(with_server, seed, set_up_customer)
+}
+
+test "no other owner can tell that Ann has a house" {
+  two_worlds.run(with_server, worlds => {
+    (registrar, ann, bo) = (log_in("registrar"), sign_up("ann"), sign_up("bo"))
+    _ = add_house(registrar, bo)
+    _ = worlds.secretly(
+      owner: ann.client,
+      outsiders: [bo.client, anonymous()],
+      () => registrar.post("/houses", new_house(ann.id, "1 Kamiyama", 3000)),
+    )
+  })
 }

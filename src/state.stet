@@ -5,9 +5,15 @@ import server/store
 import ./access { Role }
 import ./house { House }
 
+pub data HouseIndexes { owner: store.Index<Text> }
+
+pub HouseIndexes is store.Indexes<Text, Private<House>> {
+  fn add_keys(edit self, _id: Text, stored: Private<House>) { @owner.add(stored.owner) }
+}
+
 pub type State {
   // By id. A row's owner is the member who owns the house.
-  pub houses: store.Table<Text, Private<House>> = store.Table(),
+  pub houses: store.Table<Text, Private<House>, store.InMemory, HouseIndexes> = store.Table(),
 }
 
 pub State is store.Tables

@@ -40,6 +40,12 @@ try:
     new_house = {"owner_id": owner["id"], "address": "家" * 200, "daily_budget_wh": 1_000_000}
     house = "/houses/" + call(registrar, "POST", "/houses", new_house, 201)["id"]
 
+    # The house is really on the disk.
+    server.kill()
+    server.wait()
+    server = start()
+    assert call(owner["token"], "GET", house)["address"] == new_house["address"]
+
     server.terminate()
     assert server.wait(30) == 0
 finally:
