@@ -32,3 +32,9 @@ pub fn add_house(registrar: TestClient, owner: Person, budget: Int = 10_000) -> 
   reply = registrar.post("/houses", new_house(owner.id, "{owner.client.name}'s house", budget))
   "/houses/{reply.text_at("id")}"
 }
+
+pub fn appoint_caretaker(registrar: TestClient, name: Str) -> Person {
+  person = sign_up(name)
+  expect registrar.put("/members/{person.id}/role", `{"role":"caretaker"}`).status() == 204
+  person
+}
