@@ -47,3 +47,26 @@ pub fn find_house(state: State, viewer: Viewer, id: Str) -> Found {
   stored = error.found(state.houses.get(id))
   Found { owner_id: stored.owner, house: error.found(read_house(viewer, stored)) }
 }
+
+pub type Action = set_budget
+
+fn Viewer.may(self, action: Action, owner_id: Str) -> Bool {
+  match action {
+    :set_budget => @id == owner_id
+  }
+}
+
+// Changes a house, if the viewer may take this action on it.
+pub fn change_house(
+  edit state: State,
+  viewer: Viewer,
+  id: Str,
+  action: Action,
+  change: fn(edit House) fails error.Error,
+) {
+  found = find_house(state, viewer, id)
+  if not viewer.may(action, found.owner_id) { fail error.forbidden(code: "not_allowed") }
+  var house = found.house
+  change(edit house)
+  state.houses.put(id, Private(found.owner_id, house))
+}

@@ -13,6 +13,7 @@ pub fn add_routes(edit router: http.Router<Text>) {
   router.write("POST /houses", register)
   router.read("GET /houses", list)
   router.read("GET /houses/:id", show)
+  router.write("PUT /houses/:id/budget", set_budget)
 }
 
 data NewHouse is Json { owner_id: Text, address: Name, daily_budget_wh: Budget }
@@ -54,5 +55,21 @@ fn show(caller: SignedIn<Text>, request: Request, id: Str) -> HouseView {
   database.read(request, state => {
     found = access.find_house(state, access.viewer_for(caller), id)
     views.house_view(id, found.owner_id, found.house)
+  })
+}
+
+data NewBudget is Json { daily_budget_wh: Budget }
+
+fn set_budget(caller: SignedIn<Text>, request: Request, id: Str, new: NewBudget) -> Response {
+  database.write(request, caller, (state, tx) => {
+    viewer = access.writer_for(tx)
+    access.change_house(
+      edit state,
+      viewer,
+      id,
+      :set_budget,
+      house => house.budget = new.daily_budget_wh,
+    )
+    http.empty(204)
   })
 }

@@ -49,3 +49,15 @@ test "an owner sees their own houses, a page at a time, and a registrar sees the
     expect registrar.get(other).text_at("owner_id") == bo.id
   })
 }
+
+test "an owner sets the budget, and not even a registrar may" {
+  with_server(() => {
+    (registrar, ann) = (log_in("registrar"), sign_up("ann"))
+    house = add_house(registrar, ann)
+    expect ann.client.put("{house}/budget", `{"daily_budget_wh":500}`).status() == 204
+    expect ann.client.put("{house}/budget", `{"daily_budget_wh":-1}`).status() == 400
+    expect registrar.put("{house}/budget", `{"daily_budget_wh":1}`).status() == 403
+    expect sign_up("bo").client.put("{house}/budget", `{"daily_budget_wh":1}`).status() == 404
+    expect ann.client.get(house).int_at("daily_budget_wh") == 500
+  })
+}

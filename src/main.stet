@@ -15,8 +15,9 @@ import ./accounts
 import ./house_routes
 import ./state { database }
 
-// A stored house can only be looked into through these, each of which claims whom it lets in.
-claim never uses private_rows.read_as except [access.read_house]
+// A stored house can only be looked into by the store's rules, and by functions in access.stet that
+// claim whom they let in.
+claim never uses private_rows.read_as except [access.read_house, state.State.rules]
 
 fn add_routes(edit router: http.Router<Text>) {
   accounts.add_routes(edit router)

@@ -29,5 +29,14 @@ pub State is saved_state.Stored {
     registered = tx.role >= Role.registrar.rank
       or houses.all_changes(before.houses, (_, was, now) => was?.owner == now?.owner)
     tx.guard_rule("only a registrar adds, removes or hands over a house", registered)
+
+    by_owner = houses.all_changes(before.houses, (_, was, now) => {
+      (some(old_row), some(new_row)) = (was, now) else return true
+      reader = private_rows.read_as(old_row.owner)
+      old_row.owner == tx.user_id or new_row.read(reader)?.budget == old_row.read(reader)?.budget
+    })
+
+    kept_by_owner = tx.keeps_rule("only its owner changes a house's budget", by_owner)
+    proved require kept_by_owner
   }
 }

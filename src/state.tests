@@ -20,3 +20,9 @@ test "only a registrar adds, removes or hands over a house" {
   expect not is_allowed("ann", state => state.houses.remove("h"))
   expect not is_allowed("bo", state => state.houses.put("h", Private("bo", farmhouse())))
 }
+
+test "only its owner changes a house's budget" {
+  thrifty = Private("ann", House("1 Kamiyama", 0))
+  expect is_allowed("ann", state => state.houses.put("h", thrifty))
+  expect not is_allowed("bo", state => state.houses.put("h", thrifty))
+}
