@@ -1,0 +1,53 @@
+// How much moisture air holds. Relative humidity alone doesn't say, since warm air at 60% holds
+// more than cold air at 90%.
+
+type Tenths = Decimal(1)
+pub type Celsius = Tenths where -50 <= it <= 70
+pub type Percent = Tenths where 0 <= it <= 100
+
+pub data Air { temperature: Celsius, humidity: Percent }
+
+// In thousandths of a pascal.
+type Saturation = Int where 1 <= it <= 40_000_000
+
+// The vapor pressure of saturated air at each tenth of a degree from -50 °C. It's a table of whole
+// numbers so that comparisons are exact.
+const saturations: List<Saturation> = List.filled_by(1201, i => magnus(F64(i - 500) / 10.0))
+
+// The Magnus formula, with the WMO's coefficients. It's for air over water even below freezing,
+// which is how humidity sensors are calibrated.
+fn magnus(celsius: F64) -> Saturation {
+  pascals = 611.2 * (17.62 * celsius / (243.12 + celsius)).exp()
+  (pascals * 1000.0).round().to_int() else panic("the formula is finite in this range")
+}
+
+// In millionths of a pascal. It ranks air as its dew point does, and it stays the same as the air
+// warms or cools on its way indoors.
+pub fn Air.vapor_pressure(self) -> Int {
+  claim 0 <= result <= 40_000_000_000
+
+  saturations[@temperature.units + 500] * @humidity.units
+}
+
+fn Air.centikelvins(self) -> Int { @temperature.units * 10 + 27_315 }
+
+// The water in a cubic meter, by the ideal gas law.
+pub fn Air.grams_per_m3(self) -> Tenths {
+  Tenths.units(@vapor_pressure() * 2167 / (@centikelvins() * 1_000_000))
+}
+
+// Moisture is measured by vapor pressure, or by the water in a cubic meter, which is proportional
+// to that pressure over the temperature. They can disagree, so either one counts.
+pub spec fn Air.is_moister_than(self, other: Air) -> Bool {
+  @vapor_pressure() > other.vapor_pressure()
+    or @vapor_pressure() * other.centikelvins() > other.vapor_pressure() * @centikelvins()
+}
+
+// Whether this air has at least a tenth less moisture by both measures. The margin allows for a
+// sensor's error, and for the weather changing between reports.
+pub fn Air.is_clearly_drier_than(self, other: Air) -> Bool {
+  claim if result { not @is_moister_than(other) }
+
+  (mine, theirs) = (@vapor_pressure() * 10, other.vapor_pressure() * 9)
+  mine <= theirs and mine * other.centikelvins() <= theirs * @centikelvins()
+}
