@@ -48,11 +48,12 @@ pub fn find_house(state: State, viewer: Viewer, id: Str) -> Found {
   Found { owner_id: stored.owner, house: error.found(read_house(viewer, stored)) }
 }
 
-pub type Action = set_budget
+pub type Action = set_budget | equip
 
 fn Viewer.may(self, action: Action, owner_id: Str) -> Bool {
   match action {
     :set_budget => @id == owner_id
+    :equip => @rank >= Role.registrar.rank
   }
 }
 

@@ -1,4 +1,4 @@
-// The routes that register houses and show them.
+// The routes that register houses and their rooms, and show them.
 import error
 import json { Json }
 import server/http { Created, Reply, Request, Response, SignedIn, Staff }
@@ -6,7 +6,8 @@ import server/private_rows { Private }
 import server/verbs { Verbs }
 import ./access
 import ./views { HouseView }
-import ./house { Budget, House, Name }
+import ./house { Budget, House }
+import ./room { Name, Setup }
 import ./state { database }
 
 pub fn add_routes(edit router: http.Router<Text>) {
@@ -14,6 +15,9 @@ pub fn add_routes(edit router: http.Router<Text>) {
   router.read("GET /houses", list)
   router.read("GET /houses/:id", show)
   router.write("PUT /houses/:id/budget", set_budget)
+  router.write("POST /houses/:id/rooms", add_room)
+  router.write("PUT /houses/:id/rooms/:room_id", refit_room)
+  router.write("DELETE /houses/:id/rooms/:room_id", remove_room)
 }
 
 data NewHouse is Json { owner_id: Text, address: Name, daily_budget_wh: Budget }
@@ -70,6 +74,37 @@ fn set_budget(caller: SignedIn<Text>, request: Request, id: Str, new: NewBudget)
       :set_budget,
       house => house.budget = new.daily_budget_wh,
     )
+    http.empty(204)
+  })
+}
+
+fn add_room(registrar: Staff<Text>, request: Request, id: Str, setup: Setup) -> Response {
+  database.write(request, registrar, (state, tx) => {
+    room_id = tx.new_id()
+    viewer = access.writer_for(tx)
+    access.change_house(edit state, viewer, id, :equip, house => house.add_room(room_id, setup))
+    Created(Added { id: room_id }).respond()
+  })
+}
+
+fn refit_room(
+  registrar: Staff<Text>,
+  request: Request,
+  id: Str,
+  room_id: Str,
+  setup: Setup,
+) -> Response {
+  database.write(request, registrar, (state, tx) => {
+    viewer = access.writer_for(tx)
+    access.change_house(edit state, viewer, id, :equip, house => house.refit_room(room_id, setup))
+    http.empty(204)
+  })
+}
+
+fn remove_room(registrar: Staff<Text>, request: Request, id: Str, room_id: Str) -> Response {
+  database.write(request, registrar, (state, tx) => {
+    viewer = access.writer_for(tx)
+    access.change_house(edit state, viewer, id, :equip, house => house.remove_room(room_id))
     http.empty(204)
   })
 }

@@ -61,3 +61,21 @@ test "an owner sets the budget, and not even a registrar may" {
     expect ann.client.get(house).int_at("daily_budget_wh") == 500
   })
 }
+
+test "a registrar adds, refits and removes a room" {
+  with_server(() => {
+    (registrar, ann) = (log_in("registrar"), sign_up("ann"))
+    house = add_house(registrar, ann)
+    kitchen = scenes.add_room(registrar, house)
+    _ = scenes.add_room(registrar, house, `{"name":"hall"}`)
+    expect ann.client.get(house).int_at("rooms.0.setup.fan_watts") == 30
+
+    expect registrar.put(kitchen, `{"name":"台所","fan_watts":0}`).status() == 400
+    expect registrar.put(kitchen, `{"name":"台所","fan_watts":45}`).status() == 204
+    expect ann.client.get(house).int_at("rooms.0.setup.fan_watts") == 45
+
+    expect registrar.delete(kitchen).status() == 204
+    expect registrar.delete(kitchen).status() == 404
+    expect ann.client.get(house).text_at("rooms.0.setup.name") == "hall"
+  })
+}

@@ -3,18 +3,19 @@ import server/access_test { Customer }
 import server/request_search
 import server/scenarios { anonymous }
 import server/two_worlds
-import ./scenes { add_house, appoint_caretaker, log_in, new_house, sign_up, with_server }
+import ./scenes { add_house, add_room, appoint_caretaker, log_in, new_house, sign_up, with_server }
 
 with scenarios
 
 fn set_up_customer(name: Str) -> Customer {
   (owner, spare, registrar) = (sign_up(name), log_in(name), log_in("registrar"))
   caretaker = appoint_caretaker(registrar, "{name}-caretaker")
-  _ = add_house(registrar, owner)
+  house = add_house(registrar, owner)
+  _ = add_room(registrar, house)
   Customer {
     people: [owner.client],
     staff: [registrar, caretaker.client],
-    staff_only: ["POST /houses", "/members/*"],
+    staff_only: ["POST /houses", "/members/*", "/houses/:id/rooms/*"],
     refused: [(caretaker.client, "POST PUT DELETE /* except /join /login /logout")],
     leavers: [(spare, spare.new_request("POST", "/logout", ""))],
   }

@@ -38,3 +38,10 @@ pub fn appoint_caretaker(registrar: TestClient, name: Str) -> Person {
   expect registrar.put("/members/{person.id}/role", `{"role":"caretaker"}`).status() == 204
   person
 }
+
+const kitchen = `{"name":"台所","fan_watts":30,"dehumidifier_watts":300,"pipe_heater_watts":60}`
+
+// Returns the path of a new room.
+pub fn add_room(registrar: TestClient, house: Str, setup: Str = kitchen) -> Text {
+  "{house}/rooms/{registrar.post("{house}/rooms", setup).text_at("id")}"
+}

@@ -40,6 +40,10 @@ try:
     new_house = {"owner_id": owner["id"], "address": "家" * 200, "daily_budget_wh": 1_000_000}
     house = "/houses/" + call(registrar, "POST", "/houses", new_house, 201)["id"]
 
+    room = {"name": "間" * 200, "fan_watts": 30, "dehumidifier_watts": 300, "pipe_heater_watts": 60}
+    rooms = [f"{house}/rooms/" + call(registrar, "POST", f"{house}/rooms", room, 201)["id"] for _ in range(100)]
+    call(registrar, "POST", f"{house}/rooms", room, 409)
+
     # The house is really on the disk.
     server.kill()
     server.wait()
