@@ -1,5 +1,6 @@
 // Who may do what. Handlers look inside a house only through these functions.
 import error
+import server/api_keys
 import server/http
 import server/private_rows { Private }
 import server/saved_state { Tx }
@@ -70,4 +71,29 @@ pub fn change_house(
   var house = found.house
   change(edit house)
   state.houses.put(id, Private(found.owner_id, house))
+}
+
+// Where a monitor is. The outdoor one has no room.
+pub data Place { house_id: Text, room_id: Text? }
+
+// The "team" that owns this monitor's key in server/api_keys. Ids are generated, and have no slash.
+pub fn Place.key_owner(self) -> Text {
+  if @room_id is some(room_id) { "{@house_id}/{room_id}" } else { @house_id }
+}
+
+// Changes the house that the calling monitor is in. `change` is also given the monitor's room.
+pub fn change_monitored_house<T: Owned>(
+  edit state: State,
+  tx: Tx,
+  caller: http.SignedIn<Text>,
+  change: fn(edit House, Str?) -> T fails error.Error,
+) -> T {
+  key_owner = api_keys.team_of(tx.members, caller) else fail error.new(401, code: "key_revoked")
+  (house_id, room_id) = key_owner.cut('/')
+  stored = error.found(state.houses.get(house_id))
+  var house: House =
+    stored.read(private_rows.read_as(stored.owner)) else panic("its owner can read a row")
+  answer = change(edit house, room_id)
+  state.houses.put(house_id, Private(stored.owner, house))
+  answer
 }

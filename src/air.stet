@@ -1,7 +1,7 @@
 // How much moisture air holds. Relative humidity alone doesn't say, since warm air at 60% holds
 // more than cold air at 90%.
 
-type Tenths = Decimal(1)
+pub type Tenths = Decimal(1)
 pub type Celsius = Tenths where -50 <= it <= 70
 pub type Percent = Tenths where 0 <= it <= 100
 

@@ -1,6 +1,7 @@
 // The routes that register houses and their rooms, and show them.
 import error
 import json { Json }
+import server/api_keys
 import server/http { Created, Reply, Request, Response, SignedIn, Staff }
 import server/private_rows { Private }
 import server/verbs { Verbs }
@@ -27,7 +28,7 @@ fn register(registrar: Staff<Text>, request: Request, new: NewHouse) -> Response
   database.write(request, registrar, (state, tx) => {
     owner = error.check_field("owner_id", tx.members.get(new.owner_id), "isn't a member's id")
     id = tx.new_id()
-    state.houses.insert(id, Private(owner.id, House(new.address, new.daily_budget_wh)))
+    state.houses.insert(id, Private(owner.id, House(new.address, new.daily_budget_wh, tx.now)))
     Created(Added { id }).respond()
   })
 }
@@ -82,7 +83,13 @@ fn add_room(registrar: Staff<Text>, request: Request, id: Str, setup: Setup) -> 
   database.write(request, registrar, (state, tx) => {
     room_id = tx.new_id()
     viewer = access.writer_for(tx)
-    access.change_house(edit state, viewer, id, :equip, house => house.add_room(room_id, setup))
+    access.change_house(
+      edit state,
+      viewer,
+      id,
+      :equip,
+      house => house.add_room(room_id, setup, tx.now),
+    )
     Created(Added { id: room_id }).respond()
   })
 }
@@ -105,6 +112,7 @@ fn remove_room(registrar: Staff<Text>, request: Request, id: Str, room_id: Str) 
   database.write(request, registrar, (state, tx) => {
     viewer = access.writer_for(tx)
     access.change_house(edit state, viewer, id, :equip, house => house.remove_room(room_id))
+    api_keys.revoke_team_keys(edit tx, access.Place { house_id: id, room_id }.key_owner())
     http.empty(204)
   })
 }

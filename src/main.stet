@@ -13,15 +13,21 @@ import server/saved_state
 import ./access { Role }
 import ./accounts
 import ./house_routes
+import ./monitor_routes
 import ./state { database }
 
-// A stored house can only be looked into by the store's rules, and by functions in access.stet that
-// claim whom they let in.
-claim never uses private_rows.read_as except [access.read_house, state.State.rules]
+// A stored house can only be looked into for a member who may see it, for one of its own monitors,
+// and by the store's rules.
+claim never uses private_rows.read_as except [
+  access.read_house,
+  access.change_monitored_house,
+  state.State.rules,
+]
 
 fn add_routes(edit router: http.Router<Text>) {
   accounts.add_routes(edit router)
   house_routes.add_routes(edit router)
+  monitor_routes.add_routes(edit router)
   router.health("/healthz", () => true)
 }
 

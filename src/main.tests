@@ -3,7 +3,10 @@ import server/access_test { Customer }
 import server/request_search
 import server/scenarios { anonymous }
 import server/two_worlds
-import ./scenes { add_house, add_room, appoint_caretaker, log_in, new_house, sign_up, with_server }
+import ./scenes {
+  add_house, add_monitor, add_room, send, appoint_caretaker, log_in, new_house, sign_up,
+  with_server,
+}
 
 with scenarios
 
@@ -11,11 +14,14 @@ fn set_up_customer(name: Str) -> Customer {
   (owner, spare, registrar) = (sign_up(name), log_in(name), log_in("registrar"))
   caretaker = appoint_caretaker(registrar, "{name}-caretaker")
   house = add_house(registrar, owner)
-  _ = add_room(registrar, house)
+  indoors = add_monitor(registrar, add_room(registrar, house))
+  outdoors = add_monitor(registrar, "{house}/outdoors")
+  _ = send(outdoors, 15.0, 60.0)
+  _ = send(indoors, 20.0, 85.0)
   Customer {
-    people: [owner.client],
+    people: [owner.client, indoors, outdoors],
     staff: [registrar, caretaker.client],
-    staff_only: ["POST /houses", "/members/*", "/houses/:id/rooms/*"],
+    staff_only: ["POST /houses", "/members/*", "/houses/:id/rooms/*", "/houses/:id/outdoors/*"],
     refused: [(caretaker.client, "POST PUT DELETE /* except /join /login /logout")],
     leavers: [(spare, spare.new_request("POST", "/logout", ""))],
   }

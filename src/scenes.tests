@@ -45,3 +45,37 @@ const kitchen = `{"name":"台所","fan_watts":30,"dehumidifier_watts":300,"pipe_
 pub fn add_room(registrar: TestClient, house: Str, setup: Str = kitchen) -> Text {
   "{house}/rooms/{registrar.post("{house}/rooms", setup).text_at("id")}"
 }
+
+// Returns the monitor for a room's path, or for a house's followed by /outdoors.
+pub fn add_monitor(registrar: TestClient, place: Str) -> TestClient {
+  key = registrar.post("{place}/key", "\{}").text_at("key")
+  as_user("monitor").with_header("authorization", "Bearer {key}")
+}
+
+pub fn send(monitor: TestClient, temperature: F64, humidity: F64) -> Reply {
+  monitor.post(
+    "/readings",
+    json.object().put("temperature_c", temperature).put("humidity_percent", humidity).finish(),
+  )
+}
+
+// A house with a monitor in its kitchen and one outdoors.
+pub data Site {
+  registrar: TestClient,
+  owner: TestClient,
+  house: Text,
+  room: Text,
+  indoors: TestClient,
+  outdoors: TestClient,
+}
+
+pub fn set_up_site(name: Str = "ann", budget: Int = 10_000) -> Site {
+  (registrar, owner) = (log_in("registrar"), sign_up(name))
+  house = add_house(registrar, owner, budget)
+  room = add_room(registrar, house)
+  (indoors, outdoors) = (add_monitor(registrar, room), add_monitor(registrar, "{house}/outdoors"))
+  Site { registrar, owner: owner.client, house, room, indoors, outdoors }
+}
+
+// The house, as its owner sees it.
+pub fn Site.view(self) -> Reply { @owner.get(@house) }

@@ -12,7 +12,7 @@ fn is_allowed(user_id: Str, make_edit: fn(edit State)) -> Bool {
   tx.broken_rule is none
 }
 
-fn farmhouse() -> House { House("1 Kamiyama", 1000) }
+fn farmhouse() -> House { House("1 Kamiyama", 1000, Moment.epoch()) }
 
 test "only a registrar adds, removes or hands over a house" {
   expect is_allowed("ann", state => state.houses.put("h", Private("ann", farmhouse())))
@@ -22,7 +22,7 @@ test "only a registrar adds, removes or hands over a house" {
 }
 
 test "only its owner changes a house's budget" {
-  thrifty = Private("ann", House("1 Kamiyama", 0))
+  thrifty = Private("ann", House("1 Kamiyama", 0, Moment.epoch()))
   expect is_allowed("ann", state => state.houses.put("h", thrifty))
   expect not is_allowed("bo", state => state.houses.put("h", thrifty))
 }

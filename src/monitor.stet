@@ -1,0 +1,12 @@
+// What's been heard from one monitor, indoors or out.
+import server/store
+import ./air { Air }
+
+pub data Reading { air: Air, at: Moment }
+
+pub type Monitor { pub readonly added_at: Moment, pub readonly latest: Reading? = none }
+pub Monitor is store.Row
+
+pub fn Monitor.new(now: Moment) -> Monitor { Monitor { added_at: now } }
+
+pub fn Monitor.record(edit self, air: Air, now: Moment) { @latest = Reading { air, at: now } }

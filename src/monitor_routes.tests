@@ -1,0 +1,62 @@
+import server/scenarios { anonymous, wait }
+import ./scenes { add_monitor, send, set_up_site, with_server }
+
+with scenarios
+
+test "each monitor reports for its own place, to a tenth" {
+  with_server(() => {
+    (site, other) = (set_up_site(), set_up_site("bo"))
+    expect send(site.indoors, 20.04, 49.96).status() == 204
+    expect send(site.outdoors, -3.5, 80.0).status() == 204
+
+    view = site.view()
+    expect view.json_at("rooms.0.monitor.latest.temperature_c") == "20.0"
+    expect view.json_at("rooms.0.monitor.latest.moisture_g_per_m3") == "8.6"
+    expect view.json_at("outdoors.latest.temperature_c") == "-3.5"
+    expect not other.view().contains("temperature_c")
+  })
+}
+
+test "a reading that no sensor could give is refused" {
+  with_server(() => {
+    site = set_up_site()
+    for (temperature, humidity) in [(-50.1, 50.0), (70.1, 50.0), (20.0, -0.1), (20.0, 100.1)] {
+      expect send(site.indoors, temperature, humidity).status() == 400
+    }
+
+    expect not site.view().contains("temperature_c")
+  })
+}
+
+test "people can't report, and monitors can't do anything else" {
+  with_server(() => {
+    site = set_up_site()
+    expect send(anonymous(), 20.0, 50.0).status() == 401
+    for person in [site.owner, site.registrar] { expect send(person, 20.0, 50.0).status() == 401 }
+    expect site.indoors.get(site.house).status() == 401
+  })
+}
+
+test "a key ends when it's replaced, or its room is removed" {
+  with_server(() => {
+    site = set_up_site()
+    replacement = add_monitor(site.registrar, site.room)
+    expect send(site.indoors, 20.0, 50.0).status() == 401
+    expect send(replacement, 20.0, 50.0).status() == 204
+
+    _ = site.registrar.delete(site.room)
+    expect send(replacement, 20.0, 50.0).status() == 401
+    expect site.registrar.post("{site.room}/key", "\{}").status() == 404
+    expect send(site.outdoors, 20.0, 50.0).status() == 204
+  })
+}
+
+test "an old session needs the password to issue a key" {
+  with_server(() => {
+    site = set_up_site()
+    wait(11m)
+    expect site.registrar.post("{site.room}/key", "\{}").status() == 403
+    expect site.registrar.post("{site.room}/key", `{"password":"registrar password"}`).status()
+      == 201
+  })
+}
