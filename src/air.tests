@@ -1,4 +1,4 @@
-pub fn air(temperature: Celsius, humidity: Percent) -> Air { Air { temperature, humidity } }
+fn air(temperature: Celsius, humidity: Percent) -> Air { Air { temperature, humidity } }
 
 // Buck's formula, in pascals, which shares nothing with the table that it checks.
 fn buck_pressure(sample: Air) -> F64 {

@@ -3,6 +3,7 @@ import error
 import server/store
 import ./air { Air }
 import ./monitor { Monitor }
+import ./orders { Orders }
 import ./room { Name, Room, Setup }
 
 // Electricity for one day, in watt-hours.
@@ -40,10 +41,22 @@ pub fn House.refit_room(edit self, id: Str, setup: Setup) { @rooms[@find_room(id
 
 pub fn House.remove_room(edit self, id: Str) { _ = @rooms.remove(@find_room(id)) }
 
-pub fn House.report_outdoors(edit self, air: Air, now: Moment) { @outdoors.record(air, now) }
+pub fn House.report_outdoors(edit self, air: Air, now: Moment) -> Orders {
+  @outdoors.record(air, now)
+  Orders(none)
+}
 
-pub fn House.report_room(edit self, at: Size, air: Air, now: Moment) {
+// Records a reading from the room at position `at`, and decides what should run there.
+pub fn House.report_room(edit self, at: Size, air: Air, now: Moment) -> Orders {
   require at < @rooms.size
 
+  // A fan only draws in air that was measured lately, and that's no moister than the room's.
+  claim if result.fan {
+    @outdoors.latest is some(outside)
+      and 0s <= now - outside.at <= 15m
+      and not outside.air.is_moister_than(air)
+  }
+
   @rooms[at].observe(air, now)
+  Orders(@rooms[at].wanted_measure(air, @outdoors.current_air(now)))
 }

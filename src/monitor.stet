@@ -10,3 +10,9 @@ pub Monitor is store.Row
 pub fn Monitor.new(now: Moment) -> Monitor { Monitor { added_at: now } }
 
 pub fn Monitor.record(edit self, air: Air, now: Moment) { @latest = Reading { air, at: now } }
+
+// The air now, if the latest reading is recent enough to act on.
+pub fn Monitor.current_air(self, now: Moment) -> Air? {
+  reading = try @latest
+  if 0s <= now - reading.at <= 15m { reading.air } else { none }
+}

@@ -74,11 +74,16 @@ fn to_tenths(value: F64) -> Tenths {
 fn report(caller: SignedIn<Text>, request: Request, sent: Report) -> Response {
   air = sent.air()
   database.write(request, rules.caller(caller).ignore_idempotency_key(), (state, tx) => {
-    access.change_monitored_house(edit state, tx, caller, (house, room_id) => match room_id {
-      some(id) => house.report_room(house.find_room(id), air, tx.now)
-      none => house.report_outdoors(air, tx.now)
-    })
+    orders = access.change_monitored_house(
+      edit state,
+      tx,
+      caller,
+      (house, room_id) => match room_id {
+        some(id) => house.report_room(house.find_room(id), air, tx.now)
+        none => house.report_outdoors(air, tx.now)
+      },
+    )
 
-    http.empty(204)
+    http.json_of(200, orders)
   })
 }

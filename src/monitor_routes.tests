@@ -6,8 +6,8 @@ with scenarios
 test "each monitor reports for its own place, to a tenth" {
   with_server(() => {
     (site, other) = (set_up_site(), set_up_site("bo"))
-    expect send(site.indoors, 20.04, 49.96).status() == 204
-    expect send(site.outdoors, -3.5, 80.0).status() == 204
+    expect send(site.indoors, 20.04, 49.96).status() == 200
+    expect send(site.outdoors, -3.5, 80.0).status() == 200
 
     view = site.view()
     expect view.json_at("rooms.0.monitor.latest.temperature_c") == "20.0"
@@ -42,12 +42,12 @@ test "a key ends when it's replaced, or its room is removed" {
     site = set_up_site()
     replacement = add_monitor(site.registrar, site.room)
     expect send(site.indoors, 20.0, 50.0).status() == 401
-    expect send(replacement, 20.0, 50.0).status() == 204
+    expect send(replacement, 20.0, 50.0).status() == 200
 
     _ = site.registrar.delete(site.room)
     expect send(replacement, 20.0, 50.0).status() == 401
     expect site.registrar.post("{site.room}/key", "\{}").status() == 404
-    expect send(site.outdoors, 20.0, 50.0).status() == 204
+    expect send(site.outdoors, 20.0, 50.0).status() == 200
   })
 }
 
@@ -58,5 +58,29 @@ test "an old session needs the password to issue a key" {
     expect site.registrar.post("{site.room}/key", "\{}").status() == 403
     expect site.registrar.post("{site.room}/key", `{"password":"registrar password"}`).status()
       == 201
+  })
+}
+
+test "a damp room is aired while the outdoor reading is fresh, and then dehumidified" {
+  with_server(() => {
+    site = set_up_site()
+    _ = send(site.outdoors, 15.0, 60.0)
+    expect send(site.indoors, 20.0, 85.0).body
+      == `{"fan":true,"dehumidifier":false,"pipe_heater":false,"run_for_seconds":600,"report_in_seconds":300}`
+
+    wait(16m)
+    orders = send(site.indoors, 20.0, 85.0)
+    expect orders.json_at("fan") == "false" and orders.json_at("dehumidifier") == "true"
+  })
+}
+
+test "a repeated idempotency key doesn't bring back old orders" {
+  with_server(() => {
+    site = set_up_site()
+    indoors = site.indoors.with_header("idempotency-key", "k")
+    _ = send(site.outdoors, 15.0, 60.0)
+    expect send(indoors, 20.0, 85.0).json_at("fan") == "true"
+    _ = send(site.outdoors, 28.0, 90.0)
+    expect send(indoors, 20.0, 85.0).json_at("fan") == "false"
   })
 }

@@ -1,0 +1,52 @@
+// Houses for the tests that need no server.
+import ./air { Air, Celsius, Percent }
+import ./house { Budget, House }
+import ./orders { Measure, Orders }
+import ./room { Setup }
+
+// The start of 2027-01-01 in Japan.
+pub const midnight = Moment.from_seconds(1_798_729_200)
+
+pub const kitchen = Setup {
+  name: "kitchen",
+  fan_watts: 30,
+  dehumidifier_watts: 300,
+  pipe_heater_watts: 60,
+}
+
+pub const parlor = Setup { name: "parlor", has_pipes: false, dehumidifier_watts: 300 }
+
+// A room's id is its name.
+pub fn house_with(setups: [Setup], budget: Budget = 100_000) -> House {
+  var house = House("1 Kamiyama", budget, midnight)
+  for setup in setups {
+    house.add_room(setup.name, setup, midnight) catch _ { panic("a sample has few rooms") }
+  }
+
+  house
+}
+
+pub fn running(orders: Orders) -> Measure? {
+  match (orders.fan, orders.dehumidifier, orders.pipe_heater) {
+    (false, false, false) => none
+    (true, false, false) => :fan
+    (false, true, false) => :dehumidifier
+    (false, false, true) => :pipe_heater
+    else => panic("a room takes one measure at a time")
+  }
+}
+
+// These two report a reading, some time after `midnight`.
+pub fn indoors(
+  edit house: House,
+  at: Size,
+  temperature: Celsius,
+  humidity: Percent,
+  time: Duration = 0s,
+) -> Measure? {
+  running(house.report_room(at, Air { temperature, humidity }, midnight + time))
+}
+
+pub fn outdoors(edit house: House, temperature: Celsius, humidity: Percent, time: Duration = 0s) {
+  expect running(house.report_outdoors(Air { temperature, humidity }, midnight + time)) is none
+}
