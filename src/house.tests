@@ -58,3 +58,33 @@ test "a room isn't told to run what it doesn't have" {
   expect indoors(edit house, 1, 22, 85) is none
   expect indoors(edit house, 1, -5, 50) is none
 }
+
+test "overlapping orders pay for each second once" {
+  var house = house_with([kitchen])
+  for time in [0m, 0m, 5m, 10m] { _ = indoors(edit house, 0, 0, 50, time) }
+  expect house.meter.joules == 60 * 20 * 60
+}
+
+test "a spent budget stops even the heater, until midnight in Japan" {
+  var house = house_with([kitchen], budget: 20)
+  expect indoors(edit house, 0, 0, 50, 0m) == :pipe_heater
+  expect indoors(edit house, 0, 0, 50, 10m) == :pipe_heater
+  expect indoors(edit house, 0, 0, 50, 20m) is none
+  expect house.rooms[0].outcome == :over_budget(:pipe_heater)
+  expect indoors(edit house, 0, 0, 50, 24h - 1s) is none
+  expect indoors(edit house, 0, 0, 50, 24h) == :pipe_heater
+}
+
+test "orders lapse at midnight, and the monitor is asked to report then" {
+  var house = house_with([kitchen])
+  given = house.report_room(0, Air { temperature: 0, humidity: 50 }, samples.midnight - 90s)
+  expect given.pipe_heater and given.run_for_seconds == 90 and given.report_in_seconds == 90
+  expect house.meter.joules == 60 * 90
+}
+
+test "a stronger appliance doesn't run on what was paid for the last" {
+  var house = house_with([kitchen], budget: 50)
+  expect indoors(edit house, 0, 0, 50) == :pipe_heater
+  house.refit_room("kitchen", Setup { name: "kitchen", pipe_heater_watts: 600 })
+  expect indoors(edit house, 0, 0, 50) is none
+}

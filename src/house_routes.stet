@@ -7,7 +7,8 @@ import server/private_rows { Private }
 import server/verbs { Verbs }
 import ./access
 import ./views { HouseView }
-import ./house { Budget, House }
+import ./energy { Budget }
+import ./house { House }
 import ./room { Name, Setup }
 import ./state { database }
 
@@ -40,6 +41,7 @@ data Houses { houses: List<HouseView>, next: Text? }
 Houses is Json { writes_null = true }
 
 fn list(caller: SignedIn<Text>, request: Request, wanted: WantedPage) -> Houses {
+  now = Clock.now()
   database.read(request, state => {
     viewer = access.viewer_for(caller)
     rows = if viewer.sees_every_house() {
@@ -49,7 +51,7 @@ fn list(caller: SignedIn<Text>, request: Request, wanted: WantedPage) -> Houses 
     }
 
     page = rows.page(wanted.from, wanted.limit, (id, stored) => {
-      views.house_view(id, stored.owner, try access.read_house(viewer, stored))
+      views.house_view(id, stored.owner, try access.read_house(viewer, stored), now)
     })
 
     Houses { houses: page.items, next: page.next }
@@ -57,9 +59,10 @@ fn list(caller: SignedIn<Text>, request: Request, wanted: WantedPage) -> Houses 
 }
 
 fn show(caller: SignedIn<Text>, request: Request, id: Str) -> HouseView {
+  now = Clock.now()
   database.read(request, state => {
     found = access.find_house(state, access.viewer_for(caller), id)
-    views.house_view(id, found.owner_id, found.house)
+    views.house_view(id, found.owner_id, found.house, now)
   })
 }
 

@@ -1,5 +1,6 @@
+import tasks
 import server/scenarios { anonymous, wait }
-import ./scenes { add_monitor, send, set_up_site, with_server }
+import ./scenes { add_monitor, add_room, send, set_up_site, with_server }
 
 with scenarios
 
@@ -82,5 +83,46 @@ test "a repeated idempotency key doesn't bring back old orders" {
     expect send(indoors, 20.0, 85.0).json_at("fan") == "true"
     _ = send(site.outdoors, 28.0, 90.0)
     expect send(indoors, 20.0, 85.0).json_at("fan") == "false"
+  })
+}
+
+// Returns the monitors of three rooms, each with a heater whose orders cost 10 Wh.
+fn three_monitors(site: scenes.Site) -> List<scenarios.TestClient> {
+  List.filled_by(3, _ => add_monitor(site.registrar, add_room(site.registrar, site.house)))
+}
+
+test "rooms that report at once can't spend the same electricity" {
+  with_server(() => {
+    site = set_up_site(budget: 25)
+    monitors = three_monitors(site)
+    replies = simulate(only: [], () => tasks.map_index(3, i => send(monitors[i], 0.0, 50.0)))
+    expect replies.count(reply => reply.json_at("pipe_heater") == "true") == 2
+    expect site.view().int_at("used_today_wh") == 20
+  })
+}
+
+test "whatever fails, an order that was sent is on the meter" {
+  with_server(() => {
+    site = set_up_site(budget: 25)
+    monitors = three_monitors(site)
+    replies = simulate(() => tasks.map_index(3, i => send(monitors[i], 0.0, 50.0)))
+    sent =
+      replies.count(reply => reply.end is :status(200) and reply.json_at("pipe_heater") == "true")
+    expect 10 * sent <= site.view().int_at("used_today_wh") <= 25
+  })
+}
+
+test "an owner sees what the budget refused, and raising it takes effect at the next report" {
+  with_server(() => {
+    site = set_up_site(budget: 0)
+    expect send(site.indoors, 0.0, 50.0).json_at("pipe_heater") == "false"
+    expect site.view().text_at("rooms.0.refused_by_budget") == "pipe_heater"
+
+    _ = site.owner.put("{site.house}/budget", `{"daily_budget_wh":10}`)
+    expect send(site.indoors, 0.0, 50.0).json_at("pipe_heater") == "true"
+    expect site.view().text_at("rooms.0.ordered") == "pipe_heater"
+
+    expect site.owner.put("{site.house}/budget", `{"daily_budget_wh":5}`).status() == 204
+    expect send(site.indoors, 0.0, 50.0).json_at("pipe_heater") == "false"
   })
 }

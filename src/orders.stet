@@ -1,13 +1,17 @@
 // What a monitor is told to run.
 import json { Json }
+import ./energy { DayTime, Second, day_seconds }
 
 // A room takes one measure at a time.
 pub type Measure = fan | dehumidifier | pipe_heater
 
 // Orders lapse, so that an appliance whose monitor has lost the network doesn't run on in weather
 // that has changed. They last two reports, so one lost report does no harm.
-pub const report_seconds = 300
-pub const order_seconds = 600
+const report_seconds = 300
+const order_seconds = 600
+
+// Orders also lapse at midnight, so that each day pays for its own electricity.
+pub fn end_of_orders(now: DayTime) -> Second { min(now.second + order_seconds, day_seconds) }
 
 // The answer to a report. It replaces the monitor's earlier orders.
 pub data Orders is Json {
@@ -18,12 +22,13 @@ pub data Orders is Json {
   report_in_seconds: Int,
 }
 
-pub fn Orders.new(measure: Measure?) -> Orders {
+pub fn Orders.new(measure: Measure?, now: DayTime) -> Orders {
+  run_for_seconds = end_of_orders(now) - now.second
   Orders {
     fan: measure == :fan,
     dehumidifier: measure == :dehumidifier,
     pipe_heater: measure == :pipe_heater,
-    run_for_seconds: order_seconds,
-    report_in_seconds: report_seconds,
+    run_for_seconds,
+    report_in_seconds: min(report_seconds, run_for_seconds),
   }
 }

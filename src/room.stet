@@ -3,13 +3,12 @@ import json { Json }
 import unicode
 import server/store
 import ./air { Air }
+import ./energy { DayTime, Second, Watts }
 import ./monitor { Monitor }
 import ./orders { Measure }
 
 pub type Name = Text
   where it.char_count() <= 200 and not unicode.trim(it).is_empty(), "must have 1 to 200 characters"
-
-pub type Watts = Int where 1 <= it <= 10_000
 
 // What a registrar says about a room. An appliance with no wattage isn't there.
 pub data Setup {
@@ -30,12 +29,36 @@ pub fn Setup.watts(self, measure: Measure) -> Watts? {
   }
 }
 
+// How far ahead each appliance's electricity has been paid for.
+data PaidUntil {
+  fan: DayTime = DayTime {},
+  dehumidifier: DayTime = DayTime {},
+  pipe_heater: DayTime = DayTime {},
+}
+
+fn PaidUntil.of(self, measure: Measure) -> edit DayTime {
+  match measure {
+    :fan => @fan
+    :dehumidifier => @dehumidifier
+    :pipe_heater => @pipe_heater
+  }
+}
+
+// What came of the room's latest report.
+pub type Outcome = idle | ordered(Measure) | over_budget(Measure)
+
+pub fn Outcome.ordered_measure(self) -> Measure? {
+  if self is :ordered(measure) { measure } else { none }
+}
+
 pub type Room {
   pub readonly id: Text,
   pub readonly setup: Setup,
   pub readonly monitor: Monitor,
   pub readonly is_damp: Bool = false,
   pub readonly is_near_frost: Bool = false,
+  pub readonly outcome: Outcome = :idle,
+  paid_until: PaidUntil = PaidUntil {},
 }
 
 pub Room is store.Row
@@ -44,7 +67,10 @@ pub fn Room.new(id: Str, take setup: Setup, now: Moment) -> Room {
   Room { id, setup, monitor: Monitor(now) }
 }
 
-pub fn Room.refit(edit self, take setup: Setup) { @setup = setup }
+pub fn Room.refit(edit self, take setup: Setup) {
+  @setup = setup
+  @paid_until = PaidUntil {}  // That was paid at the old wattages.
+}
 
 pub fn Room.observe(edit self, air: Air, now: Moment) {
   @monitor.record(air, now)
@@ -70,4 +96,19 @@ pub fn Room.wanted_measure(self, air: Air, outdoors: Air?) -> Measure? {
     outdoors is some(outside) and outside.temperature >= 5 and outside.is_clearly_drier_than(air)
   if can_air and @setup.fan_watts is not none { return :fan }
   if @setup.dehumidifier_watts is not none { :dehumidifier } else { none }
+}
+
+// The joules that it would add to the meter to run an appliance until `end`, if the room has one.
+pub fn Room.cost(self, measure: Measure, now: DayTime, end: Second) -> Int {
+  claim 0 <= result <= 10_000 * energy.day_seconds
+
+  watts = @setup.watts(measure) else return 0
+  watts * energy.unpaid_seconds(@paid_until.of(measure), now, end)
+}
+
+pub fn Room.settle(edit self, outcome: Outcome, now: DayTime) {
+  @outcome = outcome
+  if outcome is :ordered(measure) {
+    @paid_until.of(measure) = DayTime { day: now.day, second: orders.end_of_orders(now) }
+  }
 }

@@ -1,6 +1,7 @@
 // Houses for the tests that need no server.
 import ./air { Air, Celsius, Percent }
-import ./house { Budget, House }
+import ./energy { Budget }
+import ./house { House }
 import ./orders { Measure, Orders }
 import ./room { Setup }
 

@@ -38,5 +38,16 @@ pub State is saved_state.Stored {
 
     kept_by_owner = tx.keeps_rule("only its owner changes a house's budget", by_owner)
     proved require kept_by_owner
+
+    // A budget may be lowered below what's been used, and the meter then stands still.
+    within_budget = houses.all_changes(before.houses, (_, was, now) => {
+      new_row = now else return true
+      reader = private_rows.read_as(new_row.owner)
+      house = new_row.read(reader) else return false
+      house.meter.joules <= house.budget * 3600 or was?.read(reader)?.meter == house.meter
+    })
+
+    kept_within_budget = tx.keeps_rule("nothing is ordered beyond the day's budget", within_budget)
+    proved require kept_within_budget
   }
 }

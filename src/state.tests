@@ -1,5 +1,6 @@
 // These tests break each rule in `State.rules` on purpose. The routes never do, so nothing else
 // would notice if a rule were weakened or removed.
+import ./samples
 
 // Returns whether the rules let a member with no role make this edit, starting from a State in
 // which Ann has one house.
@@ -25,4 +26,14 @@ test "only its owner changes a house's budget" {
   thrifty = Private("ann", House("1 Kamiyama", 0, Moment.epoch()))
   expect is_allowed("ann", state => state.houses.put("h", thrifty))
   expect not is_allowed("bo", state => state.houses.put("h", thrifty))
+}
+
+test "nothing is ordered beyond the day's budget" {
+  var house = farmhouse()
+  house.add_room("kitchen", samples.kitchen, samples.midnight)
+  _ = samples.indoors(edit house, 0, 0, 50)  // This orders 10 Wh of heat.
+  house.budget = 10
+  expect is_allowed("ann", state => state.houses.put("h", Private("ann", house)))
+  house.budget = 9
+  expect not is_allowed("ann", state => state.houses.put("h", Private("ann", house)))
 }

@@ -2,6 +2,8 @@
 // stored row isn't sent by accident.
 import json { Json }
 import ./air { Tenths }
+import ./energy
+import ./orders { Measure }
 import ./house { House }
 import ./monitor { Monitor }
 import ./room { Room, Setup }
@@ -11,28 +13,44 @@ pub data HouseView {
   owner_id: Text,
   address: Text,
   daily_budget_wh: Int,
+  used_today_wh: Int,
   outdoors: MonitorView,
   rooms: List<RoomView>,
 }
 
 pub HouseView is Json { writes_null = true }
 
-pub fn house_view(id: Str, owner_id: Str, house: House) -> HouseView {
+pub fn house_view(id: Str, owner_id: Str, house: House, now: Moment) -> HouseView {
   HouseView {
     id,
     owner_id,
     address: house.address,
     daily_budget_wh: house.budget,
+    used_today_wh: house.meter.used_on(energy.in_japan(now).day).ceil_div(energy.joules_per_wh),
     outdoors: monitor_view(house.outdoors),
     rooms: house.rooms.map(room => room_view(room)),
   }
 }
 
-pub data RoomView { id: Text, setup: Setup, monitor: MonitorView }
+// `ordered` and `refused_by_budget` are what came of the monitor's latest report.
+pub data RoomView {
+  id: Text,
+  setup: Setup,
+  monitor: MonitorView,
+  ordered: Measure?,
+  refused_by_budget: Measure?,
+}
+
 pub RoomView is Json { writes_null = true }
 
 fn room_view(room: Room) -> RoomView {
-  RoomView { id: room.id, setup: room.setup, monitor: monitor_view(room.monitor) }
+  RoomView {
+    id: room.id,
+    setup: room.setup,
+    monitor: monitor_view(room.monitor),
+    ordered: room.outcome.ordered_measure(),
+    refused_by_budget: if room.outcome is :over_budget(measure) { measure } else { none },
+  }
 }
 
 pub data ReadingView {
