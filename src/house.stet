@@ -3,6 +3,7 @@ import error
 import server/store
 import ./air { Air }
 import ./energy { Budget, DayTime, Meter, in_japan, joules_per_wh }
+import ./frost_watch { FrostWatch }
 import ./monitor { Monitor }
 import ./orders { Measure, Orders }
 import ./room { Name, Outcome, Room, Setup }
@@ -13,6 +14,7 @@ pub type House {
   pub readonly address: Name,
   pub budget: Budget,
   pub readonly meter: Meter = Meter {},
+  pub readonly frost_watch: FrostWatch,
   pub readonly outdoors: Monitor,
   pub readonly rooms: List<Room> = [],
 }
@@ -20,7 +22,7 @@ pub type House {
 pub House is store.Row
 
 pub fn House.new(address: Name, budget: Budget, now: Moment) -> House {
-  House { address, budget, outdoors: Monitor(now) }
+  House { address, budget, frost_watch: FrostWatch(in_japan(now).day), outdoors: Monitor(now) }
 }
 
 // Returns the room's position in `rooms`, or fails with 404.
@@ -40,9 +42,32 @@ pub fn House.refit_room(edit self, id: Str, setup: Setup) { @rooms[@find_room(id
 
 pub fn House.remove_room(edit self, id: Str) { _ = @rooms.remove(@find_room(id)) }
 
+// The joules that it would take to run every pipe heater from `now` until midnight.
+fn House.heat_until_midnight(self, now: DayTime) -> Int {
+  @rooms.sum(room => room.cost(:pipe_heater, now, energy.day_seconds))
+}
+
+// The frost watch is on, and what's left of the budget can run every heater for the rest of the
+// day.
+spec fn House.keeps_heat_for(self, now: DayTime) -> Bool {
+  @frost_watch.is_on(now.day)
+    and @meter.used_on(now.day) + @rooms.sum(room => room.cost(:pipe_heater, now, 86_400))
+      <= @budget * 3600
+}
+
+pub proof fn heat_is_kept_as_the_day_goes_on(house: House, now: DayTime, later: DayTime) {
+  require later.day == now.day and later.second >= now.second
+
+  claim if house.keeps_heat_for(now) { house.keeps_heat_for(later) }
+}
+
 pub fn House.report_outdoors(edit self, air: Air, now: Moment) -> Orders {
+  claim if (old self).keeps_heat_for(in_japan(now)) { @keeps_heat_for(in_japan(now)) }
+
+  time = in_japan(now)
+  @frost_watch.observe(air, time.day)
   @outdoors.record(air, now)
-  Orders(none, in_japan(now))
+  Orders(none, time)
 }
 
 // Records a reading from the room at position `at`, and decides what should run there.
@@ -66,25 +91,41 @@ pub fn House.report_room(edit self, at: Size, air: Air, now: Moment) -> Orders {
     result.pipe_heater or @meter.used_on(in_japan(now).day) + watts * 600 > @budget * 3600
   }
 
-  time = in_japan(now)
-  @rooms[at].observe(air, now)
-  outcome: Outcome = match @rooms[at].wanted_measure(air, @outdoors.current_air(now)) {
-    none => :idle
-    some(measure) => if @pay_for(at, measure, time) {
-      :ordered(measure)
-    } else {
-      :over_budget(measure)
-    }
+  // Under a frost watch, drying is only ordered if it leaves enough for the heaters. No later
+  // report takes that away, and while it's there, no heater is refused.
+  claim if (result.fan or result.dehumidifier) and @frost_watch.is_on(in_japan(now).day) {
+    @keeps_heat_for(in_japan(now))
   }
 
-  @rooms[at].settle(outcome, time)
+  claim if (old self).keeps_heat_for(in_japan(now)) {
+    @keeps_heat_for(in_japan(now)) and @rooms[at].outcome != :over_budget(:pipe_heater)
+  }
+
+  time = in_japan(now)
+  @frost_watch.observe(air, time.day)
+  @rooms[at].observe(air, now)
+  outcome: Outcome = match @rooms[at].wanted_measure(air, @outdoors.current_air(now)) {
+    some(measure) => @order(at, measure, time)
+    none => :idle
+  }
+
+  @rooms[at].outcome = outcome
   Orders(outcome.ordered_measure(), time)
 }
 
-// Puts an order on the meter, or returns false if the budget doesn't allow it.
-fn House.pay_for(edit self, at: Size, measure: Measure, now: DayTime) -> Bool {
-  joules = @meter.used_on(now.day) + @rooms[at].cost(measure, now, orders.end_of_orders(now))
-  if joules > @budget * joules_per_wh { return false }
+// Puts a measure on the meter, if the budget allows it.
+fn House.order(edit self, at: Size, measure: Measure, now: DayTime) -> Outcome {
+  claim if (old self).keeps_heat_for(now) {
+    @keeps_heat_for(now) and result != :over_budget(:pipe_heater)
+  }
+
+  end = orders.end_of_orders(now)
+  joules = @meter.used_on(now.day) + @rooms[at].cost(measure, now, end)
+  must_leave_heat = measure is not :pipe_heater and @frost_watch.is_on(now.day)
+  reserve = if must_leave_heat { @heat_until_midnight(now) } else { 0 }
+  if joules + reserve > @budget * joules_per_wh { return :over_budget(measure) }
+
   @meter = Meter { day: now.day, joules }
-  true
+  @rooms[at].mark_paid(measure, now, end)
+  :ordered(measure)
 }

@@ -88,3 +88,70 @@ test "a stronger appliance doesn't run on what was paid for the last" {
   house.refit_room("kitchen", Setup { name: "kitchen", pipe_heater_watts: 600 })
   expect indoors(edit house, 0, 0, 50) is none
 }
+
+test "in winter, a day of drying leaves enough for the night's frost" {
+  var house = house_with([kitchen, parlor], budget: 1000)
+  for minute in 0..1080 by 5 { _ = indoors(edit house, 1, 8, 90, 1m * minute) }
+
+  // By 18:00, drying has had nearly all but the 360 Wh that the heater could still need.
+  expect 590 * 3600 < house.meter.joules <= 640 * 3600
+  for minute in 1080..1440 by 5 {
+    _ = indoors(edit house, 1, 8, 90, 1m * minute)
+    expect indoors(edit house, 0, 1, 60, 1m * minute) == :pipe_heater
+  }
+}
+
+test "in summer, drying may use the whole budget" {
+  var house = house_with([kitchen], budget: 50)
+  for day in 0..4 { expect indoors(edit house, 0, 25, 90, 24h * day) is none }
+  expect indoors(edit house, 0, 25, 90, 24h * 4) == :dehumidifier
+}
+
+type Gap = Int where 0 <= it <= 900
+type TestRoom = Int where 0 <= it <= 2
+type SmallBudget = Int where 0 <= it <= 600
+type Weather = frosty | damp | dry
+data Step { gap_seconds: Gap, room: TestRoom, weather: Weather, is_answer_lost: Bool }
+
+// This plays the appliances second by second, and doesn't look at the house's meter. It starts an
+// hour before midnight, under a frost watch.
+test "appliances never use more than the budget, and no heater is refused after drying" (
+  budget: SmallBudget,
+  steps: List<Step>,
+) {
+  setups = [kitchen, parlor, Setup { name: "bath", fan_watts: 25, pipe_heater_watts: 100 }]
+  var house = house_with(setups, budget), second = 23 * 3600
+  var watts = [0; 3], runs_until = [0; 3], joules_by_day = Map<Int, Int>(), dried_days = Set<Int>()
+  for step in steps + [Step { gap_seconds: 900, room: 0, weather: :dry, is_answer_lost: true }] {
+    for _ in 0..step.gap_seconds {
+      for at in 0..3 {
+        if second < runs_until[at] { joules_by_day.get_or_insert(second / 86_400, 0) += watts[at] }
+      }
+
+      second += 1
+    }
+
+    reading = match step.weather {
+      :frosty => Air { temperature: 0, humidity: 90 }
+      :damp => Air { temperature: 9, humidity: 90 }
+      :dry => Air { temperature: 9, humidity: 40 }
+    }
+
+    if step.room == 2 { outdoors(edit house, 6, 50, 1s * second) }
+    given = house.report_room(step.room, reading, samples.midnight + 1s * second)
+    if given.fan or given.dehumidifier { dried_days.add(second / 86_400) }
+    if step.weather is :frosty and step.room != 1 and dried_days.has(second / 86_400) {
+      expect given.pipe_heater
+    }
+
+    if step.is_answer_lost { continue }
+    watts[step.room] = match samples.running(given) {
+      some(measure) => setups[step.room].watts(measure) else panic("it ordered what isn't there")
+      none => 0
+    }
+
+    runs_until[step.room] = second + given.run_for_seconds
+  }
+
+  expect joules_by_day.all((_, joules) => joules <= budget * 3600)
+}

@@ -57,7 +57,7 @@ pub type Room {
   pub readonly monitor: Monitor,
   pub readonly is_damp: Bool = false,
   pub readonly is_near_frost: Bool = false,
-  pub readonly outcome: Outcome = :idle,
+  pub outcome: Outcome = :idle,
   paid_until: PaidUntil = PaidUntil {},
 }
 
@@ -106,9 +106,12 @@ pub fn Room.cost(self, measure: Measure, now: DayTime, end: Second) -> Int {
   watts * energy.unpaid_seconds(@paid_until.of(measure), now, end)
 }
 
-pub fn Room.settle(edit self, outcome: Outcome, now: DayTime) {
-  @outcome = outcome
-  if outcome is :ordered(measure) {
-    @paid_until.of(measure) = DayTime { day: now.day, second: orders.end_of_orders(now) }
+pub fn Room.mark_paid(edit self, measure: Measure, now: DayTime, end: Second) {
+  // What the heater could still need today falls by just what its own order cost.
+  spec paid = if measure is :pipe_heater { old @cost(measure, now, end) } else { 0 }
+  claim @cost(:pipe_heater, now, 86_400) == old @cost(:pipe_heater, now, 86_400) - paid
+
+  if energy.unpaid_seconds(@paid_until.of(measure), now, end) > 0 {
+    @paid_until.of(measure) = DayTime { day: now.day, second: end }
   }
 }

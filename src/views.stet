@@ -14,6 +14,7 @@ pub data HouseView {
   address: Text,
   daily_budget_wh: Int,
   used_today_wh: Int,
+  frost_watch: Bool,
   outdoors: MonitorView,
   rooms: List<RoomView>,
 }
@@ -21,12 +22,14 @@ pub data HouseView {
 pub HouseView is Json { writes_null = true }
 
 pub fn house_view(id: Str, owner_id: Str, house: House, now: Moment) -> HouseView {
+  today = energy.in_japan(now).day
   HouseView {
     id,
     owner_id,
     address: house.address,
     daily_budget_wh: house.budget,
-    used_today_wh: house.meter.used_on(energy.in_japan(now).day).ceil_div(energy.joules_per_wh),
+    used_today_wh: house.meter.used_on(today).ceil_div(energy.joules_per_wh),
+    frost_watch: house.frost_watch.is_on(today),
     outdoors: monitor_view(house.outdoors),
     rooms: house.rooms.map(room => room_view(room)),
   }

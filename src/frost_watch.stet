@@ -1,0 +1,23 @@
+// Whether a house could see frost today. There's no forecast, so this goes by recent readings, and
+// errs toward yes.
+import server/store
+import ./air { Air }
+import ./energy { Day }
+
+// `last_risk` is the last day with a chilly reading, or on which the recent weather wasn't known.
+pub type FrostWatch { last_risk: Day, last_report: Day }
+pub FrostWatch is store.Row
+
+pub fn FrostWatch.new(today: Day) -> FrostWatch {
+  FrostWatch { last_risk: today, last_report: today }
+}
+
+// It goes by whole days, so that it never ends partway through one budget.
+pub fn FrostWatch.is_on(self, today: Day) -> Bool { today <= @last_risk + 3 }
+
+pub fn FrostWatch.observe(edit self, air: Air, today: Day) {
+  claim if air.temperature < 10 or (old self).is_on(today) { @is_on(today) }
+
+  if air.temperature < 10 or today > @last_report + 1 { @last_risk = today }
+  @last_report = today
+}

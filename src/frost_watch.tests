@@ -1,0 +1,28 @@
+const mild = Air { temperature: 10, humidity: 50 }
+const chilly = Air { temperature: 9.9, humidity: 50 }
+
+// Returns whether the watch is on after each day's reading, for a house that was added on day 0.
+fn watch_by_day(readings: [(Day, Air)]) -> List<Bool> {
+  var watch = FrostWatch(0), answers = List<Bool>()
+  for (day, reading) in readings {
+    watch.observe(reading, day)
+    answers.push(watch.is_on(day))
+  }
+
+  answers
+}
+
+const mild_days: List<(Day, Air)> = [(1, mild), (2, mild), (3, mild), (4, mild)]
+
+test "a new house is watched until it has had three mild days" {
+  expect watch_by_day(mild_days) == [true, true, true, false]
+}
+
+test "a chilly reading starts the watch, for that day and three more" {
+  later: List<(Day, Air)> = [(5, chilly), (6, mild), (7, mild), (8, mild), (9, mild)]
+  expect watch_by_day(mild_days + later)[4..] == [true, true, true, true, false]
+}
+
+test "a whole day without a reading starts the watch" {
+  expect watch_by_day(mild_days + [(6, mild)])[4]
+}
