@@ -86,9 +86,9 @@ pub fn House.report_room(edit self, at: Size, air: Air, now: Moment) -> Orders {
     @meter.day == in_japan(now).day and @meter.joules <= @budget * 3600
   }
 
-  // Pipes at 3 °C or less are heated whenever ten minutes of that fit in the budget.
+  // Pipes at 3 °C or less are heated whenever six minutes of that fit in the budget.
   claim if air.temperature <= 3 and @rooms[at].setup.pipe_heater_watts is some(watts) {
-    result.pipe_heater or @meter.used_on(in_japan(now).day) + watts * 600 > @budget * 3600
+    result.pipe_heater or @meter.used_on(in_japan(now).day) + watts * 360 > @budget * 3600
   }
 
   // Under a frost watch, drying is only ordered if it leaves enough for the heaters. No later

@@ -62,11 +62,11 @@ test "a room isn't told to run what it doesn't have" {
 test "overlapping orders pay for each second once" {
   var house = house_with([kitchen])
   for time in [0m, 0m, 5m, 10m] { _ = indoors(edit house, 0, 0, 50, time) }
-  expect house.meter.joules == 60 * 20 * 60
+  expect house.meter.joules == 60 * 16 * 60
 }
 
 test "a spent budget stops even the heater, until midnight in Japan" {
-  var house = house_with([kitchen], budget: 20)
+  var house = house_with([kitchen], budget: 12)
   expect indoors(edit house, 0, 0, 50, 0m) == :pipe_heater
   expect indoors(edit house, 0, 0, 50, 10m) == :pipe_heater
   expect indoors(edit house, 0, 0, 50, 20m) is none
@@ -83,7 +83,7 @@ test "orders lapse at midnight, and the monitor is asked to report then" {
 }
 
 test "a stronger appliance doesn't run on what was paid for the last" {
-  var house = house_with([kitchen], budget: 50)
+  var house = house_with([kitchen], budget: 30)
   expect indoors(edit house, 0, 0, 50) == :pipe_heater
   house.refit_room("kitchen", Setup { name: "kitchen", pipe_heater_watts: 600 })
   expect indoors(edit house, 0, 0, 50) is none
@@ -94,7 +94,7 @@ test "in winter, a day of drying leaves enough for the night's frost" {
   for minute in 0..1080 by 5 { _ = indoors(edit house, 1, 8, 90, 1m * minute) }
 
   // By 18:00, drying has had nearly all but the 360 Wh that the heater could still need.
-  expect 590 * 3600 < house.meter.joules <= 640 * 3600
+  expect 610 * 3600 < house.meter.joules <= 640 * 3600
   for minute in 1080..1440 by 5 {
     _ = indoors(edit house, 1, 8, 90, 1m * minute)
     expect indoors(edit house, 0, 1, 60, 1m * minute) == :pipe_heater
@@ -102,7 +102,7 @@ test "in winter, a day of drying leaves enough for the night's frost" {
 }
 
 test "in summer, drying may use the whole budget" {
-  var house = house_with([kitchen], budget: 50)
+  var house = house_with([kitchen], budget: 30)
   for day in 0..4 { expect indoors(edit house, 0, 25, 90, 24h * day) is none }
   expect indoors(edit house, 0, 25, 90, 24h * 4) == :dehumidifier
 }

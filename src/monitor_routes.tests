@@ -67,7 +67,7 @@ test "a damp room is aired while the outdoor reading is fresh, and then dehumidi
     site = set_up_site()
     _ = send(site.outdoors, 15.0, 60.0)
     expect send(site.indoors, 20.0, 85.0).body
-      == `{"fan":true,"dehumidifier":false,"pipe_heater":false,"run_for_seconds":600,"report_in_seconds":300}`
+      == `{"fan":true,"dehumidifier":false,"pipe_heater":false,"run_for_seconds":360,"report_in_seconds":300}`
 
     wait(16m)
     orders = send(site.indoors, 20.0, 85.0)
@@ -86,29 +86,29 @@ test "a repeated idempotency key doesn't bring back old orders" {
   })
 }
 
-// Returns the monitors of three rooms, each with a heater whose orders cost 10 Wh.
+// Returns the monitors of three rooms, each with a heater whose orders cost 6 Wh.
 fn three_monitors(site: scenes.Site) -> List<scenarios.TestClient> {
   List.filled_by(3, _ => add_monitor(site.registrar, add_room(site.registrar, site.house)))
 }
 
 test "rooms that report at once can't spend the same electricity" {
   with_server(() => {
-    site = set_up_site(budget: 25)
+    site = set_up_site(budget: 15)
     monitors = three_monitors(site)
     replies = simulate(only: [], () => tasks.map_index(3, i => send(monitors[i], 0.0, 50.0)))
     expect replies.count(reply => reply.json_at("pipe_heater") == "true") == 2
-    expect site.view().int_at("used_today_wh") == 20
+    expect site.view().int_at("used_today_wh") == 12
   })
 }
 
 test "whatever fails, an order that was sent is on the meter" {
   with_server(() => {
-    site = set_up_site(budget: 25)
+    site = set_up_site(budget: 15)
     monitors = three_monitors(site)
     replies = simulate(() => tasks.map_index(3, i => send(monitors[i], 0.0, 50.0)))
     sent =
       replies.count(reply => reply.end is :status(200) and reply.json_at("pipe_heater") == "true")
-    expect 10 * sent <= site.view().int_at("used_today_wh") <= 25
+    expect 6 * sent <= site.view().int_at("used_today_wh") <= 15
   })
 }
 
@@ -118,7 +118,7 @@ test "an owner sees what the budget refused, and raising it takes effect at the 
     expect send(site.indoors, 0.0, 50.0).json_at("pipe_heater") == "false"
     expect site.view().text_at("rooms.0.refused_by_budget") == "pipe_heater"
 
-    _ = site.owner.put("{site.house}/budget", `{"daily_budget_wh":10}`)
+    _ = site.owner.put("{site.house}/budget", `{"daily_budget_wh":6}`)
     expect send(site.indoors, 0.0, 50.0).json_at("pipe_heater") == "true"
     expect site.view().text_at("rooms.0.ordered") == "pipe_heater"
 

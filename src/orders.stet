@@ -6,9 +6,10 @@ import ./energy { DayTime, Second, day_seconds }
 pub type Measure = fan | dehumidifier | pipe_heater
 
 // Orders lapse, so that an appliance whose monitor has lost the network doesn't run on in weather
-// that has changed. They last two reports, so one lost report does no harm.
+// that has changed. They leave a minute to retry a report. Any more would waste the budget, since
+// an order that's cut short has still been paid for.
 const report_seconds = 300
-const order_seconds = 600
+const order_seconds = 360
 
 // Orders also lapse at midnight, so that each day pays for its own electricity.
 pub fn end_of_orders(now: DayTime) -> Second { min(now.second + order_seconds, day_seconds) }

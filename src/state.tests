@@ -31,9 +31,9 @@ test "only its owner changes a house's budget" {
 test "nothing is ordered beyond the day's budget" {
   var house = farmhouse()
   house.add_room("kitchen", samples.kitchen, samples.midnight)
-  _ = samples.indoors(edit house, 0, 0, 50)  // This orders 10 Wh of heat.
-  house.budget = 10
+  _ = samples.indoors(edit house, 0, 0, 50)  // This orders 6 Wh of heat.
+  house.budget = 6
   expect is_allowed("ann", state => state.houses.put("h", Private("ann", house)))
-  house.budget = 9
+  house.budget = 5
   expect not is_allowed("ann", state => state.houses.put("h", Private("ann", house)))
 }
