@@ -155,3 +155,15 @@ test "appliances never use more than the budget, and no heater is refused after 
 
   expect joules_by_day.all((_, joules) => joules <= budget * 3600)
 }
+
+test "each room has its own mold score, and a month's silence doesn't wear it off" {
+  var house = house_with([kitchen, parlor])
+  for hour in 0..=48 {
+    _ = indoors(edit house, 0, 25, if hour < 48 { 95 } else { 50 }, 1h * hour)
+    _ = indoors(edit house, 1, 25, 50, 1h * hour)
+  }
+
+  expect house.rooms.map(room => room.mold.score()) == [24, 0]
+  _ = indoors(edit house, 0, 25, 50, 24h * 32)
+  expect house.rooms[0].mold.score() == 23
+}

@@ -4,6 +4,7 @@ import unicode
 import server/store
 import ./air { Air }
 import ./energy { DayTime, Second, Watts }
+import ./mold { Mold }
 import ./monitor { Monitor }
 import ./orders { Measure }
 
@@ -57,6 +58,7 @@ pub type Room {
   pub readonly monitor: Monitor,
   pub readonly is_damp: Bool = false,
   pub readonly is_near_frost: Bool = false,
+  pub readonly mold: Mold = Mold(),
   pub outcome: Outcome = :idle,
   paid_until: PaidUntil = PaidUntil {},
 }
@@ -73,6 +75,8 @@ pub fn Room.refit(edit self, take setup: Setup) {
 }
 
 pub fn Room.observe(edit self, air: Air, now: Moment) {
+  elapsed = @monitor.time_covered(now)
+  if @monitor.latest is some(last) { @mold.expose(last.air, elapsed) }
   @monitor.record(air, now)
 
   // Each ends further off than it starts, so that appliances don't flick on and off.

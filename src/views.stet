@@ -40,6 +40,7 @@ pub data RoomView {
   id: Text,
   setup: Setup,
   monitor: MonitorView,
+  mold_risk: Int,
   ordered: Measure?,
   refused_by_budget: Measure?,
 }
@@ -51,6 +52,7 @@ fn room_view(room: Room) -> RoomView {
     id: room.id,
     setup: room.setup,
     monitor: monitor_view(room.monitor),
+    mold_risk: room.mold.score(),
     ordered: room.outcome.ordered_measure(),
     refused_by_budget: if room.outcome is :over_budget(measure) { measure } else { none },
   }
