@@ -103,8 +103,9 @@ pub fn House.report_room(edit self, at: Size, air: Air, now: Moment) -> Orders {
 
   time = in_japan(now)
   @frost_watch.observe(air, time.day)
-  @rooms[at].observe(air, now)
-  outcome: Outcome = match @rooms[at].wanted_measure(air, @outdoors.current_air(now)) {
+  outdoors = @outdoors.current_air(now)
+  @rooms[at].observe(air, outdoors, now)
+  outcome: Outcome = match @rooms[at].wanted_measure(air, outdoors) {
     some(measure) => @order(at, measure, time)
     none => :idle
   }

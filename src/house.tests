@@ -167,3 +167,14 @@ test "each room has its own mold score, and a month's silence doesn't wear it of
   _ = indoors(edit house, 0, 25, 50, 24h * 32)
   expect house.rooms[0].mold.score() == 23
 }
+
+test "a leak is suspected in the room that stays wet in fair weather" {
+  var house = house_with([kitchen, parlor])
+  for hour in 0..=12 {
+    outdoors(edit house, 15, 60, 1h * hour)
+    _ = indoors(edit house, 0, 18, 92, 1h * hour)
+    _ = indoors(edit house, 1, 18, 60, 1h * hour)
+  }
+
+  expect house.rooms.map(room => room.leak.is_suspected) == [true, false]
+}

@@ -4,6 +4,7 @@ import unicode
 import server/store
 import ./air { Air }
 import ./energy { DayTime, Second, Watts }
+import ./leak { LeakWatch }
 import ./mold { Mold }
 import ./monitor { Monitor }
 import ./orders { Measure }
@@ -59,6 +60,7 @@ pub type Room {
   pub readonly is_damp: Bool = false,
   pub readonly is_near_frost: Bool = false,
   pub readonly mold: Mold = Mold(),
+  pub readonly leak: LeakWatch = LeakWatch(),
   pub outcome: Outcome = :idle,
   paid_until: PaidUntil = PaidUntil {},
 }
@@ -74,9 +76,10 @@ pub fn Room.refit(edit self, take setup: Setup) {
   @paid_until = PaidUntil {}  // That was paid at the old wattages.
 }
 
-pub fn Room.observe(edit self, air: Air, now: Moment) {
+pub fn Room.observe(edit self, air: Air, outdoors: Air?, now: Moment) {
   elapsed = @monitor.time_covered(now)
   if @monitor.latest is some(last) { @mold.expose(last.air, elapsed) }
+  @leak.observe(air, outdoors, elapsed)
   @monitor.record(air, now)
 
   // Each ends further off than it starts, so that appliances don't flick on and off.
