@@ -6,7 +6,7 @@ import ./energy { Budget, DayTime, Meter, in_japan, joules_per_wh }
 import ./frost_watch { FrostWatch }
 import ./monitor { Monitor }
 import ./orders { Measure, Orders }
-import ./room { Name, Outcome, Room, Setup }
+import ./room { Condition, Name, Outcome, Room, Setup }
 
 const max_rooms = 100
 
@@ -41,6 +41,15 @@ pub fn House.add_room(edit self, id: Str, setup: Setup, now: Moment) {
 pub fn House.refit_room(edit self, id: Str, setup: Setup) { @rooms[@find_room(id)].refit(setup) }
 
 pub fn House.remove_room(edit self, id: Str) { _ = @rooms.remove(@find_room(id)) }
+
+pub fn House.has_silent_monitor(self, now: Moment) -> Bool {
+  @outdoors.is_silent(now) or @rooms.any(room => room.monitor.is_silent(now))
+}
+
+pub fn House.condition(self, now: Moment) -> Condition {
+  if @rooms.is_empty() or @has_silent_monitor(now) { return :unknown }
+  if @rooms.all(room => room.condition(now) is :dry) { :dry } else { :damp }
+}
 
 // The joules that it would take to run every pipe heater from `now` until midnight.
 fn House.heat_until_midnight(self, now: DayTime) -> Int {

@@ -178,3 +178,24 @@ test "a leak is suspected in the room that stays wet in fair weather" {
 
   expect house.rooms.map(room => room.leak.is_suspected) == [true, false]
 }
+
+test "a house is dry only while every monitor is reporting and no room is damp" {
+  var house = house_with([kitchen, parlor])
+  outdoors(edit house, 20, 50)
+  _ = indoors(edit house, 0, 20, 50)
+  expect house.condition(samples.midnight) == :unknown  // The parlor has never reported.
+
+  _ = indoors(edit house, 1, 20, 70)
+  expect house.condition(samples.midnight) == :damp
+
+  _ = indoors(edit house, 1, 20, 50)
+  expect house.condition(samples.midnight + 1h) == :dry
+  expect house.condition(samples.midnight + 1h + 1s) == :unknown
+  expect house.condition(samples.midnight - 2h) == :unknown  // The clock was set back.
+}
+
+test "a house with no rooms isn't dry" {
+  var house = house_with([])
+  outdoors(edit house, 20, 50)
+  expect house.condition(samples.midnight) == :unknown
+}

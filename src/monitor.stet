@@ -28,3 +28,18 @@ pub fn Monitor.time_covered(self, now: Moment) -> Duration {
   reading = @latest else return 0s
   (now - reading.at).clamp(0s, silent_after)
 }
+
+pub fn Monitor.last_heard(self) -> Moment { @latest?.at else @added_at }
+
+// If the clock is set back, a reading can be dated in the future, and is no better for that.
+pub fn Monitor.silence(self, now: Moment) -> Duration { (now - @last_heard()).abs() }
+
+pub fn Monitor.is_silent(self, now: Moment) -> Bool {
+  claim result == not @reported_within(1h, now)
+
+  @latest is none or @silence(now) > silent_after
+}
+
+pub spec fn Monitor.reported_within(self, span: Duration, now: Moment) -> Bool {
+  @latest is some(reading) and now - reading.at <= span and reading.at - now <= span
+}

@@ -126,3 +126,22 @@ test "an owner sees what the budget refused, and raising it takes effect at the 
     expect send(site.indoors, 0.0, 50.0).json_at("pipe_heater") == "false"
   })
 }
+
+test "a house stops being shown as dry when a monitor goes silent" {
+  with_server(() => {
+    site = set_up_site()
+    for monitor in [site.indoors, site.outdoors] { _ = send(monitor, 20.0, 50.0) }
+    expect site.view().text_at("condition") == "dry"
+
+    scenarios.move_clock(61m)
+    _ = send(site.outdoors, 20.0, 50.0)
+    view = site.view()
+    expect view.text_at("condition") == "unknown" and view.text_at("rooms.0.condition") == "unknown"
+    expect view.json_at("rooms.0.monitor.silent") == "true"
+      and view.json_at("outdoors.silent") == "false"
+    expect site.owner.get("/houses").text_at("houses.0.condition") == "unknown"
+
+    _ = send(site.indoors, 20.0, 50.0)
+    expect site.view().text_at("condition") == "dry"
+  })
+}

@@ -122,3 +122,10 @@ pub fn Room.mark_paid(edit self, measure: Measure, now: DayTime, end: Second) {
     @paid_until.of(measure) = DayTime { day: now.day, second: end }
   }
 }
+
+pub type Condition = dry | damp | unknown
+
+pub fn Room.condition(self, now: Moment) -> Condition {
+  if @monitor.is_silent(now) { return :unknown }
+  if @is_damp or @leak.is_suspected { :damp } else { :dry }
+}

@@ -6,12 +6,13 @@ import ./energy
 import ./orders { Measure }
 import ./house { House }
 import ./monitor { Monitor }
-import ./room { Room, Setup }
+import ./room { Condition, Room, Setup }
 
 pub data HouseView {
   id: Text,
   owner_id: Text,
   address: Text,
+  condition: Condition,
   daily_budget_wh: Int,
   used_today_wh: Int,
   frost_watch: Bool,
@@ -22,16 +23,24 @@ pub data HouseView {
 pub HouseView is Json { writes_null = true }
 
 pub fn house_view(id: Str, owner_id: Str, house: House, now: Moment) -> HouseView {
+  // A house is only shown as dry if it has rooms, and every monitor has reported in the last hour.
+  claim if result.condition is :dry {
+    house.rooms.size > 0
+      and house.outdoors.reported_within(1h, now)
+      and every room in house.rooms { room.monitor.reported_within(1h, now) }
+  }
+
   today = energy.in_japan(now).day
   HouseView {
     id,
     owner_id,
     address: house.address,
+    condition: house.condition(now),
     daily_budget_wh: house.budget,
     used_today_wh: house.meter.used_on(today).ceil_div(energy.joules_per_wh),
     frost_watch: house.frost_watch.is_on(today),
-    outdoors: monitor_view(house.outdoors),
-    rooms: house.rooms.map(room => room_view(room)),
+    outdoors: monitor_view(house.outdoors, now),
+    rooms: house.rooms.map(room => room_view(room, now)),
   }
 }
 
@@ -39,6 +48,7 @@ pub fn house_view(id: Str, owner_id: Str, house: House, now: Moment) -> HouseVie
 pub data RoomView {
   id: Text,
   setup: Setup,
+  condition: Condition,
   monitor: MonitorView,
   mold_risk: Int,
   ordered: Measure?,
@@ -47,11 +57,14 @@ pub data RoomView {
 
 pub RoomView is Json { writes_null = true }
 
-fn room_view(room: Room) -> RoomView {
+fn room_view(room: Room, now: Moment) -> RoomView {
+  claim if result.condition is :dry { room.monitor.reported_within(1h, now) }
+
   RoomView {
     id: room.id,
     setup: room.setup,
-    monitor: monitor_view(room.monitor),
+    condition: room.condition(now),
+    monitor: monitor_view(room.monitor, now),
     mold_risk: room.mold.score(),
     ordered: room.outcome.ordered_measure(),
     refused_by_budget: if room.outcome is :over_budget(measure) { measure } else { none },
@@ -65,10 +78,10 @@ pub data ReadingView {
   moisture_g_per_m3: Tenths,
 }
 
-pub data MonitorView { latest: ReadingView? }
+pub data MonitorView { silent: Bool, latest: ReadingView? }
 pub MonitorView is Json { writes_null = true }
 
-fn monitor_view(monitor: Monitor) -> MonitorView {
+fn monitor_view(monitor: Monitor, now: Moment) -> MonitorView {
   latest = monitor.latest.map(reading => ReadingView {
     at: reading.at,
     temperature_c: reading.air.temperature,
@@ -76,5 +89,5 @@ fn monitor_view(monitor: Monitor) -> MonitorView {
     moisture_g_per_m3: reading.air.grams_per_m3(),
   })
 
-  MonitorView { latest }
+  MonitorView { silent: monitor.is_silent(now), latest }
 }
