@@ -117,6 +117,8 @@ test "an owner sees what the budget refused, and raising it takes effect at the 
     site = set_up_site(budget: 0)
     expect send(site.indoors, 0.0, 50.0).json_at("pipe_heater") == "false"
     expect site.view().text_at("rooms.0.refused_by_budget") == "pipe_heater"
+    expect site.view().text_at("concerns.1.kind") == "no_frost_protection"
+    expect site.view().text_at("concerns.1.rooms.0.name") == "台所"
 
     _ = site.owner.put("{site.house}/budget", `{"daily_budget_wh":6}`)
     expect send(site.indoors, 0.0, 50.0).json_at("pipe_heater") == "true"

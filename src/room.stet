@@ -58,7 +58,9 @@ pub type Room {
   pub readonly setup: Setup,
   pub readonly monitor: Monitor,
   pub readonly is_damp: Bool = false,
+  pub readonly damp_for: Duration = 0s,
   pub readonly is_near_frost: Bool = false,
+  pub readonly has_frozen: Bool = false,
   pub readonly mold: Mold = Mold(),
   pub readonly leak: LeakWatch = LeakWatch(),
   pub outcome: Outcome = :idle,
@@ -81,10 +83,13 @@ pub fn Room.observe(edit self, air: Air, outdoors: Air?, now: Moment) {
   if @monitor.latest is some(last) { @mold.expose(last.air, elapsed) }
   @leak.observe(air, outdoors, elapsed)
   @monitor.record(air, now)
+  if @setup.has_pipes and air.temperature <= 0 { @has_frozen = true }
+  if @is_damp { @damp_for += elapsed }
 
   // Each ends further off than it starts, so that appliances don't flick on and off.
   @is_damp = air.humidity >= if @is_damp { 65 } else { 70 }
   @is_near_frost = if @is_near_frost { air.temperature < 5 } else { air.temperature <= 3 }
+  if not @is_damp { @damp_for = 0s }
 }
 
 // The measure that suits the latest reading, `air`, whatever it would cost.

@@ -2,6 +2,7 @@
 // stored row isn't sent by accident.
 import json { Json }
 import ./air { Tenths }
+import ./concerns { Concern }
 import ./energy
 import ./orders { Measure }
 import ./house { House }
@@ -13,6 +14,7 @@ pub data HouseView {
   owner_id: Text,
   address: Text,
   condition: Condition,
+  concerns: List<ConcernView>,
   daily_budget_wh: Int,
   used_today_wh: Int,
   frost_watch: Bool,
@@ -36,6 +38,7 @@ pub fn house_view(id: Str, owner_id: Str, house: House, now: Moment) -> HouseVie
     owner_id,
     address: house.address,
     condition: house.condition(now),
+    concerns: concern_views(house, now),
     daily_budget_wh: house.budget,
     used_today_wh: house.meter.used_on(today).ceil_div(energy.joules_per_wh),
     frost_watch: house.frost_watch.is_on(today),
@@ -90,4 +93,20 @@ fn monitor_view(monitor: Monitor, now: Moment) -> MonitorView {
   })
 
   MonitorView { silent: monitor.is_silent(now), latest }
+}
+
+pub data RoomName { id: Text, name: Text }
+pub data ConcernView { kind: Concern, points: Int, rooms: List<RoomName> }
+
+fn concern_views(house: House, now: Moment) -> List<ConcernView> {
+  Concern.all.filter_map(kind => {
+    points = kind.points(house, now)
+    if points == 0 { return none }
+    rooms = house.rooms.filter(room => kind.points_in(room, house.outdoors, now) > 0)
+    ConcernView {
+      kind,
+      points,
+      rooms: rooms.map(room => RoomName { id: room.id, name: room.setup.name }),
+    }
+  })
 }

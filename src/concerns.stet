@@ -1,0 +1,84 @@
+// Where the automatic measures aren't working, and how urgently a house needs a visit.
+import ./house { House }
+import ./monitor { Monitor }
+import ./room { Room }
+
+// The most urgent come first.
+pub type Concern = frozen_pipes | no_frost_protection | suspected_leak | silent | mold | still_damp
+
+// The first three concerns are worth at least this, which is more than the rest put together.
+const urgent = 1500
+
+fn silence_points(monitor: Monitor, now: Moment) -> Int {
+  if not monitor.is_silent(now) { return 0 }
+  100 + 4 * min(monitor.silence(now).seconds() / 3600, 7 * 24)
+}
+
+// A silent monitor's heater is off. This goes by the last readings however old they are, so that a
+// house can't fall down the list while nobody hears from it.
+fn lacks_heat(room: Room, outdoors: Monitor, now: Moment) -> Bool {
+  if room.setup.pipe_heater_watts is none { return false }
+  is_cold =
+    room.is_near_frost or (outdoors.latest is some(outside) and outside.air.temperature <= 0)
+  room.outcome == :over_budget(:pipe_heater) or (is_cold and room.monitor.is_silent(now))
+}
+
+// Returns 0 if the concern doesn't apply to this room.
+pub fn Concern.points_in(self, room: Room, outdoors: Monitor, now: Moment) -> Int {
+  match self {
+    :frozen_pipes => if room.has_frozen { 3000 } else { 0 }
+    :no_frost_protection => if lacks_heat(room, outdoors, now) { 2000 } else { 0 }
+    :suspected_leak => if room.leak.is_suspected { urgent } else { 0 }
+    :silent => silence_points(room.monitor, now)
+    :mold => if room.mold.score() >= 50 { 4 * room.mold.score() } else { 0 }
+    :still_damp => if room.damp_for >= 48h { 150 } else { 0 }
+  }
+}
+
+// A concern counts once, for its worst place, so that a large house doesn't outrank a worse one.
+pub fn Concern.points(self, house: House, now: Moment) -> Int {
+  outside = if self is :silent { silence_points(house.outdoors, now) } else { 0 }
+  max(outside, house.rooms.map(room => @points_in(room, house.outdoors, now)).max() else 0)
+}
+
+// A house is on the visit list if this is above 0.
+pub fn priority(house: House, now: Moment) -> Int {
+  claim if house.has_silent_monitor(now) { result > 0 }
+  claim (result >= urgent) == house.rooms.any(room => {
+    room.has_frozen or room.leak.is_suspected or lacks_heat(room, house.outdoors, now)
+  })
+
+  Concern.all.sum(concern => concern.points(house, now))
+}
+
+// While nothing is heard from a house, its priority never falls, and it rises as it goes silent.
+pub proof fn silence_raises_priority(house: House, earlier: Moment, later: Moment) {
+  require house.outdoors.last_heard() <= earlier <= later
+  require every room in house.rooms { room.monitor.last_heard() <= earlier }
+
+  claim priority(house, later) >= priority(house, earlier)
+  claim if house.has_silent_monitor(later) and not house.has_silent_monitor(earlier) {
+    priority(house, later) > priority(house, earlier)
+  }
+
+  prove every concern: Concern {
+    concern.points(house, later) >= concern.points(house, earlier)
+  } by {
+    points_never_fall(concern, house, earlier, later)
+  }
+
+  prove house.has_silent_monitor(earlier) or Concern.silent.points(house, earlier) == 0
+  prove if house.has_silent_monitor(later) { Concern.silent.points(house, later) > 0 }
+}
+
+proof fn points_never_fall(concern: Concern, house: House, earlier: Moment, later: Moment) {
+  require house.outdoors.last_heard() <= earlier <= later
+  require every room in house.rooms { room.monitor.last_heard() <= earlier }
+
+  claim concern.points(house, later) >= concern.points(house, earlier)
+
+  prove every room in house.rooms {
+    concern.points_in(room, house.outdoors, later)
+      >= concern.points_in(room, house.outdoors, earlier)
+  }
+}

@@ -1,0 +1,84 @@
+import ./air { Celsius, Percent }
+import ./samples { house_with, indoors, kitchen, midnight, outdoors, parlor }
+
+fn found(house: House, time: Duration) -> List<Concern> {
+  Concern.all.filter(concern => concern.points(house, midnight + time) > 0)
+}
+
+// Every monitor reports the same air once an hour, so that no leak is suspected.
+fn report_hourly(
+  edit house: House,
+  temperature: Celsius,
+  humidity: Percent,
+  first: Int,
+  last: Int,
+) {
+  for hour in first..=last {
+    outdoors(edit house, temperature, humidity, 1h * hour)
+    for at in 0..house.rooms.size {
+      _ = indoors(edit house, at, temperature, humidity, 1h * hour)
+    }
+  }
+}
+
+test "a house whose measures are working needs no visit" {
+  var house = house_with([kitchen, parlor])
+  report_hourly(edit house, 20, 85, 0, 40)
+  report_hourly(edit house, 2, 60, 41, 41)
+  report_hourly(edit house, 20, 85, 42, 80)
+  expect priority(house, midnight + 80h) == 0
+}
+
+test "two days of damp, and then mold, bring a visit, however many rooms have them" {
+  var house = house_with(List.filled(each(1, 5), kitchen))
+  report_hourly(edit house, 25, 95, 0, 47)
+  expect found(house, 47h) == []
+  report_hourly(edit house, 25, 95, 48, 48)
+  expect found(house, 48h) == [:still_damp]
+  report_hourly(edit house, 25, 95, 49, 99)
+  expect found(house, 99h) == [:still_damp]
+  report_hourly(edit house, 25, 95, 100, 100)
+  expect found(house, 100h) == [:mold, :still_damp] and priority(house, midnight + 100h) == 350
+}
+
+test "a freeze is remembered after the thaw, if the room has pipes" {
+  var house = house_with([kitchen]), drained = house_with([parlor])
+  report_hourly(edit house, 0.1, 50, 0, 0)
+  expect found(house, 0h) == []
+  report_hourly(edit house, 0, 50, 1, 1)
+  report_hourly(edit house, 15, 50, 2, 9)
+  expect found(house, 9h) == [:frozen_pipes]
+
+  report_hourly(edit drained, -10, 50, 0, 0)
+  expect found(drained, 0h) == []
+}
+
+test "a heater that the budget refuses brings a visit" {
+  var house = house_with([kitchen], budget: 0)
+  report_hourly(edit house, 2, 50, 0, 0)
+  expect found(house, 0h) == [:no_frost_protection]
+}
+
+test "silence is urgent if a heater's room was cold, or it's freezing outside" {
+  var cold = house_with([kitchen]), mild = house_with([kitchen])
+  report_hourly(edit cold, 2, 50, 0, 0)
+  expect found(cold, 2h) == [:no_frost_protection, :silent]
+
+  report_hourly(edit mild, 15, 50, 0, 0)
+  expect found(mild, 2h) == [:silent]
+  outdoors(edit mild, 0, 50, 3h)
+  expect found(mild, 3h) == [:no_frost_protection, :silent]
+}
+
+test "silence counts for more each hour, for a week" {
+  var house = house_with([kitchen])
+  report_hourly(edit house, 20, 50, 0, 0)
+  points = [1h, 61m, 2h, 24h, 168h, 9000h].map(time => priority(house, midnight + time))
+  expect points == [0, 104, 108, 196, 772, 772]
+}
+
+test "a monitor that has never reported is silent, outdoors too" {
+  var house = house_with([kitchen])
+  _ = indoors(edit house, 0, 20, 50)
+  expect found(house, 0h) == [:silent]
+}
