@@ -4,15 +4,21 @@ import server/api_keys
 import server/http
 import server/private_rows { Private }
 import server/saved_state { Tx }
+import server/verbs
 import ./house { House }
 import ./state { State }
 
 // Members start as owners. Each role includes the ones before it.
 pub table Role | rank: Int {
   owner        | 0
-  caretaker    | 1
+  caretaker    | caretaker_rank
   registrar    | 2
 }
+
+const caretaker_rank = 1
+
+// The caller of a route that's for caretakers and registrars.
+pub type Caretaker = verbs.HasRole<Text, caretaker_rank>
 
 // The member who is asking. The fields are private, so that a handler can't make one up.
 pub check Viewer { id: Text, rank: Int }

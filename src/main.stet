@@ -15,6 +15,7 @@ import ./accounts
 import ./house_routes
 import ./monitor_routes
 import ./state { database }
+import ./visit_routes
 
 // A stored house can only be looked into for a member who may see it, for one of its own monitors,
 // and by the store's rules.
@@ -28,6 +29,7 @@ fn add_routes(edit router: http.Router<Text>) {
   accounts.add_routes(edit router)
   house_routes.add_routes(edit router)
   monitor_routes.add_routes(edit router)
+  visit_routes.add_routes(edit router)
   router.health("/healthz", () => true)
 }
 

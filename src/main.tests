@@ -17,11 +17,14 @@ fn set_up_customer(name: Str) -> Customer {
   indoors = add_monitor(registrar, add_room(registrar, house))
   outdoors = add_monitor(registrar, "{house}/outdoors")
   _ = send(outdoors, 15.0, 60.0)
+  _ = send(indoors, -1.0, 60.0)
   _ = send(indoors, 20.0, 85.0)
   Customer {
     people: [owner.client, indoors, outdoors],
     staff: [registrar, caretaker.client],
-    staff_only: ["POST /houses", "/members/*", "/houses/:id/rooms/*", "/houses/:id/outdoors/*"],
+    staff_only: [
+      "POST /houses", "/members/*", "/visit-list", "/houses/:id/rooms/*", "/houses/:id/outdoors/*",
+    ],
     refused: [(caretaker.client, "POST PUT DELETE /* except /join /login /logout")],
     leavers: [(spare, spare.new_request("POST", "/logout", ""))],
   }

@@ -98,7 +98,7 @@ fn monitor_view(monitor: Monitor, now: Moment) -> MonitorView {
 pub data RoomName { id: Text, name: Text }
 pub data ConcernView { kind: Concern, points: Int, rooms: List<RoomName> }
 
-fn concern_views(house: House, now: Moment) -> List<ConcernView> {
+pub fn concern_views(house: House, now: Moment) -> List<ConcernView> {
   Concern.all.filter_map(kind => {
     points = kind.points(house, now)
     if points == 0 { return none }
