@@ -1,4 +1,4 @@
-// Who may do what. Handlers look inside a house only through these functions.
+// Who may do what. Handlers look inside stored rows only through these functions.
 import error
 import server/api_keys
 import server/http
@@ -38,13 +38,12 @@ pub fn writer_for(tx: Tx) -> Viewer {
 
 pub fn Viewer.sees_every_house(self) -> Bool { @rank >= Role.caretaker.rank }
 
-// Returns none if the viewer may not see this house.
-pub fn read_house(viewer: Viewer, stored: Private<House>) -> House? {
+// Returns a house or a visit, or none if the viewer may not see it.
+pub fn read_row<T: Copy + Owned>(viewer: Viewer, stored: Private<T>) -> T? {
   claim (result is not none) == (stored.owner == viewer.id or viewer.rank >= Role.caretaker.rank)
 
-  stored.read(
-    private_rows.read_as(if viewer.sees_every_house() { stored.owner } else { viewer.id })
-  )
+  owner = if viewer.sees_every_house() { stored.owner } else { viewer.id }
+  stored.read(private_rows.read_as(owner))
 }
 
 pub data Found { owner_id: Text, house: House }
@@ -52,15 +51,16 @@ pub data Found { owner_id: Text, house: House }
 // Someone else's house gets 404, as if it didn't exist.
 pub fn find_house(state: State, viewer: Viewer, id: Str) -> Found {
   stored = error.found(state.houses.get(id))
-  Found { owner_id: stored.owner, house: error.found(read_house(viewer, stored)) }
+  Found { owner_id: stored.owner, house: error.found(read_row(viewer, stored)) }
 }
 
-pub type Action = set_budget | equip
+pub type Action = set_budget | equip | record_visit
 
 fn Viewer.may(self, action: Action, owner_id: Str) -> Bool {
   match action {
     :set_budget => @id == owner_id
     :equip => @rank >= Role.registrar.rank
+    :record_visit => @rank >= Role.caretaker.rank
   }
 }
 

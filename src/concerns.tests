@@ -1,5 +1,6 @@
 import ./air { Celsius, Percent }
 import ./samples { house_with, indoors, kitchen, midnight, outdoors, parlor }
+import ./visit { Visit }
 
 fn found(house: House, time: Duration) -> List<Concern> {
   Concern.all.filter(concern => concern.points(house, midnight + time) > 0)
@@ -81,4 +82,26 @@ test "a monitor that has never reported is silent, outdoors too" {
   var house = house_with([kitchen])
   _ = indoors(edit house, 0, 20, 50)
   expect found(house, 0h) == [:silent]
+}
+
+test "an inspection clears a leak and damp, and a cleaning clears mold, in just those rooms" {
+  var house = house_with([kitchen, parlor])
+  for hour in 0..=100 {
+    outdoors(edit house, 20, 60, 1h * hour)
+    for at in 0..2 { _ = indoors(edit house, at, 25, 95, 1h * hour) }
+  }
+
+  house.record_visit(Visit {
+    caretaker_id: "ken",
+    at: midnight + 100h,
+    note: "",
+    inspected_rooms: ["kitchen"],
+    cleaned_rooms: ["parlor"],
+  })
+
+  left = house.rooms.map(room => {
+    Concern.all.filter(concern => concern.points_in(room, house.outdoors, midnight + 100h) > 0)
+  })
+
+  expect left == [[:mold], [:suspected_leak, :still_damp]]
 }

@@ -7,6 +7,7 @@ import ./frost_watch { FrostWatch }
 import ./monitor { Monitor }
 import ./orders { Measure, Orders }
 import ./room { Condition, Name, Outcome, Room, Setup }
+import ./visit { Visit }
 
 const max_rooms = 100
 
@@ -41,6 +42,17 @@ pub fn House.add_room(edit self, id: Str, setup: Setup, now: Moment) {
 pub fn House.refit_room(edit self, id: Str, setup: Setup) { @rooms[@find_room(id)].refit(setup) }
 
 pub fn House.remove_room(edit self, id: Str) { _ = @rooms.remove(@find_room(id)) }
+
+// Fails with 400 if the visit names a room that isn't in this house.
+pub fn House.record_visit(edit self, visit: Visit) {
+  is_here =
+    (visit.inspected_rooms + visit.cleaned_rooms).all(id => @rooms.any(room => room.id == id))
+  error.check(is_here, "A room isn't in this house.", code: "unknown_room")
+  for edit room in @rooms {
+    if visit.inspected_rooms.has(room.id) { room.inspect() }
+    if visit.cleaned_rooms.has(room.id) { room.clean() }
+  }
+}
 
 pub fn House.has_silent_monitor(self, now: Moment) -> Bool {
   @outdoors.is_silent(now) or @rooms.any(room => room.monitor.is_silent(now))
@@ -108,6 +120,11 @@ pub fn House.report_room(edit self, at: Size, air: Air, now: Moment) -> Orders {
 
   claim if (old self).keeps_heat_for(in_japan(now)) {
     @keeps_heat_for(in_japan(now)) and @rooms[at].outcome != :over_budget(:pipe_heater)
+  }
+
+  // No reading clears a sign of a leak or of frozen pipes.
+  claim every i, room in old @rooms {
+    if room.needs_inspection() { @rooms[i].needs_inspection() }
   }
 
   time = in_japan(now)

@@ -51,7 +51,7 @@ fn list(caller: SignedIn<Text>, request: Request, wanted: WantedPage) -> Houses 
     }
 
     page = rows.page(wanted.from, wanted.limit, (id, stored) => {
-      views.house_view(id, stored.owner, try access.read_house(viewer, stored), now)
+      views.house_view(id, stored.owner, try access.read_row(viewer, stored), now)
     })
 
     Houses { houses: page.items, next: page.next }

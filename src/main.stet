@@ -17,10 +17,10 @@ import ./monitor_routes
 import ./state { database }
 import ./visit_routes
 
-// A stored house can only be looked into for a member who may see it, for one of its own monitors,
-// and by the store's rules.
+// A stored house or visit can only be looked into for a member who may see it, for one of its own
+// monitors, and by the store's rules.
 claim never uses private_rows.read_as except [
-  access.read_house,
+  access.read_row,
   access.change_monitored_house,
   state.State.rules,
 ]

@@ -1,4 +1,5 @@
 // Tests that find every route by themselves, including any that's added later.
+import json
 import server/access_test { Customer }
 import server/request_search
 import server/scenarios { anonymous }
@@ -16,6 +17,10 @@ fn set_up_customer(name: Str) -> Customer {
   house = add_house(registrar, owner)
   indoors = add_monitor(registrar, add_room(registrar, house))
   outdoors = add_monitor(registrar, "{house}/outdoors")
+  _ = caretaker.client.post(
+    "{house}/visits",
+    json.object().put("note", "{name}'s key is in the shed").finish(),
+  )
   _ = send(outdoors, 15.0, 60.0)
   _ = send(indoors, -1.0, 60.0)
   _ = send(indoors, 20.0, 85.0)
@@ -23,9 +28,16 @@ fn set_up_customer(name: Str) -> Customer {
     people: [owner.client, indoors, outdoors],
     staff: [registrar, caretaker.client],
     staff_only: [
-      "POST /houses", "/members/*", "/visit-list", "/houses/:id/rooms/*", "/houses/:id/outdoors/*",
+      "POST /houses",
+      "/members/*",
+      "/visit-list",
+      "POST /houses/:id/visits",
+      "/houses/:id/rooms/*",
+      "/houses/:id/outdoors/*",
     ],
-    refused: [(caretaker.client, "POST PUT DELETE /* except /join /login /logout")],
+    refused: [
+      (caretaker.client, "POST PUT DELETE /* except /join /login /logout /houses/:id/visits"),
+    ],
     leavers: [(spare, spare.new_request("POST", "/logout", ""))],
   }
 }

@@ -4,6 +4,7 @@ import server/saved_state { Tx }
 import server/store
 import ./access { Role }
 import ./house { House }
+import ./visit { Visit }
 
 pub data HouseIndexes { owner: store.Index<Text> }
 
@@ -14,6 +15,9 @@ pub HouseIndexes is store.Indexes<Text, Private<House>> {
 pub type State {
   // By id. A row's owner is the member who owns the house.
   pub houses: store.Table<Text, Private<House>, store.InMemory, HouseIndexes> = store.Table(),
+
+  // By house and id, with the house's owner.
+  pub visits: store.Table<(Text, Text), Private<Visit>> = store.Table(),
 }
 
 pub State is store.Tables
@@ -24,7 +28,7 @@ pub State is saved_state.Stored {
   keeps_members = true
 
   fn rules(before: State, after: State, edit tx: Tx) {
-    State { houses } = after  // A new table won't compile until it's listed here.
+    State { houses, visits } = after  // A new table won't compile until it's listed here.
 
     registered = tx.role >= Role.registrar.rank
       or houses.all_changes(before.houses, (_, was, now) => was?.owner == now?.owner)
@@ -49,5 +53,26 @@ pub State is saved_state.Stored {
 
     kept_within_budget = tx.keeps_rule("nothing is ordered beyond the day's budget", within_budget)
     proved require kept_within_budget
+
+    by_caretaker =
+      tx.role >= Role.caretaker.rank or visits.all_changes(before.visits, (_, _, _) => false)
+    tx.guard_rule("only a caretaker records a visit", by_caretaker)
+
+    stays_listed = houses.all_changes(before.houses, (id, was, now) => {
+      (some(old_row), some(new_row)) = (was, now) else return true
+      reader = private_rows.read_as(old_row.owner)
+      (some(old_house), some(house)) =
+        (old_row.read(reader), new_row.read(reader)) else return false
+      visits.count_under(id) > before.visits.count_under(id) or keeps_signs(old_house, house)
+    })
+
+    tx.guard_rule("only a visit clears a sign of a leak or of frozen pipes", stays_listed)
   }
+}
+
+fn keeps_signs(before: House, after: House) -> Bool {
+  before.rooms.all(was => {
+    not was.needs_inspection()
+      or after.rooms.all(room => room.id != was.id or room.needs_inspection())
+  })
 }

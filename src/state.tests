@@ -37,3 +37,27 @@ test "nothing is ordered beyond the day's budget" {
   house.budget = 5
   expect not is_allowed("ann", state => state.houses.put("h", Private("ann", house)))
 }
+
+const inspection = Visit {
+  caretaker_id: "ann",
+  at: Moment.epoch(),
+  note: "",
+  inspected_rooms: ["kitchen"],
+  cleaned_rooms: [],
+}
+
+test "only a caretaker records a visit" {
+  expect not is_allowed("ann", state => state.visits.put(("h", "v"), Private("ann", inspection)))
+}
+
+test "only a visit clears a sign of a leak or of frozen pipes" {
+  var house = samples.house_with([samples.kitchen]), before = State {}
+  _ = samples.indoors(edit house, 0, -1, 50)
+  before.houses.put("h", Private("ann", house))
+
+  var after = copy before, tx = saved_state.fake_tx("ann", Moment.epoch())
+  house.record_visit(inspection)
+  after.houses.put("h", Private("ann", house))
+  saved_state.run_rules(before, after, edit tx)
+  expect tx.broken_rule is not none
+}

@@ -1,15 +1,21 @@
 // The routes for caretakers' visits.
 import json { Json }
-import server/http { Request }
+import server/http { Created, Reply, Request, Response, SignedIn }
+import server/private_rows { Private }
 import server/verbs { Verbs }
 import ./access { Caretaker }
 import ./concerns
-import ./house_routes { PageSize }
+import ./house_routes { PageSize, WantedPage }
 import ./room { Condition }
 import ./state { database }
 import ./views { ConcernView }
+import ./visit { Note, Visit }
 
-pub fn add_routes(edit router: http.Router<Text>) { router.read("GET /visit-list", visit_list) }
+pub fn add_routes(edit router: http.Router<Text>) {
+  router.read("GET /visit-list", visit_list)
+  router.write("POST /houses/:id/visits", record_visit)
+  router.read("GET /houses/:id/visits", list_visits)
+}
 
 data WantedRanks is http.Query { skip: Size = 0, limit: PageSize = 50 }
 
@@ -30,7 +36,7 @@ fn visit_list(caretaker: Caretaker, request: Request, wanted: WantedRanks) -> Vi
     viewer = access.viewer_for(caretaker.caller)
     var ranked = List<(Int, Text)>()
     for row in state.houses.all() {
-      house = access.read_house(viewer, row.value()) else continue
+      house = access.read_row(viewer, row.value()) else continue
       priority = concerns.priority(house, now)
       if priority > 0 { ranked.push((priority, row.key())) }
     }
@@ -49,5 +55,58 @@ fn visit_list(caretaker: Caretaker, request: Request, wanted: WantedRanks) -> Vi
       })
 
     VisitList { houses, total: ranked.size }
+  })
+}
+
+data NewVisit is Json {
+  note: Note = "",
+  inspected_rooms: List<Text> = [],
+  cleaned_rooms: List<Text> = [],
+}
+
+data VisitView is Json {
+  id: Text,
+  caretaker_id: Text,
+  at: Moment,
+  note: Text,
+  inspected_rooms: List<Text>,
+  cleaned_rooms: List<Text>,
+}
+
+fn visit_view(id: Str, visit: Visit) -> VisitView {
+  Visit { caretaker_id, at, note, inspected_rooms, cleaned_rooms } = visit
+  VisitView { id, caretaker_id, at, note, inspected_rooms, cleaned_rooms }
+}
+
+fn record_visit(caretaker: Caretaker, request: Request, id: Str, new: NewVisit) -> Response {
+  database.write(request, caretaker.caller, (state, tx) => {
+    NewVisit { note, inspected_rooms, cleaned_rooms } = new
+    visit = Visit { caretaker_id: tx.user_id, at: tx.now, note, inspected_rooms, cleaned_rooms }
+    viewer = access.writer_for(tx)
+    access.change_house(edit state, viewer, id, :record_visit, house => house.record_visit(visit))
+
+    visit_id = tx.new_id()
+    state.visits.insert(
+      (id, visit_id),
+      Private(access.find_house(state, viewer, id).owner_id, visit),
+    )
+    Created(visit_view(visit_id, visit)).respond()
+  })
+}
+
+data Visits { visits: List<VisitView>, next: Text? }
+Visits is Json { writes_null = true }
+
+// The newest come first.
+fn list_visits(caller: SignedIn<Text>, request: Request, id: Str, wanted: WantedPage) -> Visits {
+  database.read(request, state => {
+    viewer = access.viewer_for(caller)
+    _ = access.find_house(state, viewer, id)
+    rows = state.visits.all().under(id).reversed()
+    page = rows.page(wanted.from, wanted.limit, ((_, visit_id), stored) => {
+      visit_view(visit_id, try access.read_row(viewer, stored))
+    })
+
+    Visits { visits: page.items, next: page.next }
   })
 }

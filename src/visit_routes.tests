@@ -1,3 +1,4 @@
+import tasks
 import server/scenarios { TestClient, move_clock }
 import ./scenes { Site, appoint_caretaker, send, set_up_site, with_server }
 
@@ -44,5 +45,62 @@ test "the longer a house is silent, the higher it is" {
     report_all(ann, 15.0)
     move_clock(2h)
     expect addresses(ann.registrar) == ["bo's house", "ann's house"]
+  })
+}
+
+fn inspection(site: Site) -> Text {
+  json.object()
+    .put("note", "pipes are sound")
+    .put("inspected_rooms", [site.view().text_at("rooms.0.id")])
+    .finish()
+}
+
+test "a freeze stays on the list until its room is inspected, and the owner sees the visits" {
+  with_server(() => {
+    site = set_up_site()
+    ken = appoint_caretaker(site.registrar, "ken")
+    report_all(site, -2.0)
+    report_all(site, 15.0)
+    visits = "{site.house}/visits"
+    expect site.owner.post(visits, inspection(site)).status() == 403
+    expect ken.client.post(visits, `{"inspected_rooms":["attic"]}`).status() == 400
+    expect ken.client.post(visits, `{"note":"snowed in"}`).status() == 201
+    expect addresses(ken.client) == ["ann's house"]
+
+    expect ken.client.post(visits, inspection(site)).status() == 201
+    expect addresses(ken.client) == []
+
+    history = site.owner.get(visits)
+    expect history.int_at("visits.size") == 2 and history.text_at("visits.0.caretaker_id") == ken.id
+    expect history.text_at("visits.0.note") == "pipes are sound"
+    expect scenes.sign_up("bo").client.get(visits).status() == 404
+  })
+}
+
+test "a visit doesn't take a silent house off the list" {
+  with_server(() => {
+    site = set_up_site()
+    expect site.registrar.post("{site.house}/visits", inspection(site)).status() == 201
+    expect addresses(site.registrar) == ["ann's house"]
+  })
+}
+
+test "a visit, a report and a new budget that arrive together are all kept" {
+  with_server(() => {
+    site = set_up_site()
+    report_all(site, -2.0)
+    body = inspection(site)
+    _ = simulate(
+      only: [],
+      () => tasks.all(
+        () => site.registrar.post("{site.house}/visits", body),
+        () => send(site.indoors, 15.0, 50.0),
+        () => site.owner.put("{site.house}/budget", `{"daily_budget_wh":77}`),
+      ),
+    )
+
+    view = site.view()
+    expect view.int_at("concerns.size") == 0 and view.int_at("daily_budget_wh") == 77
+    expect view.json_at("rooms.0.monitor.latest.temperature_c") == "15.0"
   })
 }
