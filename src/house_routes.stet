@@ -4,8 +4,9 @@ import json { Json }
 import server/api_keys
 import server/http { Created, Reply, Request, Response, SignedIn, Staff }
 import server/private_rows { Private }
+import server/saved_state { Tx }
 import server/verbs { Verbs }
-import ./access
+import ./access { Place }
 import ./views { HouseView }
 import ./energy { Budget }
 import ./house { House }
@@ -16,6 +17,7 @@ pub fn add_routes(edit router: http.Router<Text>) {
   router.write("POST /houses", register)
   router.read("GET /houses", list)
   router.read("GET /houses/:id", show)
+  router.write("DELETE /houses/:id", remove)
   router.write("PUT /houses/:id/budget", set_budget)
   router.write("POST /houses/:id/rooms", add_room)
   router.write("PUT /houses/:id/rooms/:room_id", refit_room)
@@ -66,6 +68,23 @@ fn show(caller: SignedIn<Text>, request: Request, id: Str) -> HouseView {
   })
 }
 
+// Once a house has residents, its readings would show when they're home, so everything goes.
+fn remove(registrar: Staff<Text>, request: Request, id: Str) -> Response {
+  database.write(request, registrar, (state, tx) => {
+    house = access.find_house(state, access.writer_for(tx), id).house
+    revoke_key(edit tx, Place { house_id: id, room_id: none })
+    for room in house.rooms {
+      revoke_key(edit tx, Place { house_id: id, room_id: room.id })
+    }
+
+    _ = state.visits.remove_range(:under(id))
+    state.houses.remove(id)
+    http.empty(204)
+  })
+}
+
+fn revoke_key(edit tx: Tx, place: Place) { api_keys.revoke_team_keys(edit tx, place.key_owner()) }
+
 data NewBudget is Json { daily_budget_wh: Budget }
 
 fn set_budget(caller: SignedIn<Text>, request: Request, id: Str, new: NewBudget) -> Response {
@@ -115,7 +134,7 @@ fn remove_room(registrar: Staff<Text>, request: Request, id: Str, room_id: Str) 
   database.write(request, registrar, (state, tx) => {
     viewer = access.writer_for(tx)
     access.change_house(edit state, viewer, id, :equip, house => house.remove_room(room_id))
-    api_keys.revoke_team_keys(edit tx, access.Place { house_id: id, room_id }.key_owner())
+    revoke_key(edit tx, Place { house_id: id, room_id })
     http.empty(204)
   })
 }

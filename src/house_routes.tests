@@ -79,3 +79,20 @@ test "a registrar adds, refits and removes a room" {
     expect ann.client.get(house).text_at("rooms.0.setup.name") == "hall"
   })
 }
+
+test "removing a house ends its monitors' keys and its visits, and no other's" {
+  with_server(() => {
+    (site, other) = (scenes.set_up_site("ann"), scenes.set_up_site("bo"))
+    for house in [site.house, other.house] { _ = site.registrar.post("{house}/visits", "\{}") }
+    expect site.owner.delete(site.house).status() == 403
+    expect site.registrar.delete(site.house).status() == 204
+
+    expect site.view().status() == 404 and stored_rows("visits").size == 1
+    for monitor in [site.indoors, site.outdoors] {
+      expect scenes.send(monitor, 20.0, 50.0).status() == 401
+    }
+
+    expect scenes.send(other.indoors, 20.0, 50.0).status() == 200
+    expect site.registrar.get("/visit-list").int_at("total") == 1
+  })
+}

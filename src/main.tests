@@ -29,6 +29,7 @@ fn set_up_customer(name: Str) -> Customer {
     staff: [registrar, caretaker.client],
     staff_only: [
       "POST /houses",
+      "DELETE /houses/:id",
       "/members/*",
       "/visit-list",
       "POST /houses/:id/visits",
