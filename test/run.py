@@ -5,6 +5,8 @@ import http.client
 import json
 import os
 import subprocess
+import time
+from concurrent.futures import ThreadPoolExecutor
 
 REGISTRAR = {"name": "registrar", "password": "a long test password"}
 
@@ -33,22 +35,63 @@ def call(token, method, path, body=None, status=200):
     return json.loads(text) if text else None
 
 
+def add_house(room_count, name):
+    """Returns the paths of a new house and its rooms."""
+    new_house = {"owner_id": owner["id"], "address": name, "daily_budget_wh": 1_000_000}
+    house = "/houses/" + call(registrar, "POST", "/houses", new_house, 201)["id"]
+    room = {"name": name, "fan_watts": 30, "dehumidifier_watts": 300, "pipe_heater_watts": 60}
+    ids = [call(registrar, "POST", f"{house}/rooms", room, 201)["id"] for _ in range(room_count)]
+    return house, [f"{house}/rooms/{id}" for id in ids]
+
+
+def add_monitor(place):
+    return call(registrar, "POST", f"{place}/key", {}, 201)["key"]
+
+
+def report(key, temperature, humidity):
+    return call(key, "POST", "/readings", {"temperature_c": temperature, "humidity_percent": humidity})
+
+
+def timed(what, work):
+    began = time.monotonic()
+    result = work()
+    print(f"{what}: {time.monotonic() - began:.2f} s")
+    return result
+
+
 server = start()
 try:
     registrar = call(None, "POST", "/login", REGISTRAR)["token"]
     owner = call(None, "POST", "/join", {"name": "ann", "password": "another long password"})
-    new_house = {"owner_id": owner["id"], "address": "家" * 200, "daily_budget_wh": 1_000_000}
-    house = "/houses/" + call(registrar, "POST", "/houses", new_house, 201)["id"]
 
-    room = {"name": "間" * 200, "fan_watts": 30, "dehumidifier_watts": 300, "pipe_heater_watts": 60}
-    rooms = [f"{house}/rooms/" + call(registrar, "POST", f"{house}/rooms", room, 201)["id"] for _ in range(100)]
-    call(registrar, "POST", f"{house}/rooms", room, 409)
+    # The largest house, whose monitors all report at once.
+    house, rooms = add_house(100, "𠮷" * 200)
+    call(registrar, "POST", f"{house}/rooms", {"name": "one too many"}, 409)
+    keys = [add_monitor(room) for room in rooms]
+    report(add_monitor(f"{house}/outdoors"), -50, 100)
+    with ThreadPoolExecutor(16) as pool:
+        orders = timed("100 reports", lambda: list(pool.map(lambda key: report(key, -50, 100), keys)))
+    assert all(each["pipe_heater"] for each in orders)
+    ids = [room.rsplit("/", 1)[1] for room in rooms]
+    visit = {"note": "𠮷" * 4000, "inspected_rooms": ids[1:], "cleaned_rooms": ids}
+    call(registrar, "POST", f"{house}/visits", visit, 201)
 
-    # The house is really on the disk.
+    # A large registry, whose other houses are all silent.
+    with ThreadPoolExecutor(16) as pool:
+        timed("1,000 houses", lambda: list(pool.map(lambda n: add_house(8, f"house {n}"), range(1000))))
+
+    # It's all really on the disk.
     server.kill()
     server.wait()
-    server = start()
-    assert call(owner["token"], "GET", house)["address"] == new_house["address"]
+    server = timed("restart", start)
+    listed = timed("visit list", lambda: call(registrar, "GET", "/visit-list?limit=200"))
+    assert listed["total"] == 1001 and len(listed["houses"]) == 200
+    assert [room["id"] for room in listed["houses"][0]["concerns"][0]["rooms"]] == ids[:1]
+    page = timed("houses", lambda: call(owner["token"], "GET", "/houses?limit=200"))
+    assert len(page["houses"][0]["rooms"]) == 100 and page["next"]
+    assert call(owner["token"], "GET", f"{house}/visits")["visits"][0]["note"] == visit["note"]
+    assert report(keys[0], 70, 0)["pipe_heater"]  # There's still a hard frost outside.
+    call(registrar, "DELETE", house, status=204)
 
     server.terminate()
     assert server.wait(30) == 0
