@@ -38,7 +38,10 @@ pub fn Concern.points_in(self, room: Room, outdoors: Monitor, now: Moment) -> In
 // A concern counts once, for its worst place, so that a large house doesn't outrank a worse one.
 pub fn Concern.points(self, house: House, now: Moment) -> Int {
   outside = if self is :silent { silence_points(house.outdoors, now) } else { 0 }
-  max(outside, house.rooms.map(room => @points_in(room, house.outdoors, now)).max() else 0)
+  worst = max(outside, house.rooms.map(room => @points_in(room, house.outdoors, now)).max() else 0)
+
+  // One monitor that died long ago mustn't hide the day that the rest do.
+  if self is :silent and house.is_wholly_silent(now) { worst + 100 } else { worst }
 }
 
 // A house is on the visit list if this is above 0.
@@ -51,7 +54,8 @@ pub fn priority(house: House, now: Moment) -> Int {
   Concern.all.sum(concern => concern.points(house, now))
 }
 
-// While nothing is heard from a house, its priority never falls, and it rises as it goes silent.
+// While nothing is heard from a house, its priority never falls, and it rises when the first
+// monitor goes silent and when the last does.
 pub proof fn silence_raises_priority(house: House, earlier: Moment, later: Moment) {
   require house.outdoors.last_heard() <= earlier <= later
   require every room in house.rooms { room.monitor.last_heard() <= earlier }
@@ -61,10 +65,20 @@ pub proof fn silence_raises_priority(house: House, earlier: Moment, later: Momen
     priority(house, later) > priority(house, earlier)
   }
 
+  claim if house.is_wholly_silent(later) and not house.is_wholly_silent(earlier) {
+    priority(house, later) > priority(house, earlier)
+  }
+
   prove every concern: Concern {
     concern.points(house, later) >= concern.points(house, earlier)
   } by {
     points_never_fall(concern, house, earlier, later)
+  }
+
+  prove if house.is_wholly_silent(later) and not house.is_wholly_silent(earlier) {
+    Concern.silent.points(house, later) > Concern.silent.points(house, earlier)
+  } by {
+    points_never_fall(:silent, house, earlier, later)
   }
 
   prove house.has_silent_monitor(earlier) or Concern.silent.points(house, earlier) == 0
@@ -76,6 +90,11 @@ proof fn points_never_fall(concern: Concern, house: House, earlier: Moment, late
   require every room in house.rooms { room.monitor.last_heard() <= earlier }
 
   claim concern.points(house, later) >= concern.points(house, earlier)
+  claim if concern is :silent
+      and house.is_wholly_silent(later)
+      and not house.is_wholly_silent(earlier) {
+    concern.points(house, later) > concern.points(house, earlier)
+  }
 
   prove every room in house.rooms {
     concern.points_in(room, house.outdoors, later)

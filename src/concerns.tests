@@ -75,7 +75,7 @@ test "silence counts for more each hour, for a week" {
   var house = house_with([kitchen])
   report_hourly(edit house, 20, 50, 0, 0)
   points = [1h, 61m, 2h, 24h, 168h, 9000h].map(time => priority(house, midnight + time))
-  expect points == [0, 104, 108, 196, 772, 772]
+  expect points == [0, 204, 208, 296, 872, 872]
 }
 
 test "a monitor that has never reported is silent, outdoors too" {
@@ -104,4 +104,10 @@ test "an inspection clears a leak and damp, and a cleaning clears mold, in just 
   })
 
   expect left == [[:mold], [:suspected_leak, :still_damp]]
+}
+
+test "a house with one long-dead monitor still rises when the rest go silent" {
+  var house = house_with([kitchen])
+  _ = indoors(edit house, 0, 20, 50, 1000h)
+  expect priority(house, midnight + 1000h) == 772 and priority(house, midnight + 1002h) == 872
 }

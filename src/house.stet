@@ -58,6 +58,10 @@ pub fn House.has_silent_monitor(self, now: Moment) -> Bool {
   @outdoors.is_silent(now) or @rooms.any(room => room.monitor.is_silent(now))
 }
 
+pub fn House.is_wholly_silent(self, now: Moment) -> Bool {
+  @outdoors.is_silent(now) and @rooms.all(room => room.monitor.is_silent(now))
+}
+
 pub fn House.condition(self, now: Moment) -> Condition {
   if @rooms.is_empty() or @has_silent_monitor(now) { return :unknown }
   if @rooms.all(room => room.condition(now) is :dry) { :dry } else { :damp }
