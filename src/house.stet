@@ -4,7 +4,7 @@ import server/store
 import ./air { Air }
 import ./energy { Budget, DayTime, Meter, in_japan, joules_per_wh }
 import ./frost_watch { FrostWatch }
-import ./monitor { Monitor }
+import ./monitor { Monitor, Reading }
 import ./orders { Measure, Orders }
 import ./room { Condition, Name, Outcome, Room, Setup }
 import ./visit { Visit }
@@ -87,6 +87,8 @@ pub proof fn heat_is_kept_as_the_day_goes_on(house: House, now: DayTime, later: 
 }
 
 pub fn House.report_outdoors(edit self, air: Air, now: Moment) -> Orders {
+  claim @outdoors.latest == Reading { air, at: now }
+  claim if air.temperature < 10 { @frost_watch.is_on(in_japan(now).day) }
   claim if (old self).keeps_heat_for(in_japan(now)) { @keeps_heat_for(in_japan(now)) }
 
   time = in_japan(now)
@@ -98,6 +100,8 @@ pub fn House.report_outdoors(edit self, air: Air, now: Moment) -> Orders {
 // Records a reading from the room at position `at`, and decides what should run there.
 pub fn House.report_room(edit self, at: Size, air: Air, now: Moment) -> Orders {
   require at < @rooms.size
+  claim @rooms[at].monitor.latest == Reading { air, at: now } and @outdoors == old @outdoors
+  claim if air.temperature < 10 { @frost_watch.is_on(in_japan(now).day) }
 
   // A fan only draws in air that was measured lately, and that's no moister than the room's.
   claim if result.fan {
