@@ -71,33 +71,12 @@ pub proof fn silence_raises_priority(house: House, earlier: Moment, later: Momen
 
   prove every concern: Concern {
     concern.points(house, later) >= concern.points(house, earlier)
-  } by {
-    points_never_fall(concern, house, earlier, later)
   }
 
   prove if house.is_wholly_silent(later) and not house.is_wholly_silent(earlier) {
     Concern.silent.points(house, later) > Concern.silent.points(house, earlier)
-  } by {
-    points_never_fall(:silent, house, earlier, later)
   }
 
   prove house.has_silent_monitor(earlier) or Concern.silent.points(house, earlier) == 0
   prove if house.has_silent_monitor(later) { Concern.silent.points(house, later) > 0 }
-}
-
-proof fn points_never_fall(concern: Concern, house: House, earlier: Moment, later: Moment) {
-  require house.outdoors.last_heard() <= earlier <= later
-  require every room in house.rooms { room.monitor.last_heard() <= earlier }
-
-  claim concern.points(house, later) >= concern.points(house, earlier)
-  claim if concern is :silent
-      and house.is_wholly_silent(later)
-      and not house.is_wholly_silent(earlier) {
-    concern.points(house, later) > concern.points(house, earlier)
-  }
-
-  prove every room in house.rooms {
-    concern.points_in(room, house.outdoors, later)
-      >= concern.points_in(room, house.outdoors, earlier)
-  }
 }
