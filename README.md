@@ -2,3 +2,120 @@
 
 An HTTP service that tells monitors in vacant houses when to ventilate or guard against frost, and
 sends caretakers where the automatic measures aren't working.
+
+## Running it
+
+    stet build
+    REGISTRAR_NAME=registry REGISTRAR_PASSWORD='snow on the thatch' tmp/main
+
+It listens on `HOST` and `PORT` (127.0.0.1:8080), and keeps its data in the folder `DATA` (data/).
+The two settings above add the first registrar. In another shell, set up a house and report from it:
+
+```sh
+field() { python3 -c "import json, sys; print(json.load(sys.stdin)['$1'])"; }
+post() { curl -s "127.0.0.1:8080$2" -H "Authorization: Bearer $1" -H 'Content-Type: application/json' -d "$3"; }
+
+registrar=$(curl -s 127.0.0.1:8080/login -d 'name=registry&password=snow on the thatch' | field token)
+owner=$(curl -s 127.0.0.1:8080/join -d 'name=hanako&password=persimmons in autumn' | field id)
+house=$(post $registrar /houses '{"owner_id":"'$owner'","address":"神山町1-2","daily_budget_wh":3000}' | field id)
+room=$(post $registrar /houses/$house/rooms '{"name":"台所","fan_watts":30,"pipe_heater_watts":60}' | field id)
+outdoors=$(post $registrar /houses/$house/outdoors/key '{}' | field key)
+kitchen=$(post $registrar /houses/$house/rooms/$room/key '{}' | field key)
+
+post $outdoors /readings '{"temperature_c":15,"humidity_percent":60}'
+post $kitchen /readings '{"temperature_c":20,"humidity_percent":85}'   # "fan":true
+post $kitchen /readings '{"temperature_c":-1,"humidity_percent":60}'   # "pipe_heater":true
+curl -s 127.0.0.1:8080/visit-list -H "Authorization: Bearer $registrar"  # "kind":"frozen_pipes"
+```
+
+## Routes
+
+Bodies are JSON, and callers send `Authorization: Bearer` with a token or a monitor's key. Everyone
+joins as an owner. A registrar may also do what a caretaker may.
+
+| Route | Who | Body or query |
+|-|-|-|
+| `POST /join`, `POST /login` | anyone | `name`, `password`. Returns `id` and `token` |
+| `POST /logout` | any member | |
+| `PUT /members/:id/role` | registrar | `role`: `owner`, `caretaker` or `registrar` |
+| `POST /houses` | registrar | `owner_id`, `address`, `daily_budget_wh` |
+| `DELETE /houses/:id` | registrar | |
+| `POST /houses/:id/rooms` | registrar | `name`, and optionally `fan_watts`, `dehumidifier_watts`, `pipe_heater_watts`, `has_pipes` (true) |
+| `PUT /houses/:id/rooms/:room_id` | registrar | The same, which replaces all of them |
+| `DELETE /houses/:id/rooms/:room_id` | registrar | |
+| `POST /houses/:id/rooms/:room_id/key`, `POST /houses/:id/outdoors/key` | registrar | `password`, unless they logged in during the last ten minutes. Returns a `key` that replaces the monitor's last |
+| `POST /readings` | monitor | `temperature_c` (-50 to 70), `humidity_percent` (0 to 100) |
+| `GET /houses`, `GET /houses/:id` | its owner, caretaker | A list takes `?limit=`, and `?from=` with the last page's `next` |
+| `PUT /houses/:id/budget` | its owner | `daily_budget_wh` (0 to 1,000,000) |
+| `GET /visit-list` | caretaker | `?limit=`, `?skip=` |
+| `POST /houses/:id/visits` | caretaker | Optionally `note`, and room ids in `inspected_rooms` and `cleaned_rooms` |
+| `GET /houses/:id/visits` | its owner, caretaker | `?limit=`, `?from=` |
+| `GET /healthz` | anyone | |
+
+## Monitors
+
+Each room has a monitor, which goes beside the pipes if there are any, and each house has one
+outdoors. A report is answered with orders:
+
+    {"fan":true,"dehumidifier":false,"pipe_heater":false,"run_for_seconds":360,"report_in_seconds":300}
+
+The monitor runs what's true and stops the rest. **It has to switch everything off after
+`run_for_seconds`,** counted from when it sent the report, unless it has had new orders. A failed
+report is safe to send again. A room gets the first of these that it has and that applies:
+
+| Appliance | When |
+|-|-|
+| Pipe heater | From 3 °C until the room is back at 5 °C, or while it's -4 °C or colder outside |
+| Fan | The room is damp, both it and the outdoors are at least 5 °C, and a reading from the last 15 minutes shows a tenth less moisture outside |
+| Dehumidifier | The room is damp and at least 5 °C |
+
+A room is damp from 70% until it's below 65%. Moisture is compared both as vapor pressure and as
+grams in a cubic meter.
+
+**The budget** is for a day, from midnight in Japan, and nothing is ordered beyond it. A reading
+below 10 °C starts a *frost watch* for that day and three more. Under one, drying only gets what
+would be left after running every pipe heater until midnight.
+
+**Mold risk** is a score from 0 to 100. A day at 70%, 80% or 90% adds 1, 3 or 6, or twice that at 20
+to 35 °C, and nothing below 5 °C. A day below 65% takes 1 off.
+
+## The visit list
+
+A house's priority is the sum of its concerns, each counted once, for its worst room.
+
+| Concern | Points | When | Until |
+|-|-|-|-|
+| `frozen_pipes` | 3000 | A room with pipes reached 0 °C | It's inspected |
+| `no_frost_protection` | 2000 | The budget refused a heater, or its monitor is silent and the room was near frost or it's freezing outside | It runs, or isn't needed |
+| `suspected_leak` | 1500 | 12 hours at 80% or more, with a fifth more moisture than outdoors | It's inspected |
+| `silent` | 100 to 872 | A monitor hasn't reported for an hour, or ever. It's 100, plus 4 an hour for a week, plus 100 if they're all silent | It reports |
+| `mold` | 4 × the score | The score is 50 or more | It's cleaned, or the score falls |
+| `still_damp` | 150 | Damp for 48 hours | It dries, or is inspected |
+
+A house's `condition` is `dry`, `damp`, or `unknown` if any monitor is silent.
+
+## What's proved, and what's only tested
+
+Proved:
+- A fan is only ordered if the latest outdoor reading is at most 15 minutes old, and no moister than
+  the room's. The formula for moisture is only tested, against a second one and published values.
+- Nothing is ordered unless the day's meter stays within the budget, and only a house's owner can
+  change that. That the meter covers what the appliances run, even when answers are lost, is only
+  tested.
+- A room at 3 °C or less gets its heater whenever the budget has room for the order.
+- Once drying has been ordered under a frost watch, the budget refuses no heater for the rest of
+  that day, so long as the budget and the rooms stay as they are.
+- A room is never shown as dry while its monitor is silent, nor a house while any of its are.
+- A house with a silent monitor has a priority above 0. While nothing is heard, that never falls,
+  and it rises when the first monitor goes silent and when the last does. The first three concerns
+  outrank all the others together. Sorting the list is only tested.
+- No reading clears a suspected leak or a freeze.
+- A member can read a house or a visit only as its owner, a caretaker or a registrar. This trusts
+  the server library's sign-in.
+
+Checked at every change: only a registrar adds or removes a house, only a caretaker or a registrar
+records a visit, and a room loses a suspected leak or a freeze only along with a visit to its house.
+
+Only tested: the rest of when appliances run, the rates of the mold score, noticing leaks, that a key
+reports only for its own place, and surviving crashes and simultaneous reports. No threshold has been
+tried on a real house.
