@@ -96,19 +96,20 @@ A house's `condition` is `dry`, `damp`, or `unknown` if any monitor is silent.
 
 ## What's proved, and what's only tested
 
-Proved:
+Proved, for a clock that isn't set back:
 - A fan is only ordered if the latest outdoor reading is at most 15 minutes old, and no moister than
   the room's. The formula for moisture is only tested, against a second one and published values.
 - Nothing is ordered unless the day's meter stays within the budget, and only a house's owner can
-  change that. That the meter covers what the appliances run, even when answers are lost, is only
-  tested.
+  change the budget. That the meter covers what the appliances run, even when answers are lost, is
+  only tested.
 - A room at 3 °C or less gets its heater whenever the budget has room for the order.
 - Once drying has been ordered under a frost watch, the budget refuses no heater for the rest of
   that day, so long as the budget and the rooms stay as they are.
-- A room is never shown as dry while its monitor is silent, nor a house while any of its are.
+- `GET /houses` and `GET /houses/:id` never show a house as dry while any of its monitors is silent,
+  nor a room while its own is.
 - A house with a silent monitor has a priority above 0. While nothing is heard, that never falls,
   and it rises when the first monitor goes silent and when the last does. The first three concerns
-  outrank all the others together. Sorting the list is only tested.
+  outrank all the others together. Sorting the list and filling in its entries are only tested.
 - No reading clears a suspected leak or a freeze.
 - A member can read a house or a visit only as its owner, a caretaker or a registrar. This trusts
   the server library's sign-in.
