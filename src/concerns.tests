@@ -54,6 +54,17 @@ test "a freeze is remembered after the thaw, if the room has pipes" {
   expect found(drained, 0h) == []
 }
 
+test "a freeze and a leak are both kept, whichever came first" {
+  var house = house_with([kitchen])
+  froze_first = each(true, false)
+  if froze_first { report_hourly(edit house, -1, 50, 0, 0) }
+  samples.soak(edit house, 0, 1h)
+  if not froze_first { report_hourly(edit house, -1, 50, 14, 14) }
+  report_hourly(edit house, 15, 50, 15, 40)
+  expect found(house, 40h) == [:frozen_pipes, :suspected_leak]
+  expect priority(house, midnight + 40h) == 4500
+}
+
 test "a heater that the budget refuses brings a visit" {
   var house = house_with([kitchen], budget: 0)
   report_hourly(edit house, 2, 50, 0, 0)

@@ -88,6 +88,7 @@ pub proof fn heat_is_kept_as_the_day_goes_on(house: House, now: DayTime, later: 
 
 pub fn House.report_outdoors(edit self, air: Air, now: Moment) -> Orders {
   claim @outdoors.latest == Reading { air, at: now }
+  claim @rooms == old @rooms and @budget == old @budget
   claim if air.temperature < 10 { @frost_watch.is_on(in_japan(now).day) }
   claim if (old self).keeps_heat_for(in_japan(now)) { @keeps_heat_for(in_japan(now)) }
 
@@ -130,10 +131,14 @@ pub fn House.report_room(edit self, at: Size, air: Air, now: Moment) -> Orders {
     @keeps_heat_for(in_japan(now)) and @rooms[at].outcome != :over_budget(:pipe_heater)
   }
 
-  // No reading clears a sign of a leak or of frozen pipes.
-  claim every i, room in old @rooms {
-    if room.needs_inspection() { @rooms[i].needs_inspection() }
-  }
+  // No reading clears a sign of frozen pipes or of a leak, even while the room has the other one.
+  spec was = old @rooms[at]
+  claim @rooms[at].has_frozen == (was.has_frozen or (was.setup.has_pipes and air.temperature <= 0))
+  claim if was.leak.is_suspected { @rooms[at].leak.is_suspected }
+
+  // A report changes no other room, and nothing that a person has set.
+  claim @rooms == (old @rooms).with_item_at(at, @rooms[at])
+  claim @rooms[at].id == was.id and @rooms[at].setup == was.setup and @budget == old @budget
 
   time = in_japan(now)
   @frost_watch.observe(air, time.day)

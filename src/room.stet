@@ -128,9 +128,6 @@ pub fn Room.mark_paid(edit self, measure: Measure, now: DayTime, end: Second) {
   }
 }
 
-// Whether there's been a sign of a leak or of frozen pipes since the room was last inspected.
-pub fn Room.needs_inspection(self) -> Bool { @has_frozen or @leak.is_suspected }
-
 // If the trouble goes on, new readings will show it again.
 pub fn Room.inspect(edit self) {
   @has_frozen = false

@@ -51,3 +51,11 @@ pub fn indoors(
 pub fn outdoors(edit house: House, temperature: Celsius, humidity: Percent, time: Duration = 0s) {
   expect running(house.report_outdoors(Air { temperature, humidity }, midnight + time)) is none
 }
+
+// Keeps a room wet in fair weather for 12 hours from `start`, so that a leak is suspected.
+pub fn soak(edit house: House, at: Size, start: Duration = 0s) {
+  for hour in 0..=12 {
+    outdoors(edit house, 15, 60, start + 1h * hour)
+    _ = indoors(edit house, at, 18, 92, start + 1h * hour)
+  }
+}

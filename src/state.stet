@@ -70,9 +70,13 @@ pub State is saved_state.Stored {
   }
 }
 
+// Each sign is kept by itself, so that one can't take the other's place.
 fn keeps_signs(before: House, after: House) -> Bool {
   before.rooms.all(was => {
-    not was.needs_inspection()
-      or after.rooms.all(room => room.id != was.id or room.needs_inspection())
+    if not was.has_frozen and not was.leak.is_suspected { return true }
+    after.rooms.all(room => {
+      room.id != was.id
+        or (room.has_frozen >= was.has_frozen and room.leak.is_suspected >= was.leak.is_suspected)
+    })
   })
 }

@@ -1,5 +1,6 @@
 // These tests break each rule in `State.rules` on purpose. The routes never do, so nothing else
 // would notice if a rule were weakened or removed.
+import ./room { Setup }
 import ./samples
 
 // Returns whether the rules let a member with no role make this edit, starting from a State in
@@ -50,14 +51,38 @@ test "only a caretaker records a visit" {
   expect not is_allowed("ann", state => state.visits.put(("h", "v"), Private("ann", inspection)))
 }
 
-test "only a visit clears a sign of a leak or of frozen pipes" {
-  var house = samples.house_with([samples.kitchen]), before = State {}
-  _ = samples.indoors(edit house, 0, -1, 50)
-  before.houses.put("h", Private("ann", house))
+type Sign = freeze | leak
 
-  var after = copy before, tx = saved_state.fake_tx("ann", Moment.epoch())
-  house.record_visit(inspection)
-  after.houses.put("h", Private("ann", house))
+// A house whose two rooms both have these signs.
+fn house_showing(signs: [Sign]) -> House {
+  var house = samples.house_with([samples.kitchen, Setup { name: "bath" }])
+  for at in 0..2 {
+    if signs.has(:freeze) { _ = samples.indoors(edit house, at, -1, 50) }
+    if signs.has(:leak) { samples.soak(edit house, at) }
+  }
+
+  house
+}
+
+// Returns whether the rules let a caretaker replace Ann's house `was` with `now`.
+fn may_replace(was: House, now: House) -> Bool {
+  var before = State {}
+  before.houses.put("h", Private("ann", was))
+  var after = copy before, tx = saved_state.fake_tx("ken", samples.midnight, Role.caretaker.rank)
+  after.houses.put("h", Private("ann", now))
   saved_state.run_rules(before, after, edit tx)
-  expect tx.broken_rule is not none
+  tx.broken_rule is none
+}
+
+test "only a visit clears a sign of a leak or of frozen pipes" {
+  was = house_showing([each(Sign.all)])
+  var now = copy was
+  now.record_visit(inspection)
+  expect not may_replace(was, now)
+}
+
+test "one sign can join the other, but not take its place" {
+  (frozen, leaking) = (house_showing([:freeze]), house_showing([:leak]))
+  expect not may_replace(frozen, leaking) and not may_replace(leaking, frozen)
+  expect may_replace(each(frozen, leaking), house_showing(Sign.all))
 }
