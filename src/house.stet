@@ -41,10 +41,19 @@ pub fn House.add_room(edit self, id: Str, setup: Setup, now: Moment) {
 
 pub fn House.refit_room(edit self, id: Str, setup: Setup) { @rooms[@find_room(id)].refit(setup) }
 
-pub fn House.remove_room(edit self, id: Str) { _ = @rooms.remove(@find_room(id)) }
+pub fn House.remove_room(edit self, id: Str) {
+  _ = @find_room(id)
+  @rooms.retain(room => room.id != id)
+}
 
 // Fails with 400 if the visit names a room that isn't in this house.
 pub fn House.record_visit(edit self, visit: Visit) {
+  // A visit clears the signs of just the rooms that it inspected, and it ends no silence.
+  claim @rooms.size == old @rooms.size and @outdoors == old @outdoors
+  claim if succeeds {
+    every i, was in old @rooms { is_after_visit(@rooms[i], was, visit) }
+  }
+
   is_here =
     (visit.inspected_rooms + visit.cleaned_rooms).all(id => @rooms.any(room => room.id == id))
   error.check(is_here, "A room isn't in this house.", code: "unknown_room")
@@ -52,6 +61,14 @@ pub fn House.record_visit(edit self, visit: Visit) {
     if visit.inspected_rooms.has(room.id) { room.inspect() }
     if visit.cleaned_rooms.has(room.id) { room.clean() }
   }
+}
+
+spec fn is_after_visit(room: Room, was: Room, visit: Visit) -> Bool {
+  is_left = not visit.inspected_rooms.has(was.id)
+  room.id == was.id
+    and room.monitor == was.monitor
+    and room.has_frozen == (was.has_frozen and is_left)
+    and room.leak.is_suspected == (was.leak.is_suspected and is_left)
 }
 
 pub fn House.has_silent_monitor(self, now: Moment) -> Bool {

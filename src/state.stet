@@ -4,6 +4,7 @@ import server/saved_state { Tx }
 import server/store
 import ./access { Role }
 import ./house { House }
+import ./room { Room }
 import ./visit { Visit }
 
 pub data HouseIndexes { owner: store.Index<Text> }
@@ -63,20 +64,32 @@ pub State is saved_state.Stored {
       reader = private_rows.read_as(old_row.owner)
       (some(old_house), some(house)) =
         (old_row.read(reader), new_row.read(reader)) else return false
-      visits.count_under(id) > before.visits.count_under(id) or keeps_signs(old_house, house)
+      old_house.rooms.all(room => {
+        keeps_signs(room, house) or adds_inspection(before, after, id, room.id)
+      })
     })
 
-    tx.guard_rule("only a visit clears a sign of a leak or of frozen pipes", stays_listed)
+    kept_listed = tx.keeps_rule("only a room's inspection clears its leak or freeze", stays_listed)
+    proved require kept_listed
   }
 }
 
-// Each sign is kept by itself, so that one can't take the other's place.
-fn keeps_signs(before: House, after: House) -> Bool {
-  before.rooms.all(was => {
-    if not was.has_frozen and not was.leak.is_suspected { return true }
-    after.rooms.all(room => {
-      room.id != was.id
-        or (room.has_frozen >= was.has_frozen and room.leak.is_suspected >= was.leak.is_suspected)
-    })
+// Whether a room still has its signs in `house`, or has been removed. Each sign is kept by itself,
+// so that one can't take the other's place.
+fn keeps_signs(was: Room, house: House) -> Bool {
+  if not was.has_frozen and not was.leak.is_suspected { return true }
+  house.rooms.all(room => room.id != was.id) or house.rooms.any(room => {
+    room.id == was.id
+      and (room.has_frozen or not was.has_frozen)
+      and (room.leak.is_suspected or not was.leak.is_suspected)
+  })
+}
+
+// Whether this change adds a visit to the house that inspected the room.
+fn adds_inspection(before: State, after: State, house_id: Str, room_id: Text) -> Bool {
+  not after.visits.all_changes(before.visits, ((visited_id, _), was, now) => {
+    (none, some(added)) = (was, now) else return true
+    visit = added.read(private_rows.read_as(added.owner)) else return true
+    not (visited_id == house_id and visit.inspected_rooms.has(room_id))
   })
 }

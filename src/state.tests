@@ -64,21 +64,31 @@ fn house_showing(signs: [Sign]) -> House {
   house
 }
 
-// Returns whether the rules let a caretaker replace Ann's house `was` with `now`.
-fn may_replace(was: House, now: House) -> Bool {
+// Returns whether the rules let a caretaker replace Ann's house `was` with `now`, while saving
+// these visits. The house "h" starts with the visit "old", which inspected its kitchen.
+fn may_replace(was: House, now: House, visits: [((Text, Text), Visit)] = []) -> Bool {
   var before = State {}
   before.houses.put("h", Private("ann", was))
+  before.houses.put("next door", Private("ann", was))
+  before.visits.put(("h", "old"), Private("ann", inspection))
   var after = copy before, tx = saved_state.fake_tx("ken", samples.midnight, Role.caretaker.rank)
   after.houses.put("h", Private("ann", now))
+  for (key, visit) in visits { after.visits.put(key, Private("ann", visit)) }
   saved_state.run_rules(before, after, edit tx)
   tx.broken_rule is none
 }
 
-test "only a visit clears a sign of a leak or of frozen pipes" {
+test "only a room's inspection clears its leak or freeze" {
   was = house_showing([each(Sign.all)])
   var now = copy was
   now.record_visit(inspection)
+  expect may_replace(was, now, [(("h", "new"), inspection)])
+
   expect not may_replace(was, now)
+  expect not may_replace(was, now, [(("next door", "new"), inspection)])
+  expect not may_replace(was, now, [(("h", "old"), Visit { ..inspection, note: "edited" })])
+  only_cleaned = Visit { ..inspection, inspected_rooms: ["bath"], cleaned_rooms: ["kitchen"] }
+  expect not may_replace(was, now, [(("h", "new"), only_cleaned)])
 }
 
 test "one sign can join the other, but not take its place" {
