@@ -46,12 +46,22 @@ pub fn read_row<T: Copy + Owned>(viewer: Viewer, stored: Private<T>) -> T? {
   stored.read(private_rows.read_as(owner))
 }
 
+// The house with this id, unless there's none or the viewer may not see it.
+pub spec fn visible_house(state: State, viewer: Viewer, id: Text) -> House? {
+  read_row(viewer, try state.houses.row(id))
+}
+
 pub data Found { owner_id: Text, house: House }
 
 // Someone else's house gets 404, as if it didn't exist.
 pub fn find_house(state: State, viewer: Viewer, id: Str) -> Found {
   stored = error.found(state.houses.get(id))
   Found { owner_id: stored.owner, house: error.found(read_row(viewer, stored)) }
+}
+
+// A route's caller is checked too, but a proof of the store's rules can't see that.
+pub fn Viewer.check_is_registrar(self) {
+  if @rank < Role.registrar.rank { fail error.forbidden(code: "not_allowed") }
 }
 
 pub type Action = set_budget | equip | record_visit

@@ -71,7 +71,14 @@ spec fn is_after_visit(room: Room, was: Room, visit: Visit) -> Bool {
     and room.leak.is_suspected == (was.leak.is_suspected and is_left)
 }
 
+pub spec fn House.has_heard_every_monitor(self, now: Moment) -> Bool {
+  @outdoors.reported_within(1h, now)
+    and every room in @rooms { room.monitor.reported_within(1h, now) }
+}
+
 pub fn House.has_silent_monitor(self, now: Moment) -> Bool {
+  claim result == not @has_heard_every_monitor(now)
+
   @outdoors.is_silent(now) or @rooms.any(room => room.monitor.is_silent(now))
 }
 

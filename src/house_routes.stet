@@ -29,6 +29,7 @@ data Added is Json { id: Text }
 
 fn register(registrar: Staff<Text>, request: Request, new: NewHouse) -> Response {
   database.write(request, registrar, (state, tx) => {
+    access.writer_for(tx).check_is_registrar()
     owner = error.check_field("owner_id", tx.members.get(new.owner_id), "isn't a member's id")
     id = tx.new_id()
     state.houses.insert(id, Private(owner.id, House(new.address, new.daily_budget_wh, tx.now)))
@@ -71,7 +72,9 @@ fn show(caller: SignedIn<Text>, request: Request, id: Str) -> HouseView {
 // Once a house has residents, its readings would show when they're home, so everything goes.
 fn remove(registrar: Staff<Text>, request: Request, id: Str) -> Response {
   database.write(request, registrar, (state, tx) => {
-    house = access.find_house(state, access.writer_for(tx), id).house
+    viewer = access.writer_for(tx)
+    viewer.check_is_registrar()
+    house = access.find_house(state, viewer, id).house
     revoke_key(edit tx, Place { house_id: id, room_id: none })
     for room in house.rooms {
       revoke_key(edit tx, Place { house_id: id, room_id: room.id })

@@ -33,7 +33,16 @@ pub State is saved_state.Stored {
 
     registered = tx.role >= Role.registrar.rank
       or houses.all_changes(before.houses, (_, was, now) => was?.owner == now?.owner)
-    tx.guard_rule("only a registrar adds, removes or hands over a house", registered)
+    kept_registered =
+      tx.keeps_rule("only a registrar adds, removes or hands over a house", registered)
+    proved require kept_registered
+
+    // Removing a room is the one way to lose its warnings without an inspection.
+    equipped = tx.role >= Role.registrar.rank
+      or all_edited_houses(before, after, (_, was, now) => has_same_rooms(was, now))
+
+    kept_equipped = tx.keeps_rule("only a registrar adds, refits or removes a room", equipped)
+    proved require kept_equipped
 
     by_owner = houses.all_changes(before.houses, (_, was, now) => {
       (some(old_row), some(new_row)) = (was, now) else return true
@@ -57,20 +66,35 @@ pub State is saved_state.Stored {
 
     by_caretaker =
       tx.role >= Role.caretaker.rank or visits.all_changes(before.visits, (_, _, _) => false)
-    tx.guard_rule("only a caretaker records a visit", by_caretaker)
+    kept_by_caretaker = tx.keeps_rule("only a caretaker records a visit", by_caretaker)
+    proved require kept_by_caretaker
 
-    stays_listed = houses.all_changes(before.houses, (id, was, now) => {
-      (some(old_row), some(new_row)) = (was, now) else return true
-      reader = private_rows.read_as(old_row.owner)
-      (some(old_house), some(house)) =
-        (old_row.read(reader), new_row.read(reader)) else return false
-      old_house.rooms.all(room => {
-        keeps_signs(room, house) or adds_inspection(before, after, id, room.id)
-      })
+    stays_listed = all_edited_houses(before, after, (id, was, now) => {
+      was.rooms.all(room => keeps_signs(room, now) or adds_inspection(before, after, id, room.id))
     })
 
     kept_listed = tx.keeps_rule("only a room's inspection clears its leak or freeze", stays_listed)
     proved require kept_listed
+  }
+}
+
+// Whether `rule` holds of each house that this change edits, given its id and how it was and is.
+inline fn all_edited_houses(
+  before: State,
+  after: State,
+  rule: fn(Text, House, House) -> Bool,
+) -> Bool {
+  after.houses.all_changes(before.houses, (id, was, now) => {
+    (some(old_row), some(new_row)) = (was, now) else return true
+    old_house = old_row.read(private_rows.read_as(old_row.owner)) else return false
+    house = new_row.read(private_rows.read_as(new_row.owner)) else return false
+    rule(id, old_house, house)
+  })
+}
+
+fn has_same_rooms(was: House, now: House) -> Bool {
+  was.rooms.size == now.rooms.size and every i, room in was.rooms {
+    now.rooms[i].id == room.id and now.rooms[i].setup == room.setup
   }
 }
 

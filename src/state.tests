@@ -1,5 +1,6 @@
 // These tests break each rule in `State.rules` on purpose. The routes never do, so nothing else
 // would notice if a rule were weakened or removed.
+import ./energy { Budget }
 import ./room { Setup }
 import ./samples
 
@@ -14,7 +15,7 @@ fn is_allowed(user_id: Str, make_edit: fn(edit State)) -> Bool {
   tx.broken_rule is none
 }
 
-fn farmhouse() -> House { House("1 Kamiyama", 1000, Moment.epoch()) }
+fn farmhouse(budget: Budget = 1000) -> House { samples.house_with([samples.kitchen], budget) }
 
 test "only a registrar adds, removes or hands over a house" {
   expect is_allowed("ann", state => state.houses.put("h", Private("ann", farmhouse())))
@@ -24,14 +25,13 @@ test "only a registrar adds, removes or hands over a house" {
 }
 
 test "only its owner changes a house's budget" {
-  thrifty = Private("ann", House("1 Kamiyama", 0, Moment.epoch()))
+  thrifty = Private("ann", farmhouse(budget: 0))
   expect is_allowed("ann", state => state.houses.put("h", thrifty))
   expect not is_allowed("bo", state => state.houses.put("h", thrifty))
 }
 
 test "nothing is ordered beyond the day's budget" {
   var house = farmhouse()
-  house.add_room("kitchen", samples.kitchen, samples.midnight)
   _ = samples.indoors(edit house, 0, 0, 50)  // This orders 6 Wh of heat.
   house.budget = 6
   expect is_allowed("ann", state => state.houses.put("h", Private("ann", house)))
@@ -95,4 +95,13 @@ test "one sign can join the other, but not take its place" {
   (frozen, leaking) = (house_showing([:freeze]), house_showing([:leak]))
   expect not may_replace(frozen, leaking) and not may_replace(leaking, frozen)
   expect may_replace(each(frozen, leaking), house_showing(Sign.all))
+}
+
+test "only a registrar adds, refits or removes a room" {
+  was = house_showing([:freeze])
+  var added = copy was, refitted = copy was, removed = copy was
+  added.add_room("parlor", samples.parlor, samples.midnight)
+  refitted.refit_room("kitchen", samples.parlor)
+  removed.remove_room("kitchen")
+  expect not may_replace(was, each(added, refitted, removed))
 }

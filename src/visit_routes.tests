@@ -48,6 +48,35 @@ test "the longer a house is silent, the higher it is" {
   })
 }
 
+test "an entry is dry only while every monitor is reporting" {
+  with_server(() => {
+    site = set_up_site()
+    report_all(site, -2.0)  // The freeze keeps it on the list.
+    report_all(site, 15.0)
+    expect site.registrar.get("/visit-list").text_at("houses.0.condition") == "dry"
+
+    for still_reporting in [site.indoors, site.outdoors] {
+      move_clock(61m)
+      _ = send(still_reporting, 15.0, 50.0)
+      list = site.registrar.get("/visit-list")
+      expect list.text_at("houses.0.condition") == "unknown"
+      expect list.text_at("houses.0.concerns.1.kind") == "silent"
+      expect list.int_at("houses.0.priority") == 3104
+    }
+
+    _ = send(site.indoors, 15.0, 75.0)
+    expect site.registrar.get("/visit-list").text_at("houses.0.condition") == "damp"
+  })
+}
+
+test "houses that tie are listed in the order that they were registered" {
+  with_server(() => {
+    registrar = scenes.log_in("registrar")
+    for name in ["cy", "ann", "bo"] { _ = scenes.add_house(registrar, scenes.sign_up(name)) }
+    expect addresses(registrar) == ["cy's house", "ann's house", "bo's house"]
+  })
+}
+
 fn inspection(site: Site) -> Text {
   json.object()
     .put("note", "pipes are sound")
