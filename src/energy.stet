@@ -17,7 +17,7 @@ pub type Second = Int where 0 <= it <= day_seconds
 pub data DayTime { day: Day = 0, second: Second = 0 }
 
 pub fn in_japan(now: Moment) -> DayTime {
-  claim result.second < day_seconds
+  claim result.second < 86_400 and result.day * 86_400 + result.second == now.seconds() + 9 * 3600
 
   seconds = now.seconds() + 9 * 3600
   DayTime { day: seconds.floor_div(day_seconds), second: seconds.floor_mod(day_seconds) }

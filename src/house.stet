@@ -112,7 +112,8 @@ pub proof fn heat_is_kept_as_the_day_goes_on(house: House, now: DayTime, later: 
 
 pub fn House.report_outdoors(edit self, air: Air, now: Moment) -> Orders {
   claim @outdoors.latest == Reading { air, at: now }
-  claim @rooms == old @rooms and @budget == old @budget
+  claim @rooms == old @rooms and @budget == old @budget and @meter == old @meter
+  claim not (result.fan or result.dehumidifier or result.pipe_heater)
   claim if air.temperature < 10 { @frost_watch.is_on(in_japan(now).day) }
   claim if (old self).keeps_heat_for(in_japan(now)) { @keeps_heat_for(in_japan(now)) }
 
@@ -125,6 +126,8 @@ pub fn House.report_outdoors(edit self, air: Air, now: Moment) -> Orders {
 // Records a reading from the room at position `at`, and decides what should run there.
 pub fn House.report_room(edit self, at: Size, air: Air, now: Moment) -> Orders {
   require at < @rooms.size
+  spec was = old @rooms[at]
+  spec start = in_japan(now)
   claim @rooms[at].monitor.latest == Reading { air, at: now } and @outdoors == old @outdoors
   claim if air.temperature < 10 { @frost_watch.is_on(in_japan(now).day) }
 
@@ -138,6 +141,24 @@ pub fn House.report_room(edit self, at: Size, air: Air, now: Moment) -> Orders {
   // Nothing runs unless the day's meter, with this order on it, is within the budget.
   claim if result.fan or result.dehumidifier or result.pipe_heater {
     @meter.day == in_japan(now).day and @meter.joules <= @budget * 3600
+  }
+
+  // Orders are for appliances that the room has, and last six minutes or until midnight.
+  claim result.run_for_seconds == min(360, 86_400 - start.second)
+  claim every measure: Measure {
+    if result.runs(measure) { was.setup.watts(measure) is not none }
+  }
+
+  // The meter rises by the watts and seconds that the monitor is told to run, less any of those
+  // seconds that an earlier order paid for. Just those seconds then count as paid for.
+  claim @meter.used_on(start.day)
+    == old @meter.used_on(start.day) + Measure.all.sum(measure => {
+      if result.runs(measure) { was.joules_for(measure, start, result.run_for_seconds) } else { 0 }
+    })
+
+  claim every measure: Measure {
+    ordered = if result.runs(measure) { result.run_for_seconds } else { 0 }
+    @rooms[at].prepaid_seconds(measure, start) == max(was.prepaid_seconds(measure, start), ordered)
   }
 
   // Pipes at 3 °C or less are heated whenever six minutes of that fit in the budget.
@@ -156,7 +177,6 @@ pub fn House.report_room(edit self, at: Size, air: Air, now: Moment) -> Orders {
   }
 
   // No reading clears a sign of frozen pipes or of a leak, even while the room has the other one.
-  spec was = old @rooms[at]
   claim @rooms[at].has_frozen == (was.has_frozen or (was.setup.has_pipes and air.temperature <= 0))
   claim if was.leak.is_suspected { @rooms[at].leak.is_suspected }
 

@@ -33,3 +33,11 @@ pub fn Orders.new(measure: Measure?, now: DayTime) -> Orders {
     report_in_seconds: min(report_seconds, run_for_seconds),
   }
 }
+
+pub spec fn Orders.runs(self, measure: Measure) -> Bool {
+  match measure {
+    :fan => @fan
+    :dehumidifier => @dehumidifier
+    :pipe_heater => @pipe_heater
+  }
+}

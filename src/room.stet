@@ -110,9 +110,28 @@ pub fn Room.wanted_measure(self, air: Air, outdoors: Air?) -> Measure? {
   if @setup.dehumidifier_watts is not none { :dehumidifier } else { none }
 }
 
+// How many of the seconds from `now` on have been paid for, by earlier orders for this appliance.
+pub spec fn Room.prepaid_seconds(self, measure: Measure, now: DayTime) -> Int {
+  until = @paid_until.of(measure)
+  if until.day == now.day { max(until.second - now.second, 0) } else { 0 }
+}
+
+// What claims mean by the cost of running an appliance for some seconds from `now`: its watts, for
+// each second that hasn't been paid for.
+pub spec fn Room.joules_for(self, measure: Measure, now: DayTime, seconds: Int) -> Int {
+  watts = match measure {
+    :fan => @setup.fan_watts
+    :dehumidifier => @setup.dehumidifier_watts
+    :pipe_heater => @setup.pipe_heater_watts
+  }
+
+  (watts else 0) * max(seconds - @prepaid_seconds(measure, now), 0)
+}
+
 // The joules that it would add to the meter to run an appliance until `end`, if the room has one.
 pub fn Room.cost(self, measure: Measure, now: DayTime, end: Second) -> Int {
   claim 0 <= result <= 10_000 * energy.day_seconds
+  claim result == @joules_for(measure, now, end - now.second)
 
   watts = @setup.watts(measure) else return 0
   watts * energy.unpaid_seconds(@paid_until.of(measure), now, end)

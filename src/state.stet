@@ -3,6 +3,7 @@ import server/private_rows { Private }
 import server/saved_state { Tx }
 import server/store
 import ./access { Role }
+import ./energy
 import ./house { House }
 import ./room { Room }
 import ./visit { Visit }
@@ -63,6 +64,17 @@ pub State is saved_state.Stored {
 
     kept_within_budget = tx.keeps_rule("nothing is ordered beyond the day's budget", within_budget)
     proved require kept_within_budget
+
+    // Otherwise, a route that reset the meter would let one budget be spent twice.
+    today = energy.in_japan(tx.now).day
+    only_rises = all_edited_houses(before, after, (_, was, now) => {
+      is_new_day = was.meter.day != today
+      now.meter == was.meter
+        or (now.meter.day == today and (is_new_day or now.meter.joules > was.meter.joules))
+    })
+
+    kept_rising = tx.keeps_rule("the meter never falls within a day", only_rises)
+    proved require kept_rising
 
     by_caretaker =
       tx.role >= Role.caretaker.rank or visits.all_changes(before.visits, (_, _, _) => false)

@@ -9,7 +9,7 @@ import ./samples
 fn is_allowed(user_id: Str, make_edit: fn(edit State)) -> Bool {
   var before = State {}
   before.houses.put("h", Private("ann", farmhouse()))
-  var after = copy before, tx = saved_state.fake_tx(user_id, Moment.epoch())
+  var after = copy before, tx = saved_state.fake_tx(user_id, samples.midnight)
   make_edit(edit after)
   saved_state.run_rules(before, after, edit tx)
   tx.broken_rule is none
@@ -104,4 +104,18 @@ test "only a registrar adds, refits or removes a room" {
   refitted.refit_room("kitchen", samples.parlor)
   removed.remove_room("kitchen")
   expect not may_replace(was, each(added, refitted, removed))
+}
+
+// A house whose heater was ordered at these times. The rules are run at time 0.
+fn heated_at(times: [Duration]) -> House {
+  var house = farmhouse()
+  for time in times { _ = samples.indoors(edit house, 0, 2, 50, time) }
+  house
+}
+
+test "the meter never falls within a day" {
+  (once, twice, yesterday) = (heated_at([0h]), heated_at([0h, 1h]), heated_at([-2h, -1h]))
+  expect may_replace(once, twice) and may_replace(yesterday, once)
+  expect not may_replace(twice, once)
+  expect not may_replace(once, each(farmhouse(), yesterday, heated_at([24h])))
 }
