@@ -15,8 +15,16 @@ pub fn FrostWatch.new(today: Day) -> FrostWatch {
 // It goes by whole days, so that it never ends partway through one budget.
 pub fn FrostWatch.is_on(self, today: Day) -> Bool { today <= @last_risk + 3 }
 
+// A chilly reading turns the watch on for that day and the next three, and no reading turns it off
+// for any of them.
+pub spec fn FrostWatch.follows(self, was: FrostWatch, air: Air, today: Day) -> Bool {
+  every day: Day {
+    if today <= day <= today + 3 and (air.temperature < 10 or was.is_on(day)) { @is_on(day) }
+  }
+}
+
 pub fn FrostWatch.observe(edit self, air: Air, today: Day) {
-  claim if air.temperature < 10 or (old self).is_on(today) { @is_on(today) }
+  claim @follows(old self, air, today)
 
   if air.temperature < 10 or today > @last_report + 1 { @last_risk = today }
   @last_report = today

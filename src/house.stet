@@ -49,9 +49,13 @@ pub fn House.remove_room(edit self, id: Str) {
 // Fails with 400 if the visit names a room that isn't in this house.
 pub fn House.record_visit(edit self, visit: Visit) {
   // A visit clears the signs of just the rooms that it inspected, and it ends no silence.
-  claim @rooms.size == old @rooms.size and @outdoors == old @outdoors
+  claim @rooms.size == old @rooms.size and self == House { ..old self, rooms: @rooms }
   claim if succeeds {
     every i, was in old @rooms { is_after_visit(@rooms[i], was, visit) }
+  }
+
+  claim every now: DayTime {
+    if (old self).keeps_heat_for(now) { @keeps_heat_for(now) }
   }
 
   is_here =
@@ -114,7 +118,7 @@ pub fn House.report_outdoors(edit self, air: Air, now: Moment) -> Orders {
   claim @outdoors.latest == Reading { air, at: now }
   claim @rooms == old @rooms and @budget == old @budget and @meter == old @meter
   claim not (result.fan or result.dehumidifier or result.pipe_heater)
-  claim if air.temperature < 10 { @frost_watch.is_on(in_japan(now).day) }
+  claim @frost_watch.follows(old @frost_watch, air, in_japan(now).day)
   claim if (old self).keeps_heat_for(in_japan(now)) { @keeps_heat_for(in_japan(now)) }
 
   time = in_japan(now)
@@ -123,13 +127,26 @@ pub fn House.report_outdoors(edit self, air: Air, now: Moment) -> Orders {
   Orders(none, time)
 }
 
+// From a reading of 3 °C or less, until one of 5 °C or more.
+spec fn is_near_frost_after(room: Room, air: Air) -> Bool {
+  air.temperature <= 3 or (room.is_near_frost and air.temperature < 5)
+}
+
+// Whether a room that now reports `air` has a heater, and a reason to run it.
+spec fn pipes_need_heat(room: Room, air: Air, outdoors: Monitor, now: Moment) -> Bool {
+  is_hard_frost = outdoors.latest is some(outside)
+    and 0s <= now - outside.at <= 15m
+    and outside.air.temperature <= -4
+  room.setup.pipe_heater_watts is not none and (is_near_frost_after(room, air) or is_hard_frost)
+}
+
 // Records a reading from the room at position `at`, and decides what should run there.
 pub fn House.report_room(edit self, at: Size, air: Air, now: Moment) -> Orders {
   require at < @rooms.size
   spec was = old @rooms[at]
   spec start = in_japan(now)
   claim @rooms[at].monitor.latest == Reading { air, at: now } and @outdoors == old @outdoors
-  claim if air.temperature < 10 { @frost_watch.is_on(in_japan(now).day) }
+  claim @frost_watch.follows(old @frost_watch, air, start.day)
 
   // A fan only draws in air that was measured lately, and that's no moister than the room's.
   claim if result.fan {
@@ -140,7 +157,7 @@ pub fn House.report_room(edit self, at: Size, air: Air, now: Moment) -> Orders {
 
   // Nothing runs unless the day's meter, with this order on it, is within the budget.
   claim if result.fan or result.dehumidifier or result.pipe_heater {
-    @meter.day == in_japan(now).day and @meter.joules <= @budget * 3600
+    @meter.day == start.day and @meter.joules <= @budget * 3600
   }
 
   // Orders are for appliances that the room has, and last six minutes or until midnight.
@@ -161,19 +178,25 @@ pub fn House.report_room(edit self, at: Size, air: Air, now: Moment) -> Orders {
     @rooms[at].prepaid_seconds(measure, start) == max(was.prepaid_seconds(measure, start), ordered)
   }
 
-  // Pipes at 3 °C or less are heated whenever six minutes of that fit in the budget.
-  claim if air.temperature <= 3 and @rooms[at].setup.pipe_heater_watts is some(watts) {
-    result.pipe_heater or @meter.used_on(in_japan(now).day) + watts * 360 > @budget * 3600
-  }
+  // The heater runs just when the pipes need it and its order fits in the budget. A refusal is
+  // recorded for the visit list, and the room isn't dried instead.
+  spec needs_heat = pipes_need_heat(was, air, old @outdoors, now)
+  spec heat_joules = was.joules_for(:pipe_heater, start, min(360, 86_400 - start.second))
+  claim result.pipe_heater
+    == (needs_heat and old @meter.used_on(start.day) + heat_joules <= @budget * 3600)
+  claim (@rooms[at].outcome == :over_budget(:pipe_heater))
+    == (needs_heat and not result.pipe_heater)
+  claim if needs_heat { not result.fan and not result.dehumidifier }
+  claim @rooms[at].is_near_frost == is_near_frost_after(was, air)
 
   // Under a frost watch, drying is only ordered if it leaves enough for the heaters. No later
   // report takes that away, and while it's there, no heater is refused.
-  claim if (result.fan or result.dehumidifier) and @frost_watch.is_on(in_japan(now).day) {
-    @keeps_heat_for(in_japan(now))
+  claim if (result.fan or result.dehumidifier) and @frost_watch.is_on(start.day) {
+    @keeps_heat_for(start)
   }
 
-  claim if (old self).keeps_heat_for(in_japan(now)) {
-    @keeps_heat_for(in_japan(now)) and @rooms[at].outcome != :over_budget(:pipe_heater)
+  claim if (old self).keeps_heat_for(start) {
+    @keeps_heat_for(start) and @rooms[at].outcome != :over_budget(:pipe_heater)
   }
 
   // No reading clears a sign of frozen pipes or of a leak, even while the room has the other one.

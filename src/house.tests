@@ -101,6 +101,20 @@ test "in winter, a day of drying leaves enough for the night's frost" {
   }
 }
 
+test "one chilly reading, indoors or out, holds drying back until three more days have ended" {
+  var house = house_with([kitchen], budget: 30)
+  for day in 0..10 { outdoors(edit house, 25, 100, 24h * day) }
+  if each(true, false) {
+    outdoors(edit house, 9.9, 100, 240h)
+  } else {
+    _ = indoors(edit house, 0, 9.9, 50, 240h)
+  }
+
+  for day in 11..=13 { expect indoors(edit house, 0, 25, 90, 24h * day) is none }
+  expect indoors(edit house, 0, 25, 90, 24h * 14 - 6m) is none
+  expect indoors(edit house, 0, 25, 90, 24h * 14) == :dehumidifier
+}
+
 test "in summer, drying may use the whole budget" {
   var house = house_with([kitchen], budget: 30)
   for day in 0..4 { expect indoors(edit house, 0, 25, 90, 24h * day) is none }

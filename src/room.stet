@@ -66,6 +66,11 @@ pub type Room {
   pub outcome: Outcome = :idle,
   paid_until: PaidUntil = PaidUntil {},
 }
+  // Only a reading changes what's known of the air, so a visit or a refit can't stop a heater early
+  // or make a silent room look heard from.
+  claim every method except [observe] {
+    @monitor == old @monitor and @is_near_frost == old @is_near_frost and @is_damp == old @is_damp
+  }
 
 pub Room is store.Row
 

@@ -3,7 +3,8 @@ import server/private_rows { Private }
 import server/saved_state { Tx }
 import server/store
 import ./access { Role }
-import ./energy
+import ./energy { Day }
+import ./frost_watch { FrostWatch }
 import ./house { House }
 import ./room { Room }
 import ./visit { Visit }
@@ -76,6 +77,14 @@ pub State is saved_state.Stored {
     kept_rising = tx.keeps_rule("the meter never falls within a day", only_rises)
     proved require kept_rising
 
+    stays_watched = all_edited_houses(
+      before,
+      after,
+      (_, was, now) => keeps_watch(was.frost_watch, now.frost_watch, today),
+    )
+    kept_watched = tx.keeps_rule("a frost watch is never cut short", stays_watched)
+    proved require kept_watched
+
     by_caretaker =
       tx.role >= Role.caretaker.rank or visits.all_changes(before.visits, (_, _, _) => false)
     kept_by_caretaker = tx.keeps_rule("only a caretaker records a visit", by_caretaker)
@@ -108,6 +117,10 @@ fn has_same_rooms(was: House, now: House) -> Bool {
   was.rooms.size == now.rooms.size and every i, room in was.rooms {
     now.rooms[i].id == room.id and now.rooms[i].setup == room.setup
   }
+}
+
+fn keeps_watch(was: FrostWatch, now: FrostWatch, today: Day) -> Bool {
+  [0, 1, 2, 3].all(ahead => now.is_on(today + ahead) or not was.is_on(today + ahead))
 }
 
 // Whether a room still has its signs in `house`, or has been removed. Each sign is kept by itself,

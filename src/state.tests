@@ -119,3 +119,9 @@ test "the meter never falls within a day" {
   expect not may_replace(twice, once)
   expect not may_replace(once, each(farmhouse(), yesterday, heated_at([24h])))
 }
+
+test "a frost watch is never cut short" {
+  (long, short) =
+    (House("1 Kamiyama", 0, samples.midnight), House("1 Kamiyama", 0, samples.midnight - 24h))
+  expect may_replace(short, long) and not may_replace(long, short)
+}
