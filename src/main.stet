@@ -12,6 +12,7 @@ import server/private_rows
 import server/saved_state
 import ./access { Role }
 import ./accounts
+import ./budget_proof
 import ./house_routes
 import ./monitor_routes
 import ./state { database }
