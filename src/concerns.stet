@@ -51,6 +51,14 @@ pub fn priority(house: House, now: Moment) -> Int {
     room.has_frozen or room.leak.is_suspected or lacks_heat(room, house.outdoors, now)
   })
 
+  // Pipes that need heat and aren't getting it make a house urgent. This doesn't call `lacks_heat`,
+  // so that it would notice a mistake there.
+  claim every room in house.rooms {
+    has_stopped = room.is_near_frost and not room.monitor.reported_within(1h, now)
+    is_unheated = has_stopped or room.outcome == :over_budget(:pipe_heater)
+    if is_unheated and room.setup.pipe_heater_watts is not none { result >= urgent }
+  }
+
   Concern.all.sum(concern => concern.points(house, now))
 }
 

@@ -98,7 +98,21 @@ fn monitor_view(monitor: Monitor, now: Moment) -> MonitorView {
 pub data RoomName { id: Text, name: Text }
 pub data ConcernView { kind: Concern, points: Int, rooms: List<RoomName> }
 
+// Whether each room's freeze and suspected leak is among these concerns.
+pub spec fn shows_every_sign(concerns: [ConcernView], house: House) -> Bool {
+  every room in house.rooms {
+    (not room.has_frozen or names_room(concerns, :frozen_pipes, room))
+      and (not room.leak.is_suspected or names_room(concerns, :suspected_leak, room))
+  }
+}
+
+spec fn names_room(concerns: [ConcernView], kind: Concern, room: Room) -> Bool {
+  concerns.any(concern => concern.kind == kind and concern.rooms.any(named => named.id == room.id))
+}
+
 pub fn concern_views(house: House, now: Moment) -> List<ConcernView> {
+  claim shows_every_sign(result, house)
+
   Concern.all.filter_map(kind => {
     points = kind.points(house, now)
     if points == 0 { return none }

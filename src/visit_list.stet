@@ -21,15 +21,18 @@ data Entry {
 
 // The list is worked out at each request, since a silent house sends nothing that could update it.
 pub fn page(state: State, viewer: Viewer, skip: Size, limit: Size, now: Moment) -> VisitList {
+  // A page is the part of the ranking that was asked for.
   spec ranked = rank_houses(state, viewer, now)
   claim result.total == ranked.size and result.houses.size == min(limit, max(ranked.size - skip, 0))
   claim every i, entry in result.houses {
     entry.house_id == ranked[skip + i].id and entry.priority == ranked[skip + i].priority
   }
 
+  // A house with a silent monitor is shown as unknown, and no room's freeze or leak is left out.
   claim every entry in result.houses {
     access.visible_house(state, viewer, entry.house_id) is some(house)
       and (entry.condition is :unknown or house.has_heard_every_monitor(now))
+      and views.shows_every_sign(entry.concerns, house)
   }
 
   all = rank_houses(state, viewer, now)
@@ -44,6 +47,7 @@ pub fn page(state: State, viewer: Viewer, skip: Size, limit: Size, now: Moment) 
 fn entry_for(rank: Rank, house: House, now: Moment) -> Entry {
   claim result.house_id == rank.id and result.priority == rank.priority
   claim result.condition is :unknown or house.has_heard_every_monitor(now)
+  claim views.shows_every_sign(result.concerns, house)
 
   Entry {
     house_id: rank.id,
