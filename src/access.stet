@@ -20,8 +20,8 @@ const caretaker_rank = 1
 // The caller of a route that's for caretakers and registrars.
 pub type Caretaker = verbs.HasRole<Text, caretaker_rank>
 
-// The member who is asking. The fields are private, so that a handler can't make one up.
-pub check Viewer { id: Text, rank: Int }
+// The member who is asking. Only this module can make one, so a handler can't make one up.
+pub check Viewer { pub readonly id: Text, rank: Int }
 
 pub fn viewer_for(caller: http.SignedIn<Text>) -> Viewer {
   claim result.id == caller.id and result.rank == caller.role
@@ -37,6 +37,11 @@ pub fn writer_for(tx: Tx) -> Viewer {
 }
 
 pub fn Viewer.sees_every_house(self) -> Bool { @rank >= Role.caretaker.rank }
+
+// Neither this owner, nor one of the registry's people.
+pub spec fn Viewer.is_stranger_to(self, owner_id: Str) -> Bool {
+  @id != owner_id and @rank <= Role.owner.rank
+}
 
 // Returns a house or a visit, or none if the viewer may not see it.
 pub fn read_row<T: Copy + Owned>(viewer: Viewer, stored: Private<T>) -> T? {

@@ -6,12 +6,12 @@ import server/http { Created, Reply, Request, Response, SignedIn, Staff }
 import server/private_rows { Private }
 import server/saved_state { Tx }
 import server/verbs { Verbs }
-import ./access { Place }
+import ./access { Place, Viewer }
 import ./views { HouseView }
 import ./energy { Budget }
 import ./house { House }
 import ./room { Name, Setup }
-import ./state { database }
+import ./state { State, database }
 
 pub fn add_routes(edit router: http.Router<Text>) {
   router.write("POST /houses", register)
@@ -45,28 +45,44 @@ Houses is Json { writes_null = true }
 
 fn list(caller: SignedIn<Text>, request: Request, wanted: WantedPage) -> Houses {
   now = Clock.now()
-  database.read(request, state => {
-    viewer = access.viewer_for(caller)
-    rows = if viewer.sees_every_house() {
-      state.houses.all_by(it => it.owner)
-    } else {
-      state.houses.all_by(it => it.owner).from(caller.id).through(caller.id)
-    }
+  database.read(request, state => houses_reply(state, access.viewer_for(caller), wanted, now))
+}
 
-    page = rows.page(wanted.from, wanted.limit, (id, stored) => {
-      views.house_view(id, stored.owner, try access.read_row(viewer, stored), now)
-    })
+fn houses_reply(state: State, viewer: Viewer, wanted: WantedPage, now: Moment) -> Houses {
+  claim every shown in result.houses {
+    state.houses.row(shown.id) is some(stored)
+      and not viewer.is_stranger_to(stored.owner)
+      and access.read_row(viewer, stored) is some(house)
+      and shown == views.house_view(shown.id, stored.owner, house, now)
+  }
 
-    Houses { houses: page.items, next: page.next }
+  rows = if viewer.sees_every_house() {
+    state.houses.all_by(it => it.owner)
+  } else {
+    state.houses.all_by(it => it.owner).from(viewer.id).through(viewer.id)
+  }
+
+  page = rows.page(wanted.from, wanted.limit, (id, stored) => {
+    views.house_view(id, stored.owner, try access.read_row(viewer, stored), now)
   })
+
+  Houses { houses: page.items, next: page.next }
 }
 
 fn show(caller: SignedIn<Text>, request: Request, id: Str) -> HouseView {
   now = Clock.now()
-  database.read(request, state => {
-    found = access.find_house(state, access.viewer_for(caller), id)
-    views.house_view(id, found.owner_id, found.house, now)
-  })
+  database.read(request, state => house_reply(state, access.viewer_for(caller), id, now))
+}
+
+pub fn house_reply(state: State, viewer: Viewer, id: Text, now: Moment) -> HouseView {
+  claim if access.visible_house(state, viewer, id) is some(house) {
+    succeeds and result == views.house_view(id, result.owner_id, house, now)
+  } else {
+    fails
+  }
+
+  found = access.find_house(state, viewer, id)
+  views.house_view(id, found.owner_id, found.house, now)
 }
 
 // Once a house has residents, its readings would show when they're home, so everything goes.

@@ -13,8 +13,10 @@ import server/saved_state
 import ./access { Role }
 import ./accounts
 import ./budget_proof
+import ./house
 import ./house_routes
 import ./monitor_routes
+import ./privacy_proof
 import ./state { database }
 import ./visit_routes
 
@@ -25,6 +27,11 @@ claim never uses private_rows.read_as except [
   access.change_monitored_house,
   state.State.rules,
 ]
+
+// Nothing but a monitor's report is taken as a reading, or opens a house without a member.
+claim never uses house.House.report_room except [monitor_routes.report]
+claim never uses house.House.report_outdoors except [monitor_routes.report]
+claim never uses access.change_monitored_house except [monitor_routes.report]
 
 fn add_routes(edit router: http.Router<Text>) {
   accounts.add_routes(edit router)

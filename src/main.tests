@@ -64,3 +64,19 @@ test "no other owner can tell that Ann has a house" {
     )
   })
 }
+
+type Secret = reading | budget | visit | room
+
+test "no other owner can tell what happens in Ann's house" {
+  set_time_limit(2m)
+  secret = each(Secret.all)
+  two_worlds.run(with_server, worlds => {
+    (ann, bo) = (scenes.set_up_site("ann"), scenes.set_up_site("bo"))
+    _ = worlds.secretly(owner: ann.owner, outsiders: [bo.owner, bo.indoors], () => match secret {
+      :reading => send(ann.indoors, -1.0, 60.0)
+      :budget => ann.owner.put("{ann.house}/budget", `{"daily_budget_wh":0}`)
+      :visit => ann.registrar.post("{ann.house}/visits", `{"note":"the key is in the shed"}`)
+      :room => ann.registrar.delete(ann.room)
+    })
+  })
+}

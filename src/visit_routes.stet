@@ -3,9 +3,9 @@ import json { Json }
 import server/http { Created, Reply, Request, Response, SignedIn }
 import server/private_rows { Private }
 import server/verbs { Verbs }
-import ./access { Caretaker }
+import ./access { Caretaker, Viewer }
 import ./house_routes { PageSize, WantedPage }
-import ./state { database }
+import ./state { State, database }
 import ./visit { Note, Visit }
 import ./visit_list { VisitList }
 
@@ -30,7 +30,7 @@ data NewVisit is Json {
   cleaned_rooms: List<Text> = [],
 }
 
-data VisitView is Json {
+pub data VisitView is Json {
   id: Text,
   caretaker_id: Text,
   at: Moment,
@@ -60,19 +60,20 @@ fn record_visit(caretaker: Caretaker, request: Request, id: Str, new: NewVisit) 
   })
 }
 
-data Visits { visits: List<VisitView>, next: Text? }
+pub data Visits { visits: List<VisitView>, next: Text? }
 Visits is Json { writes_null = true }
 
-// The newest come first.
 fn list_visits(caller: SignedIn<Text>, request: Request, id: Str, wanted: WantedPage) -> Visits {
-  database.read(request, state => {
-    viewer = access.viewer_for(caller)
-    _ = access.find_house(state, viewer, id)
-    rows = state.visits.all().under(id).reversed()
-    page = rows.page(wanted.from, wanted.limit, ((_, visit_id), stored) => {
-      visit_view(visit_id, try access.read_row(viewer, stored))
-    })
+  database.read(request, state => visits_reply(state, access.viewer_for(caller), id, wanted))
+}
 
-    Visits { visits: page.items, next: page.next }
+// The newest come first.
+pub fn visits_reply(state: State, viewer: Viewer, id: Str, wanted: WantedPage) -> Visits {
+  _ = access.find_house(state, viewer, id)
+  rows = state.visits.all().under(id).reversed()
+  page = rows.page(wanted.from, wanted.limit, ((_, visit_id), stored) => {
+    visit_view(visit_id, try access.read_row(viewer, stored))
   })
+
+  Visits { visits: page.items, next: page.next }
 }
