@@ -68,6 +68,17 @@ test "a freeze and a leak are both kept, whichever came first" {
 test "a heater that the budget refuses brings a visit" {
   var house = house_with([kitchen], budget: 0)
   report_hourly(edit house, 2, 50, 0, 0)
+  expect found(house, 0h) == [:no_frost_protection] and priority(house, midnight) == 2000
+
+  // Looking at it doesn't turn it on.
+  house.record_visit(Visit {
+    caretaker_id: "ken",
+    at: midnight,
+    note: "",
+    inspected_rooms: ["kitchen"],
+    cleaned_rooms: ["kitchen"],
+  })
+
   expect found(house, 0h) == [:no_frost_protection]
 }
 
@@ -78,6 +89,8 @@ test "silence is urgent if a heater's room was cold, or it's freezing outside" {
 
   report_hourly(edit mild, 15, 50, 0, 0)
   expect found(mild, 2h) == [:silent]
+  outdoors(edit mild, 0.1, 50, 3h)
+  expect found(mild, 3h) == [:silent]
   outdoors(edit mild, 0, 50, 3h)
   expect found(mild, 3h) == [:no_frost_protection, :silent]
 }
@@ -121,4 +134,27 @@ test "a house with one long-dead monitor still rises when the rest go silent" {
   var house = house_with([kitchen])
   _ = indoors(edit house, 0, 20, 50, 1000h)
   expect priority(house, midnight + 1000h) == 772 and priority(house, midnight + 1002h) == 872
+}
+
+test "silence in a cold room isn't urgent if it has no heater to stop" {
+  var house = house_with([parlor])
+  report_hourly(edit house, -5, 50, 0, 0)
+  expect found(house, 2h) == [:silent]
+}
+
+test "a new room's silence counts from when it was added" {
+  var house = house_with([kitchen])
+  house.add_room("parlor", parlor, midnight + 98h)
+  outdoors(edit house, 20, 50, 100h)
+  _ = indoors(edit house, 0, 20, 50, 100h)
+  expect priority(house, midnight + 100h) == 108
+}
+
+test "refitting a room clears none of its concerns" {
+  var house = house_with([kitchen])
+  report_hourly(edit house, -1, 50, 0, 0)
+  samples.soak(edit house, 0)
+  report_hourly(edit house, 25, 95, 13, 120)
+  house.refit_room("kitchen", parlor)
+  expect found(house, 120h) == [:frozen_pipes, :suspected_leak, :mold, :still_damp]
 }

@@ -213,3 +213,10 @@ test "a house with no rooms isn't dry" {
   outdoors(edit house, 20, 50)
   expect house.condition(samples.midnight) == :unknown
 }
+
+test "a room with a suspected leak isn't dry, even when its air is" {
+  var house = house_with([kitchen])
+  samples.soak(edit house, 0)
+  _ = indoors(edit house, 0, 18, 40, 12h)
+  expect house.condition(samples.midnight + 12h) == :damp
+}

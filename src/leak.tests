@@ -34,3 +34,11 @@ test "a shower, or a gap in the outdoor readings, only delays it" {
 test "a suspected leak isn't forgotten when the room dries" {
   expect suspects_after([(wet, fair, 12), (dried, fair, 1000)])
 }
+
+test "the sign is 80% or more, with a fifth more moisture than outdoors" {
+  expect suspects_after([(Air { temperature: 18, humidity: 80 }, fair, 12)])
+
+  room = Air { temperature: 18, humidity: 90 }
+  expect suspects_after([(room, Air { temperature: 18, humidity: 75 }, 12)])
+  expect not suspects_after([(room, Air { temperature: 18, humidity: 75.1 }, 12)])
+}
