@@ -12,6 +12,7 @@ test "each monitor reports for its own place, to a tenth" {
 
     view = site.view()
     expect view.json_at("rooms.0.monitor.latest.temperature_c") == "20.0"
+    expect view.json_at("rooms.0.monitor.latest.humidity_percent") == "50.0"
     expect view.json_at("rooms.0.monitor.latest.moisture_g_per_m3") == "8.6"
     expect view.json_at("outdoors.latest.temperature_c") == "-3.5"
     expect not other.view().contains("temperature_c")
@@ -145,5 +146,19 @@ test "a house stops being shown as dry when a monitor goes silent" {
 
     _ = send(site.indoors, 20.0, 50.0)
     expect site.view().text_at("condition") == "dry"
+  })
+}
+
+test "an owner sees today's electricity rounded up, and whether the frost watch is on" {
+  with_server(() => {
+    site = set_up_site()
+    _ = site.registrar.put(site.room, `{"name":"台所","pipe_heater_watts":11}`)
+    _ = send(site.indoors, 2.0, 50.0)  // This orders 1.1 Wh.
+    expect site.view().int_at("used_today_wh") == 2
+
+    scenarios.move_clock(72h)
+    expect site.view().int_at("used_today_wh") == 0 and site.view().json_at("frost_watch") == "true"
+    scenarios.move_clock(24h)
+    expect site.view().json_at("frost_watch") == "false"
   })
 }

@@ -133,3 +133,43 @@ test "a visit, a report and a new budget that arrive together are all kept" {
     expect view.json_at("rooms.0.monitor.latest.temperature_c") == "15.0"
   })
 }
+
+test "a cleaning clears the mold score but not a freeze or a leak, and nor does a power cut" {
+  with_server(() => {
+    site = set_up_site()
+    report_all(site, -2.0)
+    for _ in 0..=12 {
+      move_clock(1h)
+      _ = send(site.outdoors, 15.0, 60.0)
+      _ = send(site.indoors, 25.0, 95.0)
+    }
+
+    expect site.view().int_at("rooms.0.mold_risk") == 6
+    visits = "{site.house}/visits"
+    expect site.registrar.post(visits, `{"cleaned_rooms":["attic"]}`).status() == 400
+    cleaning = json.object().put("cleaned_rooms", [site.view().text_at("rooms.0.id")]).finish()
+    expect site.registrar.post(visits, cleaning).status() == 201
+
+    scenarios.power_loss()
+    scenarios.start([])
+    expect site.view().int_at("rooms.0.mold_risk") == 0
+    list = site.registrar.get("/visit-list")
+    expect list.text_at("houses.0.concerns.0.kind") == "frozen_pipes"
+    expect list.text_at("houses.0.concerns.1.kind") == "suspected_leak"
+  })
+}
+
+test "a house's history has only its own visits" {
+  with_server(() => {
+    (registrar, ann) = (scenes.log_in("registrar"), scenes.sign_up("ann"))
+    houses = List.filled_by(2, _ => scenes.add_house(registrar, ann))
+    for house in houses {
+      _ = registrar.post("{house}/visits", json.object().put("note", house).finish())
+    }
+
+    for house in houses {
+      history = ann.client.get("{house}/visits")
+      expect history.int_at("visits.size") == 1 and history.text_at("visits.0.note") == house
+    }
+  })
+}
