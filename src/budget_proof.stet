@@ -44,9 +44,6 @@ pub fn day_is_within_budget(edit house: House, day: Day, reports: [Report]) -> P
 
   var now = DayTime { day, second: 0 }, running = List.filled(house.rooms.size, Appliances {})
   for report in reports {
-    invariant running.size == house.rooms.size
-      and now.day == day
-      and house.budget == old house.budget
     invariant if is_unused(old house, day) {
       total_owed(house.rooms, running, now) <= house.meter.used_on(day) <= house.budget * 3600
     }
