@@ -87,6 +87,10 @@ pub fn House.has_silent_monitor(self, now: Moment) -> Bool {
 }
 
 pub fn House.is_wholly_silent(self, now: Moment) -> Bool {
+  claim result
+    == not (@outdoors.reported_within(1h, now)
+      or any room in @rooms { room.monitor.reported_within(1h, now) })
+
   @outdoors.is_silent(now) and @rooms.all(room => room.monitor.is_silent(now))
 }
 

@@ -29,7 +29,11 @@ pub fn Monitor.time_covered(self, now: Moment) -> Duration {
   (now - reading.at).clamp(0s, silent_after)
 }
 
-pub fn Monitor.last_heard(self) -> Moment { @latest?.at else @added_at }
+pub fn Monitor.last_heard(self) -> Moment {
+  claim if @latest is some(reading) { result == reading.at } else { result == @added_at }
+
+  @latest?.at else @added_at
+}
 
 // If the clock is set back, a reading can be dated in the future, and is no better for that.
 pub fn Monitor.silence(self, now: Moment) -> Duration { (now - @last_heard()).abs() }

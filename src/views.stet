@@ -32,6 +32,9 @@ pub fn house_view(id: Str, owner_id: Str, house: House, now: Moment) -> HouseVie
       and every room in house.rooms { room.monitor.reported_within(1h, now) }
   }
 
+  claim result.rooms == house.rooms.map(room => room_view(room, now))
+  claim shows_every_sign(result.concerns, house)
+
   today = energy.in_japan(now).day
   HouseView {
     id,
