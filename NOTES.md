@@ -9,6 +9,9 @@
 - **Where does the outdoor reading come from?** Here each house has an outdoor monitor.
 - **Should a heater stay on when its monitor loses the network?** Here it stops, as everything does,
   since the budget couldn't be kept otherwise. If it was cold, the house is urgent an hour later.
+- **Must the budget hold when the server's clock jumps to another date and back?** Here it doesn't.
+  The meter keeps one day, so an order given on the wrong date erases today's count, and today's
+  budget can be spent again. Mending that means storing more than one day's count.
 - **Does each caretaker have houses of their own?** Here every caretaker sees every house.
 - **Are the thresholds right?** The spec gives none. Those in README.md are rules of thumb, which
   haven't been tried on real houses.
@@ -19,7 +22,8 @@
 2. After recent cold, drying never takes electricity that my pipe heaters could need that day.
 3. My house is never told to use more electricity in a day than my budget, which only I can change.
 4. A house with a silent monitor is never shown as dry, and it rises on the visit list.
-5. A sign of a leak or of frozen pipes stays on the visit list until a caretaker has looked.
+5. A sign of a leak or of frozen pipes stays on the visit list until a caretaker has inspected that
+   room, or a registrar has removed it.
 6. Only I and the registry's people can see my house, and only its own monitors can report for it.
 
 ## Other rules
@@ -37,7 +41,10 @@
 - Time without the sign of a leak is taken off its 12 hours. A wet room's count waits while there's
   no fresh outdoor reading.
 - A room with a suspected leak isn't shown as dry, and a house with no rooms is `unknown`.
-- A visit never clears silence. A room that's still freezing is listed again at its next report.
+- A monitor that has never reported has been silent since its room or house was added.
+- Refitting a room keeps its freeze, suspected leak, damp and mold score.
+- A visit never clears silence or a refused heater. A room that's still freezing is listed again at
+  its next report.
 - Houses with the same priority are listed in the order that they were registered.
 - Removing a room or a house deletes its warnings and ends its keys. A house's visits go with it.
 - A house has at most 100 rooms, a name or an address 200 characters, and a note 4,000. An appliance

@@ -96,27 +96,63 @@ A house's `condition` is `dry`, `damp`, or `unknown` if any monitor is silent.
 
 ## What's proved, and what's only tested
 
-Proved, for a clock that isn't set back:
+The proofs are for a clock that isn't set back, and for requests that don't panic. They trust the
+server library's store and sign-in. What's said of *every route* is proved of each change to the
+stored data, and checked again as the server runs. The other proofs are about the functions that
+routes call. That a route passes them the right caller, room, reading and time, and sends their
+answer, is only tested.
+
+**Fans**
 - A fan is only ordered if the latest outdoor reading is at most 15 minutes old, and no moister than
-  the room's. The formula for moisture is only tested, against a second one and published values.
-- Nothing is ordered unless the day's meter stays within the budget, and only a house's owner can
-  change the budget. That the meter covers what the appliances run, even when answers are lost, is
-  only tested.
-- A room at 3 °C or less gets its heater whenever the budget has room for the order.
+  the room's. The order can stand for six minutes, whatever the weather does next. The formula for
+  moisture is only tested, against a second one and published values.
+
+**The budget**
+- An order adds to the day's meter the watts and seconds that the monitor is told to run, less any
+  of those seconds that an earlier order paid for.
+- On every route, the meter never falls within a day and never rises above the budget, and only a
+  house's owner changes the budget.
+- Appliances that obey their orders use no more than the budget in a day, whatever is reported and
+  whichever answers are lost. That's counted in whole seconds, for a day on which the budget and the
+  rooms stay as they are. That a refitted appliance is paid for afresh is only tested.
+
+**Frost**
+- A room's heater is ordered just when it's needed and the order fits in the budget. It's needed
+  from 3 °C until the room is back at 5 °C, and while the latest outdoor reading is at most 15 minutes
+  old and -4 °C or colder. A room whose heater is needed isn't dried instead.
+- A reading below 10 °C, indoors or out, turns the frost watch on for that day and three more. On
+  every route, none of those days is taken off it. That a new house and a day of silence start the
+  watch, and that mild days end it, is only tested.
 - Once drying has been ordered under a frost watch, the budget refuses no heater for the rest of
   that day, so long as the budget and the rooms stay as they are.
-- `GET /houses` and `GET /houses/:id` never show a house as dry while any of its monitors is silent,
-  nor a room while its own is.
-- A house with a silent monitor has a priority above 0. While nothing is heard, that never falls,
-  and it rises when the first monitor goes silent and when the last does. The first three concerns
-  outrank all the others together. Sorting the list and filling in its entries are only tested.
-- No reading clears a suspected leak or a freeze.
-- A member can read a house or a visit only as its owner, a caretaker or a registrar. This trusts
-  the server library's sign-in.
+- A house is urgent while the budget has refused one of its heaters, or a heater's monitor has gone
+  silent near frost. That a frost outside also makes such silence urgent is only tested.
 
-Checked at every change: only a registrar adds or removes a house, only a caretaker or a registrar
-records a visit, and a room loses a suspected leak or a freeze only along with a visit to its house.
+**Leaks and freezes**
+- A reading of 0 °C or less marks a room with pipes as frozen. Noticing a leak is only tested.
+- On every route, a room keeps its freeze, and keeps its suspected leak, until a new visit inspects
+  that room, or the room or its house is removed.
 
-Only tested: the rest of when appliances run, the rates of the mold score, noticing leaks, that a key
-reports only for its own place, and surviving crashes and simultaneous reports. No threshold has been
-tried on a real house.
+**Silence and the visit list**
+- `GET /houses`, `GET /houses/:id` and `GET /visit-list` never show a house as dry while any of its
+  monitors is silent, nor a room while its own is.
+- A house with a silent monitor has a priority above 0. While nothing is heard and nobody changes
+  the house, that never falls, and it rises when the first monitor goes silent and when the last does.
+- A house with one of the first three concerns is urgent, and outranks any house with none of them.
+- The list has each house whose priority is above 0, once, with the highest first, and a page is the
+  part that was asked for. An entry names every room that has a freeze or a suspected leak. The rest
+  of an entry, each concern's points and the order of ties are only tested.
+
+**Who may do what**
+- `GET /houses` lists only houses that the caller owns, unless they're a caretaker or a registrar.
+  That it lists all of those is only tested.
+- `GET /houses/:id` is answered for its owner, a caretaker or a registrar. Any other member who asks
+  for it or its visits is refused just as if there were no such house. That no other reply gives away
+  a house, or what happens in it, is only tested. How long a reply takes isn't checked.
+- On every route, only a registrar adds or removes a house or changes its rooms, and only a caretaker
+  or a registrar records a visit.
+- Only `POST /readings` makes a report. That it takes a monitor's key, which reports only for its own
+  place, is only tested.
+
+**Also only tested:** that a damp room does get its fan or dehumidifier, the rates of the mold score,
+and surviving crashes and simultaneous reports. No threshold has been tried on a real house.
