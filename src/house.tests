@@ -89,6 +89,15 @@ test "a stronger appliance doesn't run on what was paid for the last" {
   expect indoors(edit house, 0, 0, 50) is none
 }
 
+test "renaming a room doesn't cost it the heat that the budget covers" {
+  var house = house_with([kitchen], budget: 1440)  // This runs the heater for just 24 hours.
+  name = each("kitchen", "台所")
+  for minute in 0..1440 by 5 {
+    if minute == 600 { house.refit_room("kitchen", Setup { ..kitchen, name }) }
+    expect indoors(edit house, 0, 1, 60, 1m * minute) == :pipe_heater
+  }
+}
+
 test "in winter, a day of drying leaves enough for the night's frost" {
   var house = house_with([kitchen, parlor], budget: 1000)
   for minute in 0..1080 by 5 { _ = indoors(edit house, 1, 8, 90, 1m * minute) }
