@@ -39,7 +39,18 @@ pub fn House.add_room(edit self, id: Str, setup: Setup, now: Moment) {
   @rooms.push(Room(id, setup, now))
 }
 
-pub fn House.refit_room(edit self, id: Str, setup: Setup) { @rooms[@find_room(id)].refit(setup) }
+pub fn House.refit_room(edit self, id: Str, setup: Setup) {
+  // Unless it changes a heater, a refit takes nothing from what's been kept for the heaters.
+  claim if every room in old @rooms {
+    room.id != id or room.setup.pipe_heater_watts == setup.pipe_heater_watts
+  } {
+    every now: DayTime {
+      if (old self).keeps_heat_for(now) { @keeps_heat_for(now) }
+    }
+  }
+
+  @rooms[@find_room(id)].refit(setup)
+}
 
 pub fn House.remove_room(edit self, id: Str) {
   _ = @find_room(id)

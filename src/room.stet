@@ -72,6 +72,9 @@ pub type Room {
     @monitor == old @monitor and @is_near_frost == old @is_near_frost and @is_damp == old @is_damp
   }
 
+  // Nor can a reading or a visit change what's been paid for.
+  claim every method except [mark_paid, refit] { @paid_until == old @paid_until }
+
 pub Room is store.Row
 
 pub fn Room.new(id: Str, take setup: Setup, now: Moment) -> Room {
@@ -79,6 +82,15 @@ pub fn Room.new(id: Str, take setup: Setup, now: Moment) -> Room {
 }
 
 pub fn Room.refit(edit self, take setup: Setup) {
+  // The owner doesn't pay twice for one appliance, and no other runs on what was paid for it.
+  claim every measure: Measure {
+    is_same = setup.watts(measure) == old @setup.watts(measure)
+    every now: DayTime {
+      @prepaid_seconds(measure, now)
+        == if is_same { (old self).prepaid_seconds(measure, now) } else { 0 }
+    }
+  }
+
   @setup = setup
   @paid_until = PaidUntil {}  // That was paid at the old wattages.
 }
