@@ -91,8 +91,11 @@ pub fn Room.refit(edit self, take setup: Setup) {
     }
   }
 
+  for measure in Measure.all {
+    if setup.watts(measure) != @setup.watts(measure) { @paid_until.of(measure) = DayTime {} }
+  }
+
   @setup = setup
-  @paid_until = PaidUntil {}  // That was paid at the old wattages.
 }
 
 pub fn Room.observe(edit self, air: Air, outdoors: Air?, now: Moment) {
