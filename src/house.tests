@@ -82,6 +82,13 @@ test "orders lapse at midnight, and the monitor is asked to report then" {
   expect house.meter.joules == 60 * 90
 }
 
+test "putting a fast clock right doesn't make the hours that it skipped free" {
+  var house = house_with([parlor], budget: 60)  // This pays for two orders.
+  expect indoors(edit house, 0, 25, 90, 10h) == :dehumidifier
+  expect indoors(edit house, 0, 25, 90, 1h) == :dehumidifier
+  expect indoors(edit house, 0, 25, 90, 1h + 5m) is none
+}
+
 test "a stronger appliance doesn't run on what was paid for the last" {
   var house = house_with([kitchen], budget: 30)
   expect indoors(edit house, 0, 0, 50) == :pipe_heater
