@@ -193,6 +193,13 @@ pub fn House.report_room(edit self, at: Size, air: Air, now: Moment) -> Orders {
     @rooms[at].prepaid_seconds(measure, start) == max(was.prepaid_seconds(measure, start), ordered)
   }
 
+  // Whatever the clock has done, an appliance that's told to run has no credit beyond that order.
+  claim every measure: Measure {
+    if result.runs(measure) {
+      @rooms[at].prepaid_seconds(measure, start) == result.run_for_seconds
+    }
+  }
+
   // The heater runs just when the pipes need it and its order fits in the budget. A refusal is
   // recorded for the visit list, and the room isn't dried instead.
   spec needs_heat = pipes_need_heat(was, air, old @outdoors, now)

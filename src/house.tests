@@ -186,6 +186,29 @@ test "appliances never use more than the budget, and no heater is refused after 
   expect joules_by_day.all((_, joules) => joules <= budget * 3600)
 }
 
+type StartHour = Int where 0 <= it <= 20
+type ReportCount = Int where 1 <= it <= 10
+data Spell { start_hour: StartHour, reports: ReportCount, gap_seconds: Gap }
+
+// The clock is set to another hour of the same day for each spell. A step back that's as long as
+// the gap between two reports can't be told from a report that's sent twice.
+test "setting the clock back keeps at most one order off the meter" (spells: List<Spell>) {
+  var house = house_with([parlor], budget: 1_000_000), clock = 0, steps_back = 0, seconds_run = 0
+  for spell in spells {
+    if spell.start_hour * 3600 < clock { steps_back += 1 }
+    clock = spell.start_hour * 3600
+    for _ in 0..spell.reports {
+      if indoors(edit house, 0, 25, 90, 1s * clock) is not none {
+        seconds_run += min(spell.gap_seconds, 360)
+      }
+
+      clock += spell.gap_seconds
+    }
+
+    expect house.meter.joules >= 300 * (seconds_run - 360 * steps_back)
+  }
+}
+
 test "each room has its own mold score, and a month's silence doesn't wear it off" {
   var house = house_with([kitchen, parlor])
   for hour in 0..=48 {
