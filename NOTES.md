@@ -35,14 +35,15 @@
 - A new budget, or a change in the outdoor air, affects each room from its next report.
 - A budget may be lowered below what's been used that day. Nothing more is then ordered.
 - If the budget can't run every heater, rooms get heat in the order that they report.
-- Readings are rounded to a tenth, and dated by the server's clock. If that's set back, the time
-  that comes twice can be run twice on one budget.
+- Readings are rounded to a tenth, and dated by the server's clock. Each time that's set back, up
+  to six minutes of each appliance may be left off the meter, or counted twice.
 - Only a monitor's latest reading is kept. It counts toward mold, damp and leaks for at most an hour.
 - Time without the sign of a leak is taken off its 12 hours. A wet room's count waits while there's
   no fresh outdoor reading.
 - A room with a suspected leak isn't shown as dry, and a house with no rooms is `unknown`.
 - A monitor that has never reported has been silent since its room or house was added.
-- Refitting a room keeps its freeze, suspected leak, damp and mold score.
+- Refitting a room keeps its freeze, suspected leak, damp and mold score. An appliance whose wattage
+  changes is paid for afresh.
 - A visit never clears silence or a refused heater. A room that's still freezing is listed again at
   its next report.
 - Houses with the same priority are listed in the order that they were registered.

@@ -134,7 +134,8 @@ proof fn order_adds_its_cost(
   spec seconds = if orders.runs(measure) { orders.run_for_seconds } else { 0 }
 
   require room.setup == was.setup and 0 <= seconds <= 360
-  require room.prepaid_seconds(measure, now) == max(was.prepaid_seconds(measure, now), seconds)
+  require room.prepaid_seconds(measure, now)
+    == if orders.runs(measure) { seconds } else { was.prepaid_seconds(measure, now) }
 
   spec most = timer.owed(was, measure, now) + was.joules_for(measure, now, seconds)
   claim timer.owed(room, measure, now) <= most

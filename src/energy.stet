@@ -23,12 +23,6 @@ pub fn in_japan(now: Moment) -> DayTime {
   DayTime { day: seconds.floor_div(day_seconds), second: seconds.floor_mod(day_seconds) }
 }
 
-// The seconds from `now` until `end` on the same day, apart from those that have been paid for.
-pub fn unpaid_seconds(paid_until: DayTime, now: DayTime, end: Second) -> Second {
-  start = if paid_until.day == now.day { max(paid_until.second, now.second) } else { now.second }
-  max(end - start, 0)
-}
-
 pub type Joules = Int where 0 <= it <= 1_000_000 * joules_per_wh
 
 // What was ordered on the last day that anything was.

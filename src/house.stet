@@ -182,22 +182,20 @@ pub fn House.report_room(edit self, at: Size, air: Air, now: Moment) -> Orders {
   }
 
   // The meter rises by the watts and seconds that the monitor is told to run, less any of those
-  // seconds that an earlier order paid for. Just those seconds then count as paid for.
+  // seconds that an earlier order paid for.
   claim @meter.used_on(start.day)
     == old @meter.used_on(start.day) + Measure.all.sum(measure => {
       if result.runs(measure) { was.joules_for(measure, start, result.run_for_seconds) } else { 0 }
     })
 
-  claim every measure: Measure {
-    ordered = if result.runs(measure) { result.run_for_seconds } else { 0 }
-    @rooms[at].prepaid_seconds(measure, start) == max(was.prepaid_seconds(measure, start), ordered)
-  }
-
   // Whatever the clock has done, an appliance that's told to run has no credit beyond that order.
   claim every measure: Measure {
-    if result.runs(measure) {
-      @rooms[at].prepaid_seconds(measure, start) == result.run_for_seconds
-    }
+    @rooms[at].prepaid_seconds(measure, start)
+      == if result.runs(measure) {
+        result.run_for_seconds
+      } else {
+        was.prepaid_seconds(measure, start)
+      }
   }
 
   // The heater runs just when the pipes need it and its order fits in the budget. A refusal is
@@ -248,13 +246,12 @@ fn House.order(edit self, at: Size, measure: Measure, now: DayTime) -> Outcome {
     @keeps_heat_for(now) and result != :over_budget(:pipe_heater)
   }
 
-  end = orders.end_of_orders(now)
-  joules = @meter.used_on(now.day) + @rooms[at].cost(measure, now, end)
+  joules = @meter.used_on(now.day) + @rooms[at].cost(measure, now, orders.end_of_orders(now))
   must_leave_heat = measure is not :pipe_heater and @frost_watch.is_on(now.day)
   reserve = if must_leave_heat { @heat_until_midnight(now) } else { 0 }
   if joules + reserve > @budget * joules_per_wh { return :over_budget(measure) }
 
   @meter = Meter { day: now.day, joules }
-  @rooms[at].mark_paid(measure, now, end)
+  @rooms[at].mark_paid(measure, now)
   :ordered(measure)
 }

@@ -14,6 +14,15 @@ const order_seconds = 360
 // Orders also lapse at midnight, so that each day pays for its own electricity.
 pub fn end_of_orders(now: DayTime) -> Second { min(now.second + order_seconds, day_seconds) }
 
+// The seconds from `now` until `end` on the same day, apart from those that have been paid for. A
+// payment that ends more than one order ahead was made before the clock was set back, and covers
+// none of them.
+pub fn unpaid_seconds(paid_until: DayTime, now: DayTime, end: Second) -> Second {
+  is_running = paid_until.day == now.day and now.second < paid_until.second <= end_of_orders(now)
+  start = if is_running { paid_until.second } else { now.second }
+  max(end - start, 0)
+}
+
 // The answer to a report. It replaces the monitor's earlier orders.
 pub data Orders is Json {
   fan: Bool,

@@ -130,14 +130,14 @@ pub fn Room.wanted_measure(self, air: Air, outdoors: Air?) -> Measure? {
   if @setup.dehumidifier_watts is not none { :dehumidifier } else { none }
 }
 
-// How many of the seconds from `now` on have been paid for, by earlier orders for this appliance.
+// The seconds from `now` until the end of the last order that was paid for this appliance.
 pub spec fn Room.prepaid_seconds(self, measure: Measure, now: DayTime) -> Int {
   until = @paid_until.of(measure)
   if until.day == now.day { max(until.second - now.second, 0) } else { 0 }
 }
 
 // What claims mean by the cost of running an appliance for some seconds from `now`: its watts, for
-// each second that hasn't been paid for.
+// each second that hasn't been paid for. An order only paid for its own six minutes.
 pub spec fn Room.joules_for(self, measure: Measure, now: DayTime, seconds: Int) -> Int {
   watts = match measure {
     :fan => @setup.fan_watts
@@ -145,7 +145,9 @@ pub spec fn Room.joules_for(self, measure: Measure, now: DayTime, seconds: Int) 
     :pipe_heater => @setup.pipe_heater_watts
   }
 
-  (watts else 0) * max(seconds - @prepaid_seconds(measure, now), 0)
+  prepaid = @prepaid_seconds(measure, now)
+  covered = if prepaid <= 360 { prepaid } else { 0 }
+  (watts else 0) * max(seconds - covered, 0)
 }
 
 // The joules that it would add to the meter to run an appliance until `end`, if the room has one.
@@ -154,17 +156,21 @@ pub fn Room.cost(self, measure: Measure, now: DayTime, end: Second) -> Int {
   claim result == @joules_for(measure, now, end - now.second)
 
   watts = @setup.watts(measure) else return 0
-  watts * energy.unpaid_seconds(@paid_until.of(measure), now, end)
+  watts * orders.unpaid_seconds(@paid_until.of(measure), now, end)
 }
 
-pub fn Room.mark_paid(edit self, measure: Measure, now: DayTime, end: Second) {
+// Records that an order which starts `now` has been paid for.
+pub fn Room.mark_paid(edit self, measure: Measure, now: DayTime) {
   // What the heater could still need today falls by just what its own order cost.
-  spec paid = if measure is :pipe_heater { old @cost(measure, now, end) } else { 0 }
+  spec paid = if measure is :pipe_heater {
+    old @cost(measure, now, orders.end_of_orders(now))
+  } else {
+    0
+  }
+
   claim @cost(:pipe_heater, now, 86_400) == old @cost(:pipe_heater, now, 86_400) - paid
 
-  if energy.unpaid_seconds(@paid_until.of(measure), now, end) > 0 {
-    @paid_until.of(measure) = DayTime { day: now.day, second: end }
-  }
+  @paid_until.of(measure) = DayTime { day: now.day, second: orders.end_of_orders(now) }
 }
 
 // If the trouble goes on, new readings will show it again.
