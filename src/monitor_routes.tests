@@ -162,3 +162,20 @@ test "an owner sees today's electricity rounded up, and whether the frost watch 
     expect site.view().json_at("frost_watch") == "false"
   })
 }
+
+test "a spent budget stays spent when the clock jumps to another date and back" {
+  jump = each(-48h, 24h)
+  with_server(() => {
+    site = set_up_site(budget: 6)
+    expect send(site.indoors, 2.0, 50.0).json_at("pipe_heater") == "true"
+
+    scenarios.move_clock(jump)
+    expect send(site.indoors, 2.0, 50.0).json_at("pipe_heater") == "true"
+    scenarios.power_loss()
+    scenarios.start([])
+    scenarios.move_clock(10m - jump)
+
+    expect site.view().int_at("used_today_wh") == 6
+    expect send(site.indoors, 2.0, 50.0).json_at("pipe_heater") == "false"
+  })
+}
