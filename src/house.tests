@@ -209,6 +209,20 @@ test "setting the clock back keeps at most one order off the meter" (spells: Lis
   }
 }
 
+type TestDay = Int where -2 <= it <= 1
+
+test "each date's budget is spent once, however the clock moves among four of them" (
+  days: List<TestDay>,
+) {
+  var house = house_with([parlor], budget: 60), reports_on = Map<Int, Int>()
+  for day in days {
+    earlier = reports_on.get(day) else 0
+    given = indoors(edit house, 0, 25, 90, 24h * day + 10m * min(earlier, 100))
+    expect (given == :dehumidifier) == (earlier < 2)  // An order costs 30 Wh.
+    reports_on.increment(day)
+  }
+}
+
 test "each room has its own mold score, and a month's silence doesn't wear it off" {
   var house = house_with([kitchen, parlor])
   for hour in 0..=48 {

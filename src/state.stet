@@ -77,6 +77,14 @@ pub State is saved_state.Stored {
     kept_rising = tx.keeps_rule("the meter never falls within a day", only_rises)
     proved require kept_rising
 
+    // The clock may be wrong, and come back to that date.
+    remembers = all_edited_houses(before, after, (_, was, now) => {
+      now.meter.used_on(was.meter.day) >= was.meter.joules
+    })
+
+    kept_remembering = tx.keeps_rule("a new date doesn't erase the last one's count", remembers)
+    proved require kept_remembering
+
     stays_watched = all_edited_houses(
       before,
       after,

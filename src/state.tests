@@ -120,6 +120,12 @@ test "the meter never falls within a day" {
   expect not may_replace(once, each(farmhouse(), yesterday, heated_at([24h])))
 }
 
+test "a new date doesn't erase the last one's count" {
+  other = each(-24h, 24h)
+  expect may_replace(heated_at([other]), heated_at([other, 0h]))
+  expect not may_replace(heated_at([other]), heated_at([0h]))
+}
+
 test "a frost watch is never cut short" {
   (long, short) =
     (House("1 Kamiyama", 0, samples.midnight), House("1 Kamiyama", 0, samples.midnight - 24h))
