@@ -9,9 +9,6 @@
 - **Where does the outdoor reading come from?** Here each house has an outdoor monitor.
 - **Should a heater stay on when its monitor loses the network?** Here it stops, as everything does,
   since the budget couldn't be kept otherwise. If it was cold, the house is urgent an hour later.
-- **Must the budget hold when the server's clock jumps to another date and back?** Here it doesn't.
-  The meter keeps one day, so an order given on the wrong date erases today's count, and today's
-  budget can be spent again. Mending that means storing more than one day's count.
 - **Does each caretaker have houses of their own?** Here every caretaker sees every house.
 - **Are the thresholds right?** The spec gives none. Those in README.md are rules of thumb, which
   haven't been tried on real houses.
@@ -37,6 +34,8 @@
 - If the budget can't run every heater, rooms get heat in the order that they report.
 - Readings are rounded to a tenth, and dated by the server's clock. Each time that's set back, up
   to six minutes of each appliance may be left off the meter, or counted twice.
+- An order counts against the date on that clock, right or wrong. The last four dates with orders
+  keep their counts, so a date that comes twice has one budget.
 - Only a monitor's latest reading is kept. It counts toward mold, damp and leaks for at most an hour.
 - Time without the sign of a leak is taken off its 12 hours. A wet room's count waits while there's
   no fresh outdoor reading.

@@ -25,9 +25,34 @@ pub fn in_japan(now: Moment) -> DayTime {
 
 pub type Joules = Int where 0 <= it <= 1_000_000 * joules_per_wh
 
-// What was ordered on the last day that anything was.
-pub data Meter { day: Day = 0, joules: Joules = 0 }
+pub data Count { day: Day, joules: Joules }
+
+// What was ordered on the last day that anything was. `earlier` has the counts that the meter left
+// most recently, latest first, since a clock that jumps to a wrong date comes back to one of them.
+pub data Meter { day: Day = 0, joules: Joules = 0, earlier: List<Count> = [] }
+
+const earlier_counts = 3
 
 pub fn Meter.used_on(self, day: Day) -> Joules {
-  if day == @day { @joules } else { 0 }
+  if day == @day { return @joules }
+  @earlier.first_where(count => count.day == day)?.joules else 0
+}
+
+pub fn Meter.set(edit self, day: Day, joules: Joules) {
+  claim @day == day and @joules == joules
+  claim if day != old @day { @used_on(old @day) == old @joules }
+
+  // Another date's count may be forgotten, but is never changed.
+  claim every other: Day {
+    other == day or @used_on(other) == 0 or @used_on(other) == (old self).used_on(other)
+  }
+
+  if day != @day {
+    @earlier.retain(count => count.day != day)
+    @earlier.insert(0, Count { day: @day, joules: @joules })
+    @earlier.truncate(earlier_counts)
+  }
+
+  @day = day
+  @joules = joules
 }

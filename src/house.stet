@@ -251,7 +251,7 @@ fn House.order(edit self, at: Size, measure: Measure, now: DayTime) -> Outcome {
   reserve = if must_leave_heat { @heat_until_midnight(now) } else { 0 }
   if joules + reserve > @budget * joules_per_wh { return :over_budget(measure) }
 
-  @meter = Meter { day: now.day, joules }
+  @meter.set(now.day, joules)
   @rooms[at].mark_paid(measure, now)
   :ordered(measure)
 }

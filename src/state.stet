@@ -69,9 +69,8 @@ pub State is saved_state.Stored {
     // Otherwise, a route that reset the meter would let one budget be spent twice.
     today = energy.in_japan(tx.now).day
     only_rises = all_edited_houses(before, after, (_, was, now) => {
-      is_new_day = was.meter.day != today
       now.meter == was.meter
-        or (now.meter.day == today and (is_new_day or now.meter.joules > was.meter.joules))
+        or (now.meter.day == today and now.meter.joules >= was.meter.used_on(today))
     })
 
     kept_rising = tx.keeps_rule("the meter never falls within a day", only_rises)

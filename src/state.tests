@@ -115,9 +115,10 @@ fn heated_at(times: [Duration]) -> House {
 
 test "the meter never falls within a day" {
   (once, twice, yesterday) = (heated_at([0h]), heated_at([0h, 1h]), heated_at([-2h, -1h]))
-  expect may_replace(once, twice) and may_replace(yesterday, once)
+  expect may_replace(once, twice) and may_replace(yesterday, heated_at([-2h, -1h, 0h]))
   expect not may_replace(twice, once)
-  expect not may_replace(once, each(farmhouse(), yesterday, heated_at([24h])))
+  expect not may_replace(once, each(farmhouse(), yesterday, heated_at([24h]), heated_at([0h, 24h])))
+  expect not may_replace(heated_at([0h, 1h, 24h]), heated_at([24h, 0h]))
 }
 
 test "a new date doesn't erase the last one's count" {
