@@ -26,3 +26,22 @@ test "a chilly reading starts the watch, for that day and three more" {
 test "a whole day without a reading starts the watch" {
   expect watch_by_day(mild_days + [(6, mild)])[4]
 }
+
+test "a chilly reading that's dated a day early doesn't shorten the watch" {
+  later: List<(Day, Air)> = [
+    (5, chilly),
+    (4, chilly),
+    (5, mild),
+    (6, mild),
+    (7, mild),
+    (8, mild),
+    (9, mild),
+  ]
+  expect watch_by_day(mild_days + later).last_items(2) == [true, false]
+}
+
+test "a reading that's dated a year ahead doesn't keep the watch on all summer" {
+  jump: List<(Day, Air)> = [(365, mild)]
+  week: List<(Day, Air)> = mild_days + [(5, mild), (6, mild), (7, mild)]
+  expect watch_by_day(jump + week).last() == false
+}
