@@ -26,6 +26,12 @@ pub spec fn FrostWatch.follows(self, was: FrostWatch, air: Air, today: Day) -> B
 pub fn FrostWatch.observe(edit self, air: Air, today: Day) {
   claim @follows(old self, air, today)
 
+  // The clock may be a day or two slow, so those days aren't taken off the watch either. But
+  // whatever date it gave before, the watch now ends within five more days.
+  claim every day: Day {
+    if day <= today + 5 { @is_on(day) or not (old self).is_on(day) } else { not @is_on(day) }
+  }
+
   if air.temperature < 10 or today > @last_report + 1 { @last_risk = today }
   @last_report = today
 }

@@ -45,3 +45,19 @@ test "a reading that's dated a year ahead doesn't keep the watch on all summer" 
   week: List<(Day, Air)> = mild_days + [(5, mild), (6, mild), (7, mild)]
   expect watch_by_day(jump + week).last() == false
 }
+
+// The last chilly reading is on day 10, and the clock is wrong for some hours from just after it.
+test "once a wrong clock is put right, the watch lasts its time and then ends" {
+  (chilly_at, wrong_for) = (each(240, 252, 263), each(1, 13, 30, 60))
+  for error_hours in List.filled_by(241, i => i - 120) + [-9000, 9000] {
+    var watch = FrostWatch(0)
+    mended_at = chilly_at + 1 + wrong_for
+    for hour in 0..500 {
+      clock = if chilly_at < hour < mended_at { hour + error_hours } else { hour }
+      today = clock.floor_div(24)
+      watch.observe(if hour == chilly_at { chilly } else { mild }, today)
+      if hour >= mended_at and today <= 13 { expect watch.is_on(today) }
+      if hour >= mended_at + 6 * 24 { expect not watch.is_on(today) }
+    }
+  }
+}
