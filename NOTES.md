@@ -36,6 +36,7 @@
   to six minutes of each appliance may be left off the meter, or counted twice.
 - An order counts against the date on that clock, right or wrong. The last four dates with orders
   keep their counts, so a date that comes twice has one budget.
+- Putting a wrong date right can start a frost watch, for at most that day and five more.
 - Only a monitor's latest reading is kept. It counts toward mold, damp and leaks for at most an hour.
 - Time without the sign of a leak is taken off its 12 hours. A wet room's count waits while there's
   no fresh outdoor reading.

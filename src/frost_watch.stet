@@ -32,6 +32,10 @@ pub fn FrostWatch.observe(edit self, air: Air, today: Day) {
     if day <= today + 5 { @is_on(day) or not (old self).is_on(day) } else { not @is_on(day) }
   }
 
-  if air.temperature < 10 or today > @last_report + 1 { @last_risk = today }
+  if air.temperature < 10 or today > @last_report + 1 { @last_risk = max(@last_risk, today) }
+
+  // A risk that's dated further ahead than this came from a fast clock. Or else the clock is now so
+  // slow that putting it right will skip a day, which starts the watch again.
+  @last_risk = min(@last_risk, today + 2)
   @last_report = today
 }
