@@ -15,8 +15,10 @@ import ./accounts
 import ./budget_proof
 import ./house
 import ./house_routes
+import ./monitor
 import ./monitor_routes
 import ./privacy_proof
+import ./room
 import ./state { database }
 import ./visit_routes
 
@@ -32,6 +34,14 @@ claim never uses private_rows.read_as except [
 claim never uses house.House.report_room except [monitor_routes.report]
 claim never uses house.House.report_outdoors except [monitor_routes.report]
 claim never uses access.change_monitored_house except [monitor_routes.report]
+
+// Nor can other code get around those, to make a monitor look heard from or an order look paid for.
+claim never uses monitor.Monitor.record except [
+  house.House.report_room,
+  house.House.report_outdoors,
+]
+
+claim never uses room.Room.mark_paid except [house.House.report_room]
 
 fn add_routes(edit router: http.Router<Text>) {
   accounts.add_routes(edit router)
