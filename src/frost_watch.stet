@@ -26,6 +26,17 @@ pub spec fn FrostWatch.follows(self, was: FrostWatch, air: Air, today: Day) -> B
 pub fn FrostWatch.observe(edit self, air: Air, today: Day) {
   claim @follows(old self, air, today)
 
+  // A whole day without a reading starts the watch too, and a mild reading otherwise adds no day.
+  claim every day: Day {
+    if today - old @last_report >= 2 {
+      day > today + 3 or @is_on(day)
+    } else if air.temperature >= 10 {
+      (old self).is_on(day) or not @is_on(day)
+    }
+  }
+
+  claim @last_report == today
+
   // The clock may be a day or two slow, so those days aren't taken off the watch either. But
   // whatever date it gave before, the watch now ends within five more days.
   claim every day: Day {
