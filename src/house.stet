@@ -219,6 +219,24 @@ pub fn House.report_room(edit self, at: Size, air: Air, now: Moment) -> Orders {
     @keeps_heat_for(start) and @rooms[at].outcome != :over_budget(:pipe_heater)
   }
 
+  // Drying is only refused if it doesn't fit in the budget, less what's kept for the heaters.
+  claim if @rooms[at].outcome is :over_budget(measure) and measure is not :pipe_heater {
+    heat = @rooms.sum(room => room.cost(:pipe_heater, start, 86_400))
+    kept = if @frost_watch.is_on(start.day) { heat } else { 0 }
+    @meter.used_on(start.day) + was.joules_for(measure, start, result.run_for_seconds) + kept
+      > @budget * 3600
+  }
+
+  // A damp room is never just left, if it has an appliance that could dry it.
+  spec can_air = was.setup.fan_watts is not none
+    and (old @outdoors).current_air(now) is some(outside)
+    and outside.temperature >= 5
+    and outside.is_clearly_drier_than(air)
+  spec can_dry = can_air or was.setup.dehumidifier_watts is not none
+  claim if air.humidity >= 70 and air.temperature >= 5 and can_dry and not needs_heat {
+    result.fan or result.dehumidifier or @rooms[at].outcome is :over_budget(_)
+  }
+
   // No reading clears a sign of frozen pipes or of a leak, even while the room has the other one.
   claim @rooms[at].has_frozen == (was.has_frozen or (was.setup.has_pipes and air.temperature <= 0))
   claim if was.leak.is_suspected { @rooms[at].leak.is_suspected }
