@@ -1,6 +1,22 @@
 # Notes
 
 ## Open questions
+- **Should heat be kept back all year?** Here it's only kept under a frost watch, which any one
+  monitor's mild readings can end, even with the outdoor one silent. So if frost comes after three
+  mild days, drying may already have spent the budget, and the heater is refused. Keeping it all year
+  would rule that out, but hold back summer drying. With 3,000 Wh and a 500 W heater, a fan would run
+  for 6 hours a day and not 24.
+- **How is a registrar dismissed?** Here they can't be, and nobody can change a password. One who
+  leaves, or whose password is stolen, can see and remove every house for good. Registrars could be
+  allowed to demote each other, or there could be a role above them.
+- **Should more threats of frost be urgent?** Here these aren't:
+  - Pipes with no heater, even at 0.1 °C with -15 °C outside. They're listed once they reach 0 °C.
+  - A heater that the budget refuses every evening. Its house leaves the list at midnight, before a
+    caretaker is likely to look.
+  - An outdoor monitor that dies in a hard frost. After 15 minutes the heaters stop in rooms that
+    aren't near frost themselves, and the house is only listed as silent, below a damp one.
+- **Should a humidity just over 100% be taken as 100?** A wet sensor may send that. Here the whole
+  report is refused, so its room gets no heat, and is listed as silent an hour later.
 - **May frost protection go over the budget?** The spec only puts it before drying. Here the budget
   is a hard limit. A heater that can't be paid for stays off, and its house goes among the urgent ones on
   the visit list.
@@ -9,6 +25,16 @@
 - **Where does the outdoor reading come from?** Here each house has an outdoor monitor.
 - **Should a heater stay on when its monitor loses the network?** Here it stops, as everything does,
   since the budget couldn't be kept otherwise. If it was cold, the house is urgent an hour later.
+- **Is a fan stopped soon enough when the weather turns?** Here it runs until its room next reports,
+  for up to six minutes, on an outdoor reading that was up to 15 minutes old. Stopping it sooner
+  would take more frequent reports.
+- **Can the server's clock be trusted?** Here a wrong date has a budget of its own. And if a monitor
+  dies with its last reading dated in the future, that reading looks fresh when its time comes, so
+  it can run a fan for 15 minutes and show the house as dry for two hours. Ruling those out would
+  take a second source of time.
+- **Should sign-ups and visits be limited?** Here anyone may join, at 600 an hour from one address,
+  and a caretaker may record any number of visits of up to 64 KB. All are kept in memory, so a
+  caretaker's account could fill it.
 - **Does each caretaker have houses of their own?** Here every caretaker sees every house.
 - **Are the thresholds right?** The spec gives none. Those in README.md are rules of thumb, which
   haven't been tried on real houses.
@@ -25,12 +51,13 @@
 
 ## Other rules
 - A new house is under a frost watch for its first day and three more, and so is one that reports
-  after a whole day of silence. A frost that comes after three mild days isn't foreseen.
+  after a whole day of silence.
 - Electricity is counted from the appliances' wattages, in whole seconds. An order is paid for in
   full, even if the next report stops it early.
 - Orders end at midnight in Japan, and monitors are asked to report then.
 - A new budget, or a change in the outdoor air, affects each room from its next report.
 - A budget may be lowered below what's been used that day. Nothing more is then ordered.
+- A pipe heater runs, and has electricity kept for it, even in a room with `has_pipes` false.
 - If the budget can't run every heater, rooms get heat in the order that they report.
 - Readings are rounded to a tenth, and dated by the server's clock. Each time that's set back, up
   to six minutes of each appliance may be left off the meter, or counted twice.

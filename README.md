@@ -96,16 +96,20 @@ A house's `condition` is `dry`, `damp`, or `unknown` if any monitor is silent.
 
 ## What's proved, and what's only tested
 
-The proofs are for a clock that isn't set back, and for requests that don't panic. They trust the
-server library's store and sign-in. What's said of *every route* is proved of each change to the
-stored data, and checked again as the server runs. The other proofs are about the functions that
-routes call. That a route passes them the right caller, room, reading and time, and sends their
-answer, is only tested.
+The proofs are for requests that don't panic, and for a clock that isn't set back, unless they
+mention one. Days and ages are by that clock. They trust the server library's store and sign-in.
+What's said of *every route* is proved of each change to the stored data, and checked again as the
+server runs. The other proofs are about the functions that routes call. That a route passes them the
+right caller, room, reading and time, and sends their answer, is only tested.
 
-**Fans**
+**Fans and drying**
 - A fan is only ordered if the latest outdoor reading is at most 15 minutes old, and no moister than
   the room's. The order can stand for six minutes, whatever the weather does next. The formula for
   moisture is only tested, against a second one and published values.
+- A room that's at least 70% and 5 °C, needs no heat, and has a dehumidifier or a fan that the weather
+  allows, is dried unless the budget refuses. That only happens if the order doesn't fit beside
+  what's kept for the heaters. The fan's margin of a tenth, that the fan comes first, and when drying
+  stops are only tested.
 
 **The budget**
 - An order adds to the day's meter the watts and seconds that the monitor is told to run, less any
@@ -114,17 +118,24 @@ answer, is only tested.
   house's owner changes the budget.
 - Appliances that obey their orders use no more than the budget in a day, whatever is reported and
   whichever answers are lost. That's counted in whole seconds, for a day on which the budget and the
-  rooms stay as they are. That a refitted appliance is paid for afresh is only tested.
+  rooms stay as they are.
+- A refit keeps what was paid for each appliance whose wattage stays the same, and for no other.
+- If the clock is set back, an appliance's next order leaves it no credit beyond that order. On every
+  route, an order on another date keeps the count of the date before it. That four dates are kept,
+  and that each step back loses at most six minutes, is only tested.
 
 **Frost**
 - A room's heater is ordered just when it's needed and the order fits in the budget. It's needed
   from 3 °C until the room is back at 5 °C, and while the latest outdoor reading is at most 15 minutes
   old and -4 °C or colder. A room whose heater is needed isn't dried instead.
 - A reading below 10 °C, indoors or out, turns the frost watch on for that day and three more. On
-  every route, none of those days is taken off it. That a new house and a day of silence start the
-  watch, and that mild days end it, is only tested.
+  every route, none of those days is taken off it. A report after a whole day of silence starts the
+  watch too, and any other mild reading adds no day. Whatever the clock has done, a report leaves it on
+  for at most five more days. That a new house starts the watch, and that one lasts its time once a
+  wrong clock is put right, is only tested.
 - Once drying has been ordered under a frost watch, the budget refuses no heater for the rest of
-  that day, so long as the budget and the rooms stay as they are.
+  that day, so long as the budget and the rooms stay as they are. A refit that leaves the heater
+  alone doesn't end that.
 - A house is urgent while the budget has refused one of its heaters, or a heater's monitor has gone
   silent near frost. That a frost outside also makes such silence urgent is only tested.
 
@@ -151,8 +162,8 @@ answer, is only tested.
   a house, or what happens in it, is only tested. How long a reply takes isn't checked.
 - On every route, only a registrar adds or removes a house or changes its rooms, and only a caretaker
   or a registrar records a visit.
-- Only `POST /readings` makes a report. That it takes a monitor's key, which reports only for its own
-  place, is only tested.
+- Only the handler of `POST /readings` records a reading. That it takes a monitor's key, which reports
+  only for its own place, is only tested.
 
-**Also only tested:** that a damp room does get its fan or dehumidifier, the rates of the mold score,
-and surviving crashes and simultaneous reports. No threshold has been tried on a real house.
+**Also only tested:** the rates of the mold score, and surviving crashes and simultaneous reports.
+No threshold has been tried on a real house.
