@@ -14,7 +14,7 @@
   - A heater that the budget refuses every evening. Its house leaves the list at midnight, before a
     caretaker is likely to look.
   - An outdoor monitor that dies in a hard frost. After 15 minutes the heaters stop in rooms that
-    aren't near frost themselves, and the house is only listed as silent, below a damp one.
+    aren't near frost themselves, and after an hour the house is only listed as silent.
 - **Should a humidity just over 100% be taken as 100?** A wet sensor may send that. Here the whole
   report is refused, so its room gets no heat, and is listed as silent an hour later.
 - **May frost protection go over the budget?** The spec only puts it before drying. Here the budget
