@@ -17,27 +17,6 @@
     aren't near frost themselves, and after an hour the house is only listed as silent.
 - **Should a humidity just over 100% be taken as 100?** A wet sensor may send that. Here the whole
   report is refused, so its room gets no heat, and is listed as silent an hour later.
-- **May frost protection go over the budget?** The spec only puts it before drying. Here the budget
-  is a hard limit. A heater that can't be paid for stays off, and its house goes among the urgent ones on
-  the visit list.
-- **Is the budget for a day or a month?** Here it's for a day in Japan, so that one wet week can't
-  leave the rest of a month without heat.
-- **Where does the outdoor reading come from?** Here each house has an outdoor monitor.
-- **Should a heater stay on when its monitor loses the network?** Here it stops, as everything does,
-  since the budget couldn't be kept otherwise. If it was cold, the house is urgent an hour later.
-- **Is a fan stopped soon enough when the weather turns?** Here it runs until its room next reports,
-  for up to six minutes, on an outdoor reading that was up to 15 minutes old. Stopping it sooner
-  would take more frequent reports.
-- **Can the server's clock be trusted?** Here a wrong date has a budget of its own. And if a monitor
-  dies with its last reading dated in the future, that reading looks fresh when its time comes, so
-  it can run a fan for 15 minutes and show the house as dry for two hours. Ruling those out would
-  take a second source of time.
-- **Should sign-ups and visits be limited?** Here anyone may join, at 600 an hour from one address,
-  and a caretaker may record any number of visits of up to 64 KB. All are kept in memory, so a
-  caretaker's account could fill it.
-- **Does each caretaker have houses of their own?** Here every caretaker sees every house.
-- **Are the thresholds right?** The spec gives none. Those in README.md are rules of thumb, which
-  haven't been tried on real houses.
 
 ## Rules that must always hold
 1. A fan never draws in air that holds more moisture than the room's own, or air that nobody has
@@ -50,17 +29,22 @@
 6. Only I and the registry's people can see my house, and only its own monitors can report for it.
 
 ## Other rules
+- The budget is a hard limit, even for frost. A heater that can't be paid for stays off.
+- A heater stops when its monitor loses the network, as every appliance does.
 - A new house is under a frost watch for its first day and three more, and so is one that reports
   after a whole day of silence.
 - Electricity is counted from the appliances' wattages, in whole seconds. An order is paid for in
   full, even if the next report stops it early.
 - Orders end at midnight in Japan, and monitors are asked to report then.
-- A new budget, or a change in the outdoor air, affects each room from its next report.
+- A new budget, or a change in the outdoor air, affects each room from its next report. So a fan may
+  run for six minutes after the weather turns, on an outdoor reading that was up to 15 minutes old.
 - A budget may be lowered below what's been used that day. Nothing more is then ordered.
 - A pipe heater runs, and has electricity kept for it, even in a room with `has_pipes` false.
 - If the budget can't run every heater, rooms get heat in the order that they report.
-- Readings are rounded to a tenth, and dated by the server's clock. Each time that's set back, up
-  to six minutes of each appliance may be left off the meter, or counted twice.
+- Readings are rounded to a tenth, and dated by the server's clock, which is trusted. Each time
+  that's set back, up to six minutes of each appliance may be left off the meter, or counted twice.
+- If a monitor dies with its last reading dated in the future, that reading looks fresh when its time
+  comes. It can then run a fan for 15 minutes, and show the house as dry for two hours.
 - An order counts against the date on that clock, right or wrong. The last four dates with orders
   keep their counts, so a date that comes twice has one budget.
 - Putting a wrong date right can start a frost watch, for at most that day and five more.
@@ -77,5 +61,8 @@
 - Removing a room or a house deletes its warnings and ends its keys. A house's visits go with it.
 - A house has at most 100 rooms, a name or an address 200 characters, and a note 4,000. An appliance
   takes 1 to 10,000 W.
+- Anyone may join, at 600 an hour from one address, and a caretaker may record any number of visits
+  of up to 64 KB. All are kept in memory, so a caretaker's account could fill it.
+- Every caretaker sees every house.
 - A registrar can't change another registrar's role. Nobody can change a password, close an account
   or hand a house to another owner.
