@@ -151,6 +151,7 @@ test "a house stops being shown as dry when a monitor goes silent" {
 
 test "an owner sees today's electricity rounded up, and whether the frost watch is on" {
   with_server(() => {
+    scenes.set_clock("2027-06-07 18:00")
     site = set_up_site()
     _ = site.registrar.put(site.room, `{"name":"台所","pipe_heater_watts":11}`)
     _ = send(site.indoors, 2.0, 50.0)  // This orders 1.1 Wh.

@@ -1,12 +1,18 @@
 // Houses for the tests that need no server.
+import time
 import ./air { Air, Celsius, Percent }
 import ./energy { Budget }
 import ./house { House }
 import ./orders { Measure, Orders }
 import ./room { Setup }
 
-// The start of 2027-01-01 in Japan.
-pub const midnight = Moment.from_seconds(1_798_729_200)
+// Reads a time in Japan, such as "2027-06-07 18:00".
+pub fn japan_time(text: Str) -> Moment {
+  time.parse("{text}:00+09:00") else panic("a test's time is well formed")
+}
+
+// The start of a Monday in summer.
+pub const midnight = japan_time("2027-06-07 00:00")
 
 pub const kitchen = Setup {
   name: "kitchen",

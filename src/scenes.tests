@@ -3,10 +3,17 @@
 import json
 import server/scenarios { Reply, TestClient, anonymous, as_user }
 import ./main
+import ./samples
 
 pub fn with_server(scene: fn()) {
   settings = ["REGISTRAR_NAME=registrar", "REGISTRAR_PASSWORD=registrar password"]
   scenarios.run(main.main, settings: settings, scene)
+}
+
+// Sets the server's clock to a time in Japan. Sessions expire, so make a long move before logging
+// in.
+pub fn set_clock(time: Str) {
+  scenarios.move_clock(samples.japan_time(time) - Moment.from_ms(scenarios.checkpoint().at))
 }
 
 pub data Person { id: Text, client: TestClient }
