@@ -117,6 +117,23 @@ test "in winter, a day of drying leaves enough for the night's frost" {
   }
 }
 
+test "in November, drying leaves enough for a frost that follows five mild days" {
+  setup = Setup { name: "kitchen", dehumidifier_watts: 300, pipe_heater_watts: 60 }
+  var house = house_with([setup], budget: 3000)
+  november = samples.japan_time("2027-11-01 00:00") - samples.midnight
+  for minute in 0..6 * 1440 by 5 {
+    time = november + 1m * minute
+    if minute < 5 * 1440 + 18 * 60 {
+      outdoors(edit house, 12, 95, time)
+      given = indoors(edit house, 0, 12, 85, time)
+      if minute % 1440 == 0 { expect given == :dehumidifier }
+    } else {
+      outdoors(edit house, -5, 60, time)
+      expect indoors(edit house, 0, 2, 60, time) == :pipe_heater
+    }
+  }
+}
+
 test "one chilly reading, indoors or out, holds drying back until three more days have ended" {
   var house = house_with([kitchen], budget: 30)
   for day in 0..10 { outdoors(edit house, 25, 100, 24h * day) }

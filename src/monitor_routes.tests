@@ -164,6 +164,55 @@ test "an owner sees today's electricity rounded up, and whether the frost watch 
   })
 }
 
+// Returns a house that has reported 15 °C everywhere for the ten days up to `time`.
+fn site_mild_until(time: Str) -> scenes.Site {
+  scenes.set_clock(time)
+  scenarios.move_clock(-240h)
+  site = set_up_site()
+  for _ in 0..20 {
+    scenarios.move_clock(12h)
+    for monitor in [site.outdoors, site.indoors] {
+      expect send(monitor, 15.0, 60.0).status() == 200
+    }
+  }
+
+  site
+}
+
+fn is_watched_at(site: scenes.Site, time: Str) -> Bool {
+  scenes.set_clock(time)
+  site.view().json_at("frost_watch") == "true"
+}
+
+test "a mild house's frost watch starts on 1 October in Japan" {
+  with_server(() => {
+    site = site_mild_until("2027-09-30 23:55")
+    expect not is_watched_at(site, "2027-09-30 23:59")
+    expect is_watched_at(site, "2027-10-01 00:00")
+  })
+}
+
+test "a mild house's frost watch ends with April in Japan" {
+  with_server(() => {
+    site = site_mild_until("2027-04-30 23:55")
+    expect is_watched_at(site, "2027-04-30 23:59")
+    expect not is_watched_at(site, "2027-05-01 00:00")
+  })
+}
+
+test "a chilly 30 April keeps the frost watch on for three days of May" {
+  with_server(() => {
+    site = site_mild_until("2027-04-30 23:55")
+    _ = send(site.outdoors, 9.0, 60.0)
+    for day in 1..=3 {
+      expect is_watched_at(site, "2027-05-0{day} 23:59")
+      _ = send(site.outdoors, 15.0, 60.0)
+    }
+
+    expect not is_watched_at(site, "2027-05-04 00:00")
+  })
+}
+
 test "a spent budget stays spent when the clock jumps to another date and back" {
   jump = each(-48h, 24h)
   with_server(() => {
