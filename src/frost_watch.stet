@@ -1,5 +1,6 @@
 // Whether a house could see frost today. There's no forecast, so this goes by recent readings, and
 // errs toward yes.
+import time
 import server/store
 import ./air { Air }
 import ./energy { Day }
@@ -10,6 +11,12 @@ pub FrostWatch is store.Row
 
 pub fn FrostWatch.new(today: Day) -> FrostWatch {
   FrostWatch { last_risk: today, last_report: today }
+}
+
+// From 1 October through 30 April, by the date in Japan.
+pub spec fn is_october_to_april(now: Moment) -> Bool {
+  month = time.date(now + 9h).month
+  month >= 10 or month <= 4
 }
 
 // It goes by whole days, so that it never ends partway through one budget.

@@ -1,3 +1,4 @@
+import time
 import ./samples { house_with, indoors, kitchen, outdoors, parlor }
 
 test "a damp room is aired if the outdoor air is drier, and otherwise dehumidified" {
@@ -131,6 +132,15 @@ test "in November, drying leaves enough for a frost that follows five mild days"
       outdoors(edit house, -5, 60, time)
       expect indoors(edit house, 0, 2, 60, time) == :pipe_heater
     }
+  }
+}
+
+test "however mild it's been, heat is kept back on each day from October through April" {
+  var house = house_with([kitchen], budget: 30)
+  for day in 0..4 * 366 {
+    is_dried = indoors(edit house, 0, 25, 90, 24h * day) is not none
+    month = time.date(samples.midnight + 24h * day + 9h).month
+    if day > 3 { expect is_dried == (5 <= month <= 9) }
   }
 }
 
