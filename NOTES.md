@@ -1,11 +1,6 @@
 # Notes
 
 ## Open questions
-- **Should heat be kept back all year?** Here it's only kept under a frost watch, which any one
-  monitor's mild readings can end, even with the outdoor one silent. So if frost comes after three
-  mild days, drying may already have spent the budget, and the heater is refused. Keeping it all year
-  would rule that out, but hold back summer drying. With 3,000 Wh and a 500 W heater, a fan would run
-  for 6 hours a day and not 24.
 - **How is a registrar dismissed?** Here they can't be, and nobody can change a password. One who
   leaves, or whose password is stolen, can see and remove every house for good. Registrars could be
   allowed to demote each other, or there could be a role above them.
@@ -21,7 +16,8 @@
 ## Rules that must always hold
 1. A fan never draws in air that holds more moisture than the room's own, or air that nobody has
    measured lately.
-2. After recent cold, drying never takes electricity that my pipe heaters could need that day.
+2. From October through April, and after recent cold, drying never takes electricity that my pipe
+   heaters could need that day.
 3. My house is never told to use more electricity in a day than my budget, which only I can change.
 4. A house with a silent monitor is never shown as dry, and it rises on the visit list.
 5. A sign of a leak or of frozen pipes stays on the visit list until a caretaker has inspected that

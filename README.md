@@ -72,9 +72,11 @@ report is safe to send again. A room gets the first of these that it has and tha
 A room is damp from 70% until it's below 65%. Moisture is compared both as vapor pressure and as
 grams in a cubic meter.
 
-**The budget** is for a day, from midnight in Japan, and nothing is ordered beyond it. A reading
-below 10 °C starts a *frost watch* for that day and three more. Under one, drying only gets what
-would be left after running every pipe heater until midnight.
+**The budget** is for a day, from midnight in Japan, and nothing is ordered beyond it. Every house
+is under a *frost watch* from 1 October through 30 April, and a reading below 10 °C starts one for
+that day and three more. Under one, drying only gets what would be left after running every pipe
+heater until midnight. **From May through September, a frost that follows three mild days can still
+find the budget spent on drying.** The heater is then refused, and the house is urgent.
 
 **Mold risk** is a score from 0 to 100. A day at 70%, 80% or 90% adds 1, 3 or 6, or twice that at 20
 to 35 °C, and nothing below 5 °C. A day below 65% takes 1 off.
@@ -131,11 +133,11 @@ right caller, room, reading and time, and sends their answer, is only tested.
 - A reading below 10 °C, indoors or out, turns the frost watch on for that day and three more. On
   every route, none of those days is taken off it. A report after a whole day of silence starts the
   watch too, and any other mild reading adds no day. Whatever the clock has done, a report leaves it on
-  for at most five more days. That a new house starts the watch, and that one lasts its time once a
-  wrong clock is put right, is only tested.
-- Once drying has been ordered under a frost watch, the budget refuses no heater for the rest of
-  that day, so long as the budget and the rooms stay as they are. A refit that leaves the heater
-  alone doesn't end that.
+  for at most five more days, apart from those months. That a new house starts the watch, and that one
+  lasts its time once a wrong clock is put right, is only tested.
+- Once drying has been ordered on a date from October through April, or under any other frost watch,
+  the budget refuses no heater for the rest of that day, so long as the budget and the rooms stay as
+  they are. A refit that leaves the heater alone doesn't end that.
 - A house is urgent while the budget has refused one of its heaters, or a heater's monitor has gone
   silent near frost. That a frost outside also makes such silence urgent is only tested.
 

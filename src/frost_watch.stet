@@ -1,5 +1,5 @@
-// Whether a house could see frost today. There's no forecast, so this goes by recent readings, and
-// errs toward yes.
+// Whether a house could see frost today. There's no forecast, so this goes by the season and by
+// recent readings, and errs toward yes.
 import time
 import server/store
 import ./air { Air }
@@ -19,8 +19,19 @@ pub spec fn is_october_to_april(now: Moment) -> Bool {
   month >= 10 or month <= 4
 }
 
+fn is_frost_season(day: Day) -> Bool {
+  claim every now: Moment {
+    if energy.in_japan(now).day == day { result == is_october_to_april(now) }
+  }
+
+  number = time.DayNumber.of(day) else return true  // The calendar has only the years 0 to 9999.
+  time.Date.from_day_number(number).month is not 5..=9
+}
+
 // It goes by whole days, so that it never ends partway through one budget.
-pub fn FrostWatch.is_on(self, today: Day) -> Bool { today <= @last_risk + 3 }
+pub fn FrostWatch.is_on(self, today: Day) -> Bool {
+  today <= @last_risk + 3 or is_frost_season(today)
+}
 
 // A chilly reading turns the watch on for that day and the next three, and no reading turns it off
 // for any of them.
@@ -45,9 +56,13 @@ pub fn FrostWatch.observe(edit self, air: Air, today: Day) {
   claim @last_report == today
 
   // The clock may be a day or two slow, so those days aren't taken off the watch either. But
-  // whatever date it gave before, the watch now ends within five more days.
+  // whatever date it gave before, only the season keeps it on for more than five more days.
   claim every day: Day {
-    if day <= today + 5 { @is_on(day) or not (old self).is_on(day) } else { not @is_on(day) }
+    if day <= today + 5 {
+      @is_on(day) or not (old self).is_on(day)
+    } else {
+      @is_on(day) == is_frost_season(day)
+    }
   }
 
   if air.temperature < 10 or today > @last_report + 1 { @last_risk = max(@last_risk, today) }

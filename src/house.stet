@@ -209,13 +209,13 @@ pub fn House.report_room(edit self, at: Size, air: Air, now: Moment) -> Orders {
   claim if needs_heat { not result.fan and not result.dehumidifier }
   claim @rooms[at].is_near_frost == is_near_frost_after(was, air)
 
-  // No weather ends the watch from October through April.
-  claim if frost_watch.is_october_to_april(now) { @frost_watch.is_on(start.day) }
-
-  // Under a frost watch, drying is only ordered if it leaves enough for the heaters. No later
-  // report takes that away, and while it's there, no heater is refused.
-  claim if (result.fan or result.dehumidifier) and @frost_watch.is_on(start.day) {
-    @keeps_heat_for(start)
+  // From October through April, and under any other frost watch, drying is only ordered if it
+  // leaves enough for the heaters. No later report takes that away, and while it's there, no heater
+  // is refused.
+  claim if result.fan or result.dehumidifier {
+    if frost_watch.is_october_to_april(now) or @frost_watch.is_on(start.day) {
+      @keeps_heat_for(start)
+    }
   }
 
   claim if (old self).keeps_heat_for(start) {

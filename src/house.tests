@@ -1,5 +1,6 @@
 import time
 import ./samples { house_with, indoors, kitchen, outdoors, parlor }
+import ./views
 
 test "a damp room is aired if the outdoor air is drier, and otherwise dehumidified" {
   var house = house_with([kitchen])
@@ -124,6 +125,7 @@ test "in November, drying leaves enough for a frost that follows five mild days"
   november = samples.japan_time("2027-11-01 00:00") - samples.midnight
   for minute in 0..6 * 1440 by 5 {
     time = november + 1m * minute
+    expect views.house_view("h", "ann", house, samples.midnight + time).frost_watch
     if minute < 5 * 1440 + 18 * 60 {
       outdoors(edit house, 12, 95, time)
       given = indoors(edit house, 0, 12, 85, time)
