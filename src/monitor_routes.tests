@@ -30,6 +30,17 @@ test "a reading that no sensor could give is refused" {
   })
 }
 
+test "a wet sensor's room still gets its heater" {
+  with_server(() => {
+    site = set_up_site()
+    for humidity in [100.04, 110.0] {
+      orders = send(site.indoors, 2.0, humidity)
+      expect orders.status() == 200 and orders.json_at("pipe_heater") == "true"
+      expect site.view().json_at("rooms.0.monitor.latest.humidity_percent") == "100.0"
+    }
+  })
+}
+
 test "people can't report, and monitors can't do anything else" {
   with_server(() => {
     site = set_up_site()
