@@ -41,6 +41,26 @@ test "a wet sensor's room still gets its heater" {
   })
 }
 
+test "indoors and out, a humidity from 100 to 110 is taken as 100, and a higher one is refused" {
+  is_indoors = each(true, false)
+  with_server(() => {
+    site = set_up_site()
+    monitor = if is_indoors { site.indoors } else { site.outdoors }
+    shown = "{if is_indoors { "rooms.0.monitor" } else { "outdoors" }}.latest.humidity_percent"
+    for humidity in [110.000001, 110.04, 110.1, 1e300] {
+      expect send(monitor, 2.0, humidity).status() == 400
+    }
+
+    expect not site.view().contains("humidity_percent")
+    for hundredths in 10_000..=11_000 by 8 {
+      _ = send(monitor, 2.0, 99.9)
+      expect site.view().json_at(shown) == "99.9"
+      expect send(monitor, 2.0, F64(hundredths) / 100.0).status() == 200
+      expect site.view().json_at(shown) == "100.0"
+    }
+  })
+}
+
 test "people can't report, and monitors can't do anything else" {
   with_server(() => {
     site = set_up_site()
