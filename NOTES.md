@@ -10,8 +10,6 @@
     caretaker is likely to look.
   - An outdoor monitor that dies in a hard frost. After 15 minutes the heaters stop in rooms that
     aren't near frost themselves, and after an hour the house is only listed as silent.
-- **Should a humidity just over 100% be taken as 100?** A wet sensor may send that. Here the whole
-  report is refused, so its room gets no heat, and is listed as silent an hour later.
 
 ## Rules that must always hold
 1. A fan never draws in air that holds more moisture than the room's own, or air that nobody has

@@ -44,7 +44,7 @@ joins as an owner. A registrar may also do what a caretaker may.
 | `PUT /houses/:id/rooms/:room_id` | registrar | The same, which replaces all of them |
 | `DELETE /houses/:id/rooms/:room_id` | registrar | |
 | `POST /houses/:id/rooms/:room_id/key`, `POST /houses/:id/outdoors/key` | registrar | `password`, unless they logged in during the last ten minutes. Returns a `key` that replaces the monitor's last |
-| `POST /readings` | monitor | `temperature_c` (-50 to 70), `humidity_percent` (0 to 100) |
+| `POST /readings` | monitor | `temperature_c` (-50 to 70), `humidity_percent` (0 to 110, and over 100 is taken as 100) |
 | `GET /houses`, `GET /houses/:id` | its owner, caretaker | A list takes `?limit=`, and `?from=` with the last page's `next` |
 | `PUT /houses/:id/budget` | its owner | `daily_budget_wh` (0 to 1,000,000) |
 | `GET /visit-list` | caretaker | `?limit=`, `?skip=` |

@@ -58,11 +58,12 @@ fn issue_key(registrar: Staff<Text>, request: Request, place: Place) -> Response
 
 // Sensors send any number of places, so these are floats until they're rounded.
 type SentCelsius = F64 where -50.0 <= it <= 70.0
-type SentPercent = F64 where 0.0 <= it <= 100.0
+type SentPercent = F64 where 0.0 <= it <= 110.0
 data Report is Json { temperature_c: SentCelsius, humidity_percent: SentPercent }
 
 fn Report.air(self) -> Air {
-  Air { temperature: to_tenths(@temperature_c), humidity: to_tenths(@humidity_percent) }
+  humidity = min(to_tenths(@humidity_percent), 100)  // A wet sensor reads a little over.
+  Air { temperature: to_tenths(@temperature_c), humidity }
 }
 
 fn to_tenths(value: F64) -> Tenths {

@@ -22,7 +22,7 @@ test "each monitor reports for its own place, to a tenth" {
 test "a reading that no sensor could give is refused" {
   with_server(() => {
     site = set_up_site()
-    for (temperature, humidity) in [(-50.1, 50.0), (70.1, 50.0), (20.0, -0.1), (20.0, 100.1)] {
+    for (temperature, humidity) in [(-50.1, 50.0), (70.1, 50.0), (20.0, -0.1), (20.0, 110.1)] {
       expect send(site.indoors, temperature, humidity).status() == 400
     }
 
