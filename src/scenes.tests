@@ -10,10 +10,12 @@ pub fn with_server(scene: fn()) {
   scenarios.run(main.main, settings: settings, scene)
 }
 
+pub fn server_time() -> Moment { Moment.from_ms(scenarios.checkpoint().at) }
+
 // Sets the server's clock to a time in Japan. Sessions expire, so make a long move before logging
 // in.
 pub fn set_clock(time: Str) {
-  scenarios.move_clock(samples.japan_time(time) - Moment.from_ms(scenarios.checkpoint().at))
+  scenarios.move_clock(samples.japan_time(time) - server_time())
 }
 
 pub data Person { id: Text, client: TestClient }

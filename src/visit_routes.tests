@@ -1,5 +1,6 @@
 import tasks
 import server/scenarios { TestClient, move_clock }
+import ./samples
 import ./scenes { Site, appoint_caretaker, send, set_up_site, with_server }
 
 with scenarios
@@ -170,6 +171,74 @@ test "a house's history has only its own visits" {
     for house in houses {
       history = ann.client.get("{house}/visits")
       expect history.int_at("visits.size") == 1 and history.text_at("visits.0.note") == house
+    }
+  })
+}
+
+// The priority of the only house, or 0 if it isn't listed.
+fn listed_priority(site: Site) -> Int {
+  list = site.registrar.get("/visit-list")
+  if list.int_at("total") == 0 { 0 } else { list.int_at("houses.0.priority") }
+}
+
+// Both monitors report every five minutes from `first` through `last`, with 1 °C outside. Returns
+// how often the heater was ordered.
+fn report_between(site: Site, temperature: F64, first: Str, last: Str) -> Int {
+  var time = samples.japan_time(first), heated = 0
+  while time <= samples.japan_time(last) {
+    move_clock(time - scenes.server_time())
+    _ = send(site.outdoors, 1.0, 60.0)
+    if send(site.indoors, temperature, 60.0).json_at("pipe_heater") == "true" { heated += 1 }
+    time += 5m
+  }
+
+  heated
+}
+
+// Returns a house at 09:00 on a Tuesday, whose heater was refused from 19:55 until midnight.
+fn site_refused_on_monday() -> Site {
+  site = set_up_site(budget: 1200)
+  expect report_between(site, 2.0, "2027-03-08 00:00", "2027-03-08 19:50") == 239
+  expect report_between(site, 2.0, "2027-03-08 19:55", "2027-03-08 23:55") == 0
+  expect report_between(site, 2.0, "2027-03-09 00:00", "2027-03-09 09:00") == 109
+  site
+}
+
+test "a heater that was refused on Monday is listed all Tuesday, despite a visit or a power cut" {
+  with_server(() => {
+    site = site_refused_on_monday()
+    expect listed_priority(site) == 2000
+    expect site.view().text_at("concerns.0.kind") == "no_frost_protection"
+
+    expect site.registrar.post("{site.house}/visits", inspection(site)).status() == 201
+    scenarios.power_loss()
+    scenarios.start([])
+    expect listed_priority(site) == 2000
+
+    _ = report_between(site, 8.0, "2027-03-09 09:05", "2027-03-09 23:55")
+    for time in ["2027-03-09 23:59", "2027-03-10 00:00"] {
+      scenes.set_clock(time)
+      _ = send(site.outdoors, 1.0, 60.0)
+      expect listed_priority(site) == 2000
+    }
+
+    _ = send(site.indoors, 8.0, 60.0)
+    expect listed_priority(site) == 0
+  })
+}
+
+test "only a higher budget lets the next report take a refused heater off the list" {
+  with_server(() => {
+    site = site_refused_on_monday()
+    for budget in [1200, 1100, 1200, 1500] {
+      move_clock(2m)
+      body = json.object().put("daily_budget_wh", budget).finish()
+      expect site.owner.put("{site.house}/budget", body).status() == 204
+      expect listed_priority(site) == 2000
+
+      move_clock(3m)
+      expect send(site.indoors, 2.0, 60.0).json_at("pipe_heater") == "true"
+      expect listed_priority(site) == if budget == 1500 { 0 } else { 2000 }
     }
   })
 }
