@@ -1,4 +1,6 @@
 import ./air { Celsius, Percent }
+import ./energy { Watts }
+import ./room { Setup }
 import ./samples { house_with, indoors, kitchen, midnight, outdoors, parlor }
 import ./visit { Visit }
 
@@ -157,4 +159,67 @@ test "refitting a room clears none of its concerns" {
   report_hourly(edit house, 25, 95, 13, 120)
   house.refit_room("kitchen", parlor)
   expect found(house, 120h) == [:frozen_pipes, :suspected_leak, :mold, :still_damp]
+}
+
+type TestRoom = Int where 0 <= it <= 1
+type Hours = Int where 0 <= it <= 25
+type TinyBudget = Int where 0 <= it <= 13  // An order for a 60 W heater costs 6 Wh.
+type Heater = removed | weak | strong
+type Event = report(Bool) | set_budget(TinyBudget) | visit | refit(Heater)  // A report may be cold.
+data Step { after_hours: Hours, room: TestRoom, event: Event }
+
+// What an onlooker knows of a room. `refused` has the day and the budget of an unsettled refusal.
+data Seen { has_heater: Bool = true, cold_at_hour: Int? = none, refused: (Int, Int)? = none }
+
+// The rooms have no pipes, so that one without a heater has no concern.
+test "whatever happens, a refused heater is listed for just as long as it should be" (
+  steps: List<Step>,
+) {
+  setups = ["hall", "porch"].map(name => Setup { name, has_pipes: false, pipe_heater_watts: 60 })
+  var house = house_with(setups, budget: 5), budget = 5, hour = 0, rooms = [Seen {}; 2]
+  for step in steps {
+    hour += step.after_hours
+    id = setups[step.room].name
+    edit seen = rooms[step.room]
+    match step.event {
+      :report(is_cold) => {
+        given = indoors(edit house, step.room, if is_cold { 2 } else { 8 }, 60, 1h * hour)
+        seen.cold_at_hour = if is_cold { hour } else { none }
+        if is_cold and seen.has_heater and given is none {
+          seen.refused = (hour / 24, budget)
+        } else if seen.refused is some((day, then)) and (hour / 24 >= day + 2 or budget > then) {
+          seen.refused = none
+        }
+      }
+      :set_budget(new) => {
+        house.budget = new
+        budget = new
+      }
+      :visit => house.record_visit(Visit {
+        caretaker_id: "ken",
+        at: midnight + 1h * hour,
+        note: "",
+        inspected_rooms: [id],
+        cleaned_rooms: [id],
+      })
+      :refit(heater) => {
+        watts: Watts? = match heater {
+          :removed => none
+          :weak => 30
+          :strong => 60
+        }
+
+        house.refit_room(id, Setup { ..setups[step.room], pipe_heater_watts: watts })
+        seen.has_heater = heater is not :removed
+        if heater is :removed { seen.refused = none }
+      }
+    }
+
+    for at, room in rooms {
+      has_stopped = room.has_heater and room.cold_at_hour is some(last) and hour > last + 1
+      points =
+        Concern.no_frost_protection.points_in(house.rooms[at], house.outdoors, midnight + 1h * hour)
+      expect points == if room.refused is not none or has_stopped { 2000 } else { 0 }
+    }
+  }
 }
