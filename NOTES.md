@@ -1,13 +1,14 @@
 # Notes
 
 ## Open questions
+- **What counts as raising the budget after a refused heater?** Here the budget, when the room next
+  reports, has to be above the one that refused it. So after a refusal at 1,200 Wh, going to 1,100
+  and back doesn't clear it, and nor does going to 1,500 and back between two reports.
 - **How is a registrar dismissed?** Here they can't be, and nobody can change a password. One who
   leaves, or whose password is stolen, can see and remove every house for good. Registrars could be
   allowed to demote each other, or there could be a role above them.
 - **Should more threats of frost be urgent?** Here these aren't:
   - Pipes with no heater, even at 0.1 °C with -15 °C outside. They're listed once they reach 0 °C.
-  - A heater that the budget refuses every evening. Its house leaves the list at midnight, before a
-    caretaker is likely to look.
   - An outdoor monitor that dies in a hard frost. After 15 minutes the heaters stop in rooms that
     aren't near frost themselves, and after an hour the house is only listed as silent.
 
@@ -21,6 +22,8 @@
 5. A sign of a leak or of frozen pipes stays on the visit list until a caretaker has inspected that
    room, or a registrar has removed it.
 6. Only I and the registry's people can see my house, and only its own monitors can report for it.
+7. If the budget refused my heater today, my house is still urgent all of tomorrow, unless I've raised
+   the budget or the heater is gone.
 
 ## Other rules
 - The budget is a hard limit, even for frost. A heater that can't be paid for stays off.
@@ -42,13 +45,15 @@
 - An order counts against the date on that clock, right or wrong. The last four dates with orders
   keep their counts, so a date that comes twice has one budget.
 - Putting a wrong date right can start a frost watch, for at most that day and five more.
+- A refused heater goes by that date too. A fast clock can clear it early, and one that's refused
+  under a future date stays listed past that date, unless it's refused again or the budget is raised.
 - Only a monitor's latest reading is kept. It counts toward mold, damp and leaks for at most an hour.
 - Time without the sign of a leak is taken off its 12 hours. A wet room's count waits while there's
   no fresh outdoor reading.
 - A room with a suspected leak isn't shown as dry, and a house with no rooms is `unknown`.
 - A monitor that has never reported has been silent since its room or house was added.
 - Refitting a room keeps its freeze, suspected leak, damp and mold score. An appliance whose wattage
-  changes is paid for afresh.
+  changes is paid for afresh, and a heater whose wattage changes keeps its refusal.
 - A visit never clears silence or a refused heater. A room that's still freezing is listed again at
   its next report.
 - Houses with the same priority are listed in the order that they were registered.

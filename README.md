@@ -88,11 +88,18 @@ A house's priority is the sum of its concerns, each counted once, for its worst 
 | Concern | Points | When | Until |
 |-|-|-|-|
 | `frozen_pipes` | 3000 | A room with pipes reached 0 °C | It's inspected |
-| `no_frost_protection` | 2000 | The budget refused a heater, or its monitor is silent and the room was near frost or it's freezing outside | It runs, or isn't needed |
+| `no_frost_protection` | 2000 | A room may need heat that it isn't getting, as below | |
 | `suspected_leak` | 1500 | 12 hours at 80% or more, with a fifth more moisture than outdoors | It's inspected |
 | `silent` | 100 to 872 | A monitor hasn't reported for an hour, or ever. It's 100, plus 4 an hour for a week, plus 100 if they're all silent | It reports |
 | `mold` | 4 × the score | The score is 50 or more | It's cleaned, or the score falls |
 | `still_damp` | 150 | Damp for 48 hours | It dries, or is inspected |
+
+`no_frost_protection` names each room that has one of these. A visit clears none of them.
+
+| The room | Until |
+|-|-|
+| The budget refused its heater | It sends a report whose heater isn't refused, once the next day has ended or the budget is higher. Or the heater is taken out |
+| It has a heater and a silent monitor, and was near frost or it's freezing outside | It reports, or neither is so |
 
 A house's `condition` is `dry`, `damp`, or `unknown` if any monitor is silent.
 

@@ -20,7 +20,7 @@ fn lacks_heat(room: Room, outdoors: Monitor, now: Moment) -> Bool {
   if room.setup.pipe_heater_watts is none { return false }
   is_cold =
     room.is_near_frost or (outdoors.latest is some(outside) and outside.air.temperature <= 0)
-  room.outcome == :over_budget(:pipe_heater) or (is_cold and room.monitor.is_silent(now))
+  room.heat_refusal is not none or (is_cold and room.monitor.is_silent(now))
 }
 
 // Returns 0 if the concern doesn't apply to this room.
@@ -55,7 +55,7 @@ pub fn priority(house: House, now: Moment) -> Int {
   // so that it would notice a mistake there.
   claim every room in house.rooms {
     has_stopped = room.is_near_frost and not room.monitor.reported_within(1h, now)
-    is_unheated = has_stopped or room.outcome == :over_budget(:pipe_heater)
+    is_unheated = has_stopped or room.heat_refusal is not none
     if is_unheated and room.setup.pipe_heater_watts is not none { result >= urgent }
   }
 

@@ -6,7 +6,7 @@ import ./energy { Budget, DayTime, Meter, in_japan, joules_per_wh }
 import ./frost_watch { FrostWatch }
 import ./monitor { Monitor, Reading }
 import ./orders { Measure, Orders }
-import ./room { Condition, Name, Outcome, Room, Setup }
+import ./room { Condition, Name, Outcome, Refusal, Room, Setup }
 import ./visit { Visit }
 
 const max_rooms = 100
@@ -20,7 +20,32 @@ pub type House {
   pub readonly rooms: List<Room> = [],
 }
 
-pub House is store.Row
+pub House is store.Row {
+  version = 2
+
+  fn upgrade(take old: HouseV1) -> House {
+    HouseV1 { address, budget, meter, frost_watch, outdoors, rooms } = take old
+    var house = House { address, budget, meter, frost_watch, outdoors, rooms }
+    for edit room in house.rooms {
+      if room.setup.pipe_heater_watts is none { continue }
+      room.record_outcome(room.outcome, in_japan(room.monitor.last_heard()).day, budget)
+    }
+
+    house
+  }
+}
+
+// In version 1, a refused heater was saved only as its room's latest outcome.
+data HouseV1 {
+  address: Name,
+  budget: Budget,
+  meter: Meter = Meter {},
+  frost_watch: FrostWatch,
+  outdoors: Monitor,
+  rooms: List<Room> = [],
+}
+
+pub HouseV1 is store.Row
 
 pub fn House.new(address: Name, budget: Budget, now: Moment) -> House {
   House { address, budget, frost_watch: FrostWatch(in_japan(now).day), outdoors: Monitor(now) }
@@ -199,7 +224,7 @@ pub fn House.report_room(edit self, at: Size, air: Air, now: Moment) -> Orders {
   }
 
   // The heater runs just when the pipes need it and its order fits in the budget. A refusal is
-  // recorded for the visit list, and the room isn't dried instead.
+  // recorded, and the room isn't dried instead.
   spec needs_heat = pipes_need_heat(was, air, old @outdoors, now)
   spec heat_joules = was.joules_for(:pipe_heater, start, min(360, 86_400 - start.second))
   claim result.pipe_heater
@@ -208,6 +233,19 @@ pub fn House.report_room(edit self, at: Size, air: Air, now: Moment) -> Orders {
     == (needs_heat and not result.pipe_heater)
   claim if needs_heat { not result.fan and not result.dehumidifier }
   claim @rooms[at].is_near_frost == is_near_frost_after(was, air)
+
+  // A report whose heater isn't refused clears the last refusal just when the day after it has
+  // ended, or the budget is higher than it was.
+  claim @rooms[at].heat_refusal
+    == if needs_heat and not result.pipe_heater {
+      some(Refusal { day: start.day, budget: @budget })
+    } else if was.heat_refusal is some(last)
+        and start.day - last.day < 2
+        and @budget <= last.budget {
+          was.heat_refusal
+        } else {
+          none
+        }
 
   // From October through April, and under any other frost watch, drying is only ordered if it
   // leaves enough for the heaters. No later report takes that away, and while it's there, no heater
@@ -257,7 +295,7 @@ pub fn House.report_room(edit self, at: Size, air: Air, now: Moment) -> Orders {
     none => :idle
   }
 
-  @rooms[at].outcome = outcome
+  @rooms[at].record_outcome(outcome, time.day, @budget)
   Orders(outcome.ordered_measure(), time)
 }
 

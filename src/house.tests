@@ -302,3 +302,23 @@ test "a room with a suspected leak isn't dry, even when its air is" {
   _ = indoors(edit house, 0, 18, 40, 12h)
   expect house.condition(samples.midnight + 12h) == :damp
 }
+
+test "a house that version 1 saved keeps everything, and remembers a refused heater" (
+  saved: HouseV1,
+) {
+  house = House.upgrade(saved)
+  House { address, budget, meter, frost_watch, outdoors: outside, rooms } = house
+  expect saved
+    == HouseV1 { address, budget, meter, frost_watch, outdoors: outside, rooms: saved.rooms }
+  expect rooms.size == saved.rooms.size
+  for at, was in saved.rooms {
+    // Version 1 had no such field, so none of its rooms is read with one.
+    if was.heat_refusal is not none { continue }
+    if was.outcome == :over_budget(:pipe_heater) and was.setup.pipe_heater_watts is not none {
+      day = in_japan(was.monitor.last_heard()).day
+      expect rooms[at].heat_refusal == Refusal { day, budget }
+    } else {
+      expect rooms[at] == was
+    }
+  }
+}

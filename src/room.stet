@@ -3,7 +3,7 @@ import json { Json }
 import unicode
 import server/store
 import ./air { Air }
-import ./energy { DayTime, Second, Watts }
+import ./energy { Budget, Day, DayTime, Second, Watts }
 import ./leak { LeakWatch }
 import ./mold { Mold }
 import ./monitor { Monitor }
@@ -53,6 +53,9 @@ pub fn Outcome.ordered_measure(self) -> Measure? {
   if self is :ordered(measure) { measure } else { none }
 }
 
+// When a room's heater was last refused, and the budget that refused it.
+pub data Refusal { day: Day, budget: Budget }
+
 pub type Room {
   pub readonly id: Text,
   pub readonly setup: Setup,
@@ -63,7 +66,8 @@ pub type Room {
   pub readonly has_frozen: Bool = false,
   pub readonly mold: Mold = Mold(),
   pub readonly leak: LeakWatch = LeakWatch(),
-  pub outcome: Outcome = :idle,
+  pub readonly outcome: Outcome = :idle,
+  pub readonly heat_refusal: Refusal? = none,
   paid_until: PaidUntil = PaidUntil {},
 }
   // Only a reading changes what's known of the air, so a visit or a refit can't stop a heater early
@@ -74,6 +78,9 @@ pub type Room {
 
   // Nor can a reading or a visit change what's been paid for.
   claim every method except [mark_paid, refit] { @paid_until == old @paid_until }
+
+  // A visit can't clear a refused heater.
+  claim every method except [record_outcome, refit] { @heat_refusal == old @heat_refusal }
 
 pub Room is store.Row
 
@@ -91,10 +98,13 @@ pub fn Room.refit(edit self, take setup: Setup) {
     }
   }
 
+  claim @heat_refusal == if setup.pipe_heater_watts is none { none } else { old @heat_refusal }
+
   for measure in Measure.all {
     if setup.watts(measure) != @setup.watts(measure) { @paid_until.of(measure) = DayTime {} }
   }
 
+  if setup.pipe_heater_watts is none { @heat_refusal = none }
   @setup = setup
 }
 
@@ -128,6 +138,17 @@ pub fn Room.wanted_measure(self, air: Air, outdoors: Air?) -> Measure? {
     outdoors is some(outside) and outside.temperature >= 5 and outside.is_clearly_drier_than(air)
   if can_air and @setup.fan_watts is not none { return :fan }
   if @setup.dehumidifier_watts is not none { :dehumidifier } else { none }
+}
+
+// Each midnight brings a new budget, so a heater that's refused every evening runs every morning.
+// Its refusal is kept through the next day, when a caretaker can see it.
+pub fn Room.record_outcome(edit self, outcome: Outcome, day: Day, budget: Budget) {
+  @outcome = outcome
+  if outcome == :over_budget(:pipe_heater) {
+    @heat_refusal = Refusal { day, budget }
+  } else if @heat_refusal is some(last) and (day > last.day + 1 or budget > last.budget) {
+    @heat_refusal = none
+  }
 }
 
 // The seconds from `now` until the end of the last order that was paid for this appliance.
