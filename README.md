@@ -145,8 +145,12 @@ right caller, room, reading and time, and sends their answer, is only tested.
 - Once drying has been ordered on a date from October through April, or under any other frost watch,
   the budget refuses no heater for the rest of that day, so long as the budget and the rooms stay as
   they are. A refit that leaves the heater alone doesn't end that.
-- A house is urgent while the budget has refused one of its heaters, or a heater's monitor has gone
-  silent near frost. That a frost outside also makes such silence urgent is only tested.
+- A heater that the budget refuses makes its house urgent. On every route, that lasts until the next
+  day has ended, unless the budget is above the one that refused it, or the heater is gone. After that
+  day, or with a higher budget, the room's first report whose heater isn't refused clears it. That an
+  earlier release's refusals are kept is only tested.
+- A house is urgent while a heater's monitor has gone silent near frost. That a frost outside also
+  makes such silence urgent is only tested.
 
 **Leaks and freezes**
 - A reading of 0 °C or less marks a room with pipes as frozen. Noticing a leak is only tested.

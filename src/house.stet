@@ -74,6 +74,13 @@ pub fn House.refit_room(edit self, id: Str, setup: Setup) {
     }
   }
 
+  // It only clears a refusal by taking the heater out.
+  claim @rooms.size == old @rooms.size and every i, was in old @rooms {
+    room = @rooms[i]
+    room.id == was.id
+      and (room.heat_refusal == was.heat_refusal or room.setup.pipe_heater_watts is none)
+  }
+
   @rooms[@find_room(id)].refit(setup)
 }
 

@@ -6,7 +6,7 @@ import ./access { Role }
 import ./energy { Day }
 import ./frost_watch { FrostWatch }
 import ./house { House }
-import ./room { Room }
+import ./room { Refusal, Room }
 import ./visit { Visit }
 
 pub data HouseIndexes { owner: store.Index<Text> }
@@ -103,6 +103,13 @@ pub State is saved_state.Stored {
 
     kept_listed = tx.keeps_rule("only a room's inspection clears its leak or freeze", stays_listed)
     proved require kept_listed
+
+    stays_refused = all_edited_houses(before, after, (_, was, now) => {
+      was.rooms.all(room => keeps_refusal(room, now, today))
+    })
+
+    kept_refused = tx.keeps_rule("a refused heater stays listed all the next day", stays_refused)
+    proved require kept_refused
   }
 }
 
@@ -138,6 +145,17 @@ fn keeps_signs(was: Room, house: House) -> Bool {
     room.id == was.id
       and (room.has_frozen or not was.has_frozen)
       and (room.leak.is_suspected or not was.leak.is_suspected)
+  })
+}
+
+// Whether a room's refused heater is still on record in `house`, if it has to be.
+fn keeps_refusal(was: Room, house: House, today: Day) -> Bool {
+  last = was.heat_refusal else return true
+  if today >= last.day + 2 or house.budget > last.budget { return true }
+  house.rooms.all(room => room.id != was.id) or house.rooms.any(room => {
+    is_kept = room.heat_refusal == last
+      or room.heat_refusal == Refusal { day: today, budget: house.budget }
+    room.id == was.id and (is_kept or room.setup.pipe_heater_watts is none)
   })
 }
 

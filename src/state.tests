@@ -132,3 +132,18 @@ test "a frost watch is never cut short" {
     (House("1 Kamiyama", 0, samples.midnight), House("1 Kamiyama", 0, samples.midnight - 24h))
   expect may_replace(short, long) and not may_replace(long, short)
 }
+
+// A house with no budget, whose heater was refused at these times.
+fn refused_at(times: [Duration]) -> House {
+  var house = farmhouse(budget: 0)
+  for time in times { expect samples.indoors(edit house, 0, 2, 50, time) is none }
+  house
+}
+
+test "a refused heater stays listed all the next day" {
+  expect not may_replace(refused_at([each(0h, -24h)]), refused_at([]))
+  expect may_replace(refused_at([-24h - 1s]), refused_at([]))
+
+  (today, yesterday) = (refused_at([0h]), refused_at([-1h]))
+  expect may_replace(yesterday, today) and not may_replace(today, yesterday)
+}
