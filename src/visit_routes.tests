@@ -242,3 +242,19 @@ test "only a higher budget lets the next report take a refused heater off the li
     }
   })
 }
+
+test "pipes with no heater are listed from 3 °C until 5 °C, and a room with no pipes never is" {
+  has_pipes = each(true, false)
+  with_server(() => {
+    site = set_up_site()
+    setup = json.object().put("name", "bath").put("has_pipes", has_pipes).finish()
+    expect site.registrar.put(site.room, setup).status() == 204
+    _ = send(site.outdoors, -12.0, 60.0)
+    priorities = [3.1, 3.0, 4.9, 5.0, 0.0].map(temperature => {
+      _ = send(site.indoors, temperature, 60.0)
+      listed_priority(site)
+    })
+
+    expect priorities == if has_pipes { [0, 2000, 2000, 0, 5000] } else { [0; 5] }
+  })
+}
