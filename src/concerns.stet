@@ -59,6 +59,13 @@ pub fn priority(house: House, now: Moment) -> Int {
     if is_unheated and room.setup.pipe_heater_watts is not none { result >= urgent }
   }
 
+  // Pipes that are near frost are never left with neither a heater nor a caretaker.
+  claim every room in house.rooms {
+    if room.setup.has_pipes and room.is_near_frost {
+      room.setup.pipe_heater_watts is not none or result >= urgent
+    }
+  }
+
   Concern.all.sum(concern => concern.points(house, now))
 }
 

@@ -24,6 +24,11 @@ fn report_hourly(
   }
 }
 
+// A visit that inspects and cleans one room.
+fn visit_to(id: Str) -> Visit {
+  Visit { caretaker_id: "ken", at: midnight, note: "", inspected_rooms: [id], cleaned_rooms: [id] }
+}
+
 test "a house whose measures are working needs no visit" {
   var house = house_with([kitchen, parlor])
   report_hourly(edit house, 20, 85, 0, 40)
@@ -73,15 +78,25 @@ test "a heater that the budget refuses brings a visit" {
   expect found(house, 0h) == [:no_frost_protection] and priority(house, midnight) == 2000
 
   // Looking at it doesn't turn it on.
-  house.record_visit(Visit {
-    caretaker_id: "ken",
-    at: midnight,
-    note: "",
-    inspected_rooms: ["kitchen"],
-    cleaned_rooms: ["kitchen"],
-  })
-
+  house.record_visit(visit_to("kitchen"))
   expect found(house, 0h) == [:no_frost_protection]
+}
+
+test "cold pipes with no heater stay listed through a visit and through silence" {
+  var house = house_with([Setup { name: "bath" }])
+  report_hourly(edit house, 3, 50, 0, 0)
+  house.record_visit(visit_to("bath"))
+  expect found(house, 0h) == [:no_frost_protection]
+  expect found(house, 9000h) == [:no_frost_protection, :silent]
+}
+
+test "taking the heater out of a cold room leaves its pipes listed, until they're drained" {
+  var house = house_with([kitchen], budget: each(0, 1000))
+  report_hourly(edit house, 2, 50, 0, 0)
+  house.refit_room("kitchen", Setup { name: "kitchen" })
+  expect found(house, 0h) == [:no_frost_protection]
+  house.refit_room("kitchen", Setup { name: "kitchen", has_pipes: false })
+  expect found(house, 0h) == []
 }
 
 test "silence is urgent if a heater's room was cold, or it's freezing outside" {
@@ -195,13 +210,7 @@ test "whatever happens, a refused heater is listed for just as long as it should
         house.budget = new
         budget = new
       }
-      :visit => house.record_visit(Visit {
-        caretaker_id: "ken",
-        at: midnight + 1h * hour,
-        note: "",
-        inspected_rooms: [id],
-        cleaned_rooms: [id],
-      })
+      :visit => house.record_visit(visit_to(id))
       :refit(heater) => {
         watts: Watts? = match heater {
           :removed => none
