@@ -8,7 +8,6 @@
   leaves, or whose password is stolen, can see and remove every house for good. Registrars could be
   allowed to demote each other, or there could be a role above them.
 - **Should more threats of frost be urgent?** Here these aren't:
-  - Pipes with no heater, even at 0.1 °C with -15 °C outside. They're listed once they reach 0 °C.
   - An outdoor monitor that dies in a hard frost. After 15 minutes the heaters stop in rooms that
     aren't near frost themselves, and after an hour the house is only listed as silent.
 
@@ -54,8 +53,9 @@
 - A monitor that has never reported has been silent since its room or house was added.
 - Refitting a room keeps its freeze, suspected leak, damp and mold score. An appliance whose wattage
   changes is paid for afresh, and a heater whose wattage changes keeps its refusal.
-- A visit never clears silence or a refused heater. A room that's still freezing is listed again at
-  its next report.
+- Taking the heater out of a room with pipes that's near frost leaves it with `no_frost_protection`.
+  Putting one in, or setting `has_pipes` to false, clears that at once.
+- A visit never clears silence. A room that's still freezing is listed again at its next report.
 - Houses with the same priority are listed in the order that they were registered.
 - Removing a room or a house deletes its warnings and ends its keys. A house's visits go with it.
 - A house has at most 100 rooms, a name or an address 200 characters, and a note 4,000. An appliance

@@ -99,6 +99,7 @@ A house's priority is the sum of its concerns, each counted once, for its worst 
 | The room | Until |
 |-|-|
 | The budget refused its heater | It sends a report whose heater isn't refused, once the next day has ended or the budget is higher. Or the heater is taken out |
+| It has pipes and no heater, and reported 3 °C or less | It reports 5 °C or more |
 | It has a heater and a silent monitor, and was near frost or it's freezing outside | It reports, or neither is so |
 
 A house's `condition` is `dry`, `damp`, or `unknown` if any monitor is silent.
@@ -149,6 +150,7 @@ right caller, room, reading and time, and sends their answer, is only tested.
   day has ended, unless the budget is above the one that refused it, or the heater is gone. After that
   day, or with a higher budget, the room's first report whose heater isn't refused clears it. That an
   earlier release's refusals are kept is only tested.
+- Pipes with no heater make their house urgent from a reading of 3 °C or less until one of 5 °C or more.
 - A house is urgent while a heater's monitor has gone silent near frost. That a frost outside also
   makes such silence urgent is only tested.
 

@@ -17,7 +17,7 @@ fn silence_points(monitor: Monitor, now: Moment) -> Int {
 // A silent monitor's heater is off. This goes by the last readings however old they are, so that a
 // house can't fall down the list while nobody hears from it.
 fn lacks_heat(room: Room, outdoors: Monitor, now: Moment) -> Bool {
-  if room.setup.pipe_heater_watts is none { return false }
+  if room.setup.pipe_heater_watts is none { return room.setup.has_pipes and room.is_near_frost }
   is_cold =
     room.is_near_frost or (outdoors.latest is some(outside) and outside.air.temperature <= 0)
   room.heat_refusal is not none or (is_cold and room.monitor.is_silent(now))
