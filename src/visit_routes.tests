@@ -258,3 +258,23 @@ test "pipes with no heater are listed from 3 °C until 5 °C, and a room with no
     expect priorities == if has_pipes { [0, 2000, 2000, 0, 5000] } else { [0; 5] }
   })
 }
+
+test "an outdoor monitor that dies in a hard frost makes the house urgent, until it reports" {
+  (outside, expected) = each((-4.0, 2104), (-3.9, 104))
+  with_server(() => {
+    site = set_up_site()
+    _ = send(site.outdoors, outside, 60.0)
+    for _ in 0..12 {
+      _ = send(site.indoors, 6.0, 60.0)
+      expect listed_priority(site) == 0
+      move_clock(5m)
+    }
+
+    move_clock(1m)
+    expect send(site.indoors, 6.0, 60.0).json_at("pipe_heater") == "false"
+    expect listed_priority(site) == expected
+
+    _ = send(site.outdoors, outside, 60.0)
+    expect listed_priority(site) == 0
+  })
+}
