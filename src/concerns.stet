@@ -7,7 +7,7 @@ import ./room { Room }
 pub type Concern = frozen_pipes | no_frost_protection | suspected_leak | silent | mold | still_damp
 
 // The first three concerns are worth at least this, which is more than the rest put together.
-const urgent = 1500
+pub const urgent = 1500
 
 fn silence_points(monitor: Monitor, now: Moment) -> Int {
   if not monitor.is_silent(now) { return 0 }

@@ -13,6 +13,7 @@ import server/saved_state
 import ./access { Role }
 import ./accounts
 import ./budget_proof
+import ./frost_proof
 import ./house
 import ./house_routes
 import ./monitor
