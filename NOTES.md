@@ -7,9 +7,6 @@
 - **How is a registrar dismissed?** Here they can't be, and nobody can change a password. One who
   leaves, or whose password is stolen, can see and remove every house for good. Registrars could be
   allowed to demote each other, or there could be a role above them.
-- **Should more threats of frost be urgent?** Here these aren't:
-  - An outdoor monitor that dies in a hard frost. After 15 minutes the heaters stop in rooms that
-    aren't near frost themselves, and after an hour the house is only listed as silent.
 
 ## Rules that must always hold
 1. A fan never draws in air that holds more moisture than the room's own, or air that nobody has
@@ -26,6 +23,8 @@
 
 ## Other rules
 - The budget is a hard limit, even for frost. A heater that can't be paid for stays off.
+- If the outdoor monitor dies in a hard frost, heaters in rooms that aren't near frost stop after 15
+  minutes. The house is only listed once that monitor has been silent for an hour.
 - A heater stops when its monitor loses the network, as every appliance does.
 - A new house is under a frost watch for its first day and three more, and so is one that reports
   after a whole day of silence.

@@ -101,6 +101,7 @@ A house's priority is the sum of its concerns, each counted once, for its worst 
 | The budget refused its heater | It sends a report whose heater isn't refused, once the next day has ended or the budget is higher. Or the heater is taken out |
 | It has pipes and no heater, and reported 3 °C or less | It reports 5 °C or more |
 | It has a heater and a silent monitor, and was near frost or it's freezing outside | It reports, or neither is so |
+| It has a heater, and the outdoor monitor went silent after reporting -4 °C or colder | That monitor reports |
 
 A house's `condition` is `dry`, `damp`, or `unknown` if any monitor is silent.
 
@@ -153,6 +154,9 @@ right caller, room, reading and time, and sends their answer, is only tested.
 - Pipes with no heater make their house urgent from a reading of 3 °C or less until one of 5 °C or more.
 - A house is urgent while a heater's monitor has gone silent near frost. That a frost outside also
   makes such silence urgent is only tested.
+- If a room's air is unchanged and its heater stops once the outdoor monitor is silent, the house is
+  urgent. Which rooms `no_frost_protection` names, and that it's absent when it should be, is only
+  tested.
 
 **Leaks and freezes**
 - A reading of 0 °C or less marks a room with pipes as frozen. Noticing a leak is only tested.

@@ -7,6 +7,9 @@ pub type Percent = Tenths where 0 <= it <= 100
 
 pub data Air { temperature: Celsius, humidity: Percent }
 
+// Pipes run in outer walls and under floors, so outdoor air this cold reaches them before the room.
+pub fn Air.is_hard_frost(self) -> Bool { @temperature <= -4 }
+
 // In thousandths of a pascal.
 type Saturation = Int where 1 <= it <= 40_000_000
 

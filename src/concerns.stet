@@ -14,13 +14,17 @@ fn silence_points(monitor: Monitor, now: Moment) -> Int {
   100 + 4 * min(monitor.silence(now).seconds() / 3600, 7 * 24)
 }
 
-// A silent monitor's heater is off. This goes by the last readings however old they are, so that a
-// house can't fall down the list while nobody hears from it.
+// A silent monitor's heater is off, and a silent outdoor monitor starts no heater in a hard frost.
+// This goes by the last readings however old they are, so that a house can't fall down the list
+// while nobody hears from it.
 fn lacks_heat(room: Room, outdoors: Monitor, now: Moment) -> Bool {
   if room.setup.pipe_heater_watts is none { return room.setup.has_pipes and room.is_near_frost }
   is_cold =
     room.is_near_frost or (outdoors.latest is some(outside) and outside.air.temperature <= 0)
-  room.heat_refusal is not none or (is_cold and room.monitor.is_silent(now))
+  is_hard_frost = outdoors.latest is some(outside) and outside.air.is_hard_frost()
+  room.heat_refusal is not none
+    or (is_cold and room.monitor.is_silent(now))
+    or (is_hard_frost and outdoors.is_silent(now))
 }
 
 // Returns 0 if the concern doesn't apply to this room.

@@ -2,6 +2,7 @@ import ./air { Celsius, Percent }
 import ./energy { Watts }
 import ./room { Setup }
 import ./samples { house_with, indoors, kitchen, midnight, outdoors, parlor }
+import ./views
 import ./visit { Visit }
 
 fn found(house: House, time: Duration) -> List<Concern> {
@@ -110,6 +111,19 @@ test "silence is urgent if a heater's room was cold, or it's freezing outside" {
   expect found(mild, 3h) == [:silent]
   outdoors(edit mild, 0, 50, 3h)
   expect found(mild, 3h) == [:no_frost_protection, :silent]
+}
+
+test "a lack of frost protection counts once, and names each room that has it" {
+  bath = Setup { name: "bath", pipe_heater_watts: 60 }
+  var house = house_with([kitchen, parlor, bath, Setup { name: "shed" }, Setup { name: "hall" }])
+  outdoors(edit house, -4, 60)
+  for at in 0..5 {
+    _ = indoors(edit house, at, if at == 3 { 3 } else { 6 }, 60, 61m)
+  }
+
+  shown = views.concern_views(house, midnight + 61m)
+  expect shown.map(one => (one.kind, one.points)) == [(:no_frost_protection, 2000), (:silent, 104)]
+  expect shown[0].rooms.map(room => room.name) == ["kitchen", "bath", "shed"]
 }
 
 test "silence counts for more each hour, for a week" {

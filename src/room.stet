@@ -124,8 +124,7 @@ pub fn Room.observe(edit self, air: Air, outdoors: Air?, now: Moment) {
 
 // The measure that suits the latest reading, `air`, whatever it would cost.
 pub fn Room.wanted_measure(self, air: Air, outdoors: Air?) -> Measure? {
-  // Pipes run in outer walls and under floors, so a hard frost outside reaches them first.
-  is_hard_frost = outdoors is some(outside) and outside.temperature <= -4
+  is_hard_frost = outdoors is some(outside) and outside.is_hard_frost()
   if (@is_near_frost or is_hard_frost) and @setup.pipe_heater_watts is not none {
     return :pipe_heater
   }
