@@ -1,5 +1,5 @@
 import server/scenarios
-import ./scenes { add_house, appoint_caretaker, sign_up, with_server }
+import ./scenes { add_house, appoint, appoint_caretaker, enter, give_role, sign_up, with_server }
 
 with scenarios
 
@@ -25,5 +25,26 @@ test "only a registrar gives roles" {
     }
 
     expect registrar.put("/members/nobody/role", `{"role":"caretaker"}`).status() == 404
+  })
+}
+
+test "the chief dismisses a registrar, whose monitors go on reporting" {
+  with_server(() => {
+    chief = enter("/login", "chief")
+    (sue, tom) =
+      (appoint(chief.client, "sue", "registrar"), appoint(chief.client, "tom", "registrar"))
+    house = add_house(chief.client, sign_up("ann"))
+    monitor = scenes.add_monitor(sue.client, scenes.add_room(chief.client, house))
+    for (caller, member) in [(sue, tom), (sue, chief), (chief, chief)] {
+      expect give_role(caller.client, member, "owner") == 403
+    }
+
+    expect give_role(chief.client, sue, "owner") == 204
+    for _ in 0..2 {
+      expect sue.client.get("/visit-list").status() == 403
+      expect sue.client.get(house).status() == 404 and sue.client.delete(house).status() == 403
+      expect scenes.send(monitor, 20.0, 60.0).status() == 200
+      scenarios.start([])
+    }
   })
 }

@@ -5,9 +5,13 @@ import server/scenarios { Reply, TestClient, anonymous, as_user }
 import ./main
 import ./samples
 
+// The server starts with the member "chief", who appoints the ordinary "registrar".
 pub fn with_server(scene: fn()) {
-  settings = ["REGISTRAR_NAME=registrar", "REGISTRAR_PASSWORD=registrar password"]
-  scenarios.run(main.main, settings: settings, scene)
+  settings = ["REGISTRAR_NAME=chief", "REGISTRAR_PASSWORD=chief password"]
+  scenarios.run(main.main, settings: settings, () => {
+    _ = appoint(log_in("chief"), "registrar", "registrar")
+    scene()
+  })
 }
 
 pub fn server_time() -> Moment { Moment.from_ms(scenarios.checkpoint().at) }
@@ -20,7 +24,7 @@ pub fn set_clock(time: Str) {
 
 pub data Person { id: Text, client: TestClient }
 
-fn enter(path: Str, name: Str) -> Person {
+pub fn enter(path: Str, name: Str) -> Person {
   reply = anonymous().post(path, "name={name}&password={name}+password", :form)
   Person { id: reply.text_at("id"), client: as_user(name).with_login(reply) }
 }
@@ -42,10 +46,19 @@ pub fn add_house(registrar: TestClient, owner: Person, budget: Int = 10_000) -> 
   "/houses/{reply.text_at("id")}"
 }
 
-pub fn appoint_caretaker(registrar: TestClient, name: Str) -> Person {
+// Returns the status.
+pub fn give_role(caller: TestClient, member: Person, role: Str) -> Int {
+  caller.put("/members/{member.id}/role", json.object().put("role", role).finish()).status()
+}
+
+pub fn appoint(registrar: TestClient, name: Str, role: Str) -> Person {
   person = sign_up(name)
-  expect registrar.put("/members/{person.id}/role", `{"role":"caretaker"}`).status() == 204
+  expect give_role(registrar, person, role) == 204
   person
+}
+
+pub fn appoint_caretaker(registrar: TestClient, name: Str) -> Person {
+  appoint(registrar, name, "caretaker")
 }
 
 const kitchen = `{"name":"台所","fan_watts":30,"dehumidifier_watts":300,"pipe_heater_watts":60}`
