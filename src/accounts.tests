@@ -48,3 +48,37 @@ test "the chief dismisses a registrar, whose monitors go on reporting" {
     }
   })
 }
+
+const ranks: List<Text> = ["owner", "caretaker", "registrar", "chief"]
+
+// A chief is added by starting the server, on the data that it has, with a new name.
+fn add_member(name: Str, rank: Int) -> scenes.Person {
+  if rank < 3 { return appoint(scenes.log_in("chief"), name, ranks[rank]) }
+  scenarios.start(["REGISTRAR_NAME={name}", "REGISTRAR_PASSWORD={name} password"])
+  enter("/login", name)
+}
+
+fn rank_of(name: Str) -> Int {
+  scenarios.anonymous().post("/login", "name={name}&password={name}+password", :form).int_at("role")
+}
+
+test "a registrar or a chief changes the role of anyone below them, and nobody makes a chief" {
+  (caller_rank, member_rank, new_rank) = (each(0..4), each(0..4), each(0..4))
+  with_server(() => {
+    (caller, member) = (add_member("ann", caller_rank), add_member("bo", member_rank))
+    refusal = if caller_rank >= 2 and new_rank == 3 { 400 } else { 403 }
+    is_allowed = caller_rank >= 2 and caller_rank > member_rank and new_rank < 3
+    expect give_role(caller.client, member, ranks[new_rank])
+      == if is_allowed { 204 } else { refusal }
+    expect give_role(caller.client, caller, ranks[new_rank]) == refusal
+    expect rank_of("bo") == if is_allowed { new_rank } else { member_rank }
+    expect rank_of("ann") == caller_rank
+  })
+}
+
+test "starting with a name that's taken makes no chief" {
+  with_server(() => {
+    scenarios.start(["REGISTRAR_NAME=registrar", "REGISTRAR_PASSWORD=registrar password"])
+    expect rank_of("registrar") == 2
+  })
+}
