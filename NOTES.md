@@ -4,9 +4,11 @@
 - **What counts as raising the budget after a refused heater?** Here the budget, when the room next
   reports, has to be above the one that refused it. So after a refusal at 1,200 Wh, going to 1,100
   and back doesn't clear it, and nor does going to 1,500 and back between two reports.
-- **How is a registrar dismissed?** Here they can't be, and nobody can change a password. One who
-  leaves, or whose password is stolen, can see and remove every house for good. Registrars could be
-  allowed to demote each other, or there could be a role above them.
+- **How does a chief find out who the registrars are?** Dismissing one takes their id, and no route
+  lists members. A registrar can also still appoint other registrars, who stay when they're
+  dismissed, so one who's about to leave could keep a second account.
+- **What if a chief leaves?** No route demotes one, and a new chief doesn't replace the last. So a
+  chief has to hand over their password, and whoever takes it has to change it.
 
 ## Rules that must always hold
 1. A fan never draws in air that holds more moisture than the room's own, or air that nobody has
@@ -20,6 +22,8 @@
 6. Only I and the registry's people can see my house, and only its own monitors can report for it.
 7. If the budget refused my heater today, my house is still urgent all of tomorrow, unless I've raised
    the budget or the heater is gone.
+8. While nothing is heard from a house and nobody changes it, its priority never falls.
+9. Only a chief changes a registrar's role, and no route makes or demotes a chief.
 
 ## Other rules
 - The budget is a hard limit, even for frost. A heater that can't be paid for stays off.
@@ -62,5 +66,4 @@
 - Anyone may join, at 600 an hour from one address, and a caretaker may record any number of visits
   of up to 64 KB. All are kept in memory, so a caretaker's account could fill it.
 - Every caretaker sees every house.
-- A registrar can't change another registrar's role. Nobody can change a password, close an account
-  or hand a house to another owner.
+- Nobody can change a password, close an account or hand a house to another owner.

@@ -9,7 +9,8 @@ sends caretakers where the automatic measures aren't working.
     REGISTRAR_NAME=registry REGISTRAR_PASSWORD='snow on the thatch' tmp/main
 
 It listens on `HOST` and `PORT` (127.0.0.1:8080), and keeps its data in the folder `DATA` (data/).
-The two settings above add the first registrar. In another shell, set up a house and report from it:
+The two settings above add a *chief registrar*, unless that name has been used. So to give existing
+data a chief, start with a new name. In another shell, set up a house and report from it:
 
 ```sh
 field() { python3 -c "import json, sys; print(json.load(sys.stdin)['$1'])"; }
@@ -31,13 +32,14 @@ curl -s 127.0.0.1:8080/visit-list -H "Authorization: Bearer $registrar"  # "kind
 ## Routes
 
 Bodies are JSON, and callers send `Authorization: Bearer` with a token or a monitor's key. Everyone
-joins as an owner. A registrar may also do what a caretaker may.
+joins as an owner. A registrar may also do what a caretaker may, and a chief what a registrar may.
+Monitors' keys go on working when the registrar who issued them is dismissed.
 
 | Route | Who | Body or query |
 |-|-|-|
 | `POST /join`, `POST /login` | anyone | `name`, `password`. Returns `id` and `token` |
 | `POST /logout` | any member | |
-| `PUT /members/:id/role` | registrar | `role`: `owner`, `caretaker` or `registrar` |
+| `PUT /members/:id/role` | registrar | `role`: `owner`, `caretaker` or `registrar`. Only a chief may change a registrar's, and nobody a chief's |
 | `POST /houses` | registrar | `owner_id`, `address`, `daily_budget_wh` |
 | `DELETE /houses/:id` | registrar | |
 | `POST /houses/:id/rooms` | registrar | `name`, and optionally `fan_watts`, `dehumidifier_watts`, `pipe_heater_watts`, `has_pipes` (true) |
@@ -181,6 +183,7 @@ right caller, room, reading and time, and sends their answer, is only tested.
   a house, or what happens in it, is only tested. How long a reply takes isn't checked.
 - On every route, only a registrar adds or removes a house or changes its rooms, and only a caretaker
   or a registrar records a visit.
+- No route gives a role above a registrar's. Whose role each member may change is only tested.
 - Only the handler of `POST /readings` records a reading. That it takes a monitor's key, which reports
   only for its own place, is only tested.
 

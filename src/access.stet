@@ -17,6 +17,9 @@ pub table Role | rank: Int {
 
 const caretaker_rank = 1
 
+// A chief registrar isn't a Role, so that no request can name one.
+pub const chief_rank = 3
+
 // The caller of a route that's for caretakers and registrars.
 pub type Caretaker = verbs.HasRole<Text, caretaker_rank>
 

@@ -1,4 +1,4 @@
-// Signing up, logging in and out, and appointing caretakers.
+// Signing up, logging in and out, and giving roles.
 import json { Json }
 import server/http { Anyone, NoLimit, Request, Response, SignedIn, Staff }
 import server/members
@@ -32,6 +32,7 @@ fn log_out(caller: SignedIn<Text>, request: Request) -> Response {
 
 data NewRole is Json { role: Role }
 
+// `as_staff` covers only members below the caller, so it takes a chief to dismiss a registrar.
 fn set_role(registrar: Staff<Text>, request: Request, id: Str, new: NewRole) -> Response {
   database.write(request, registrar, (_, tx) => {
     members.set_role(edit tx, id, new.role.rank, members.as_staff(registrar), database)

@@ -44,6 +44,9 @@ claim never uses monitor.Monitor.record except [
 
 claim never uses room.Room.mark_paid except [house.House.report_room]
 
+// No route makes a chief.
+claim before members.set_role(_, _, role, _, _) { role <= Role.registrar.rank }
+
 fn add_routes(edit router: http.Router<Text>) {
   accounts.add_routes(edit router)
   house_routes.add_routes(edit router)
@@ -69,12 +72,7 @@ fn main() {
   // Check the settings first, since opening the data may upgrade it, and that can't be undone.
   http_config.validate(host)
   with saved_state.Store = database.open() {
-    members.add_admin_from_env(
-      "REGISTRAR_NAME",
-      "REGISTRAR_PASSWORD",
-      database,
-      Role.registrar.rank,
-    )
+    members.add_admin_from_env("REGISTRAR_NAME", "REGISTRAR_PASSWORD", database, access.chief_rank)
     cores.each(config.core_count(port), _ => {
       http.serve(
         host,
