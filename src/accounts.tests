@@ -1,4 +1,4 @@
-import server/scenarios
+import server/scenarios { Reply, TestClient, anonymous, as_user }
 import ./scenes { add_house, appoint, appoint_caretaker, enter, give_role, sign_up, with_server }
 
 with scenarios
@@ -58,9 +58,7 @@ fn add_member(name: Str, rank: Int) -> scenes.Person {
   enter("/login", name)
 }
 
-fn rank_of(name: Str) -> Int {
-  scenarios.anonymous().post("/login", "name={name}&password={name}+password", :form).int_at("role")
-}
+fn rank_of(name: Str) -> Int { send_login("/login", name, "{name} password").int_at("role") }
 
 test "a registrar or a chief changes the role of anyone below them, and nobody makes a chief" {
   (caller_rank, member_rank, new_rank) = (each(0..4), each(0..4), each(0..4))
@@ -80,5 +78,44 @@ test "starting with a name that's taken makes no chief" {
   with_server(() => {
     scenarios.start(["REGISTRAR_NAME=registrar", "REGISTRAR_PASSWORD=registrar password"])
     expect rank_of("registrar") == 2
+  })
+}
+
+fn change_password(caller: TestClient, from: Str, to: Str) -> Reply {
+  caller.put("/password", json.object().put("old_password", from).put("new_password", to).finish())
+}
+
+fn send_login(path: Str, name: Str, password: Str) -> Reply {
+  anonymous().post(path, json.object().put("name", name).put("password", password).finish())
+}
+
+test "a new password ends the old one and every session, even after a power cut" {
+  with_server(() => {
+    (first, second, bo) = (sign_up("ann").client, scenes.log_in("ann"), sign_up("bo").client)
+    renewed = as_user("ann").with_login(change_password(first, "ann password", "plums in spring"))
+    for _ in 0..2 {
+      statuses = [first, second, renewed, bo].map(client => client.get("/houses").status())
+      expect statuses == [401, 401, 200, 200]
+      expect send_login("/login", "ann", "ann password").status() == 401
+      expect send_login("/login", "ann", "plums in spring").status() == 200
+      scenarios.power_loss()
+      scenarios.start([])
+    }
+  })
+}
+
+test "a wrong old password, or a new one that joining would refuse, changes nothing" {
+  with_server(() => {
+    (first, second) = (sign_up("ann").client, scenes.log_in("ann"))
+    expect change_password(first, "a thief's guess", "plums in spring").status() == 403
+    expect first.put("/password", `{"new_password":"plums in spring"}`).status() == 400
+    for weak in ["", "short", "password", "x".repeat(5000)] {
+      expect send_login("/join", "bo", weak).status() == 400
+      expect change_password(first, "ann password", weak).status() == 400
+    }
+
+    for client in [first, second] { expect client.get("/houses").status() == 200 }
+    expect send_login("/login", "ann", "ann password").status() == 200
+    expect send_login("/login", "ann", "plums in spring").status() == 401
   })
 }
