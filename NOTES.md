@@ -66,4 +66,5 @@
 - Anyone may join, at 600 an hour from one address, and a caretaker may record any number of visits
   of up to 64 KB. All are kept in memory, so a caretaker's account could fill it.
 - Every caretaker sees every house.
-- Nobody can change a password, close an account or hand a house to another owner.
+- A new password leaves the monitors' keys that its member issued, so a thief's have to be replaced.
+- Nobody can reset a forgotten password, close an account or hand a house to another owner.

@@ -39,6 +39,7 @@ Monitors' keys go on working when the registrar who issued them is dismissed.
 |-|-|-|
 | `POST /join`, `POST /login` | anyone | `name`, `password`. Returns `id` and `token` |
 | `POST /logout` | any member | |
+| `PUT /password` | any member | `old_password`, `new_password`. Ends all their sessions, and returns a new `token`. A wrong old password gets 403, and a new one that joining would refuse gets 400 |
 | `PUT /members/:id/role` | registrar | `role`: `owner`, `caretaker` or `registrar`. Only a chief may change a registrar's, and nobody a chief's |
 | `POST /houses` | registrar | `owner_id`, `address`, `daily_budget_wh` |
 | `DELETE /houses/:id` | registrar | |
@@ -187,5 +188,5 @@ right caller, room, reading and time, and sends their answer, is only tested.
 - Only the handler of `POST /readings` records a reading. That it takes a monitor's key, which reports
   only for its own place, is only tested.
 
-**Also only tested:** the rates of the mold score, and surviving crashes and simultaneous reports.
-No threshold has been tried on a real house.
+**Also only tested:** the rates of the mold score, changing a password, and surviving crashes and
+simultaneous reports. No threshold has been tried on a real house.

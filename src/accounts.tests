@@ -1,5 +1,8 @@
+import tasks
 import server/scenarios { Reply, TestClient, anonymous, as_user }
-import ./scenes { add_house, appoint, appoint_caretaker, enter, give_role, sign_up, with_server }
+import ./scenes {
+  add_house, appoint, appoint_caretaker, change_password, enter, give_role, sign_up, with_server,
+}
 
 with scenarios
 
@@ -81,10 +84,6 @@ test "starting with a name that's taken makes no chief" {
   })
 }
 
-fn change_password(caller: TestClient, from: Str, to: Str) -> Reply {
-  caller.put("/password", json.object().put("old_password", from).put("new_password", to).finish())
-}
-
 fn send_login(path: Str, name: Str, password: Str) -> Reply {
   anonymous().post(path, json.object().put("name", name).put("password", password).finish())
 }
@@ -117,5 +116,82 @@ test "a wrong old password, or a new one that joining would refuse, changes noth
     for client in [first, second] { expect client.get("/houses").status() == 200 }
     expect send_login("/login", "ann", "ann password").status() == 200
     expect send_login("/login", "ann", "plums in spring").status() == 401
+  })
+}
+
+test "a new password that's like the member's name is refused just when joining refuses it" {
+  (name, password) = each(
+    ("Hanakoyama", "Hanakoyama"),
+    ("Hanakoyama", " hANAKOYAMA\t"),
+    ("Hanakoyama", "Hanakoyama\u{3000}"),
+    ("Hanakoyama", "Hanakoyama1"),
+    ("Hanakoyama", "Hanakoyama\u{0}"),
+    ("Hanakoyama", "Ｈａｎａｋｏｙａｍａ"),
+    ("Émilie-Ärger", "émilie-ärger"),
+    ("Émilie-Ärger", "E\u{301}milie-Ärger"),
+    ("Große-Straße", "GROSSE-STRASSE"),
+    ("やまもとはなこです", "やまもとはなこです"),
+    ("hanako@example.com", "Hanako@example.com"),
+  )
+  with_server(() => {
+    // A password that's good enough finds the name taken.
+    member = as_user("hanako").with_login(send_login("/join", name, "plums in spring"))
+    joined = send_login("/join", name, password).status()
+    changed = change_password(member, "plums in spring", password).status()
+    expect (joined, changed) is (400, 400) | (409, 200)
+  })
+}
+
+test "if two sessions change a password at once, only one of them keeps the account" {
+  with_server(() => {
+    clients = [sign_up("ann").client, scenes.log_in("ann")]
+    passwords = ["plums in spring", "cicadas in summer"]
+    replies = simulate(
+      only: [],
+      () => tasks.map_index(2, i => change_password(clients[i], "ann password", passwords[i])),
+    )
+
+    expect replies.count(reply => reply.status() == 200) == 1
+    for i, reply in replies {
+      expect (send_login("/login", "ann", passwords[i]).status() == 200) == (reply.status() == 200)
+    }
+  })
+}
+
+test "a thief who logs in while the password is being changed keeps no session" {
+  with_server(() => {
+    ann = sign_up("ann").client
+    (changed, stolen) = simulate(
+      only: [],
+      () => tasks.all(
+        () => change_password(ann, "ann password", "plums in spring"),
+        () => send_login("/login", "ann", "ann password"),
+      ),
+    )
+
+    expect changed.status() == 200
+    if stolen.status() == 200 {
+      expect as_user("thief").with_login(stolen).get("/houses").status() == 401
+    }
+  })
+}
+
+test "a registrar's new password leaves their role and their monitors' keys" {
+  with_server(() => {
+    site = scenes.set_up_site()
+    expect change_password(site.indoors, "registrar password", "plums in spring").status() == 401
+    reply = change_password(site.registrar, "registrar password", "plums in spring")
+    expect as_user("registrar").with_login(reply).get("/visit-list").status() == 200
+    expect scenes.send(site.indoors, 20.0, 60.0).status() == 200
+  })
+}
+
+test "a restart doesn't bring back the chief's password from the settings" {
+  with_server(() => {
+    expect change_password(scenes.log_in("chief"), "chief password", "plums in spring").status()
+      == 200
+    scenarios.start([])
+    expect send_login("/login", "chief", "chief password").status() == 401
+    expect send_login("/login", "chief", "plums in spring").int_at("role") == 3
   })
 }

@@ -5,14 +5,15 @@ import server/request_search
 import server/scenarios { anonymous }
 import server/two_worlds
 import ./scenes {
-  add_house, add_monitor, add_room, send, appoint_caretaker, log_in, new_house, sign_up,
-  with_server,
+  add_house, add_monitor, add_room, send, appoint_caretaker, change_password, log_in, new_house,
+  sign_up, with_server,
 }
 
 with scenarios
 
 fn set_up_customer(name: Str) -> Customer {
-  (owner, spare, registrar) = (sign_up(name), log_in(name), log_in("registrar"))
+  _ = change_password(sign_up(name).client, "{name} password", "{name} password")
+  (owner, spare, registrar) = (scenes.enter("/login", name), log_in(name), log_in("registrar"))
   caretaker = appoint_caretaker(registrar, "{name}-caretaker")
   house = add_house(registrar, owner)
   indoors = add_monitor(registrar, add_room(registrar, house))
@@ -37,7 +38,10 @@ fn set_up_customer(name: Str) -> Customer {
       "/houses/:id/outdoors/*",
     ],
     refused: [
-      (caretaker.client, "POST PUT DELETE /* except /join /login /logout /houses/:id/visits"),
+      (
+        caretaker.client,
+        "POST PUT DELETE /* except /join /login /logout /password /houses/:id/visits",
+      ),
     ],
     leavers: [(spare, spare.new_request("POST", "/logout", ""))],
   }
@@ -57,6 +61,7 @@ test "no other owner can tell that Ann has a house" {
   two_worlds.run(with_server, worlds => {
     (registrar, ann, bo) = (log_in("registrar"), sign_up("ann"), sign_up("bo"))
     _ = add_house(registrar, bo)
+    _ = change_password(bo.client, "ann password", "plums in spring")
     _ = worlds.secretly(
       owner: ann.client,
       outsiders: [bo.client, anonymous()],
@@ -72,7 +77,12 @@ test "no other owner can tell what happens in Ann's house" {
   secret = each(Secret.all)
   two_worlds.run(with_server, worlds => {
     (ann, bo) = (scenes.set_up_site("ann"), scenes.set_up_site("bo"))
-    _ = worlds.secretly(owner: ann.owner, outsiders: [bo.owner, bo.indoors], () => match secret {
+    outsiders = [bo.owner, bo.indoors]
+    for outsider in outsiders {
+      _ = change_password(outsider, "ann password", "plums in spring")
+    }
+
+    _ = worlds.secretly(owner: ann.owner, outsiders: outsiders, () => match secret {
       :reading => send(ann.indoors, -1.0, 60.0)
       :budget => ann.owner.put("{ann.house}/budget", `{"daily_budget_wh":0}`)
       :visit => ann.registrar.post("{ann.house}/visits", `{"note":"the key is in the shed"}`)

@@ -32,6 +32,10 @@ pub fn enter(path: Str, name: Str) -> Person {
 pub fn sign_up(name: Str) -> Person { enter("/join", name) }
 pub fn log_in(name: Str) -> TestClient { enter("/login", name).client }
 
+pub fn change_password(caller: TestClient, from: Str, to: Str) -> Reply {
+  caller.put("/password", json.object().put("old_password", from).put("new_password", to).finish())
+}
+
 pub fn new_house(owner_id: Str, address: Str, budget: Int) -> Text {
   json.object()
     .put("owner_id", owner_id)
