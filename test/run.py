@@ -91,6 +91,23 @@ try:
     assert len(page["houses"][0]["rooms"]) == 100 and page["next"]
     assert call(owner["token"], "GET", f"{house}/visits")["visits"][0]["note"] == visit["note"]
     assert report(keys[0], 70, 0)["pipe_heater"]  # There's still a hard frost outside.
+
+    # Every heater is refused, and stays listed until its room reports under a higher budget.
+    call(owner["token"], "PUT", f"{house}/budget", {"daily_budget_wh": 0}, 204)
+    orders = timed("100 refusals", lambda: [report(key, 2, 110) for key in keys])
+    assert not any(each["pipe_heater"] for each in orders)
+    call(owner["token"], "PUT", f"{house}/budget", {"daily_budget_wh": 1_000_000}, 204)
+    assert report(keys[0], 2, 110)["pipe_heater"]
+    concerns = {each["kind"]: each for each in call(registrar, "GET", house)["concerns"]}
+    assert [room["id"] for room in concerns["no_frost_protection"]["rooms"]] == ids[1:]
+
+    # The longest password.
+    passwords = {"old_password": "another long password", "new_password": "𠮷" * 1024}
+    token = timed("new password", lambda: call(owner["token"], "PUT", "/password", passwords))["token"]
+    call(owner["token"], "GET", house, status=401)
+    call(token, "GET", house)
+    call(None, "POST", "/login", {"name": "ann", "password": passwords["new_password"]})
+
     call(registrar, "DELETE", house, status=204)
 
     server.terminate()
