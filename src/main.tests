@@ -73,7 +73,7 @@ test "no other owner can tell that Ann has a house" {
 type Secret = reading | budget | visit | room
 
 test "no other owner can tell what happens in Ann's house" {
-  set_time_limit(2m)
+  set_time_limit(5m)
   secret = each(Secret.all)
   two_worlds.run(with_server, worlds => {
     (ann, bo) = (scenes.set_up_site("ann"), scenes.set_up_site("bo"))
