@@ -5,8 +5,8 @@
   reports, has to be above the one that refused it. So after a refusal at 1,200 Wh, going to 1,100
   and back doesn't clear it, and nor does going to 1,500 and back between two reports.
 - **How does a chief find out who the registrars are?** Dismissing one takes their id, and no route
-  lists members. A registrar can also still appoint other registrars, who stay when they're
-  dismissed, so one who's about to leave could keep a second account.
+  lists members, though the server's log has each change of role. A registrar can also appoint other
+  registrars, who stay when they're dismissed, so one who's about to leave could keep a second account.
 - **What if a chief leaves?** No route demotes one, and a new chief doesn't replace the last. So a
   chief has to hand over their password, and whoever takes it has to change it.
 
@@ -47,8 +47,8 @@
 - An order counts against the date on that clock, right or wrong. The last four dates with orders
   keep their counts, so a date that comes twice has one budget.
 - Putting a wrong date right can start a frost watch, for at most that day and five more.
-- A refused heater goes by that date too. A fast clock can clear it early, and one that's refused
-  under a future date stays listed past that date, unless it's refused again or the budget is raised.
+- A fast clock can clear a refused heater early. One that's refused under a future date stays listed
+  past that date, unless it's refused again, the budget is raised or the heater is taken out.
 - Only a monitor's latest reading is kept. It counts toward mold, damp and leaks for at most an hour.
 - Time without the sign of a leak is taken off its 12 hours. A wet room's count waits while there's
   no fresh outdoor reading.
@@ -56,6 +56,8 @@
 - A monitor that has never reported has been silent since its room or house was added.
 - Refitting a room keeps its freeze, suspected leak, damp and mold score. An appliance whose wattage
   changes is paid for afresh, and a heater whose wattage changes keeps its refusal.
+- An earlier release's data only shows a refusal if it came at the room's latest report. That's taken
+  to have been under the budget that the house has when the data is upgraded.
 - Taking the heater out of a room with pipes that's near frost leaves it with `no_frost_protection`.
   Putting one in, or setting `has_pipes` to false, clears that at once.
 - A visit never clears silence. A room that's still freezing is listed again at its next report.

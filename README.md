@@ -29,6 +29,8 @@ post $kitchen /readings '{"temperature_c":-1,"humidity_percent":60}'   # "pipe_h
 curl -s 127.0.0.1:8080/visit-list -H "Authorization: Bearer $registrar"  # "kind":"frozen_pipes"
 ```
 
+Data from an earlier release is upgraded as it's opened. Going back needs a backup from before that.
+
 ## Routes
 
 Bodies are JSON, and callers send `Authorization: Bearer` with a token or a monitor's key. Everyone
@@ -157,9 +159,8 @@ right caller, room, reading and time, and sends their answer, is only tested.
 - Pipes with no heater make their house urgent from a reading of 3 °C or less until one of 5 °C or more.
 - A house is urgent while a heater's monitor has gone silent near frost. That a frost outside also
   makes such silence urgent is only tested.
-- If a room's air is unchanged and its heater stops once the outdoor monitor is silent, the house is
-  urgent. Which rooms `no_frost_protection` names, and that it's absent when it should be, is only
-  tested.
+- A house with a heater is urgent while its outdoor monitor is silent after -4 °C or colder.
+- Which rooms `no_frost_protection` names, and that it's absent when it should be, is only tested.
 
 **Leaks and freezes**
 - A reading of 0 °C or less marks a room with pipes as frozen. Noticing a leak is only tested.

@@ -59,7 +59,10 @@ pub fn priority(house: House, now: Moment) -> Int {
   // so that it would notice a mistake there.
   claim every room in house.rooms {
     has_stopped = room.is_near_frost and not room.monitor.reported_within(1h, now)
-    is_unheated = has_stopped or room.heat_refusal is not none
+    is_frost_unheard = house.outdoors.latest is some(last)
+      and last.air.temperature <= -4
+      and not house.outdoors.reported_within(1h, now)
+    is_unheated = has_stopped or is_frost_unheard or room.heat_refusal is not none
     if is_unheated and room.setup.pipe_heater_watts is not none { result >= urgent }
   }
 
