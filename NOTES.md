@@ -1,29 +1,30 @@
 # Notes
 
 ## Open questions
-- **What counts as raising the budget after a refused heater?** Here the budget, when the room next
-  reports, has to be above the one that refused it. So after a refusal at 1,200 Wh, going to 1,100
-  and back doesn't clear it, and nor does going to 1,500 and back between two reports.
-- **How does a chief find out who the registrars are?** Dismissing one takes their id, and no route
-  lists members, though the server's log has each change of role. A registrar can also appoint other
-  registrars, who stay when they're dismissed, so one who's about to leave could keep a second account.
-- **What if a chief leaves?** No route demotes one, and a new chief doesn't replace the last. So a
-  chief has to hand over their password, and whoever takes it has to change it.
+- **Should a room that was never drained keep its share of the budget when the water comes back?** Here
+  heaters are still served in the order that they report. So if drying has spent a drained room's
+  share, that room's heater can use what was kept for another, and both be refused later that day.
+  The alternative is to refuse the refilled room while there's electricity left.
 
 ## Rules that must always hold
 1. A fan never draws in air that holds more moisture than the room's own, or air that nobody has
    measured lately.
 2. From October through April, and after recent cold, drying never takes electricity that my pipe
-   heaters could need that day.
-3. My house is never told to use more electricity in a day than my budget, which only I can change.
+   heaters could need that day. That leaves out a room while it's drained, unless I want the water on.
+3. My house is never told to use more electricity in a day than my budget. Only I can change that,
+   or my wish for the water.
 4. A house with a silent monitor is never shown as dry, and it rises on the visit list.
 5. A sign of a leak or of frozen pipes stays on the visit list until a caretaker has inspected that
    room, or a registrar has removed it.
 6. Only I and the registry's people can see my house, and only its own monitors can report for it.
 7. If the budget refused my heater today, my house is still urgent all of tomorrow, unless I've raised
-   the budget or the heater is gone.
+   the budget or the heater is gone. That leaves out a room while it's drained.
 8. While nothing is heard from a house and nobody changes it, its priority never falls.
 9. Only a chief changes a registrar's role, and no route makes or demotes a chief.
+10. Draining only takes away a room's heat and frost warnings if a caretaker has recorded draining that
+    very room, and the water has been off ever since.
+11. Once water is back in a drained room, my house is urgent until that room has been inspected, drained
+    again or removed.
 
 ## Other rules
 - The budget is a hard limit, even for frost. A heater that can't be paid for stays off.
@@ -37,6 +38,11 @@
 - Orders end at midnight in Japan, and monitors are asked to report then.
 - A new budget, or a change in the outdoor air, affects each room from its next report. So a fan may
   run for six minutes after the weather turns, on an outdoor reading that was up to 15 minutes old.
+- Draining, refilling and the owner's wish also change a room's orders from its next report. So a heater
+  may run for six minutes after its room is drained.
+- Raising the budget clears a refused heater only if, when the room next reports, it's above the one
+  that refused it. So after a refusal at 1,200 Wh, going to 1,100 and back doesn't clear it, and nor
+  does going to 1,500 and back between two reports.
 - A budget may be lowered below what's been used that day. Nothing more is then ordered.
 - A pipe heater runs, and has electricity kept for it, even in a room with `has_pipes` false.
 - If the budget can't run every heater, rooms get heat in the order that they report.
@@ -61,6 +67,12 @@
 - Taking the heater out of a room with pipes that's near frost leaves it with `no_frost_protection`.
   Putting one in, or setting `has_pipes` to false, clears that at once.
 - A visit never clears silence. A room that's still freezing is listed again at its next report.
+- A visit that turns the water on can't drain a room, even if the water was off when it began.
+- A visit's `"water":null` counts as left out, and an empty `drained_rooms` doesn't need the water off.
+  A visit may repeat what's already so, such as draining a drained room.
+- A drained room with no pipes gets `unchecked_pipes` too. Shutting the water off again doesn't clear
+  that, but an inspection does, even with the water off.
+- The owner's wish refuses no visit. A caretaker may drain a house whose owner wants the water on.
 - Houses with the same priority are listed in the order that they were registered.
 - Removing a room or a house deletes its warnings and ends its keys. A house's visits go with it.
 - A house has at most 100 rooms, a name or an address 200 characters, and a note 4,000. An appliance
@@ -68,5 +80,11 @@
 - Anyone may join, at 600 an hour from one address, and a caretaker may record any number of visits
   of up to 64 KB. All are kept in memory, so a caretaker's account could fill it.
 - Every caretaker sees every house.
+- Dismissing a registrar takes their id. No route lists members, though the server's log has each
+  change of role.
+- A registrar can appoint other registrars, who stay when they're dismissed, so one who's about to
+  leave could keep a second account.
+- A new chief doesn't replace the last. One who leaves has to hand over their password, and whoever
+  takes it has to change it.
 - A new password leaves the monitors' keys that its member issued, so a thief's have to be replaced.
 - Nobody can reset a forgotten password, close an account or hand a house to another owner.
