@@ -8,6 +8,7 @@ import ./monitor { Monitor, Reading }
 import ./orders { Measure, Orders }
 import ./room { Condition, Name, Outcome, Refusal, Room, Setup }
 import ./visit { Visit }
+import ./water { Water }
 
 const max_rooms = 100
 
@@ -18,6 +19,7 @@ pub type House {
   pub readonly frost_watch: FrostWatch,
   pub readonly outdoors: Monitor,
   pub readonly rooms: List<Room> = [],
+  pub readonly water: Water = :on,
 }
 
 pub House is store.Row {
@@ -89,22 +91,35 @@ pub fn House.remove_room(edit self, id: Str) {
   @rooms.retain(room => room.id != id)
 }
 
-// Fails with 400 if the visit names a room that isn't in this house.
+// Fails with 400 if the visit names a room that isn't in this house, or else with 409 if it drains
+// one and leaves the water on.
 pub fn House.record_visit(edit self, visit: Visit) {
   // A visit clears the signs of just the rooms that it inspected, and it ends no silence.
-  claim @rooms.size == old @rooms.size and self == House { ..old self, rooms: @rooms }
+  claim @rooms.size == old @rooms.size
+    and self == House { ..old self, rooms: @rooms, water: @water }
   claim if succeeds {
     every i, was in old @rooms { is_after_visit(@rooms[i], was, visit) }
   }
+
+  claim if succeeds { @water == (visit.water else old @water) } else { self == old self }
+  claim if succeeds and visit.drained_rooms.size > 0 { @water is :off }
 
   claim every now: DayTime {
     if (old self).keeps_heat_for(now) { @keeps_heat_for(now) }
   }
 
-  is_here =
-    (visit.inspected_rooms + visit.cleaned_rooms).all(id => @rooms.any(room => room.id == id))
+  named = visit.inspected_rooms + visit.cleaned_rooms + visit.drained_rooms
+  is_here = named.all(id => @rooms.any(room => room.id == id))
   error.check(is_here, "A room isn't in this house.", code: "unknown_room")
+  water = visit.water else @water
+  if water is :on and not visit.drained_rooms.is_empty() {
+    fail error.conflict("A room can't be drained while the water is on.", code: "water_on")
+  }
+
+  @water = water
   for edit room in @rooms {
+    if visit.water == :on { room.refill() }
+    if visit.drained_rooms.has(room.id) { room.drain() }
     if visit.inspected_rooms.has(room.id) { room.inspect() }
     if visit.cleaned_rooms.has(room.id) { room.clean() }
   }
@@ -116,6 +131,8 @@ spec fn is_after_visit(room: Room, was: Room, visit: Visit) -> Bool {
     and room.monitor == was.monitor
     and room.has_frozen == (was.has_frozen and is_left)
     and room.leak.is_suspected == (was.leak.is_suspected and is_left)
+    and room.is_drained()
+      == (visit.drained_rooms.has(was.id) or (was.is_drained() and visit.water != :on))
 }
 
 pub spec fn House.has_heard_every_monitor(self, now: Moment) -> Bool {

@@ -307,7 +307,8 @@ test "a house that version 1 saved keeps everything, and remembers a refused hea
   saved: HouseV1,
 ) {
   house = House.upgrade(saved)
-  House { address, budget, meter, frost_watch, outdoors: outside, rooms } = house
+  House { address, budget, meter, frost_watch, outdoors: outside, rooms, water } = house
+  expect water == :on
   expect saved
     == HouseV1 { address, budget, meter, frost_watch, outdoors: outside, rooms: saved.rooms }
   expect rooms.size == saved.rooms.size

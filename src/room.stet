@@ -56,6 +56,9 @@ pub fn Outcome.ordered_measure(self) -> Measure? {
 // When a room's heater was last refused, and the budget that refused it.
 pub data Refusal { day: Day, budget: Budget }
 
+// Any room can be drained, whether or not its setup has pipes.
+pub type Pipes = full | drained
+
 pub type Room {
   pub readonly id: Text,
   pub readonly setup: Setup,
@@ -68,6 +71,7 @@ pub type Room {
   pub readonly leak: LeakWatch = LeakWatch(),
   pub readonly outcome: Outcome = :idle,
   pub readonly heat_refusal: Refusal? = none,
+  pub readonly pipes: Pipes = :full,
   paid_until: PaidUntil = PaidUntil {},
 }
   // Only a reading changes what's known of the air, so a visit or a refit can't stop a heater early
@@ -81,6 +85,9 @@ pub type Room {
 
   // A visit can't clear a refused heater.
   claim every method except [record_outcome, refit] { @heat_refusal == old @heat_refusal }
+
+  // No reading or refit drains a room or refills it.
+  claim every method except [drain, refill] { @pipes == old @pipes }
 
 pub Room is store.Row
 
@@ -201,6 +208,12 @@ pub fn Room.inspect(edit self) {
 }
 
 pub fn Room.clean(edit self) { @mold = Mold() }
+
+pub fn Room.is_drained(self) -> Bool { @pipes is :drained }
+
+pub fn Room.drain(edit self) { @pipes = :drained }
+
+pub fn Room.refill(edit self) { @pipes = :full }
 
 pub type Condition = dry | damp | unknown
 

@@ -8,6 +8,7 @@ import ./orders { Measure }
 import ./house { House }
 import ./monitor { Monitor }
 import ./room { Condition, Room, Setup }
+import ./water { Water }
 
 pub data HouseView {
   id: Text,
@@ -18,6 +19,7 @@ pub data HouseView {
   daily_budget_wh: Int,
   used_today_wh: Int,
   frost_watch: Bool,
+  water: Water,
   outdoors: MonitorView,
   rooms: List<RoomView>,
 }
@@ -45,6 +47,7 @@ pub fn house_view(id: Str, owner_id: Str, house: House, now: Moment) -> HouseVie
     daily_budget_wh: house.budget,
     used_today_wh: house.meter.used_on(today).ceil_div(energy.joules_per_wh),
     frost_watch: house.frost_watch.is_on(today),
+    water: house.water,
     outdoors: monitor_view(house.outdoors, now),
     rooms: house.rooms.map(room => room_view(room, now)),
   }
@@ -54,6 +57,7 @@ pub fn house_view(id: Str, owner_id: Str, house: House, now: Moment) -> HouseVie
 pub data RoomView {
   id: Text,
   setup: Setup,
+  drained: Bool,
   condition: Condition,
   monitor: MonitorView,
   mold_risk: Int,
@@ -69,6 +73,7 @@ fn room_view(room: Room, now: Moment) -> RoomView {
   RoomView {
     id: room.id,
     setup: room.setup,
+    drained: room.is_drained(),
     condition: room.condition(now),
     monitor: monitor_view(room.monitor, now),
     mold_risk: room.mold.score(),

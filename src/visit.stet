@@ -1,4 +1,5 @@
 // A caretaker's record of a visit.
+import ./water { Water }
 
 pub type Note = Text where it.char_count() <= 4000
 
@@ -10,4 +11,6 @@ pub data Visit {
   note: Note,
   inspected_rooms: List<Text>,
   cleaned_rooms: List<Text>,
+  water: Water? = none,  // This is none if the visit left it as it was.
+  drained_rooms: List<Text> = [],
 }

@@ -8,6 +8,7 @@ import ./house_routes { PageSize, WantedPage }
 import ./state { State, database }
 import ./visit { Note, Visit }
 import ./visit_list { VisitList }
+import ./water { Water }
 
 pub fn add_routes(edit router: http.Router<Text>) {
   router.read("GET /visit-list", show_list)
@@ -28,26 +29,41 @@ data NewVisit is Json {
   note: Note = "",
   inspected_rooms: List<Text> = [],
   cleaned_rooms: List<Text> = [],
+  water: Water? = none,
+  drained_rooms: List<Text> = [],
 }
 
-pub data VisitView is Json {
+pub data VisitView {
   id: Text,
   caretaker_id: Text,
   at: Moment,
   note: Text,
   inspected_rooms: List<Text>,
   cleaned_rooms: List<Text>,
+  water: Water?,
+  drained_rooms: List<Text>,
 }
 
+pub VisitView is Json { writes_null = true }
+
 fn visit_view(id: Str, visit: Visit) -> VisitView {
-  Visit { caretaker_id, at, note, inspected_rooms, cleaned_rooms } = visit
-  VisitView { id, caretaker_id, at, note, inspected_rooms, cleaned_rooms }
+  Visit { caretaker_id, at, note, inspected_rooms, cleaned_rooms, water, drained_rooms } = visit
+  VisitView { id, caretaker_id, at, note, inspected_rooms, cleaned_rooms, water, drained_rooms }
 }
 
 fn record_visit(caretaker: Caretaker, request: Request, id: Str, new: NewVisit) -> Response {
   database.write(request, caretaker.caller, (state, tx) => {
-    NewVisit { note, inspected_rooms, cleaned_rooms } = new
-    visit = Visit { caretaker_id: tx.user_id, at: tx.now, note, inspected_rooms, cleaned_rooms }
+    NewVisit { note, inspected_rooms, cleaned_rooms, water, drained_rooms } = new
+    visit = Visit {
+      caretaker_id: tx.user_id,
+      at: tx.now,
+      note,
+      inspected_rooms,
+      cleaned_rooms,
+      water,
+      drained_rooms,
+    }
+
     viewer = access.writer_for(tx)
     access.change_house(edit state, viewer, id, :record_visit, house => house.record_visit(visit))
 

@@ -1,0 +1,3 @@
+// A house's water, which is shut off so that its rooms can be drained for the winter.
+
+pub type Water = on | off

@@ -1,0 +1,155 @@
+// Scenes of houses that are drained for the winter. They begin at midnight on Monday 6 December.
+import json
+import server/scenarios { Reply, TestClient, move_clock }
+import ./scenes { send }
+
+with scenarios
+
+data Winter {
+  registrar: TestClient,
+  caretaker: TestClient,
+  owner: TestClient,
+  house: Text,
+  room_ids: List<Text>,
+  monitors: List<TestClient>,
+  outdoors: TestClient,
+}
+
+const kitchen = `{"name":"kitchen","pipe_heater_watts":60}`
+const bath = `{"name":"bath","pipe_heater_watts":60}`
+
+// Runs a scene with one house, whose rooms have these setups and have just reported 12 °C.
+fn with_house(setups: [Str], scene: fn(Winter)) {
+  scenes.with_server(() => {
+    scenes.set_clock("2027-12-06 00:00")
+    (registrar, owner) = (scenes.log_in("registrar"), scenes.sign_up("ann"))
+    house = scenes.add_house(registrar, owner)
+    rooms = setups.map(setup => scenes.add_room(registrar, house, setup))
+    site = Winter {
+      registrar,
+      caretaker: scenes.appoint_caretaker(registrar, "ken").client,
+      owner: owner.client,
+      house,
+      room_ids: rooms.map(room => copy room.trim_prefix("{house}/rooms/")),
+      monitors: rooms.map(room => scenes.add_monitor(registrar, room)),
+      outdoors: scenes.add_monitor(registrar, "{house}/outdoors"),
+    }
+
+    _ = site.report(12.0)
+    scene(site)
+  })
+}
+
+fn Winter.view(self) -> Reply { @owner.get(@house) }
+
+// Every monitor reports. Returns whether each room's heater was ordered.
+fn Winter.report(self, temperature: F64, outside: F64 = 1.0) -> List<Bool> {
+  _ = send(@outdoors, outside, 60.0)
+  @monitors.map(monitor => send(monitor, temperature, 60.0).json_at("pipe_heater") == "true")
+}
+
+// The rooms are given by position.
+fn Winter.try_visit(self, water: Str? = none, drain: [Size] = [], inspect: [Size] = []) -> Reply {
+  var body = json.object()
+    .put("drained_rooms", drain.map(at => @room_ids[at]))
+    .put("inspected_rooms", inspect.map(at => @room_ids[at]))
+  if water is some(sent) { body = body.put("water", sent) }
+  @caretaker.post("{@house}/visits", body.finish())
+}
+
+fn Winter.visit(self, water: Str? = none, drain: [Size] = [], inspect: [Size] = []) {
+  expect @try_visit(water, drain, inspect).status() == 201
+}
+
+// The house's water, and whether each room is drained.
+fn Winter.plumbing(self) -> (Text, List<Bool>) {
+  view = @view()
+  drained =
+    List.filled_by(view.int_at("rooms.size"), i => view.json_at("rooms.{i}.drained") == "true")
+  (view.text_at("water"), drained)
+}
+
+// The house's priority on the visit list, followed by each concern and the rooms that it names.
+fn Winter.listing(self) -> Text {
+  list = @caretaker.get("/visit-list")
+  if list.int_at("total") == 0 { return "unlisted" }
+  concerns = List.filled_by(list.int_at("houses.0.concerns.size"), i => {
+    path = "houses.0.concerns.{i}"
+    names =
+      List.filled_by(list.int_at("{path}.rooms.size"), j => list.text_at("{path}.rooms.{j}.name"))
+    "{list.text_at("{path}.kind")}({names.join(", ")})"
+  })
+
+  "{list.int_at("houses.0.priority")} {concerns.join(" ")}"
+}
+
+fn restart() {
+  scenarios.power_loss()
+  scenarios.start([])
+}
+
+test "rooms stay drained through visits, a refit and a power cut, until the water is turned on" {
+  with_house([kitchen, bath], site => {
+    expect site.plumbing() == ("on", [false, false])
+    site.visit("off")
+    expect site.plumbing() == ("off", [false, false])
+    site.visit(drain: [1])
+    expect site.plumbing() == ("off", [false, true])
+    site.visit("off", drain: [0, 0])
+    site.visit(drain: [1], inspect: [0, 1])
+    expect site.registrar.put(
+      "{site.house}/rooms/{site.room_ids[0]}",
+      `{"name":"hall","has_pipes":false}`,
+    ).status() == 204
+    _ = scenes.add_room(site.registrar, site.house)
+    restart()
+    expect site.plumbing() == ("off", [true, true, false])
+
+    site.visit("on")
+    expect site.plumbing() == ("on", [false, false, false])
+    site.visit("off")
+    expect site.plumbing() == ("off", [false, false, false])
+  })
+}
+
+test "a visit shows its water, or null, and the rooms that it drained" {
+  with_house([kitchen], site => {
+    drained = site.try_visit("off", drain: [0])
+    expect drained.text_at("water") == "off"
+      and drained.json_at("drained_rooms") == json.encode(site.room_ids)
+    plain = site.caretaker.post("{site.house}/visits", "\{}")
+    expect plain.json_at("water") == "null" and plain.json_at("drained_rooms") == "[]"
+    expect site.owner.get("{site.house}/visits").json_at("visits")
+      == "[{plain.body},{drained.body}]"
+
+    expect site.caretaker.post("{site.house}/visits", `{"water":null}`).status() == 201
+    expect site.plumbing() == ("off", [true])
+  })
+}
+
+test "draining needs the water off, and a refused visit changes nothing" {
+  with_house([kitchen], site => {
+    _ = site.report(-2.0)
+    for water in [none, some("on")] {
+      reply = site.try_visit(water, drain: [0], inspect: [0])
+      expect reply.status() == 409 and reply.text_at("error") == "water_on"
+    }
+
+    visits = "{site.house}/visits"
+    for body in [`{"water":"off","drained_rooms":["attic"]}`, `{"drained_rooms":["attic"]}`] {
+      expect site.caretaker.post(visits, body).status() == 400
+    }
+
+    expect site.try_visit("shut", drain: [0], inspect: [0]).status() == 400
+    expect site.plumbing() == ("on", [false]) and site.listing() == "3000 frozen_pipes(kitchen)"
+    expect site.owner.get(visits).int_at("visits.size") == 0
+  })
+}
+
+test "one visit can't both turn the water on and drain a room" {
+  with_house([kitchen, bath], site => {
+    site.visit("off", drain: [0])
+    expect site.try_visit("on", drain: [1]).status() == 409
+    expect site.plumbing() == ("off", [true, false])
+  })
+}
