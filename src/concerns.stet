@@ -18,6 +18,7 @@ fn silence_points(monitor: Monitor, now: Moment) -> Int {
 // This goes by the last readings however old they are, so that a house can't fall down the list
 // while nobody hears from it.
 fn lacks_heat(room: Room, outdoors: Monitor, now: Moment) -> Bool {
+  if room.is_drained() { return false }
   if room.setup.pipe_heater_watts is none { return room.setup.has_pipes and room.is_near_frost }
   is_cold =
     room.is_near_frost or (outdoors.latest is some(outside) and outside.air.temperature <= 0)
@@ -63,12 +64,14 @@ pub fn priority(house: House, now: Moment) -> Int {
       and last.air.temperature <= -4
       and not house.outdoors.reported_within(1h, now)
     is_unheated = has_stopped or is_frost_unheard or room.heat_refusal is not none
-    if is_unheated and room.setup.pipe_heater_watts is not none { result >= urgent }
+    if is_unheated and room.setup.pipe_heater_watts is not none and room.pipes != :drained {
+      result >= urgent
+    }
   }
 
   // Pipes that are near frost are never left with neither a heater nor a caretaker.
   claim every room in house.rooms {
-    if room.setup.has_pipes and room.is_near_frost {
+    if room.setup.has_pipes and room.pipes != :drained and room.is_near_frost {
       room.setup.pipe_heater_watts is not none or result >= urgent
     }
   }

@@ -1,7 +1,7 @@
 import ./air { Celsius, Percent }
 import ./energy { Watts }
 import ./room { Setup }
-import ./samples { house_with, indoors, kitchen, midnight, outdoors, parlor }
+import ./samples { house_with, indoors, kitchen, midnight, outdoors, parlor, plumbing_visit }
 import ./views
 import ./visit { Visit }
 
@@ -51,15 +51,15 @@ test "two days of damp, and then mold, bring a visit, however many rooms have th
 }
 
 test "a freeze is remembered after the thaw, if the room has pipes" {
-  var house = house_with([kitchen]), drained = house_with([parlor])
+  var house = house_with([kitchen]), pipeless = house_with([parlor])
   report_hourly(edit house, 0.1, 50, 0, 0)
   expect found(house, 0h) == []
   report_hourly(edit house, 0, 50, 1, 1)
   report_hourly(edit house, 15, 50, 2, 9)
   expect found(house, 9h) == [:frozen_pipes]
 
-  report_hourly(edit drained, -10, 50, 0, 0)
-  expect found(drained, 0h) == []
+  report_hourly(edit pipeless, -10, 50, 0, 0)
+  expect found(pipeless, 0h) == []
 }
 
 test "a freeze and a leak are both kept, whichever came first" {
@@ -91,7 +91,7 @@ test "cold pipes with no heater stay listed through a visit and through silence"
   expect found(house, 9000h) == [:no_frost_protection, :silent]
 }
 
-test "taking the heater out of a cold room leaves its pipes listed, until they're drained" {
+test "taking the heater out of a cold room leaves its pipes listed, until it has none" {
   var house = house_with([kitchen], budget: each(0, 1000))
   report_hourly(edit house, 2, 50, 0, 0)
   house.refit_room("kitchen", Setup { name: "kitchen" })
@@ -188,6 +188,14 @@ test "refitting a room clears none of its concerns" {
   report_hourly(edit house, 25, 95, 13, 120)
   house.refit_room("kitchen", parlor)
   expect found(house, 120h) == [:frozen_pipes, :suspected_leak, :mold, :still_damp]
+}
+
+test "a drained room is still watched for leaks, mold, damp and silence" {
+  var house = house_with([kitchen])
+  house.record_visit(plumbing_visit(:off, ["kitchen"]))
+  samples.soak(edit house, 0)
+  report_hourly(edit house, 25, 95, 13, 120)
+  expect found(house, 122h) == [:suspected_leak, :silent, :mold, :still_damp]
 }
 
 type TestRoom = Int where 0 <= it <= 1

@@ -201,7 +201,9 @@ spec fn pipes_need_heat(room: Room, air: Air, outdoors: Monitor, now: Moment) ->
   is_hard_frost = outdoors.latest is some(outside)
     and 0s <= now - outside.at <= 15m
     and outside.air.temperature <= -4
-  room.setup.pipe_heater_watts is not none and (is_near_frost_after(room, air) or is_hard_frost)
+  room.setup.pipe_heater_watts is not none
+    and room.pipes != :drained
+    and (is_near_frost_after(room, air) or is_hard_frost)
 }
 
 // Records a reading from the room at position `at`, and decides what should run there.
@@ -303,12 +305,14 @@ pub fn House.report_room(edit self, at: Size, air: Air, now: Moment) -> Orders {
   }
 
   // No reading clears a sign of frozen pipes or of a leak, even while the room has the other one.
-  claim @rooms[at].has_frozen == (was.has_frozen or (was.setup.has_pipes and air.temperature <= 0))
+  spec holds_water = was.setup.has_pipes and was.pipes != :drained
+  claim @rooms[at].has_frozen == (was.has_frozen or (holds_water and air.temperature <= 0))
   claim if was.leak.is_suspected { @rooms[at].leak.is_suspected }
 
   // A report changes no other room, and nothing that a person has set.
   claim @rooms == (old @rooms).with_item_at(at, @rooms[at])
   claim @rooms[at].id == was.id and @rooms[at].setup == was.setup and @budget == old @budget
+  claim @rooms[at].pipes == was.pipes and @water == old @water
 
   time = in_japan(now)
   @frost_watch.observe(air, time.day)

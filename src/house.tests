@@ -1,5 +1,5 @@
 import time
-import ./samples { house_with, indoors, kitchen, outdoors, parlor }
+import ./samples { house_with, indoors, kitchen, outdoors, parlor, plumbing_visit }
 import ./views
 
 test "a damp room is aired if the outdoor air is drier, and otherwise dehumidified" {
@@ -51,6 +51,16 @@ test "a hard frost outside starts the heater of a mild, damp room" {
   expect indoors(edit house, 0, 8, 90) == :dehumidifier
   outdoors(edit house, -4, 50)
   expect indoors(edit house, 0, 8, 90) == :pipe_heater
+}
+
+test "a hard frost outside doesn't stop a drained room from being dried" {
+  var house = house_with([kitchen])
+  outdoors(edit house, -4, 50)
+  house.record_visit(plumbing_visit(:off))
+  expect indoors(edit house, 0, 8, 90) == :pipe_heater
+  house.record_visit(plumbing_visit(none, ["kitchen"]))
+  expect indoors(edit house, 0, 8, 90) == :dehumidifier
+  expect indoors(edit house, 0, 4.9, 90) is none
 }
 
 test "a room isn't told to run what it doesn't have" {

@@ -120,7 +120,7 @@ pub fn Room.observe(edit self, air: Air, outdoors: Air?, now: Moment) {
   if @monitor.latest is some(last) { @mold.expose(last.air, elapsed) }
   @leak.observe(air, outdoors, elapsed)
   @monitor.record(air, now)
-  if @setup.has_pipes and air.temperature <= 0 { @has_frozen = true }
+  if @setup.has_pipes and not @is_drained() and air.temperature <= 0 { @has_frozen = true }
   if @is_damp { @damp_for += elapsed }
 
   // Each ends further off than it starts, so that appliances don't flick on and off.
@@ -132,9 +132,8 @@ pub fn Room.observe(edit self, air: Air, outdoors: Air?, now: Moment) {
 // The measure that suits the latest reading, `air`, whatever it would cost.
 pub fn Room.wanted_measure(self, air: Air, outdoors: Air?) -> Measure? {
   is_hard_frost = outdoors is some(outside) and outside.is_hard_frost()
-  if (@is_near_frost or is_hard_frost) and @setup.pipe_heater_watts is not none {
-    return :pipe_heater
-  }
+  could_freeze = (@is_near_frost or is_hard_frost) and not @is_drained()
+  if could_freeze and @setup.pipe_heater_watts is not none { return :pipe_heater }
 
   // In a colder room, a dehumidifier ices up and mold doesn't grow.
   if not @is_damp or air.temperature < 5 { return none }

@@ -5,6 +5,8 @@ import ./energy { Budget }
 import ./house { House }
 import ./orders { Measure, Orders }
 import ./room { Setup }
+import ./visit { Visit }
+import ./water { Water }
 
 // Reads a time in Japan, such as "2027-06-07 18:00".
 pub fn japan_time(text: Str) -> Moment {
@@ -63,5 +65,18 @@ pub fn soak(edit house: House, at: Size, start: Duration = 0s) {
   for hour in 0..=12 {
     outdoors(edit house, 15, 60, start + 1h * hour)
     _ = indoors(edit house, at, 18, 92, start + 1h * hour)
+  }
+}
+
+// A visit that inspects and cleans nothing.
+pub fn plumbing_visit(water: Water?, drained_rooms: List<Text> = []) -> Visit {
+  Visit {
+    caretaker_id: "ken",
+    at: midnight,
+    note: "",
+    inspected_rooms: [],
+    cleaned_rooms: [],
+    water,
+    drained_rooms,
   }
 }

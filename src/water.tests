@@ -153,3 +153,69 @@ test "one visit can't both turn the water on and drain a room" {
     expect site.plumbing() == ("off", [true, false])
   })
 }
+
+test "a drained room gets no heat and can't freeze, but an earlier freeze stays until it's inspected" {
+  with_house([kitchen, bath], site => {
+    site.visit("off", drain: [0])
+    expect site.report(-2.0) == [false, true] and site.listing() == "3000 frozen_pipes(bath)"
+    site.visit(drain: [1])
+    expect site.report(-2.0) == [false, false] and site.listing() == "3000 frozen_pipes(bath)"
+    site.visit(inspect: [1])
+    expect site.report(-10.0, outside: -10.0) == [false, false] and site.listing() == "unlisted"
+  })
+}
+
+fn Winter.set_budget(self, budget: Int) {
+  body = json.object().put("daily_budget_wh", budget).finish()
+  expect @owner.put("{@house}/budget", body).status() == 204
+}
+
+// Moves to a later time, when every room reports 8 °C.
+fn Winter.report_mild_at(self, time: Str) {
+  scenes.set_clock(time)
+  _ = @report(8.0)
+}
+
+fn Winter.refuse_on_monday_and_drain_on_tuesday(self) {
+  @set_budget(0)
+  expect @report(2.0) == [false]
+  @report_mild_at("2027-12-07 09:00")
+  expect @listing() == "2000 no_frost_protection(kitchen)"
+  @visit("off", drain: [0])
+  expect @listing() == "unlisted"
+}
+
+test "a refused heater counts again if the water is back before it has lapsed" {
+  with_house([kitchen], site => {
+    site.refuse_on_monday_and_drain_on_tuesday()
+    site.report_mild_at("2027-12-07 15:00")
+    site.visit("on", inspect: [0])
+    expect site.listing() == "2000 no_frost_protection(kitchen)"
+    site.report_mild_at("2027-12-07 23:55")
+    scenes.set_clock("2027-12-08 00:00")
+    expect site.listing() == "2000 no_frost_protection(kitchen)"
+    _ = site.report(8.0)
+    expect site.listing() == "unlisted"
+  })
+}
+
+test "a refused heater lapses while its room is drained" {
+  with_house([kitchen], site => {
+    site.refuse_on_monday_and_drain_on_tuesday()
+    site.report_mild_at("2027-12-08 15:00")
+    site.visit("on", inspect: [0])
+    expect site.listing() == "unlisted"
+  })
+}
+
+test "a cold room's silence isn't urgent until its water is back" {
+  with_house([kitchen], site => {
+    site.visit("off", drain: [0])
+    _ = site.report(-3.0)
+    move_clock(61m)
+    _ = send(site.outdoors, 1.0, 60.0)
+    expect site.view().text_at("condition") == "unknown" and site.listing() == "104 silent(kitchen)"
+    site.visit("on", inspect: [0])
+    expect site.listing() == "2104 no_frost_protection(kitchen) silent(kitchen)"
+  })
+}
