@@ -4,9 +4,16 @@ import ./monitor { Monitor }
 import ./room { Room }
 
 // The most urgent come first.
-pub type Concern = frozen_pipes | no_frost_protection | suspected_leak | silent | mold | still_damp
+pub type Concern =
+  | frozen_pipes
+  | no_frost_protection
+  | suspected_leak
+  | unchecked_pipes
+  | silent
+  | mold
+  | still_damp
 
-// The first three concerns are worth at least this, which is more than the rest put together.
+// The first four concerns are worth at least this, which is more than the rest put together.
 pub const urgent = 1500
 
 fn silence_points(monitor: Monitor, now: Moment) -> Int {
@@ -34,6 +41,7 @@ pub fn Concern.points_in(self, room: Room, outdoors: Monitor, now: Moment) -> In
     :frozen_pipes => if room.has_frozen { 3000 } else { 0 }
     :no_frost_protection => if lacks_heat(room, outdoors, now) { 2000 } else { 0 }
     :suspected_leak => if room.leak.is_suspected { urgent } else { 0 }
+    :unchecked_pipes => if room.pipes is :unchecked { urgent } else { 0 }
     :silent => silence_points(room.monitor, now)
     :mold => if room.mold.score() >= 50 { 4 * room.mold.score() } else { 0 }
     :still_damp => if room.damp_for >= 48h { 150 } else { 0 }
@@ -53,7 +61,10 @@ pub fn Concern.points(self, house: House, now: Moment) -> Int {
 pub fn priority(house: House, now: Moment) -> Int {
   claim if house.has_silent_monitor(now) { result > 0 }
   claim (result >= urgent) == house.rooms.any(room => {
-    room.has_frozen or room.leak.is_suspected or lacks_heat(room, house.outdoors, now)
+    room.has_frozen
+      or room.leak.is_suspected
+      or room.pipes == :unchecked
+      or lacks_heat(room, house.outdoors, now)
   })
 
   // Pipes that need heat and aren't getting it make a house urgent. This doesn't call `lacks_heat`,

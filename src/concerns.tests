@@ -196,6 +196,8 @@ test "a drained room is still watched for leaks, mold, damp and silence" {
   samples.soak(edit house, 0)
   report_hourly(edit house, 25, 95, 13, 120)
   expect found(house, 122h) == [:suspected_leak, :silent, :mold, :still_damp]
+  house.record_visit(plumbing_visit(:on))
+  expect found(house, 122h) == [:suspected_leak, :unchecked_pipes, :silent, :mold, :still_damp]
 }
 
 type TestRoom = Int where 0 <= it <= 1

@@ -118,6 +118,7 @@ pub fn House.record_visit(edit self, visit: Visit) {
 
   @water = water
   for edit room in @rooms {
+    // The refill comes first, so that this visit's inspection is of full pipes.
     if visit.water == :on { room.refill() }
     if visit.drained_rooms.has(room.id) { room.drain() }
     if visit.inspected_rooms.has(room.id) { room.inspect() }
@@ -133,6 +134,7 @@ spec fn is_after_visit(room: Room, was: Room, visit: Visit) -> Bool {
     and room.leak.is_suspected == (was.leak.is_suspected and is_left)
     and room.is_drained()
       == (visit.drained_rooms.has(was.id) or (was.is_drained() and visit.water != :on))
+    and (room.pipes == :unchecked) == (was.pipes != :full and not room.is_drained() and is_left)
 }
 
 pub spec fn House.has_heard_every_monitor(self, now: Moment) -> Bool {

@@ -56,8 +56,9 @@ pub fn Outcome.ordered_measure(self) -> Measure? {
 // When a room's heater was last refused, and the budget that refused it.
 pub data Refusal { day: Day, budget: Budget }
 
-// Any room can be drained, whether or not its setup has pipes.
-pub type Pipes = full | drained
+// Any room can be drained, whether or not its setup has pipes. A crack only shows once a pipe is
+// full, so a refilled room is `unchecked` until it's inspected.
+pub type Pipes = full | drained | unchecked
 
 pub type Room {
   pub readonly id: Text,
@@ -86,8 +87,8 @@ pub type Room {
   // A visit can't clear a refused heater.
   claim every method except [record_outcome, refit] { @heat_refusal == old @heat_refusal }
 
-  // No reading or refit drains a room or refills it.
-  claim every method except [drain, refill] { @pipes == old @pipes }
+  // No reading or refit drains a room, refills it or counts as checking its pipes.
+  claim every method except [drain, refill, inspect] { @pipes == old @pipes }
 
 pub Room is store.Row
 
@@ -204,6 +205,7 @@ pub fn Room.inspect(edit self) {
   @has_frozen = false
   @leak = LeakWatch()
   @damp_for = 0s
+  if @pipes is :unchecked { @pipes = :full }
 }
 
 pub fn Room.clean(edit self) { @mold = Mold() }
@@ -212,7 +214,9 @@ pub fn Room.is_drained(self) -> Bool { @pipes is :drained }
 
 pub fn Room.drain(edit self) { @pipes = :drained }
 
-pub fn Room.refill(edit self) { @pipes = :full }
+pub fn Room.refill(edit self) {
+  if @is_drained() { @pipes = :unchecked }
+}
 
 pub type Condition = dry | damp | unknown
 

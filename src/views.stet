@@ -106,11 +106,12 @@ fn monitor_view(monitor: Monitor, now: Moment) -> MonitorView {
 pub data RoomName { id: Text, name: Text }
 pub data ConcernView { kind: Concern, points: Int, rooms: List<RoomName> }
 
-// Whether each room's freeze and suspected leak is among these concerns.
+// Whether each room's freeze, suspected leak and unchecked pipes are among these concerns.
 pub spec fn shows_every_sign(concerns: [ConcernView], house: House) -> Bool {
   every room in house.rooms {
     (not room.has_frozen or names_room(concerns, :frozen_pipes, room))
       and (not room.leak.is_suspected or names_room(concerns, :suspected_leak, room))
+      and (room.pipes != :unchecked or names_room(concerns, :unchecked_pipes, room))
   }
 }
 

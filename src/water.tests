@@ -17,6 +17,8 @@ data Winter {
 
 const kitchen = `{"name":"kitchen","pipe_heater_watts":60}`
 const bath = `{"name":"bath","pipe_heater_watts":60}`
+const toilet = `{"name":"toilet"}`
+const bedroom = `{"name":"bedroom","has_pipes":false}`
 
 // Runs a scene with one house, whose rooms have these setups and have just reported 12 °C.
 fn with_house(setups: [Str], scene: fn(Winter)) {
@@ -217,5 +219,54 @@ test "a cold room's silence isn't urgent until its water is back" {
     expect site.view().text_at("condition") == "unknown" and site.listing() == "104 silent(kitchen)"
     site.visit("on", inspect: [0])
     expect site.listing() == "2104 no_frost_protection(kitchen) silent(kitchen)"
+  })
+}
+
+fn Winter.drain_toilet_through_frost(self) {
+  _ = @report(2.0)
+  expect @listing() == "2000 no_frost_protection(toilet)"
+  @visit("off", drain: [0])
+  expect @listing() == "unlisted"
+  for temperature in [-5.0, 4.0] { _ = @report(temperature) }
+  @visit(inspect: [0])
+}
+
+test "a refilled room is urgent until it's inspected, despite a refit or a power cut" {
+  with_house([toilet], site => {
+    site.drain_toilet_through_frost()
+    site.visit("on")
+    expect site.listing() == "3500 no_frost_protection(toilet) unchecked_pipes(toilet)"
+    _ = site.report(5.0)
+    expect site.listing() == "1500 unchecked_pipes(toilet)"
+    expect site.view().text_at("condition") == "dry"
+
+    expect site.registrar.put("{site.house}/rooms/{site.room_ids[0]}", bedroom).status() == 204
+    restart()
+    expect site.listing() == "1500 unchecked_pipes(bedroom)"
+    site.visit(inspect: [0])
+    expect site.listing() == "unlisted"
+  })
+}
+
+test "the visit that turns the water on can inspect the pipes" {
+  with_house([toilet], site => {
+    site.drain_toilet_through_frost()
+    site.visit("on", inspect: [0])
+    expect site.listing() == "2000 no_frost_protection(toilet)"
+  })
+}
+
+test "unchecked pipes count once, until each room is inspected, drained again or removed" {
+  with_house([kitchen, bath, bedroom, toilet], site => {
+    site.visit("off", drain: [0, 1, 2])
+    for water in ["on", "on", "off"] {
+      site.visit(water)
+      expect site.listing() == "1500 unchecked_pipes(kitchen, bath, bedroom)"
+    }
+
+    site.visit(drain: [0], inspect: [1])
+    expect site.listing() == "1500 unchecked_pipes(bedroom)"
+    expect site.registrar.delete("{site.house}/rooms/{site.room_ids[2]}").status() == 204
+    expect site.listing() == "unlisted"
   })
 }
