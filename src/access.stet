@@ -72,11 +72,11 @@ pub fn Viewer.check_is_registrar(self) {
   if @rank < Role.registrar.rank { fail error.forbidden(code: "not_allowed") }
 }
 
-pub type Action = set_budget | equip | record_visit
+pub type Action = set_budget | set_wish | equip | record_visit
 
 fn Viewer.may(self, action: Action, owner_id: Str) -> Bool {
   match action {
-    :set_budget => @id == owner_id
+    :set_budget | :set_wish => @id == owner_id
     :equip => @rank >= Role.registrar.rank
     :record_visit => @rank >= Role.caretaker.rank
   }

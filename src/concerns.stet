@@ -12,9 +12,13 @@ pub type Concern =
   | silent
   | mold
   | still_damp
+  | to_drain
+  | to_turn_on
 
 // The first four concerns are worth at least this, which is more than the rest put together.
 pub const urgent = 1500
+
+const wish_points = 60
 
 fn silence_points(monitor: Monitor, now: Moment) -> Int {
   if not monitor.is_silent(now) { return 0 }
@@ -35,23 +39,42 @@ fn lacks_heat(room: Room, outdoors: Monitor, now: Moment) -> Bool {
     or (is_hard_frost and outdoors.is_silent(now))
 }
 
+fn needs_draining(room: Room) -> Bool {
+  (room.setup.has_pipes or room.setup.pipe_heater_watts is not none) and not room.is_drained()
+}
+
 // Returns 0 if the concern doesn't apply to this room.
-pub fn Concern.points_in(self, room: Room, outdoors: Monitor, now: Moment) -> Int {
+pub fn Concern.points_in(self, room: Room, house: House, now: Moment) -> Int {
   match self {
     :frozen_pipes => if room.has_frozen { 3000 } else { 0 }
-    :no_frost_protection => if lacks_heat(room, outdoors, now) { 2000 } else { 0 }
+    :no_frost_protection => if lacks_heat(room, house.outdoors, now) { 2000 } else { 0 }
     :suspected_leak => if room.leak.is_suspected { urgent } else { 0 }
     :unchecked_pipes => if room.pipes is :unchecked { urgent } else { 0 }
     :silent => silence_points(room.monitor, now)
     :mold => if room.mold.score() >= 50 { 4 * room.mold.score() } else { 0 }
     :still_damp => if room.damp_for >= 48h { 150 } else { 0 }
+    :to_drain => if house.water_wanted is :drained and needs_draining(room) {
+      wish_points
+    } else {
+      0
+    }
+    :to_turn_on => if room.is_drained() { @points_outside(house, now) } else { 0 }
+  }
+}
+
+// The points for the outdoor monitor and the water main, which are in no room.
+fn Concern.points_outside(self, house: House, now: Moment) -> Int {
+  match (self, house.water_wanted, house.water) {
+    (:silent, _, _) => silence_points(house.outdoors, now)
+    (:to_drain, :drained, :on) | (:to_turn_on, :on, :off) => wish_points
+    else => 0
   }
 }
 
 // A concern counts once, for its worst place, so that a large house doesn't outrank a worse one.
 pub fn Concern.points(self, house: House, now: Moment) -> Int {
-  outside = if self is :silent { silence_points(house.outdoors, now) } else { 0 }
-  worst = max(outside, house.rooms.map(room => @points_in(room, house.outdoors, now)).max() else 0)
+  outside = @points_outside(house, now)
+  worst = max(outside, house.rooms.map(room => @points_in(room, house, now)).max() else 0)
 
   // One monitor that died long ago mustn't hide the day that the rest do.
   if self is :silent and house.is_wholly_silent(now) { worst + 100 } else { worst }
@@ -86,6 +109,14 @@ pub fn priority(house: House, now: Moment) -> Int {
       room.setup.pipe_heater_watts is not none or result >= urgent
     }
   }
+
+  // An owner's wish keeps the house on the list for as long as it isn't met.
+  spec is_drained = house.water == :off and every room in house.rooms {
+    room.pipes == :drained or (not room.setup.has_pipes and room.setup.pipe_heater_watts is none)
+  }
+
+  claim if house.water_wanted == :drained and not is_drained { result > 0 }
+  claim if house.water_wanted == :on and house.water != :on { result > 0 }
 
   Concern.all.sum(concern => concern.points(house, now))
 }

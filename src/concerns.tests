@@ -155,7 +155,7 @@ test "an inspection clears a leak and damp, and a cleaning clears mold, in just 
   })
 
   left = house.rooms.map(room => {
-    Concern.all.filter(concern => concern.points_in(room, house.outdoors, midnight + 100h) > 0)
+    Concern.all.filter(concern => concern.points_in(room, house, midnight + 100h) > 0)
   })
 
   expect left == [[:mold], [:suspected_leak, :still_damp]]
@@ -198,6 +198,39 @@ test "a drained room is still watched for leaks, mold, damp and silence" {
   expect found(house, 122h) == [:suspected_leak, :silent, :mold, :still_damp]
   house.record_visit(plumbing_visit(:on))
   expect found(house, 122h) == [:suspected_leak, :unchecked_pipes, :silent, :mold, :still_damp]
+}
+
+test "a wish is listed even if there's no room to name" {
+  var house = house_with(List.filled(each(0, 1), parlor))
+  report_hourly(edit house, 12, 60, 0, 0)
+  house.water_wanted = :drained
+  expect found(house, 0h) == [:to_drain] and views.concern_views(house, midnight)[0].rooms == []
+  house.record_visit(plumbing_visit(:off))
+  expect found(house, 0h) == []
+
+  house.water_wanted = :on
+  expect found(house, 0h) == [:to_turn_on] and views.concern_views(house, midnight)[0].rooms == []
+  house.record_visit(plumbing_visit(:on))
+  expect found(house, 0h) == []
+}
+
+test "a room with only pipes, or only a heater, is still to drain once the water is off" {
+  setup =
+    each(Setup { name: "bath" }, Setup { name: "hall", has_pipes: false, pipe_heater_watts: 60 })
+  var house = house_with([kitchen, setup])
+  report_hourly(edit house, 12, 60, 0, 0)
+  house.water_wanted = :drained
+  house.record_visit(plumbing_visit(:off, ["kitchen"]))
+  expect found(house, 0h) == [:to_drain]
+  expect views.concern_views(house, midnight)[0].rooms.map(room => room.name) == [setup.name]
+}
+
+test "a wish doesn't lift the worst of the lesser concerns to an urgent one's points" {
+  var house = house_with([kitchen])
+  report_hourly(edit house, 25, 95, 0, 200)
+  house.record_visit(plumbing_visit(:off))
+  house.water_wanted = each(:drained, :on)
+  expect priority(house, midnight + 9000h) == 872 + 400 + 150 + 60 < urgent
 }
 
 type TestRoom = Int where 0 <= it <= 1
@@ -250,8 +283,7 @@ test "whatever happens, a refused heater is listed for just as long as it should
 
     for at, room in rooms {
       has_stopped = room.has_heater and room.cold_at_hour is some(last) and hour > last + 1
-      points =
-        Concern.no_frost_protection.points_in(house.rooms[at], house.outdoors, midnight + 1h * hour)
+      points = Concern.no_frost_protection.points_in(house.rooms[at], house, midnight + 1h * hour)
       expect points == if room.refused is not none or has_stopped { 2000 } else { 0 }
     }
   }

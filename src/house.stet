@@ -8,7 +8,7 @@ import ./monitor { Monitor, Reading }
 import ./orders { Measure, Orders }
 import ./room { Condition, Name, Outcome, Refusal, Room, Setup }
 import ./visit { Visit }
-import ./water { Water }
+import ./water { Water, Wish }
 
 const max_rooms = 100
 
@@ -20,6 +20,7 @@ pub type House {
   pub readonly outdoors: Monitor,
   pub readonly rooms: List<Room> = [],
   pub readonly water: Water = :on,
+  pub water_wanted: Wish = :either,
 }
 
 pub House is store.Row {

@@ -317,8 +317,9 @@ test "a house that version 1 saved keeps everything, and remembers a refused hea
   saved: HouseV1,
 ) {
   house = House.upgrade(saved)
-  House { address, budget, meter, frost_watch, outdoors: outside, rooms, water } = house
-  expect water == :on
+  House { address, budget, meter, frost_watch, outdoors: outside, rooms, water, water_wanted } =
+    house
+  expect water == :on and water_wanted == :either
   expect saved
     == HouseV1 { address, budget, meter, frost_watch, outdoors: outside, rooms: saved.rooms }
   expect rooms.size == saved.rooms.size

@@ -12,6 +12,7 @@ import ./energy { Budget }
 import ./house { House }
 import ./room { Name, Setup }
 import ./state { State, database }
+import ./water { Wish }
 
 pub fn add_routes(edit router: http.Router<Text>) {
   router.write("POST /houses", register)
@@ -19,6 +20,7 @@ pub fn add_routes(edit router: http.Router<Text>) {
   router.read("GET /houses/:id", show)
   router.write("DELETE /houses/:id", remove)
   router.write("PUT /houses/:id/budget", set_budget)
+  router.write("PUT /houses/:id/water", set_wish)
   router.write("POST /houses/:id/rooms", add_room)
   router.write("PUT /houses/:id/rooms/:room_id", refit_room)
   router.write("DELETE /houses/:id/rooms/:room_id", remove_room)
@@ -116,6 +118,16 @@ fn set_budget(caller: SignedIn<Text>, request: Request, id: Str, new: NewBudget)
       :set_budget,
       house => house.budget = new.daily_budget_wh,
     )
+    http.empty(204)
+  })
+}
+
+data NewWish is Json { wanted: Wish }
+
+fn set_wish(caller: SignedIn<Text>, request: Request, id: Str, new: NewWish) -> Response {
+  database.write(request, caller, (state, tx) => {
+    viewer = access.writer_for(tx)
+    access.change_house(edit state, viewer, id, :set_wish, house => house.water_wanted = new.wanted)
     http.empty(204)
   })
 }

@@ -70,7 +70,7 @@ test "no other owner can tell that Ann has a house" {
   })
 }
 
-type Secret = reading | budget | visit | room
+type Secret = reading | budget | wish | visit | room
 
 test "no other owner can tell what happens in Ann's house" {
   set_time_limit(5m)
@@ -85,6 +85,7 @@ test "no other owner can tell what happens in Ann's house" {
     _ = worlds.secretly(owner: ann.owner, outsiders: outsiders, () => match secret {
       :reading => send(ann.indoors, -1.0, 60.0)
       :budget => ann.owner.put("{ann.house}/budget", `{"daily_budget_wh":0}`)
+      :wish => ann.owner.put("{ann.house}/water", `{"wanted":"drained"}`)
       :visit => ann.registrar.post("{ann.house}/visits", `{"note":"the key is in the shed"}`)
       :room => ann.registrar.delete(ann.room)
     })

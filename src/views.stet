@@ -8,7 +8,7 @@ import ./orders { Measure }
 import ./house { House }
 import ./monitor { Monitor }
 import ./room { Condition, Room, Setup }
-import ./water { Water }
+import ./water { Water, Wish }
 
 pub data HouseView {
   id: Text,
@@ -20,6 +20,7 @@ pub data HouseView {
   used_today_wh: Int,
   frost_watch: Bool,
   water: Water,
+  water_wanted: Wish,
   outdoors: MonitorView,
   rooms: List<RoomView>,
 }
@@ -48,6 +49,7 @@ pub fn house_view(id: Str, owner_id: Str, house: House, now: Moment) -> HouseVie
     used_today_wh: house.meter.used_on(today).ceil_div(energy.joules_per_wh),
     frost_watch: house.frost_watch.is_on(today),
     water: house.water,
+    water_wanted: house.water_wanted,
     outdoors: monitor_view(house.outdoors, now),
     rooms: house.rooms.map(room => room_view(room, now)),
   }
@@ -125,7 +127,7 @@ pub fn concern_views(house: House, now: Moment) -> List<ConcernView> {
   Concern.all.filter_map(kind => {
     points = kind.points(house, now)
     if points == 0 { return none }
-    rooms = house.rooms.filter(room => kind.points_in(room, house.outdoors, now) > 0)
+    rooms = house.rooms.filter(room => kind.points_in(room, house, now) > 0)
     ConcernView {
       kind,
       points,

@@ -270,3 +270,39 @@ test "unchecked pipes count once, until each room is inspected, drained again or
     expect site.listing() == "unlisted"
   })
 }
+
+fn Winter.try_wish(self, caller: TestClient, wanted: Str) -> Reply {
+  caller.put("{@house}/water", json.object().put("wanted", wanted).finish())
+}
+
+fn Winter.wish(self, wanted: Str) { expect @try_wish(@owner, wanted).status() == 204 }
+
+test "a wish to be drained outlasts water that's turned on for a viewing" {
+  with_house([kitchen, bath, bedroom], site => {
+    site.wish("drained")
+    expect site.listing() == "60 to_drain(kitchen, bath)"
+    site.visit("off", drain: [0, 1])
+    expect site.listing() == "unlisted"
+    restart()
+    site.visit("on", inspect: [0, 1])
+    expect site.listing() == "60 to_drain(kitchen, bath)"
+    expect site.view().text_at("water_wanted") == "drained"
+    site.wish("either")
+    expect site.listing() == "unlisted"
+  })
+}
+
+test "only the owner sets the wish, and to one of its three values" {
+  with_house([kitchen], site => {
+    for staff in [site.caretaker, site.registrar, scenes.log_in("chief")] {
+      expect site.try_wish(staff, "drained").status() == 403
+    }
+
+    expect site.try_wish(scenes.sign_up("bo").client, "drained").status() == 404
+    for body in [`{"wanted":"off"}`, `{"wanted":null}`, `{}`] {
+      expect site.owner.put("{site.house}/water", body).status() == 400
+    }
+
+    expect site.view().text_at("water_wanted") == "either"
+  })
+}
