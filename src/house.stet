@@ -73,7 +73,8 @@ pub fn House.refit_room(edit self, id: Str, setup: Setup) {
     room.id != id or room.setup.pipe_heater_watts == setup.pipe_heater_watts
   } {
     every now: DayTime {
-      if (old self).keeps_heat_for(now) { @keeps_heat_for(now) }
+      (@keeps_heat_for(now) or not (old self).keeps_heat_for(now))
+        and (@keeps_heat_to_refill(now) or not (old self).keeps_heat_to_refill(now))
     }
   }
 
@@ -105,8 +106,14 @@ pub fn House.record_visit(edit self, visit: Visit) {
   claim if succeeds { @water == (visit.water else old @water) } else { self == old self }
   claim if succeeds and visit.drained_rooms.size > 0 { @water is :off }
 
+  // It can only leave the heaters short by refilling a room that had nothing kept for it.
+  spec refills = visit.water == :on and any room in old @rooms { room.pipes == :drained }
   claim every now: DayTime {
-    if (old self).keeps_heat_for(now) { @keeps_heat_for(now) }
+    if (old self).keeps_heat_for(now) and not refills { @keeps_heat_for(now) }
+  }
+
+  claim every now: DayTime {
+    if (old self).keeps_heat_to_refill(now) { @keeps_heat_to_refill(now) and @keeps_heat_for(now) }
   }
 
   named = visit.inspected_rooms + visit.cleaned_rooms + visit.drained_rooms
@@ -162,23 +169,43 @@ pub fn House.condition(self, now: Moment) -> Condition {
   if @rooms.all(room => room.condition(now) is :dry) { :dry } else { :damp }
 }
 
-// The joules that it would take to run every pipe heater from `now` until midnight.
+// The joules that it would take to run every pipe heater from `now` until midnight. A drained
+// room's only counts if the owner wants the water on, since it may then come back today.
 fn House.heat_until_midnight(self, now: DayTime) -> Int {
-  @rooms.sum(room => room.cost(:pipe_heater, now, energy.day_seconds))
+  @rooms.sum(room => {
+    if room.is_drained() and @water_wanted is not :on { return 0 }
+    room.cost(:pipe_heater, now, energy.day_seconds)
+  })
 }
 
-// The frost watch is on, and what's left of the budget can run every heater for the rest of the
-// day.
+spec fn House.heat_for_all(self, now: DayTime) -> Int {
+  @rooms.sum(room => room.cost(:pipe_heater, now, 86_400))
+}
+
+spec fn House.heat_for_undrained(self, now: DayTime) -> Int {
+  claim result <= @heat_for_all(now)
+
+  @rooms.sum(room => if room.pipes == :drained { 0 } else { room.cost(:pipe_heater, now, 86_400) })
+}
+
+// The frost watch is on, and what's left of the budget can run the heater of every room that isn't
+// drained for the rest of the day. The owner's wish has no part in this, so changing it can't end
+// it.
 spec fn House.keeps_heat_for(self, now: DayTime) -> Bool {
   @frost_watch.is_on(now.day)
-    and @meter.used_on(now.day) + @rooms.sum(room => room.cost(:pipe_heater, now, 86_400))
-      <= @budget * 3600
+    and @meter.used_on(now.day) + @heat_for_undrained(now) <= @budget * 3600
+}
+
+// The same, with enough for the drained rooms' heaters too.
+spec fn House.keeps_heat_to_refill(self, now: DayTime) -> Bool {
+  @frost_watch.is_on(now.day) and @meter.used_on(now.day) + @heat_for_all(now) <= @budget * 3600
 }
 
 pub proof fn heat_is_kept_as_the_day_goes_on(house: House, now: DayTime, later: DayTime) {
   require later.day == now.day and later.second >= now.second
 
   claim if house.keeps_heat_for(now) { house.keeps_heat_for(later) }
+  claim if house.keeps_heat_to_refill(now) { house.keeps_heat_to_refill(later) }
 }
 
 pub fn House.report_outdoors(edit self, air: Air, now: Moment) -> Orders {
@@ -281,7 +308,7 @@ pub fn House.report_room(edit self, at: Size, air: Air, now: Moment) -> Orders {
   // is refused.
   claim if result.fan or result.dehumidifier {
     if frost_watch.is_october_to_april(now) or @frost_watch.is_on(start.day) {
-      @keeps_heat_for(start)
+      @keeps_heat_for(start) and (@water_wanted != :on or @keeps_heat_to_refill(start))
     }
   }
 
@@ -289,9 +316,13 @@ pub fn House.report_room(edit self, at: Size, air: Air, now: Moment) -> Orders {
     @keeps_heat_for(start) and @rooms[at].outcome != :over_budget(:pipe_heater)
   }
 
+  claim if @water_wanted == :on and (old self).keeps_heat_to_refill(start) {
+    @keeps_heat_to_refill(start)
+  }
+
   // Drying is only refused if it doesn't fit in the budget, less what's kept for the heaters.
   claim if @rooms[at].outcome is :over_budget(measure) and measure is not :pipe_heater {
-    heat = @rooms.sum(room => room.cost(:pipe_heater, start, 86_400))
+    heat = if @water_wanted == :on { @heat_for_all(start) } else { @heat_for_undrained(start) }
     kept = if @frost_watch.is_on(start.day) { heat } else { 0 }
     @meter.used_on(start.day) + was.joules_for(measure, start, result.run_for_seconds) + kept
       > @budget * 3600
@@ -315,7 +346,9 @@ pub fn House.report_room(edit self, at: Size, air: Air, now: Moment) -> Orders {
   // A report changes no other room, and nothing that a person has set.
   claim @rooms == (old @rooms).with_item_at(at, @rooms[at])
   claim @rooms[at].id == was.id and @rooms[at].setup == was.setup and @budget == old @budget
-  claim @rooms[at].pipes == was.pipes and @water == old @water
+  claim @rooms[at].pipes == was.pipes
+    and @water == old @water
+    and @water_wanted == old @water_wanted
 
   time = in_japan(now)
   @frost_watch.observe(air, time.day)
@@ -332,8 +365,13 @@ pub fn House.report_room(edit self, at: Size, air: Air, now: Moment) -> Orders {
 
 // Puts a measure on the meter, if the budget allows it.
 fn House.order(edit self, at: Size, measure: Measure, now: DayTime) -> Outcome {
+  proved require measure != :pipe_heater or not @rooms[at].is_drained()
   claim if (old self).keeps_heat_for(now) {
     @keeps_heat_for(now) and result != :over_budget(:pipe_heater)
+  }
+
+  claim if @water_wanted == :on and (old self).keeps_heat_to_refill(now) {
+    @keeps_heat_to_refill(now)
   }
 
   joules = @meter.used_on(now.day) + @rooms[at].cost(measure, now, orders.end_of_orders(now))

@@ -129,6 +129,31 @@ test "in winter, a day of drying leaves enough for the night's frost" {
   }
 }
 
+test "water that comes back after a day of drying finds heat only if the owner wanted it on" {
+  var house = house_with([kitchen, parlor], budget: 1000)
+  house.water_wanted = each(Wish.all)
+  house.record_visit(plumbing_visit(:off, ["kitchen"]))
+  for minute in 0..1080 by 5 { _ = indoors(edit house, 1, 8, 90, 1m * minute) }
+
+  house.record_visit(plumbing_visit(:on))
+  for minute in 1080..1440 by 5 { _ = indoors(edit house, 0, 1, 60, 1m * minute) }
+  expect (house.rooms[0].heat_refusal is none) == (house.water_wanted == :on)
+}
+
+// NOTES.md has a question about this.
+test "a refilled room's heater can use what was kept for a room that was never drained" {
+  var house = house_with([kitchen, Setup { ..kitchen, name: "bath" }, parlor], budget: 1000)
+  house.record_visit(plumbing_visit(:off, ["kitchen"]))
+  for minute in 0..1080 by 5 { _ = indoors(edit house, 2, 8, 90, 1m * minute) }
+
+  house.record_visit(plumbing_visit(each(Water.all)))
+  for minute in 1080..1440 by 5 {
+    for at in 0..2 { _ = indoors(edit house, at, 1, 60, 1m * minute) }
+  }
+
+  expect house.rooms[..2].all(room => (room.heat_refusal is none) == (house.water == :off))
+}
+
 test "in November, drying leaves enough for a frost that follows five mild days" {
   setup = Setup { name: "kitchen", dehumidifier_watts: 300, pipe_heater_watts: 60 }
   var house = house_with([setup], budget: 3000)

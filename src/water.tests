@@ -306,3 +306,26 @@ test "only the owner sets the wish, and to one of its three values" {
     expect site.view().text_at("water_wanted") == "either"
   })
 }
+
+// The first room reports damp air. Returns whether its dehumidifier was ordered.
+fn Winter.is_dried_at(self, time: Str) -> Bool {
+  scenes.set_clock(time)
+  send(@monitors[0], 12.0, 85.0).json_at("dehumidifier") == "true"
+}
+
+test "no electricity is kept for a drained room's heater, unless the owner wants the water on" {
+  hall = `{"name":"hall","dehumidifier_watts":300,"pipe_heater_watts":60}`
+  with_house([hall, kitchen, bath], site => {
+    site.set_budget(3000)
+    site.visit("off")
+    expect not site.is_dried_at("2027-12-06 00:00")
+    scenes.set_clock("2027-12-06 00:02")
+    site.visit(drain: [1, 2])
+    expect site.is_dried_at("2027-12-06 00:05")
+    scenes.set_clock("2027-12-06 00:07")
+    site.wish("on")
+    expect not site.is_dried_at("2027-12-06 00:10")
+    expect site.view().text_at("rooms.0.refused_by_budget") == "dehumidifier"
+    expect site.listing() == "60 to_turn_on(kitchen, bath)"
+  })
+}
