@@ -25,6 +25,9 @@ fn set_up_customer(name: Str) -> Customer {
   _ = send(outdoors, 15.0, 60.0)
   _ = send(indoors, -1.0, 60.0)
   _ = send(indoors, 20.0, 85.0)
+  ids = List.filled_by(2, _ => add_room(registrar, house).replace("{house}/rooms/", ""))
+  draining = json.object().put("water", "off").put("drained_rooms", ids)
+  expect caretaker.client.post("{house}/visits", draining.finish()).status() == 201
   Customer {
     people: [owner.client, indoors, outdoors],
     staff: [registrar, caretaker.client],

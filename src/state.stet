@@ -110,6 +110,61 @@ pub State is saved_state.Stored {
 
     kept_refused = tx.keeps_rule("a refused heater stays listed all the next day", stays_refused)
     proved require kept_refused
+
+    owners_wish = houses.all_changes(before.houses, (_, was, now) => {
+      (some(old_row), some(new_row)) = (was, now) else return true
+      reader = private_rows.read_as(old_row.owner)
+      old_row.owner == tx.user_id
+        or new_row.read(reader)?.water_wanted == old_row.read(reader)?.water_wanted
+    })
+
+    kept_owners_wish =
+      tx.keeps_rule("only its owner changes the wish for a house's water", owners_wish)
+    proved require kept_owners_wish
+
+    water_recorded = all_edited_houses(before, after, (id, was, now) => {
+      now.water == was.water or adds_visit(before, after, id, visit => visit.water == now.water)
+    })
+
+    kept_water_recorded = tx.keeps_rule("only a visit turns the water off or on", water_recorded)
+    proved require kept_water_recorded
+
+    // This and the next cover a new house too.
+    drain_recorded = houses.all_changes(before.houses, (id, was, now) => {
+      new_row = now else return true
+      reader = private_rows.read_as(new_row.owner)
+      house = new_row.read(reader) else return false
+      old_house = was?.read(reader)
+      house.rooms.all(room => {
+        not room.is_drained()
+          or (old_house is some(earlier) and has_drained_room(earlier, room.id))
+          or adds_visit(before, after, id, visit => visit.drained_rooms.has(room.id))
+      })
+    })
+
+    kept_drain_recorded = tx.keeps_rule("only a visit that names a room drains it", drain_recorded)
+    proved require kept_drain_recorded
+
+    // A proof starts from any rows at all, so this leaves out a house that broke it already. No
+    // release can have saved one.
+    stays_off = houses.all_changes(before.houses, (_, was, now) => {
+      new_row = now else return true
+      reader = private_rows.read_as(new_row.owner)
+      not is_drained_with_water_on(new_row.read(reader))
+        or is_drained_with_water_on(was?.read(reader))
+    })
+
+    kept_off = tx.keeps_rule("no room is drained while the water is on", stays_off)
+    proved require kept_off
+
+    gets_checked = all_edited_houses(before, after, (id, was, now) => {
+      was.rooms.all(
+        room => keeps_pipe_check(room, now) or adds_inspection(before, after, id, room.id)
+      )
+    })
+
+    kept_checked = tx.keeps_rule("a refilled room is unchecked until it's inspected", gets_checked)
+    proved require kept_checked
   }
 }
 
@@ -159,11 +214,36 @@ fn keeps_refusal(was: Room, house: House, today: Day) -> Bool {
   })
 }
 
-// Whether this change adds a visit to the house that inspected the room.
+fn has_drained_room(house: House, id: Str) -> Bool {
+  house.rooms.any(room => room.id == id and room.is_drained())
+}
+
+fn is_drained_with_water_on(stored: House?) -> Bool {
+  stored is some(house) and house.water is :on and house.rooms.any(room => room.is_drained())
+}
+
+// Whether a room that was drained or unchecked is still one of those in `house`, or has been
+// removed.
+fn keeps_pipe_check(was: Room, house: House) -> Bool {
+  was.pipes is :full
+    or house.rooms.any(room => room.id == was.id and room.pipes is not :full)
+    or house.rooms.all(room => room.id != was.id)
+}
+
 fn adds_inspection(before: State, after: State, house_id: Str, room_id: Text) -> Bool {
+  adds_visit(before, after, house_id, visit => visit.inspected_rooms.has(room_id))
+}
+
+// Whether this change adds a visit to the house that `matches`.
+inline fn adds_visit(
+  before: State,
+  after: State,
+  house_id: Str,
+  matches: fn(Visit) -> Bool,
+) -> Bool {
   not after.visits.all_changes(before.visits, ((visited_id, _), was, now) => {
     (none, some(added)) = (was, now) else return true
     visit = added.read(private_rows.read_as(added.owner)) else return true
-    not (visited_id == house_id and visit.inspected_rooms.has(room_id))
+    not (visited_id == house_id and matches(visit))
   })
 }

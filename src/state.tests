@@ -2,7 +2,7 @@
 // would notice if a rule were weakened or removed.
 import ./energy { Budget }
 import ./room { Setup }
-import ./samples
+import ./samples { plumbing_visit }
 
 // Returns whether the rules let a member with no role make this edit, starting from a State in
 // which Ann has one house.
@@ -146,4 +146,80 @@ test "a refused heater stays listed all the next day" {
 
   (today, yesterday) = (refused_at([0h]), refused_at([-1h]))
   expect may_replace(yesterday, today) and not may_replace(today, yesterday)
+}
+
+test "only its owner changes the wish for a house's water" {
+  var house = farmhouse()
+  house.water_wanted = :drained
+  expect is_allowed("ann", state => state.houses.put("h", Private("ann", house)))
+  expect not may_replace(farmhouse(), house)
+}
+
+const shutting_off = plumbing_visit(:off)
+const draining = plumbing_visit(:off, ["kitchen"])
+const refilling = plumbing_visit(:on)
+
+fn visited_by(visits: [Visit]) -> House {
+  var house = house_showing([])
+  for visit in visits { house.record_visit(visit) }
+  house
+}
+
+test "only a visit turns the water off or on" {
+  (on, off) = (visited_by([]), visited_by([shutting_off]))
+  expect may_replace(on, off, [(("h", "new"), shutting_off)])
+  expect may_replace(off, on, [(("h", "new"), refilling)])
+  expect not may_replace(on, off, [(("h", "new"), each(inspection, refilling))])
+  expect not may_replace(off, on, [(("next door", "new"), refilling)])
+}
+
+test "only a visit that names a room drains it" {
+  (was, now) = (
+    visited_by([plumbing_visit(:off, ["bath"])]),
+    visited_by([plumbing_visit(:off, ["bath"]), draining]),
+  )
+  expect may_replace(was, now, [(("h", "new"), draining)]) and may_replace(now, now)
+
+  expect not may_replace(was, now)
+  expect not may_replace(was, now, [(("h", "new"), plumbing_visit(:off, ["bath"]))])
+  expect not may_replace(was, now, [(("next door", "new"), draining)])
+  expect not may_replace(was, now, [(("h", "old"), draining)])
+}
+
+test "a house can't be registered with a drained room" {
+  is_drained = each(true, false)
+  var after = State {}, tx = saved_state.fake_tx("rei", samples.midnight, Role.registrar.rank)
+  after.houses.put(
+    "h",
+    Private("ann", if is_drained { visited_by([draining]) } else { farmhouse() }),
+  )
+  saved_state.run_rules(State {}, after, edit tx)
+  expect (tx.broken_rule is not none) == is_drained
+}
+
+// No method makes such a house, so it's generated.
+test "no room is drained while the water is on" (house: House) {
+  var after = State {}, tx = saved_state.fake_tx("rei", samples.midnight, Role.registrar.rank)
+  var funded = copy house
+  funded.budget = 1_000_000
+  after.houses.put("h", Private("ann", funded))
+  after.visits.put(
+    ("h", "v"),
+    Private("ann", plumbing_visit(none, house.rooms.map(room => room.id))),
+  )
+  saved_state.run_rules(State {}, after, edit tx)
+  expect (tx.broken_rule is none)
+    == (house.water == :off or house.rooms.all(room => room.pipes != :drained))
+}
+
+test "a refilled room is unchecked until it's inspected" {
+  (drained, refilled) = (visited_by([draining]), visited_by([draining, refilling]))
+  expect may_replace(drained, refilled, [(("h", "new"), refilling)])
+  expect may_replace(refilled, drained, [(("h", "new"), draining)])
+
+  (was, checked) = (each(drained, refilled), visited_by([draining, refilling, inspection]))
+  for id in ["kitchen", "bath"] {
+    visit = Visit { ..refilling, inspected_rooms: [id] }
+    expect may_replace(was, checked, [(("h", "new"), visit)]) == (id == "kitchen")
+  }
 }
