@@ -140,6 +140,8 @@ pub proof fn silence_raises_priority(house: House, earlier: Moment, later: Momen
     concern.points(house, later) >= concern.points(house, earlier)
   }
 
+  prove Concern.all.sum(concern => concern.points(house, later))
+    >= Concern.all.sum(concern => concern.points(house, earlier))
   prove if house.is_wholly_silent(later) and not house.is_wholly_silent(earlier) {
     Concern.silent.points(house, later) > Concern.silent.points(house, earlier)
   }

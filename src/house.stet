@@ -103,8 +103,14 @@ pub fn House.record_visit(edit self, visit: Visit) {
     every i, was in old @rooms { is_after_visit(@rooms[i], was, visit) }
   }
 
+  // It's only refused for those two reasons, and then changes nothing.
+  spec is_known = every id in visit.inspected_rooms + visit.cleaned_rooms + visit.drained_rooms {
+    any room in old @rooms { room.id == id }
+  }
+
+  spec is_off = visit.water == :off or (visit.water is none and old @water == :off)
+  claim succeeds == (is_known and (is_off or visit.drained_rooms.size == 0))
   claim if succeeds { @water == (visit.water else old @water) } else { self == old self }
-  claim if succeeds and visit.drained_rooms.size > 0 { @water is :off }
 
   // It can only leave the heaters short by refilling a room that had nothing kept for it.
   spec refills = visit.water == :on and any room in old @rooms { room.pipes == :drained }

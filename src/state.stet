@@ -158,9 +158,11 @@ pub State is saved_state.Stored {
     proved require kept_off
 
     gets_checked = all_edited_houses(before, after, (id, was, now) => {
-      was.rooms.all(
-        room => keeps_pipe_check(room, now) or adds_inspection(before, after, id, room.id)
-      )
+      was.rooms.all(room => {
+        has_had_water = now.water is :on or not room.is_drained()
+        keeps_pipe_check(room, now)
+          or (has_had_water and adds_inspection(before, after, id, room.id))
+      })
     })
 
     kept_checked = tx.keeps_rule("a refilled room is unchecked until it's inspected", gets_checked)

@@ -216,6 +216,7 @@ test "a refilled room is unchecked until it's inspected" {
   (drained, refilled) = (visited_by([draining]), visited_by([draining, refilling]))
   expect may_replace(drained, refilled, [(("h", "new"), refilling)])
   expect may_replace(refilled, drained, [(("h", "new"), draining)])
+  expect not may_replace(drained, visited_by([shutting_off]), [(("h", "new"), inspection)])
 
   (was, checked) = (each(drained, refilled), visited_by([draining, refilling, inspection]))
   for id in ["kitchen", "bath"] {

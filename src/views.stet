@@ -124,14 +124,28 @@ spec fn names_room(concerns: [ConcernView], kind: Concern, room: Room) -> Bool {
 pub fn concern_views(house: House, now: Moment) -> List<ConcernView> {
   claim shows_every_sign(result, house)
 
-  Concern.all.filter_map(kind => {
-    points = kind.points(house, now)
-    if points == 0 { return none }
-    rooms = house.rooms.filter(room => kind.points_in(room, house, now) > 0)
-    ConcernView {
-      kind,
-      points,
-      rooms: rooms.map(room => RoomName { id: room.id, name: room.setup.name }),
+  Concern.all.filter_map(kind => concern_view(kind, house, now))
+}
+
+fn concern_view(kind: Concern, house: House, now: Moment) -> ConcernView? {
+  claim every room in house.rooms {
+    if has_sign(room, kind) {
+      result is some(shown) and shown.kind == kind and shown.rooms.any(named => named.id == room.id)
     }
-  })
+  }
+
+  points = kind.points(house, now)
+  if points == 0 { return none }
+  rooms = house.rooms.filter(room => kind.points_in(room, house, now) > 0)
+  ConcernView {
+    kind,
+    points,
+    rooms: rooms.map(room => RoomName { id: room.id, name: room.setup.name }),
+  }
+}
+
+spec fn has_sign(room: Room, kind: Concern) -> Bool {
+  (kind == :frozen_pipes and room.has_frozen)
+    or (kind == :suspected_leak and room.leak.is_suspected)
+    or (kind == :unchecked_pipes and room.pipes == :unchecked)
 }
