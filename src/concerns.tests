@@ -1,9 +1,11 @@
+import error
 import ./air { Celsius, Percent }
 import ./energy { Watts }
 import ./room { Setup }
 import ./samples { house_with, indoors, kitchen, midnight, outdoors, parlor, plumbing_visit }
 import ./views
 import ./visit { Visit }
+import ./water { Water, Wish }
 
 fn found(house: House, time: Duration) -> List<Concern> {
   Concern.all.filter(concern => concern.points(house, midnight + time) > 0)
@@ -237,11 +239,18 @@ type TestRoom = Int where 0 <= it <= 1
 type Hours = Int where 0 <= it <= 25
 type TinyBudget = Int where 0 <= it <= 13  // An order for a 60 W heater costs 6 Wh.
 type Heater = removed | weak | strong
-type Event = report(Bool) | set_budget(TinyBudget) | visit | refit(Heater)  // A report may be cold.
+
+// A report may be cold.
+type Event = report(Bool) | set_budget(TinyBudget) | visit | refit(Heater) | drain | turn_on
 data Step { after_hours: Hours, room: TestRoom, event: Event }
 
 // What an onlooker knows of a room. `refused` has the day and the budget of an unsettled refusal.
-data Seen { has_heater: Bool = true, cold_at_hour: Int? = none, refused: (Int, Int)? = none }
+data Seen {
+  has_heater: Bool = true,
+  cold_at_hour: Int? = none,
+  refused: (Int, Int)? = none,
+  is_drained: Bool = false,
+}
 
 // The rooms have no pipes, so that one without a heater has no concern.
 test "whatever happens, a refused heater is listed for just as long as it should be" (
@@ -257,7 +266,7 @@ test "whatever happens, a refused heater is listed for just as long as it should
       :report(is_cold) => {
         given = indoors(edit house, step.room, if is_cold { 2 } else { 8 }, 60, 1h * hour)
         seen.cold_at_hour = if is_cold { hour } else { none }
-        if is_cold and seen.has_heater and given is none {
+        if is_cold and seen.has_heater and not seen.is_drained and given is none {
           seen.refused = (hour / 24, budget)
         } else if seen.refused is some((day, then)) and (hour / 24 >= day + 2 or budget > then) {
           seen.refused = none
@@ -268,6 +277,14 @@ test "whatever happens, a refused heater is listed for just as long as it should
         budget = new
       }
       :visit => house.record_visit(visit_to(id))
+      :drain => {
+        house.record_visit(plumbing_visit(:off, [id]))
+        seen.is_drained = true
+      }
+      :turn_on => {
+        house.record_visit(plumbing_visit(:on))
+        for edit room in rooms { room.is_drained = false }
+      }
       :refit(heater) => {
         watts: Watts? = match heater {
           :removed => none
@@ -284,7 +301,89 @@ test "whatever happens, a refused heater is listed for just as long as it should
     for at, room in rooms {
       has_stopped = room.has_heater and room.cold_at_hour is some(last) and hour > last + 1
       points = Concern.no_frost_protection.points_in(house.rooms[at], house, midnight + 1h * hour)
-      expect points == if room.refused is not none or has_stopped { 2000 } else { 0 }
+      is_listed = (room.refused is not none or has_stopped) and not room.is_drained
+      expect points == if is_listed { 2000 } else { 0 }
     }
+  }
+}
+
+data Call { water: Water?, drains: TestRoom?, inspects: TestRoom? }
+type Happening = call(Call) | freeze(TestRoom) | thaw(TestRoom) | wish(Wish)
+
+// These three work a room's state out from the house's history, looking back from its end.
+fn is_drained_after(history: [Happening], at: TestRoom) -> Bool {
+  for happening in reverse history {
+    :call(call) = happening else continue
+    if call.water == :on { return false }
+    if call.drains == at { return true }
+  }
+
+  false
+}
+
+fn is_unchecked_after(history: [Happening], at: TestRoom) -> Bool {
+  for i, happening in reverse history {
+    :call(call) = happening else continue
+    if call.inspects == at or call.drains == at { return false }
+    if call.water == :on and is_drained_after(history[..i], at) { return true }
+  }
+
+  false
+}
+
+fn is_frozen_after(history: [Happening], at: TestRoom) -> Bool {
+  for i, happening in reverse history {
+    if happening is :call(call) and call.inspects == at { return false }
+    if happening == :freeze(at) and not is_drained_after(history[..i], at) { return true }
+  }
+
+  false
+}
+
+// The kitchen has a heater, and the toilet doesn't.
+test "a house's heat and priority follow from its history of draining" (
+  happenings: List<Happening>,
+) {
+  setups = [kitchen, Setup { name: "toilet" }]
+  var house = house_with(setups), history = List<Happening>()
+  var water = Water.on, wish = Wish.either, is_toilet_cold = false
+  report_hourly(edit house, 12, 60, 0, 0)
+  for happening in happenings {
+    match happening {
+      :call(call) => {
+        var visit = plumbing_visit(call.water)
+        if call.drains is some(at) { visit.drained_rooms.push(setups[at].name) }
+        if call.inspects is some(at) { visit.inspected_rooms.push(setups[at].name) }
+        if call.drains is not none and (call.water else water) == :on {
+          expect house.record_visit(visit) fails error.Error { status: 409, .. }
+          continue
+        }
+
+        house.record_visit(visit)
+        water = call.water else water
+      }
+      :freeze(at) => {
+        is_heated = indoors(edit house, at, -2, 60) == :pipe_heater
+        expect is_heated == (at == 0 and not is_drained_after(history, at))
+        if at == 1 { is_toilet_cold = true }
+      }
+      :thaw(at) => {
+        expect indoors(edit house, at, 12, 60) is none
+        if at == 1 { is_toilet_cold = false }
+      }
+      :wish(new) => {
+        house.water_wanted = new
+        wish = new
+      }
+    }
+
+    history.push(happening)
+    var expected = 0
+    if [0, 1].any(at => is_frozen_after(history, at)) { expected += 3000 }
+    if is_toilet_cold and not is_drained_after(history, 1) { expected += 2000 }
+    if [0, 1].any(at => is_unchecked_after(history, at)) { expected += 1500 }
+    if wish == :drained and not [0, 1].all(at => is_drained_after(history, at)) { expected += 60 }
+    if wish == :on and water == :off { expected += 60 }
+    expect priority(house, midnight) == expected
   }
 }

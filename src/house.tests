@@ -205,7 +205,15 @@ type Gap = Int where 0 <= it <= 900
 type TestRoom = Int where 0 <= it <= 2
 type SmallBudget = Int where 0 <= it <= 600
 type Weather = frosty | damp | dry
-data Step { gap_seconds: Gap, room: TestRoom, weather: Weather, is_answer_lost: Bool }
+type Change = drain | turn_on | wish(Wish)
+
+data Step {
+  gap_seconds: Gap,
+  room: TestRoom,
+  weather: Weather,
+  is_answer_lost: Bool,
+  change: Change? = none,
+}
 
 // This plays the appliances second by second, and doesn't look at the house's meter. It starts an
 // hour before midnight, under a frost watch.
@@ -216,6 +224,7 @@ test "appliances never use more than the budget, and no heater is refused after 
   setups = [kitchen, parlor, Setup { name: "bath", fan_watts: 25, pipe_heater_watts: 100 }]
   var house = house_with(setups, budget), second = 23 * 3600
   var watts = [0; 3], runs_until = [0; 3], joules_by_day = Map<Int, Int>(), dried_days = Set<Int>()
+  var drained = [false; 3], unreserved_days = Set<Int>()
   for step in steps + [Step { gap_seconds: 900, room: 0, weather: :dry, is_answer_lost: true }] {
     for _ in 0..step.gap_seconds {
       for at in 0..3 {
@@ -223,6 +232,28 @@ test "appliances never use more than the budget, and no heater is refused after 
       }
 
       second += 1
+    }
+
+    match step.change {
+      some(:drain) => {
+        house.record_visit(plumbing_visit(:off, [setups[step.room].name]))
+        drained[step.room] = true
+      }
+      some(:turn_on) => {
+        house.record_visit(plumbing_visit(:on))
+        drained = [false; 3]
+
+        // Earlier drying promises nothing now, if there's been a report with nothing kept for a
+        // heater.
+        if unreserved_days.has(second / 86_400) { dried_days.clear() }
+        unreserved_days.clear()
+      }
+      some(:wish(wish)) => house.water_wanted = wish
+      none => {}
+    }
+
+    if (drained[0] or drained[2]) and house.water_wanted != :on {
+      unreserved_days.add(second / 86_400)
     }
 
     reading = match step.weather {
@@ -235,7 +266,7 @@ test "appliances never use more than the budget, and no heater is refused after 
     given = house.report_room(step.room, reading, samples.midnight + 1s * second)
     if given.fan or given.dehumidifier { dried_days.add(second / 86_400) }
     if step.weather is :frosty and step.room != 1 and dried_days.has(second / 86_400) {
-      expect given.pipe_heater
+      expect given.pipe_heater == not drained[step.room]
     }
 
     if step.is_answer_lost { continue }

@@ -1,5 +1,6 @@
 // Scenes of houses that are drained for the winter. They begin at midnight on Monday 6 December.
 import json
+import tasks
 import server/scenarios { Reply, TestClient, move_clock }
 import ./scenes { send }
 
@@ -327,5 +328,30 @@ test "no electricity is kept for a drained room's heater, unless the owner wants
     expect not site.is_dried_at("2027-12-06 00:10")
     expect site.view().text_at("rooms.0.refused_by_budget") == "dehumidifier"
     expect site.listing() == "60 to_turn_on(kitchen, bath)"
+  })
+}
+
+test "a room is never left drained by a visit that races the water coming on" {
+  with_house([kitchen, bath], site => {
+    site.visit("off", drain: [0])
+    (draining, refilling, report, wish) = simulate(
+      only: [],
+      () => tasks.all(
+        () => site.try_visit(drain: [1]),
+        () => site.try_visit("on"),
+        () => send(site.monitors[1], 2.0, 60.0),
+        () => site.try_wish(site.owner, "on"),
+      ),
+    )
+
+    expect (refilling.status(), report.status(), wish.status()) == (201, 200, 204)
+    expect site.plumbing() == ("on", [false, false]) and site.view().text_at("water_wanted") == "on"
+    if draining.status() == 201 {
+      expect site.listing() == "1500 unchecked_pipes(kitchen, bath)"
+    } else {
+      expect draining.status() == 409 and site.listing() == "1500 unchecked_pipes(kitchen)"
+    }
+
+    expect site.report(4.0) == [false, true]  // The bath's 2 °C was kept.
   })
 }
