@@ -1,0 +1,2 @@
+
+2840265223 8526 15 2 4348
