@@ -52,6 +52,12 @@ def report(key, temperature, humidity):
     return call(key, "POST", "/readings", {"temperature_c": temperature, "humidity_percent": humidity})
 
 
+def named_rooms(house):
+    """Returns the ids of the rooms that each of the house's concerns names."""
+    concerns = call(registrar, "GET", house)["concerns"]
+    return {each["kind"]: [room["id"] for room in each["rooms"]] for each in concerns}
+
+
 def timed(what, work):
     began = time.monotonic()
     result = work()
@@ -98,8 +104,19 @@ try:
     assert not any(each["pipe_heater"] for each in orders)
     call(owner["token"], "PUT", f"{house}/budget", {"daily_budget_wh": 1_000_000}, 204)
     assert report(keys[0], 2, 110)["pipe_heater"]
-    concerns = {each["kind"]: each for each in call(registrar, "GET", house)["concerns"]}
-    assert [room["id"] for room in concerns["no_frost_protection"]["rooms"]] == ids[1:]
+    assert named_rooms(house)["no_frost_protection"] == ids[1:]
+
+    # The largest visit drains every room, and all of them are unchecked once the water is back.
+    call(owner["token"], "PUT", f"{house}/water", {"wanted": "drained"}, 204)
+    assert named_rooms(house)["to_drain"] == ids
+    visit.update(water="off", drained_rooms=ids, inspected_rooms=ids)
+    timed("draining", lambda: call(registrar, "POST", f"{house}/visits", visit, 201))
+    orders = timed("100 drained reports", lambda: [report(key, -50, 60) for key in keys])
+    assert not any(each["pipe_heater"] for each in orders) and named_rooms(house) == {}
+    timed("wish", lambda: call(owner["token"], "PUT", f"{house}/water", {"wanted": "on"}, 204))
+    assert named_rooms(house) == {"to_turn_on": ids}
+    timed("refilling", lambda: call(registrar, "POST", f"{house}/visits", {"water": "on"}, 201))
+    assert named_rooms(house) == {"unchecked_pipes": ids}
 
     # The longest password.
     passwords = {"old_password": "another long password", "new_password": "𠮷" * 1024}
