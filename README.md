@@ -52,8 +52,9 @@ Monitors' keys go on working when the registrar who issued them is dismissed.
 | `POST /readings` | monitor | `temperature_c` (-50 to 70), `humidity_percent` (0 to 110, and over 100 is taken as 100) |
 | `GET /houses`, `GET /houses/:id` | its owner, caretaker | A list takes `?limit=`, and `?from=` with the last page's `next` |
 | `PUT /houses/:id/budget` | its owner | `daily_budget_wh` (0 to 1,000,000) |
+| `PUT /houses/:id/water` | its owner | `wanted`: `drained`, `on` or `either` |
 | `GET /visit-list` | caretaker | `?limit=`, `?skip=` |
-| `POST /houses/:id/visits` | caretaker | Optionally `note`, and room ids in `inspected_rooms` and `cleaned_rooms` |
+| `POST /houses/:id/visits` | caretaker | Optionally `note`, `water` (`off` or `on`), and room ids in `inspected_rooms`, `cleaned_rooms` and `drained_rooms` |
 | `GET /houses/:id/visits` | its owner, caretaker | `?limit=`, `?from=` |
 | `GET /healthz` | anyone | |
 
@@ -70,7 +71,7 @@ report is safe to send again. A room gets the first of these that it has and tha
 
 | Appliance | When |
 |-|-|
-| Pipe heater | From 3 °C until the room is back at 5 °C, or while it's -4 °C or colder outside |
+| Pipe heater | From 3 °C until the room is back at 5 °C, or while it's -4 °C or colder outside. Never in a drained room |
 | Fan | The room is damp, both it and the outdoors are at least 5 °C, and a reading from the last 15 minutes shows a tenth less moisture outside |
 | Dehumidifier | The room is damp and at least 5 °C |
 
@@ -86,6 +87,23 @@ find the budget spent on drying.** The heater is then refused, and the house is 
 **Mold risk** is a score from 0 to 100. A day at 70%, 80% or 90% adds 1, 3 or 6, or twice that at 20
 to 35 °C, and nothing below 5 °C. A day below 65% takes 1 off.
 
+## Draining a house
+
+A visit can shut the water off, and drain any rooms. Draining needs the water off, by that visit or
+an earlier one, and otherwise gets 409 with the error `water_on`. A room stays drained until a visit
+turns the water on, which refills them all. The owner's wish stands until they change it. A house
+shows `water` and `water_wanted`, which start as `on` and `either`, and each room shows `drained`.
+
+A drained room gets no heat, and is dried as a room with no heater would be. It has no
+`no_frost_protection` and no new `frozen_pipes`, but its other concerns go on. Once it's refilled,
+`no_frost_protection` goes by all its readings, and by any refusal that hasn't lapsed. Shutting the
+water off alone changes no order or frost warning.
+
+No electricity is kept for a drained room's heater, unless the owner wants the water `on`. **If the
+water comes back after drying has spent the day's budget, the heater is refused,** and the house is
+urgent. Heaters share what's left, so one in a room that was never drained can be refused too. To
+avoid that, ask for the water `on` by the day before.
+
 ## The visit list
 
 A house's priority is the sum of its concerns, each counted once, for its worst room.
@@ -95,11 +113,15 @@ A house's priority is the sum of its concerns, each counted once, for its worst 
 | `frozen_pipes` | 3000 | A room with pipes reached 0 °C | It's inspected |
 | `no_frost_protection` | 2000 | A room may need heat that it isn't getting, as below | |
 | `suspected_leak` | 1500 | 12 hours at 80% or more, with a fifth more moisture than outdoors | It's inspected |
+| `unchecked_pipes` | 1500 | A visit refilled a drained room, and didn't inspect it | It's inspected, or drained again |
 | `silent` | 100 to 872 | A monitor hasn't reported for an hour, or ever. It's 100, plus 4 an hour for a week, plus 100 if they're all silent | It reports |
 | `mold` | 4 × the score | The score is 50 or more | It's cleaned, or the score falls |
 | `still_damp` | 150 | Damp for 48 hours | It dries, or is inspected |
+| `to_drain` | 60 | `drained` is wanted, and the water is on or a room with pipes or a heater isn't drained. It names those rooms | That's done, or the wish changes |
+| `to_turn_on` | 60 | `on` is wanted, and the water is off. It names the drained rooms | That's done, or the wish changes |
 
-`no_frost_protection` names each room that has one of these. A visit clears none of them.
+`no_frost_protection` names each room that has one of these and isn't drained. An inspection clears
+none of them.
 
 | The room | Until |
 |-|-|
@@ -140,7 +162,7 @@ right caller, room, reading and time, and sends their answer, is only tested.
   route, an order on another date keeps the count of the date before it. That four dates are kept,
   and that each step back loses at most six minutes, is only tested.
 
-**Frost**
+**Frost,** where what's said of a room or its heater leaves it out while it's drained
 - A room's heater is ordered just when it's needed and the order fits in the budget. It's needed
   from 3 °C until the room is back at 5 °C, and while the latest outdoor reading is at most 15 minutes
   old and -4 °C or colder. A room whose heater is needed isn't dried instead.
@@ -151,7 +173,9 @@ right caller, room, reading and time, and sends their answer, is only tested.
   lasts its time once a wrong clock is put right, is only tested.
 - Once drying has been ordered on a date from October through April, or under any other frost watch,
   the budget refuses no heater for the rest of that day, so long as the budget and the rooms stay as
-  they are. A refit that leaves the heater alone doesn't end that.
+  they are. A refit that leaves the heater alone doesn't end that, and nor does a new wish or a visit
+  that refills no room. A refill doesn't either, if the owner has wanted the water on since before
+  that drying.
 - A heater that the budget refuses makes its house urgent. On every route, that lasts until the next
   day has ended, unless the budget is above the one that refused it, or the heater is gone. After that
   day, or with a higher budget, the room's first report whose heater isn't refused clears it. That an
@@ -163,19 +187,33 @@ right caller, room, reading and time, and sends their answer, is only tested.
 - Which rooms `no_frost_protection` names, and that it's absent when it should be, is only tested.
 
 **Leaks and freezes**
-- A reading of 0 °C or less marks a room with pipes as frozen. Noticing a leak is only tested.
+- A reading of 0 °C or less marks a room with pipes as frozen, unless it's drained. Noticing a leak
+  is only tested.
 - On every route, a room keeps its freeze, and keeps its suspected leak, until a new visit inspects
   that room, or the room or its house is removed.
+
+**Draining**
+- On every route, a room only becomes drained when a new visit names it in `drained_rooms`, and none
+  is drained while the water is on. The water only goes off or on when a new visit says so.
+- On every route, a room that stops being drained has unchecked pipes until a new visit inspects it or
+  drains it again, or the room or its house is removed. The visit that turns the water on can be that
+  inspection, and no earlier one can.
+- A house refuses a visit just when it names an unknown room, or drains one and leaves the water on,
+  and is then unchanged. Otherwise its water is as the visit says, the named rooms are drained, and
+  others stay drained unless the water was turned on. Which refusal is sent is only tested.
+- No reading or refit drains or refills a room.
+- A house is on the list while its owner's wish isn't met. That it then leaves, and which rooms are
+  named, is only tested.
 
 **Silence and the visit list**
 - `GET /houses`, `GET /houses/:id` and `GET /visit-list` never show a house as dry while any of its
   monitors is silent, nor a room while its own is.
 - A house with a silent monitor has a priority above 0. While nothing is heard and nobody changes
   the house, that never falls, and it rises when the first monitor goes silent and when the last does.
-- A house with one of the first three concerns is urgent, and outranks any house with none of them.
+- A house with one of the first four concerns is urgent, and outranks any house with none of them.
 - The list has each house whose priority is above 0, once, with the highest first, and a page is the
-  part that was asked for. An entry names every room that has a freeze or a suspected leak. The rest
-  of an entry, each concern's points and the order of ties are only tested.
+  part that was asked for. An entry names every room that has a freeze, a suspected leak or unchecked
+  pipes. The rest of an entry, each concern's points and the order of ties are only tested.
 
 **Who may do what**
 - `GET /houses` lists only houses that the caller owns, unless they're a caretaker or a registrar.
@@ -184,10 +222,10 @@ right caller, room, reading and time, and sends their answer, is only tested.
   for it or its visits is refused just as if there were no such house. That no other reply gives away
   a house, or what happens in it, is only tested. How long a reply takes isn't checked.
 - On every route, only a registrar adds or removes a house or changes its rooms, and only a caretaker
-  or a registrar records a visit.
+  or a registrar records a visit. Only a house's owner changes the wish for its water.
 - No route gives a role above a registrar's. Whose role each member may change is only tested.
 - Only the handler of `POST /readings` records a reading. That it takes a monitor's key, which reports
   only for its own place, is only tested.
 
-**Also only tested:** the rates of the mold score, changing a password, and surviving crashes and
-simultaneous reports. No threshold has been tried on a real house.
+**Also only tested:** the rates of the mold score, changing a password, opening an earlier release's
+data, and surviving crashes and simultaneous requests. No threshold has been tried on a real house.
