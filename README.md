@@ -81,8 +81,9 @@ grams in a cubic meter.
 **The budget** is for a day, from midnight in Japan, and nothing is ordered beyond it. Every house
 is under a *frost watch* from 1 October through 30 April, and a reading below 10 °C starts one for
 that day and three more. Under one, drying only gets what would be left after running every pipe
-heater until midnight. **From May through September, a frost that follows three mild days can still
-find the budget spent on drying.** The heater is then refused, and the house is urgent.
+heater until midnight (for drained rooms, see below). **From May through September, a frost that
+follows three mild days can still find the budget spent on drying.** The heater is then refused, and
+the house is urgent.
 
 **Mold risk** is a score from 0 to 100. A day at 70%, 80% or 90% adds 1, 3 or 6, or twice that at 20
 to 35 °C, and nothing below 5 °C. A day below 65% takes 1 off.

@@ -140,12 +140,20 @@ pub proof fn silence_raises_priority(house: House, earlier: Moment, later: Momen
     concern.points(house, later) >= concern.points(house, earlier)
   }
 
-  prove Concern.all.sum(concern => concern.points(house, later))
-    >= Concern.all.sum(concern => concern.points(house, earlier))
+  priority_gains_what_silence_does(house, earlier, later)
   prove if house.is_wholly_silent(later) and not house.is_wholly_silent(earlier) {
     Concern.silent.points(house, later) > Concern.silent.points(house, earlier)
   }
 
   prove house.has_silent_monitor(earlier) or Concern.silent.points(house, earlier) == 0
   prove if house.has_silent_monitor(later) { Concern.silent.points(house, later) > 0 }
+}
+
+proof fn priority_gains_what_silence_does(house: House, earlier: Moment, later: Moment) {
+  require every concern: Concern {
+    concern.points(house, later) >= concern.points(house, earlier)
+  }
+
+  claim priority(house, later) - priority(house, earlier)
+    >= Concern.silent.points(house, later) - Concern.silent.points(house, earlier)
 }

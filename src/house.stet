@@ -220,6 +220,7 @@ pub fn House.report_outdoors(edit self, air: Air, now: Moment) -> Orders {
   claim not (result.fan or result.dehumidifier or result.pipe_heater)
   claim @frost_watch.follows(old @frost_watch, air, in_japan(now).day)
   claim if (old self).keeps_heat_for(in_japan(now)) { @keeps_heat_for(in_japan(now)) }
+  claim if (old self).keeps_heat_to_refill(in_japan(now)) { @keeps_heat_to_refill(in_japan(now)) }
 
   time = in_japan(now)
   @frost_watch.observe(air, time.day)
