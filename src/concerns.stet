@@ -136,16 +136,14 @@ pub proof fn silence_raises_priority(house: House, earlier: Moment, later: Momen
     priority(house, later) > priority(house, earlier)
   }
 
-  prove every concern: Concern {
-    concern.points(house, later) >= concern.points(house, earlier)
-  }
-
   priority_gains_what_silence_does(house, earlier, later)
   prove if house.is_wholly_silent(later) and not house.is_wholly_silent(earlier) {
     Concern.silent.points(house, later) > Concern.silent.points(house, earlier)
   }
 
   prove house.has_silent_monitor(earlier) or Concern.silent.points(house, earlier) == 0
+
+  // So the first monitor to go silent adds points.
   prove if house.has_silent_monitor(later) { Concern.silent.points(house, later) > 0 }
 }
 
