@@ -1,16 +1,13 @@
 # Notes
 
 ## Open questions
-- **Should a room that was never drained keep its share of the budget when the water comes back?** Here
-  heaters are still served in the order that they report. So if drying has spent a drained room's
-  share, that room's heater can use what was kept for another, and both be refused later that day.
-  The alternative is to refuse the refilled room while there's electricity left.
+None.
 
 ## Rules that must always hold
 1. A fan never draws in air that holds more moisture than the room's own, or air that nobody has
-   measured lately.
-2. From October through April, and after recent cold, drying never takes electricity that my pipe
-   heaters could need that day. That leaves out a room while it's drained, unless I want the water on.
+   measured lately, even during an airing.
+2. From October through April, and after recent cold, drying and airing never take electricity that my
+   pipe heaters could need that day. That leaves out a room while it's drained, unless I want the water on.
 3. My house is never told to use more electricity in a day than my budget. Only I can change that,
    or my wish for the water.
 4. A house with a silent monitor is never shown as dry, and it rises on the visit list.
@@ -25,6 +22,9 @@
     very room, and the water has been off ever since.
 11. Once water is back in a drained room, my house is urgent until that room has been inspected, drained
     again or removed.
+12. Only I and the registry's people can start or end an airing of my house.
+13. An airing ends by itself, at most four hours after it was last asked for, and the usual rules then
+    apply again.
 
 ## Other rules
 - The budget is a hard limit, even for frost. A heater that can't be paid for stays off.
@@ -45,7 +45,8 @@
   does going to 1,500 and back between two reports.
 - A budget may be lowered below what's been used that day. Nothing more is then ordered.
 - A pipe heater runs, and has electricity kept for it, even in a room with `has_pipes` false.
-- If the budget can't run every heater, rooms get heat in the order that they report.
+- If the budget can't run every heater, rooms get heat in the order that they report. That holds after
+  a refill too, so a refilled room's heater can use what was kept for a room that was never drained.
 - Readings are rounded to a tenth, and dated by the server's clock, which is trusted. Each time
   that's set back, up to six minutes of each appliance may be left off the meter, or counted twice.
 - If a monitor dies with its last reading dated in the future, that reading looks fresh when its time
@@ -73,6 +74,11 @@
 - A drained room with no pipes gets `unchecked_pipes` too. Shutting the water off again doesn't clear
   that, but an inspection does, even with the water off.
 - The owner's wish refuses no visit. A caretaker may drain a house whose owner wants the water on.
+- An airing runs a fan in air that's just as moist as the room's. Time that it loses to the weather or
+  the budget isn't made up, and the house shows `airing_until` even if no fan can run.
+- An airing goes by the server's clock, so setting that back makes it longer. But it doesn't count while
+  its end is over four hours away. Once a room has reported outside those four hours, no change of the
+  clock brings it back.
 - Houses with the same priority are listed in the order that they were registered.
 - Removing a room or a house deletes its warnings and ends its keys. A house's visits go with it.
 - A house has at most 100 rooms, a name or an address 200 characters, and a note 4,000. An appliance

@@ -140,7 +140,6 @@ test "water that comes back after a day of drying finds heat only if the owner w
   expect (house.rooms[0].heat_refusal is none) == (house.water_wanted == :on)
 }
 
-// NOTES.md has a question about this.
 test "a refilled room's heater can use what was kept for a room that was never drained" {
   var house = house_with([kitchen, Setup { ..kitchen, name: "bath" }, parlor], budget: 1000)
   house.record_visit(plumbing_visit(:off, ["kitchen"]))
