@@ -72,11 +72,12 @@ pub fn Viewer.check_is_registrar(self) {
   if @rank < Role.registrar.rank { fail error.forbidden(code: "not_allowed") }
 }
 
-pub type Action = set_budget | set_wish | equip | record_visit
+pub type Action = set_budget | set_wish | set_airing | equip | record_visit
 
 fn Viewer.may(self, action: Action, owner_id: Str) -> Bool {
   match action {
     :set_budget | :set_wish => @id == owner_id
+    :set_airing => @id == owner_id or @rank >= Role.caretaker.rank
     :equip => @rank >= Role.registrar.rank
     :record_visit => @rank >= Role.caretaker.rank
   }

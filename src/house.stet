@@ -11,6 +11,9 @@ import ./visit { Visit }
 import ./water { Water, Wish }
 
 const max_rooms = 100
+const max_airing_minutes = 240
+
+pub type AiringMinutes = Int where 0 <= it <= max_airing_minutes
 
 pub type House {
   pub readonly address: Name,
@@ -21,6 +24,7 @@ pub type House {
   pub readonly rooms: List<Room> = [],
   pub readonly water: Water = :on,
   pub water_wanted: Wish = :either,
+  pub readonly airing_end: Moment? = none,  // This may have passed, so ask `airing_until`.
 }
 
 pub House is store.Row {
@@ -149,6 +153,18 @@ spec fn is_after_visit(room: Room, was: Room, visit: Visit) -> Bool {
     and room.is_drained()
       == (visit.drained_rooms.has(was.id) or (was.is_drained() and visit.water != :on))
     and (room.pipes == :unchecked) == (was.pipes != :full and not room.is_drained() and is_left)
+}
+
+// Replaces any earlier airing, so 0 minutes ends it.
+pub fn House.set_airing(edit self, minutes: AiringMinutes, now: Moment) {
+  @airing_end = if minutes == 0 { none } else { now + 1m * minutes }
+}
+
+// When the airing ends, if one is under way. An end that's further off than the longest airing was
+// set by a fast clock, and mustn't keep the fans running once that's put right.
+pub fn House.airing_until(self, now: Moment) -> Moment? {
+  end = try @airing_end
+  if 0s < end - now <= 1m * max_airing_minutes { end } else { none }
 }
 
 pub spec fn House.has_heard_every_monitor(self, now: Moment) -> Bool {

@@ -372,9 +372,19 @@ test "a house that version 1 saved keeps everything, and remembers a refused hea
   saved: HouseV1,
 ) {
   house = House.upgrade(saved)
-  House { address, budget, meter, frost_watch, outdoors: outside, rooms, water, water_wanted } =
-    house
-  expect water == :on and water_wanted == :either
+  House {
+    address,
+    budget,
+    meter,
+    frost_watch,
+    outdoors: outside,
+    rooms,
+    water,
+    water_wanted,
+    airing_end,
+  } = house
+
+  expect water == :on and water_wanted == :either and airing_end is none
   expect saved
     == HouseV1 { address, budget, meter, frost_watch, outdoors: outside, rooms: saved.rooms }
   expect rooms.size == saved.rooms.size

@@ -9,7 +9,7 @@ import server/verbs { Verbs }
 import ./access { Place, Viewer }
 import ./views { HouseView }
 import ./energy { Budget }
-import ./house { House }
+import ./house { AiringMinutes, House }
 import ./room { Name, Setup }
 import ./state { State, database }
 import ./water { Wish }
@@ -21,6 +21,7 @@ pub fn add_routes(edit router: http.Router<Text>) {
   router.write("DELETE /houses/:id", remove)
   router.write("PUT /houses/:id/budget", set_budget)
   router.write("PUT /houses/:id/water", set_wish)
+  router.write("PUT /houses/:id/airing", set_airing)
   router.write("POST /houses/:id/rooms", add_room)
   router.write("PUT /houses/:id/rooms/:room_id", refit_room)
   router.write("DELETE /houses/:id/rooms/:room_id", remove_room)
@@ -128,6 +129,22 @@ fn set_wish(caller: SignedIn<Text>, request: Request, id: Str, new: NewWish) -> 
   database.write(request, caller, (state, tx) => {
     viewer = access.writer_for(tx)
     access.change_house(edit state, viewer, id, :set_wish, house => house.water_wanted = new.wanted)
+    http.empty(204)
+  })
+}
+
+data NewAiring is Json { minutes: AiringMinutes }
+
+fn set_airing(caller: SignedIn<Text>, request: Request, id: Str, new: NewAiring) -> Response {
+  database.write(request, caller, (state, tx) => {
+    viewer = access.writer_for(tx)
+    access.change_house(
+      edit state,
+      viewer,
+      id,
+      :set_airing,
+      house => house.set_airing(new.minutes, tx.now),
+    )
     http.empty(204)
   })
 }

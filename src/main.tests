@@ -43,7 +43,7 @@ fn set_up_customer(name: Str) -> Customer {
     refused: [
       (
         caretaker.client,
-        "POST PUT DELETE /* except /join /login /logout /password /houses/:id/visits",
+        "POST PUT DELETE /* except /join /login /logout /password /houses/:id/visits /houses/:id/airing",
       ),
     ],
     leavers: [(spare, spare.new_request("POST", "/logout", ""))],
@@ -73,7 +73,7 @@ test "no other owner can tell that Ann has a house" {
   })
 }
 
-type Secret = reading | budget | wish | visit | room
+type Secret = reading | budget | wish | airing | visit | room
 
 test "no other owner can tell what happens in Ann's house" {
   set_time_limit(5m)
@@ -89,6 +89,7 @@ test "no other owner can tell what happens in Ann's house" {
       :reading => send(ann.indoors, -1.0, 60.0)
       :budget => ann.owner.put("{ann.house}/budget", `{"daily_budget_wh":0}`)
       :wish => ann.owner.put("{ann.house}/water", `{"wanted":"drained"}`)
+      :airing => ann.owner.put("{ann.house}/airing", `{"minutes":30}`)
       :visit => ann.registrar.post("{ann.house}/visits", `{"note":"the key is in the shed"}`)
       :room => ann.registrar.delete(ann.room)
     })

@@ -21,6 +21,7 @@ pub data HouseView {
   frost_watch: Bool,
   water: Water,
   water_wanted: Wish,
+  airing_until: Moment?,
   outdoors: MonitorView,
   rooms: List<RoomView>,
 }
@@ -50,6 +51,7 @@ pub fn house_view(id: Str, owner_id: Str, house: House, now: Moment) -> HouseVie
     frost_watch: house.frost_watch.is_on(today),
     water: house.water,
     water_wanted: house.water_wanted,
+    airing_until: house.airing_until(now),
     outdoors: monitor_view(house.outdoors, now),
     rooms: house.rooms.map(room => room_view(room, now)),
   }
