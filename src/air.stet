@@ -46,6 +46,14 @@ pub spec fn Air.is_moister_than(self, other: Air) -> Bool {
     or @vapor_pressure() * other.centikelvins() > other.vapor_pressure() * @centikelvins()
 }
 
+// Whether this air has no more moisture by either measure.
+pub fn Air.is_as_dry_as(self, other: Air) -> Bool {
+  claim result == not @is_moister_than(other)
+
+  (mine, theirs) = (@vapor_pressure(), other.vapor_pressure())
+  mine <= theirs and mine * other.centikelvins() <= theirs * @centikelvins()
+}
+
 // Whether this air has at least a tenth less moisture by both measures. The margin allows for a
 // sensor's error, and for the weather changing between reports.
 pub fn Air.is_clearly_drier_than(self, other: Air) -> Bool {

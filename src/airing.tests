@@ -2,7 +2,9 @@
 import json
 import time
 import server/scenarios { Reply, TestClient }
-import ./scenes
+import ./orders { Measure, Orders }
+import ./samples
+import ./scenes { send }
 
 with scenarios
 
@@ -16,6 +18,7 @@ data Summer {
 }
 
 const parlor = `{"name":"parlor","fan_watts":30}`
+const kitchen = `{"name":"kitchen","fan_watts":30,"dehumidifier_watts":300}`
 const bath = `{"name":"bath","dehumidifier_watts":300}`
 
 fn set_time(time_of_day: Str) { scenes.set_clock("2027-06-07 {time_of_day}") }
@@ -100,5 +103,128 @@ test "a bad request, a stranger or a monitor can't start, change or end an airin
 
       expect site.airing_until() == until
     }
+  })
+}
+
+// Every monitor reports a temperature and a humidity. Returns each room's orders.
+fn Summer.report(self, inside: (F64, F64), outside: (F64, F64)) -> List<Orders> {
+  expect send(@outdoors, outside.0, outside.1).json_at("fan") == "false"
+  @monitors.map(monitor => json.decode<Orders>(send(monitor, inside.0, inside.1).body))
+}
+
+fn Summer.measures(self, inside: (F64, F64), outside: (F64, F64)) -> List<Measure?> {
+  @report(inside, outside).map(given => samples.running(given))
+}
+
+// Every monitor reports on a fair day. Returns how long the first room's fan is told to run.
+fn Summer.fan_seconds(self) -> Int {
+  given = @report((20.0, 60.0), (15.0, 60.0))[0]
+  if given.fan { given.run_for_seconds } else { 0 }
+}
+
+fn Summer.fan_seconds_at(self, time_of_day: Str) -> Int {
+  set_time(time_of_day)
+  @fan_seconds()
+}
+
+fn Summer.is_dry_and_unvisited(self) -> Bool {
+  @view().text_at("condition") == "dry"
+    and @caretaker.get("/visit-list").int_at("total") == 0
+    and @owner.get("{@house}/visits").int_at("visits.size") == 0
+}
+
+test "an airing runs a dry room's fan, and is neither a visit nor a concern" {
+  with_house([parlor], site => {
+    expect site.fan_seconds_at("09:59") == 0 and site.airing_until() is none
+    expect site.is_dry_and_unvisited()
+    set_time("10:00")
+    site.ask(site.caretaker, 30)
+    expect site.view().text_at("airing_until").starts_with("2027-06-07T01:30:00")
+    expect site.fan_seconds_at("10:04") == 360 and site.view().int_at("used_today_wh") == 3
+    expect site.fan_seconds_at("10:29") == 360 and site.is_dry_and_unvisited()
+    site.skip_to_end()
+    expect site.airing_until() is none and site.fan_seconds() == 0 and site.is_dry_and_unvisited()
+  })
+}
+
+test "during an airing, a fan needs no margin to take a dehumidifier's place" {
+  with_house([kitchen, bath], site => {
+    inside = (20.0, 80.0)
+    outside = (20.0, 76.0)
+    expect site.measures(inside, outside) == [:dehumidifier, :dehumidifier]
+    site.ask(site.owner, 30)
+    expect site.measures(inside, outside) == [:fan, :dehumidifier]
+    site.skip_to_end()
+    expect site.measures(inside, outside) == [:dehumidifier, :dehumidifier]
+  })
+}
+
+test "each request replaces the last, and 0 ends the airing" {
+  with_house([parlor], site => {
+    set_time("10:00")
+    site.ask(site.owner, 240)
+    set_time("10:10")
+    site.ask(site.registrar, 5)
+    expect site.fan_seconds_at("10:14") == 360 and site.fan_seconds_at("10:16") == 0
+
+    set_time("11:00")
+    site.ask(site.caretaker, 60)
+    set_time("11:02")
+    site.ask(site.owner, 0)
+    expect site.fan_seconds() == 0
+    site.ask(site.owner, 0)
+  })
+}
+
+test "an airing keeps both limits of 5 °C, comes after a heater, and covers a drained room" {
+  hall = `{"name":"hall","fan_watts":30,"pipe_heater_watts":60}`
+  with_house([parlor, hall, bath], site => {
+    if each(false, true) {
+      ids = [site.view().text_at("rooms.0.id")]
+      visit = json.object().put("water", "off").put("drained_rooms", ids).finish()
+      expect site.caretaker.post("{site.house}/visits", visit).status() == 201
+    }
+
+    site.ask(site.owner, 30)
+    expect site.measures((20.0, 60.0), (4.9, 60.0)) == [none, none, none]
+    expect site.measures((20.0, 60.0), (5.0, 60.0)) == [:fan, :fan, none]
+    expect site.measures((5.0, 60.0), (5.0, 20.0)) == [:fan, :fan, none]
+    expect site.measures((4.9, 60.0), (5.0, 20.0)) == [none, none, none]
+    expect site.measures((2.0, 60.0), (5.0, 20.0)) == [none, :pipe_heater, none]
+  })
+}
+
+test "an airing lasts past midnight and through a power cut" {
+  with_house([parlor], site => {
+    set_time("23:50")
+    site.ask(site.owner, 30)
+    expect site.fan_seconds_at("23:58") == 120
+    scenes.set_clock("2027-06-08 00:00")
+    expect site.fan_seconds() == 360
+
+    scenes.set_clock("2027-06-08 00:05")
+    scenarios.power_loss()
+    scenarios.start([])
+    scenes.set_clock("2027-06-08 00:15")
+    expect site.fan_seconds() == 360
+    scenes.set_clock("2027-06-08 00:21")
+    expect site.fan_seconds() == 0
+  })
+}
+
+test "an airing that was asked for under a fast clock ends when that's put right" {
+  with_house([parlor], site => {
+    set_time("19:00")
+    site.ask(site.owner, 30)
+    expect site.fan_seconds_at("10:05") == 0 and site.airing_until() is none
+    expect site.fan_seconds_at("19:10") == 0 and site.airing_until() is none
+  })
+}
+
+test "setting the clock back doesn't bring back an airing that's over" {
+  with_house([parlor], site => {
+    site.ask(site.owner, 30)
+    expect site.fan_seconds_at("09:35") == 0
+    expect site.fan_seconds_at("09:20") == 0 and site.airing_until() is none
   })
 }

@@ -377,7 +377,10 @@ pub fn House.report_room(edit self, at: Size, air: Air, now: Moment) -> Orders {
   @frost_watch.observe(air, time.day)
   outdoors = @outdoors.current_air(now)
   @rooms[at].observe(air, outdoors, now)
-  outcome: Outcome = match @rooms[at].wanted_measure(air, outdoors) {
+
+  // An airing that's over is forgotten, so that a change of the clock can't bring it back.
+  @airing_end = @airing_until(now)
+  outcome: Outcome = match @rooms[at].wanted_measure(air, outdoors, @airing_end is not none) {
     some(measure) => @order(at, measure, time)
     none => :idle
   }

@@ -71,6 +71,51 @@ test "a room isn't told to run what it doesn't have" {
   expect indoors(edit house, 1, -5, 50) is none
 }
 
+test "an airing draws in air that's as moist as the room's, but none that's moister" {
+  var house = house_with([kitchen])
+  house.set_airing(30, samples.midnight)
+  outdoors(edit house, 20, 60)
+  expect indoors(edit house, 0, 20, 60) == :fan
+  expect indoors(edit house, 0, 20, 59.9) is none
+
+  // These are moister only by vapor pressure, and only by the water in a cubic meter.
+  outdoors(edit house, 30, 33.5)
+  expect indoors(edit house, 0, 20, 60) is none
+  outdoors(edit house, 15, 82)
+  expect indoors(edit house, 0, 20, 60) is none
+
+  outdoors(edit house, 20, 80.1)
+  expect indoors(edit house, 0, 20, 80) == :dehumidifier
+}
+
+test "an airing needs an outdoor reading from the last 15 minutes" {
+  var house = house_with([kitchen])
+  house.set_airing(30, samples.midnight)
+  expect indoors(edit house, 0, 20, 60) is none
+  outdoors(edit house, 15, 60)
+  expect indoors(edit house, 0, 20, 60, 15m) == :fan
+  expect indoors(edit house, 0, 20, 60, 15m + 1s) is none
+}
+
+test "an airing lasts from the moment that it's asked for until just before its end" {
+  var house = house_with([kitchen])
+  minutes = each(1, 240)
+  house.set_airing(minutes, samples.midnight)
+  for time in [0s, 1m * minutes - 1ms, 1m * minutes] {
+    outdoors(edit house, 15, 60, time)
+    expect (indoors(edit house, 0, 20, 60, time) == :fan) == (time < 1m * minutes)
+  }
+}
+
+test "an airing leaves what's kept for the heaters" {
+  budget = each(0, 1442, 1443)  // The heater could need 1,440 Wh, and the fan's order takes 3.
+  var house = house_with([kitchen], budget)
+  house.set_airing(30, samples.midnight)
+  outdoors(edit house, 9, 60)
+  _ = indoors(edit house, 0, 20, 60)
+  expect house.rooms[0].outcome == if budget == 1443 { :ordered(:fan) } else { :over_budget(:fan) }
+}
+
 test "overlapping orders pay for each second once" {
   var house = house_with([kitchen])
   for time in [0m, 0m, 5m, 10m] { _ = indoors(edit house, 0, 0, 50, time) }

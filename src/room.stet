@@ -131,19 +131,23 @@ pub fn Room.observe(edit self, air: Air, outdoors: Air?, now: Moment) {
 }
 
 // The measure that suits the latest reading, `air`, whatever it would cost.
-pub fn Room.wanted_measure(self, air: Air, outdoors: Air?) -> Measure? {
+pub fn Room.wanted_measure(self, air: Air, outdoors: Air?, is_airing: Bool) -> Measure? {
   is_hard_frost = outdoors is some(outside) and outside.is_hard_frost()
   could_freeze = (@is_near_frost or is_hard_frost) and not @is_drained()
   if could_freeze and @setup.pipe_heater_watts is not none { return :pipe_heater }
 
   // In a colder room, a dehumidifier ices up and mold doesn't grow.
-  if not @is_damp or air.temperature < 5 { return none }
+  if air.temperature < 5 { return none }
 
   // A fan is the cheaper, but mustn't chill the pipes.
-  can_air =
-    outdoors is some(outside) and outside.temperature >= 5 and outside.is_clearly_drier_than(air)
-  if can_air and @setup.fan_watts is not none { return :fan }
-  if @setup.dehumidifier_watts is not none { :dehumidifier } else { none }
+  if @setup.fan_watts is not none and outdoors is some(outside) and outside.temperature >= 5 {
+    if @is_damp and outside.is_clearly_drier_than(air) { return :fan }
+
+    // An airing needn't dry the room, but mustn't make it damper.
+    if is_airing and outside.is_as_dry_as(air) { return :fan }
+  }
+
+  if @is_damp and @setup.dehumidifier_watts is not none { :dehumidifier } else { none }
 }
 
 // Each midnight brings a new budget, so a heater that's refused every evening runs every morning.
