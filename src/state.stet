@@ -167,6 +167,29 @@ pub State is saved_state.Stored {
 
     kept_checked = tx.keeps_rule("a refilled room is unchecked until it's inspected", gets_checked)
     proved require kept_checked
+
+    // A monitor's report may forget an airing that isn't under way.
+    may_air = tx.role >= Role.caretaker.rank or houses.all_changes(before.houses, (_, was, now) => {
+      (some(old_row), some(new_row)) = (was, now) else return true
+      reader = private_rows.read_as(old_row.owner)
+      (old_end, new_end) = (old_row.read(reader)?.airing_end, new_row.read(reader)?.airing_end)
+      old_row.owner == tx.user_id
+        or new_end == old_end
+        or (new_end is none and not is_in_next_four_hours(old_end, tx.now))
+    })
+
+    kept_may_air = tx.keeps_rule("only its owner or the registry changes a house's airing", may_air)
+    proved require kept_may_air
+
+    ends_soon = houses.all_changes(before.houses, (_, was, now) => {
+      new_row = now else return true
+      reader = private_rows.read_as(new_row.owner)
+      end = new_row.read(reader)?.airing_end
+      end is none or is_in_next_four_hours(end, tx.now) or end == was?.read(reader)?.airing_end
+    })
+
+    kept_ending = tx.keeps_rule("an airing is set to end within four hours", ends_soon)
+    proved require kept_ending
   }
 }
 
@@ -230,6 +253,10 @@ fn keeps_pipe_check(was: Room, house: House) -> Bool {
   was.pipes is :full
     or house.rooms.any(room => room.id == was.id and room.pipes is not :full)
     or house.rooms.all(room => room.id != was.id)
+}
+
+fn is_in_next_four_hours(end: Moment?, now: Moment) -> Bool {
+  end is some(moment) and now < moment and moment - now <= 4h
 }
 
 fn adds_inspection(before: State, after: State, house_id: Str, room_id: Text) -> Bool {

@@ -1,6 +1,7 @@
 // These tests break each rule in `State.rules` on purpose. The routes never do, so nothing else
 // would notice if a rule were weakened or removed.
 import ./energy { Budget }
+import ./house { AiringMinutes }
 import ./room { Setup }
 import ./samples { plumbing_visit }
 
@@ -202,6 +203,7 @@ test "no room is drained while the water is on" (house: House) {
   var after = State {}, tx = saved_state.fake_tx("rei", samples.midnight, Role.registrar.rank)
   var funded = copy house
   funded.budget = 1_000_000
+  funded.set_airing(0, samples.midnight)  // A generated end would break another rule.
   after.houses.put("h", Private("ann", funded))
   after.visits.put(
     ("h", "v"),
@@ -223,4 +225,37 @@ test "a refilled room is unchecked until it's inspected" {
     visit = Visit { ..refilling, inspected_rooms: [id] }
     expect may_replace(was, checked, [(("h", "new"), visit)]) == (id == "kitchen")
   }
+}
+
+// A house whose airing was asked for at this time. The rules are run at time 0.
+fn aired(minutes: AiringMinutes, time: Duration = 0s) -> House {
+  var house = farmhouse()
+  house.set_airing(minutes, samples.midnight + time)
+  house
+}
+
+// Returns whether the rules let a caller with no role replace Ann's house `was` with `now`.
+fn member_may_replace(user_id: Str, was: House, now: House) -> Bool {
+  var before = State {}, after = State {}, tx = saved_state.fake_tx(user_id, samples.midnight)
+  before.houses.put("h", Private("ann", was))
+  after.houses.put("h", Private("ann", now))
+  saved_state.run_rules(before, after, edit tx)
+  tx.broken_rule is none
+}
+
+test "only its owner or the registry changes a house's airing" {
+  (from, to) = each((0, 30), (30, 60), (30, 5), (30, 0), (240, 0))
+  expect member_may_replace("ann", aired(from), aired(to)) and may_replace(aired(from), aired(to))
+  expect not member_may_replace(each("bo", ""), aired(from), aired(to))
+}
+
+test "any change may forget an airing that isn't under way" {
+  expect member_may_replace("bo", each(aired(30, -30m), aired(240, 1ms)), farmhouse())
+  expect not member_may_replace("bo", aired(30, 1ms - 30m), farmhouse())
+}
+
+test "an airing is set to end within four hours" {
+  was = each(farmhouse(), aired(240, -1h))
+  expect may_replace(was, aired(240)) and not may_replace(was, aired(240, 1ms))
+  expect may_replace(aired(30, -1h), aired(30, -1h))
 }
