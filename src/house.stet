@@ -155,14 +155,32 @@ spec fn is_after_visit(room: Room, was: Room, visit: Visit) -> Bool {
     and (room.pipes == :unchecked) == (was.pipes != :full and not room.is_drained() and is_left)
 }
 
+pub spec fn House.is_airing(self, now: Moment) -> Bool {
+  @airing_end is some(end) and now < end and end - now <= 4h
+}
+
 // Replaces any earlier airing, so 0 minutes ends it.
 pub fn House.set_airing(edit self, minutes: AiringMinutes, now: Moment) {
+  // It starts at once and lasts just that long, unless Moment's range ends first, in the year
+  // 20237.
+  claim every later: Moment {
+    if later >= now and (now + 4h) - now == 4h { @is_airing(later) == (later - now < 1m * minutes) }
+  }
+
+  claim every later: Moment {
+    if later - now >= 4h { not @is_airing(later) }
+  }
+
+  claim self == House { ..old self, airing_end: @airing_end }
+
   @airing_end = if minutes == 0 { none } else { now + 1m * minutes }
 }
 
 // When the airing ends, if one is under way. An end that's further off than the longest airing was
 // set by a fast clock, and mustn't keep the fans running once that's put right.
 pub fn House.airing_until(self, now: Moment) -> Moment? {
+  claim result == if @is_airing(now) { @airing_end } else { none }
+
   end = try @airing_end
   if 0s < end - now <= 1m * max_airing_minutes { end } else { none }
 }
@@ -360,6 +378,28 @@ pub fn House.report_room(edit self, at: Size, air: Air, now: Moment) -> Orders {
   claim if air.humidity >= 70 and air.temperature >= 5 and can_dry and not needs_heat {
     result.fan or result.dehumidifier or @rooms[at].outcome is :over_budget(_)
   }
+
+  // A fan never chills the pipes. Outside an airing, it only runs to dry a damp room, and a
+  // dehumidifier never runs for anything else.
+  spec is_airing = (old self).is_airing(now)
+  claim if result.fan {
+    air.temperature >= 5 and @outdoors.latest is some(outside) and outside.air.temperature >= 5
+  }
+
+  claim if result.fan and not is_airing { can_air and air.humidity >= 65 }
+  claim if result.dehumidifier { air.humidity >= 65 }
+
+  // During an airing, only the budget holds back a fan that the weather allows.
+  spec can_change_air = was.setup.fan_watts is not none
+    and (old @outdoors).current_air(now) is some(outside)
+    and outside.temperature >= 5
+    and not outside.is_moister_than(air)
+  claim if is_airing and air.temperature >= 5 and can_change_air {
+    result.fan or @rooms[at].outcome == :over_budget(:fan)
+  }
+
+  // A report neither starts an airing nor moves its end, and one that's over stays over.
+  claim @airing_end == if is_airing { old @airing_end } else { none }
 
   // No reading clears a sign of frozen pipes or of a leak, even while the room has the other one.
   spec holds_water = was.setup.has_pipes and was.pipes != :drained

@@ -38,6 +38,7 @@ pub fn house_view(id: Str, owner_id: Str, house: House, now: Moment) -> HouseVie
 
   claim result.rooms == house.rooms.map(room => room_view(room, now))
   claim shows_every_sign(result.concerns, house)
+  claim result.airing_until == if house.is_airing(now) { house.airing_end } else { none }
 
   today = energy.in_japan(now).day
   HouseView {
