@@ -1,5 +1,6 @@
 // Scenes of houses that are aired before a viewing. They begin at 09:00 on Monday 7 June.
 import json
+import tasks
 import time
 import server/scenarios { Reply, TestClient }
 import ./orders { Measure, Orders }
@@ -226,5 +227,27 @@ test "setting the clock back doesn't bring back an airing that's over" {
     site.ask(site.owner, 30)
     expect site.fan_seconds_at("09:35") == 0
     expect site.fan_seconds_at("09:20") == 0 and site.airing_until() is none
+  })
+}
+
+test "of two requests that race each other and a report, one stands" {
+  with_house([parlor], site => {
+    expect site.fan_seconds_at("10:00") == 0
+    (short, long, report) = simulate(
+      only: [],
+      () => tasks.all(
+        () => site.try_ask(site.owner, 30),
+        () => site.try_ask(site.caretaker, 60),
+        () => send(site.monitors[0], 21.0, 60.0),
+      ),
+    )
+
+    expect (short.status(), long.status(), report.status()) == (204, 204, 200)
+    expect site.view().json_at("rooms.0.monitor.latest.temperature_c") == "21.0"
+    until = site.view().text_at("airing_until")
+    is_long = until.starts_with("2027-06-07T02:00")
+    expect is_long or until.starts_with("2027-06-07T01:30")
+    expect site.fan_seconds_at("10:25") == 360 and (site.fan_seconds_at("10:45") == 360) == is_long
+    expect site.fan_seconds_at("11:05") == 0
   })
 }

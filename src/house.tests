@@ -248,8 +248,8 @@ test "in summer, drying may use the whole budget" {
 type Gap = Int where 0 <= it <= 900
 type TestRoom = Int where 0 <= it <= 2
 type SmallBudget = Int where 0 <= it <= 600
-type Weather = frosty | damp | dry
-type Change = drain | turn_on | wish(Wish)
+type Weather = frosty | damp | stale | dry
+type Change = drain | turn_on | wish(Wish) | airing(AiringMinutes)
 
 data Step {
   gap_seconds: Gap,
@@ -293,6 +293,7 @@ test "appliances never use more than the budget, and no heater is refused after 
         unreserved_days.clear()
       }
       some(:wish(wish)) => house.water_wanted = wish
+      some(:airing(minutes)) => house.set_airing(minutes, samples.midnight + 1s * second)
       none => {}
     }
 
@@ -303,6 +304,7 @@ test "appliances never use more than the budget, and no heater is refused after 
     reading = match step.weather {
       :frosty => Air { temperature: 0, humidity: 90 }
       :damp => Air { temperature: 9, humidity: 90 }
+      :stale => Air { temperature: 9, humidity: 60 }  // Only an airing runs a fan in this.
       :dry => Air { temperature: 9, humidity: 40 }
     }
 
