@@ -251,3 +251,30 @@ test "of two requests that race each other and a report, one stands" {
     expect site.fan_seconds_at("11:05") == 0
   })
 }
+
+// The last release without airing wrote these, and their padding has been cut. The first of Ann's
+// two rooms froze, and was then drained.
+const old_files = embed "before-airing/"
+const old_house = "/houses/066486b96d385036a7b23181b70ebe5f"
+const old_room_key = "key_300ffa5d6ae311e5e198ea81e1a0b341"
+const old_outdoor_key = "key_27e8d75e58b4b340c8c251c2e9f0fa19"
+
+fn monitor_with(key: Str) -> TestClient {
+  scenarios.as_user("monitor").with_header("authorization", "Bearer {key}")
+}
+
+test "data from before airing opens with none, and with its drained rooms, warnings, visits and keys" {
+  scenes.with_old_data(old_files, chief => {
+    view = chief.get(old_house)
+    expect view.json_at("airing_until") == "null" and view.text_at("water") == "off"
+    expect view.json_at("rooms.0.drained") == "true" and view.json_at("rooms.1.drained") == "false"
+    kinds = List.filled_by(view.int_at("concerns.size"), i => view.text_at("concerns.{i}.kind"))
+    expect kinds == ["frozen_pipes", "silent"]
+    expect chief.get("{old_house}/visits").text_at("visits.0.note") == "drained"
+
+    expect send(monitor_with(old_outdoor_key), 15.0, 60.0).status() == 200
+    expect send(monitor_with(old_room_key), 20.0, 60.0).json_at("fan") == "false"
+    expect chief.put("{old_house}/airing", `{"minutes":30}`).status() == 204
+    expect send(monitor_with(old_room_key), 20.0, 60.0).json_at("fan") == "true"
+  })
+}

@@ -2,7 +2,6 @@
 import json
 import tasks
 import server/scenarios { Reply, TestClient, move_clock }
-import ./main
 import ./scenes { send }
 
 with scenarios
@@ -364,30 +363,20 @@ const old_house = "/houses/06648615b120c84f8c1feff12ef2a3e5"
 const old_key = "key_4ee46b3c0044ad0c191ed24065aca47d"
 
 test "data from before draining opens with the water on, and with its warnings, visits and keys" {
-  files = old_files.map(((name, contents)) => ("data/{name}", contents))
+  scenes.with_old_data(old_files, chief => {
+    view = chief.get(old_house)
+    expect view.text_at("water") == "on" and view.text_at("water_wanted") == "either"
+    expect view.json_at("rooms.0.drained") == "false"
+    kinds = List.filled_by(view.int_at("concerns.size"), i => view.text_at("concerns.{i}.kind"))
+    expect kinds == ["frozen_pipes", "no_frost_protection", "silent"]
 
-  // A scene can't check a real password's hash, so a new chief does the looking.
-  settings = ["REGISTRAR_NAME=chief", "REGISTRAR_PASSWORD=chief password"]
-  scenarios.run(
-    main.main,
-    settings: settings,
-    files: files.map(file => (file.0[..], file.1[..])),
-    () => {
-      chief = scenes.log_in("chief")
-      view = chief.get(old_house)
-      expect view.text_at("water") == "on" and view.text_at("water_wanted") == "either"
-      expect view.json_at("rooms.0.drained") == "false"
-      kinds = List.filled_by(view.int_at("concerns.size"), i => view.text_at("concerns.{i}.kind"))
-      expect kinds == ["frozen_pipes", "no_frost_protection", "silent"]
+    visits = chief.get("{old_house}/visits")
+    expect visits.text_at("visits.0.note") == "all well"
+    expect visits.json_at("visits.0.water") == "null"
+      and visits.json_at("visits.0.drained_rooms") == "[]"
 
-      visits = chief.get("{old_house}/visits")
-      expect visits.text_at("visits.0.note") == "all well"
-      expect visits.json_at("visits.0.water") == "null"
-        and visits.json_at("visits.0.drained_rooms") == "[]"
-
-      monitor = scenarios.as_user("monitor").with_header("authorization", "Bearer {old_key}")
-      expect send(monitor, 4.0, 60.0).status() == 200
-      expect chief.get(old_house).json_at("rooms.0.monitor.latest.temperature_c") == "4.0"
-    },
-  )
+    monitor = scenarios.as_user("monitor").with_header("authorization", "Bearer {old_key}")
+    expect send(monitor, 4.0, 60.0).status() == 200
+    expect chief.get(old_house).json_at("rooms.0.monitor.latest.temperature_c") == "4.0"
+  })
 }
