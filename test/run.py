@@ -118,6 +118,14 @@ try:
     timed("refilling", lambda: call(registrar, "POST", f"{house}/visits", {"water": "on"}, 201))
     assert named_rooms(house) == {"unchecked_pipes": ids}
 
+    # The longest airing runs every fan, until it's ended.
+    report(add_monitor(f"{house}/outdoors"), 15, 60)
+    for minutes in [240, 0]:
+        timed("airing", lambda: call(owner["token"], "PUT", f"{house}/airing", {"minutes": minutes}, 204))
+        assert (call(registrar, "GET", house)["airing_until"] is None) == (minutes == 0)
+        orders = timed("100 dry reports", lambda: [report(key, 20, 60) for key in keys])
+        assert all(each["fan"] == (minutes > 0) for each in orders)
+
     # The longest password.
     passwords = {"old_password": "another long password", "new_password": "𠮷" * 1024}
     token = timed("new password", lambda: call(owner["token"], "PUT", "/password", passwords))["token"]
