@@ -53,6 +53,7 @@ Monitors' keys go on working when the registrar who issued them is dismissed.
 | `GET /houses`, `GET /houses/:id` | its owner, caretaker | A list takes `?limit=`, and `?from=` with the last page's `next` |
 | `PUT /houses/:id/budget` | its owner | `daily_budget_wh` (0 to 1,000,000) |
 | `PUT /houses/:id/water` | its owner | `wanted`: `drained`, `on` or `either` |
+| `PUT /houses/:id/airing` | its owner, caretaker | `minutes` (0 to 240) |
 | `GET /visit-list` | caretaker | `?limit=`, `?skip=` |
 | `POST /houses/:id/visits` | caretaker | Optionally `note`, `water` (`off` or `on`), and room ids in `inspected_rooms`, `cleaned_rooms` and `drained_rooms` |
 | `GET /houses/:id/visits` | its owner, caretaker | `?limit=`, `?from=` |
@@ -73,6 +74,7 @@ report is safe to send again. A room gets the first of these that it has and tha
 |-|-|
 | Pipe heater | From 3 °C until the room is back at 5 °C, or while it's -4 °C or colder outside. Never in a drained room |
 | Fan | The room is damp, both it and the outdoors are at least 5 °C, and a reading from the last 15 minutes shows a tenth less moisture outside |
+| Fan, during an airing | Both the room and the outdoors are at least 5 °C, and a reading from the last 15 minutes shows no more moisture outside |
 | Dehumidifier | The room is damp and at least 5 °C |
 
 A room is damp from 70% until it's below 65%. Moisture is compared both as vapor pressure and as
@@ -87,6 +89,16 @@ the house is urgent.
 
 **Mold risk** is a score from 0 to 100. A day at 70%, 80% or 90% adds 1, 3 or 6, or twice that at 20
 to 35 °C, and nothing below 5 °C. A day below 65% takes 1 off.
+
+## Airing a house
+
+An airing changes the air before a viewing, even in rooms that are dry or drained. It starts at once
+and lasts for its `minutes`, past midnight and through a restart. Each request replaces the last, so 0
+ends it. A house shows `airing_until` while it lasts, and null otherwise. Its start and end affect each
+room from its next report, so a fan may run six minutes over. It isn't a visit, and has no concern.
+
+**An airing runs no fan while the outdoor air is moister than the room's,** as on a muggy day. For the
+budget it counts as drying, so it leaves what's kept for the heaters.
 
 ## Draining a house
 
@@ -147,8 +159,19 @@ right caller, room, reading and time, and sends their answer, is only tested.
   moisture is only tested, against a second one and published values.
 - A room that's at least 70% and 5 °C, needs no heat, and has a dehumidifier or a fan that the weather
   allows, is dried unless the budget refuses. That only happens if the order doesn't fit beside
-  what's kept for the heaters. The fan's margin of a tenth, that the fan comes first, and when drying
-  stops are only tested.
+  what's kept for the heaters. The fan's margin of a tenth, that the fan comes first, and that drying
+  goes on down to 65% are only tested.
+- No fan is ordered below 5 °C, indoors or out, and no dehumidifier below 65%.
+
+**Airing,** which counts as drying in what's said of the budget and of frost
+- On every route, only a house's owner, a caretaker or a registrar starts an airing, or changes or ends
+  one that's under way. That each of them can is only tested.
+- On every route, an airing's end is only ever set to a time in the next four hours. It starts at once
+  and lasts just the minutes that were asked for, and a house shows `airing_until` for just that long.
+- During an airing, a room's fan is ordered unless the budget refuses it, if the room and a fresh outdoor
+  reading are both at least 5 °C, and the outdoor air is no moister.
+- At any other time, a fan is only ordered for a room that's at least 65%, and with the margin.
+- Whatever the clock has done, a room's report doesn't move an airing's end, and forgets one that's over.
 
 **The budget**
 - An order adds to the day's meter the watts and seconds that the monitor is told to run, less any
