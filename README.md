@@ -151,27 +151,31 @@ The proofs are for requests that don't panic, and for a clock that isn't set bac
 mention one. Days and ages are by that clock. They trust the server library's store and sign-in.
 What's said of *every route* is proved of each change to the stored data, and checked again as the
 server runs. The other proofs are about the functions that routes call. That a route passes them the
-right caller, room, reading and time, and sends their answer, is only tested.
+right caller, room and time, and just what was sent, and that it sends their answer, is only tested.
+A house is *urgent* when its priority is 1,500 or more.
 
 **Fans and drying**
 - A fan is only ordered if the latest outdoor reading is at most 15 minutes old, and no moister than
   the room's. The order can stand for six minutes, whatever the weather does next. The formula for
   moisture is only tested, against a second one and published values.
 - A room that's at least 70% and 5 °C, needs no heat, and has a dehumidifier or a fan that the weather
-  allows, is dried unless the budget refuses. That only happens if the order doesn't fit beside
-  what's kept for the heaters. The fan's margin of a tenth, that the fan comes first, and that drying
-  goes on down to 65% are only tested.
-- No fan is ordered below 5 °C, indoors or out, and no dehumidifier below 65%.
+  allows, is dried unless the budget refuses. The budget only refuses an order that doesn't fit beside
+  what's kept for the heaters. That the fan comes first, and that drying goes on down to 65%, is only
+  tested.
+- No fan is ordered below 5 °C, indoors or out. No dehumidifier is ordered below 65%, and nor is a fan,
+  except during an airing. That a fan otherwise waits for a tenth less moisture outside is only tested.
 
 **Airing,** which counts as drying in what's said of the budget and of frost
 - On every route, only a house's owner, a caretaker or a registrar starts an airing, or changes or ends
   one that's under way. That each of them can is only tested.
-- On every route, an airing's end is only ever set to a time in the next four hours. It starts at once
-  and lasts just the minutes that were asked for, and a house shows `airing_until` for just that long.
+- On every route, an airing's end is only ever set to a time in the next four hours.
+- A request starts an airing at once, for just the minutes that were asked for, and the house shows
+  `airing_until` until it ends. It isn't proved that changing the rooms, the budget or the wish leaves
+  that end alone.
 - During an airing, a room's fan is ordered unless the budget refuses it, if the room and a fresh outdoor
   reading are both at least 5 °C, and the outdoor air is no moister.
-- At any other time, a fan is only ordered for a room that's at least 65%, and with the margin.
-- Whatever the clock has done, a room's report doesn't move an airing's end, and forgets one that's over.
+- A room's report leaves an airing alone if it ends in the next four hours, and forgets any other. So
+  setting the clock back can cancel an airing, as well as make it longer.
 
 **The budget**
 - An order adds to the day's meter the watts and seconds that the monitor is told to run, less any
@@ -183,30 +187,32 @@ right caller, room, reading and time, and sends their answer, is only tested.
   rooms stay as they are.
 - A refit keeps what was paid for each appliance whose wattage stays the same, and for no other.
 - If the clock is set back, an appliance's next order leaves it no credit beyond that order. On every
-  route, an order on another date keeps the count of the date before it. That four dates are kept,
-  and that each step back loses at most six minutes, is only tested.
+  route, when the meter moves to another date, it keeps the count of the one that it left. That four
+  dates are kept, and that each step back loses at most six minutes, is only tested.
 
 **Frost,** where what's said of a room or its heater leaves it out while it's drained
 - A room's heater is ordered just when it's needed and the order fits in the budget. It's needed
   from 3 °C until the room is back at 5 °C, and while the latest outdoor reading is at most 15 minutes
   old and -4 °C or colder. A room whose heater is needed isn't dried instead.
 - A reading below 10 °C, indoors or out, turns the frost watch on for that day and three more. On
-  every route, none of those days is taken off it. A report after a whole day of silence starts the
-  watch too, and any other mild reading adds no day. Whatever the clock has done, a report leaves it on
-  for at most five more days, apart from those months. That a new house starts the watch, and that one
-  lasts its time once a wrong clock is put right, is only tested.
+  every route, none of those days is taken off it. A report after a whole day of silence from all the
+  house's monitors starts the watch too, and any other mild reading adds no day.
+- From May through September, whatever the clock has done, a report leaves the watch on for at most
+  five more days. That a new house starts the watch, and that one lasts its time once a wrong clock is
+  put right, is only tested.
 - Once drying has been ordered on a date from October through April, or under any other frost watch,
   the budget refuses no heater for the rest of that day, so long as the budget and the rooms stay as
   they are. A refit that leaves the heater alone doesn't end that, and nor does a new wish or a visit
   that refills no room. A refill doesn't either, if the owner has wanted the water on since before
   that drying.
 - A heater that the budget refuses makes its house urgent. On every route, that lasts until the next
-  day has ended, unless the budget is above the one that refused it, or the heater is gone. After that
-  day, or with a higher budget, the room's first report whose heater isn't refused clears it. That an
+  day has ended, unless the budget is above the one that last refused it, or the heater is gone. After
+  that day, or with that higher budget, the room's first report whose heater isn't refused clears it.
+  So if a lowered budget refuses the heater too, putting the budget back counts as raising it. That an
   earlier release's refusals are kept is only tested.
 - Pipes with no heater make their house urgent from a reading of 3 °C or less until one of 5 °C or more.
-- A house is urgent while a heater's monitor has gone silent near frost. That a frost outside also
-  makes such silence urgent is only tested.
+- A house is urgent while a heater's monitor is silent, if its room had reached 3 °C and wasn't yet back
+  at 5 °C. That a frost outside also makes such silence urgent is only tested.
 - A house with a heater is urgent while its outdoor monitor is silent after -4 °C or colder.
 - Which rooms `no_frost_protection` names, and that it's absent when it should be, is only tested.
 
@@ -234,7 +240,8 @@ right caller, room, reading and time, and sends their answer, is only tested.
   monitors is silent, nor a room while its own is.
 - A house with a silent monitor has a priority above 0. While nothing is heard and nobody changes
   the house, that never falls, and it rises when the first monitor goes silent and when the last does.
-- A house with one of the first four concerns is urgent, and outranks any house with none of them.
+- A house is urgent just when it has `frozen_pipes`, `no_frost_protection`, `suspected_leak` or
+  `unchecked_pipes`, so it outranks any house with none of them.
 - The list has each house whose priority is above 0, once, with the highest first, and a page is the
   part that was asked for. An entry names every room that has a freeze, a suspected leak or unchecked
   pipes. The rest of an entry, each concern's points and the order of ties are only tested.
@@ -251,5 +258,7 @@ right caller, room, reading and time, and sends their answer, is only tested.
 - Only the handler of `POST /readings` records a reading. That it takes a monitor's key, which reports
   only for its own place, is only tested.
 
-**Also only tested:** the rates of the mold score, changing a password, opening an earlier release's
-data, and surviving crashes and simultaneous requests. No threshold has been tried on a real house.
+**Also only tested:** that a damp room is shown as damp, that mold or lasting damp lists a house, the
+figure in `used_today_wh`, the rates of the mold score, changing a password, opening an earlier
+release's data, and surviving crashes and simultaneous requests. No threshold has been tried on a real
+house.
