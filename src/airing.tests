@@ -5,7 +5,7 @@ import time
 import server/scenarios { Reply, TestClient }
 import ./orders { Measure, Orders }
 import ./samples
-import ./scenes { send }
+import ./scenes { monitor_with, send }
 
 with scenarios
 
@@ -258,10 +258,6 @@ const old_files = embed "before-airing/"
 const old_house = "/houses/066486b96d385036a7b23181b70ebe5f"
 const old_room_key = "key_300ffa5d6ae311e5e198ea81e1a0b341"
 const old_outdoor_key = "key_27e8d75e58b4b340c8c251c2e9f0fa19"
-
-fn monitor_with(key: Str) -> TestClient {
-  scenarios.as_user("monitor").with_header("authorization", "Bearer {key}")
-}
 
 test "data from before airing opens with none, and with its drained rooms, warnings, visits and keys" {
   scenes.with_old_data(old_files, chief => {

@@ -84,10 +84,13 @@ pub fn add_room(registrar: TestClient, house: Str, setup: Str = kitchen) -> Text
   "{house}/rooms/{registrar.post("{house}/rooms", setup).text_at("id")}"
 }
 
+pub fn monitor_with(key: Str) -> TestClient {
+  as_user("monitor").with_header("authorization", "Bearer {key}")
+}
+
 // Returns the monitor for a room's path, or for a house's followed by /outdoors.
 pub fn add_monitor(registrar: TestClient, place: Str) -> TestClient {
-  key = registrar.post("{place}/key", "\{}").text_at("key")
-  as_user("monitor").with_header("authorization", "Bearer {key}")
+  monitor_with(registrar.post("{place}/key", "\{}").text_at("key"))
 }
 
 pub fn send(monitor: TestClient, temperature: F64, humidity: F64) -> Reply {
@@ -117,3 +120,23 @@ pub fn set_up_site(name: Str = "ann", budget: Int = 10_000) -> Site {
 
 // The house, as its owner sees it.
 pub fn Site.view(self) -> Reply { @owner.get(@house) }
+
+// The first house's priority on the visit list, followed by each concern and the rooms that it
+// names.
+pub fn listing(caretaker: TestClient) -> Text {
+  list = caretaker.get("/visit-list")
+  if list.int_at("total") == 0 { return "unlisted" }
+  concerns = List.filled_by(list.int_at("houses.0.concerns.size"), i => {
+    path = "houses.0.concerns.{i}"
+    names =
+      List.filled_by(list.int_at("{path}.rooms.size"), j => list.text_at("{path}.rooms.{j}.name"))
+    "{list.text_at("{path}.kind")}({names.join(", ")})"
+  })
+
+  "{list.int_at("houses.0.priority")} {concerns.join(" ")}"
+}
+
+pub fn restart() {
+  scenarios.power_loss()
+  scenarios.start([])
+}

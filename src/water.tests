@@ -2,7 +2,7 @@
 import json
 import tasks
 import server/scenarios { Reply, TestClient, move_clock }
-import ./scenes { send }
+import ./scenes { restart, send }
 
 with scenarios
 
@@ -72,24 +72,7 @@ fn Winter.plumbing(self) -> (Text, List<Bool>) {
   (view.text_at("water"), drained)
 }
 
-// The house's priority on the visit list, followed by each concern and the rooms that it names.
-fn Winter.listing(self) -> Text {
-  list = @caretaker.get("/visit-list")
-  if list.int_at("total") == 0 { return "unlisted" }
-  concerns = List.filled_by(list.int_at("houses.0.concerns.size"), i => {
-    path = "houses.0.concerns.{i}"
-    names =
-      List.filled_by(list.int_at("{path}.rooms.size"), j => list.text_at("{path}.rooms.{j}.name"))
-    "{list.text_at("{path}.kind")}({names.join(", ")})"
-  })
-
-  "{list.int_at("houses.0.priority")} {concerns.join(" ")}"
-}
-
-fn restart() {
-  scenarios.power_loss()
-  scenarios.start([])
-}
+fn Winter.listing(self) -> Text { scenes.listing(@caretaker) }
 
 test "rooms stay drained through visits, a refit and a power cut, until the water is turned on" {
   with_house([kitchen, bath], site => {
@@ -375,8 +358,7 @@ test "data from before draining opens with the water on, and with its warnings, 
     expect visits.json_at("visits.0.water") == "null"
       and visits.json_at("visits.0.drained_rooms") == "[]"
 
-    monitor = scenarios.as_user("monitor").with_header("authorization", "Bearer {old_key}")
-    expect send(monitor, 4.0, 60.0).status() == 200
+    expect send(scenes.monitor_with(old_key), 4.0, 60.0).status() == 200
     expect chief.get(old_house).json_at("rooms.0.monitor.latest.temperature_c") == "4.0"
   })
 }
