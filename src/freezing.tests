@@ -1,0 +1,94 @@
+// Scenes of pipes that could freeze because something has broken. Each has one house, whose kitchen
+// has pipes and all three appliances.
+import json
+import server/scenarios { move_clock }
+import ./scenes { Site, send }
+
+with scenarios
+
+const january = "2028-01-10 09:00"
+
+fn with_site(time: Str, scene: fn(Site)) {
+  scenes.with_server(() => {
+    scenes.set_clock(time)
+    site = scenes.set_up_site()
+    _ = send(site.outdoors, 1.0, 60.0)
+    scene(site)
+  })
+}
+
+fn listing(site: Site) -> Text { scenes.listing(site.registrar) }
+
+// The kitchen reports this temperature.
+fn is_heated_at(site: Site, temperature: F64) -> Bool {
+  send(site.indoors, temperature, 60.0).json_at("pipe_heater") == "true"
+}
+
+type Work = look_around | inspect | drain
+
+fn visit(site: Site, work: Work) {
+  ids = [site.view().text_at("rooms.0.id")]
+  body = match work {
+    :look_around => json.object().put("cleaned_rooms", ids)
+    :inspect => json.object().put("inspected_rooms", ids)
+    :drain => json.object().put("water", "off").put("drained_rooms", ids)
+  }
+
+  expect site.registrar.post("{site.house}/visits", body.finish()).status() == 201
+}
+
+test "a room that falls to 1 °C with its heater ordered is urgent until it's inspected" {
+  with_site(january, site => {
+    _ = send(site.outdoors, -12.0, 60.0)
+    expect is_heated_at(site, 3.0) and is_heated_at(site, 1.1) and listing(site) == "unlisted"
+    expect is_heated_at(site, 1.0)
+    expect listing(site) == "2000 failing_heater(台所)"
+    expect site.view().text_at("condition") == "dry"
+
+    _ = is_heated_at(site, 8.0)
+    scenes.restart()
+    visit(site, :look_around)
+    expect listing(site) == "2000 failing_heater(台所)"
+    visit(site, :inspect)
+    expect listing(site) == "unlisted"
+  })
+}
+
+test "a room that stays at 1 °C is listed from its second report, and again after an inspection" {
+  with_site(january, site => {
+    expect is_heated_at(site, 1.0) and listing(site) == "unlisted"
+    move_clock(each(5m, 50m))
+    for _ in 0..2 {
+      expect is_heated_at(site, 1.0)
+      expect listing(site) == "2000 failing_heater(台所)"
+      visit(site, :inspect)
+      expect listing(site) == "unlisted"
+    }
+  })
+}
+
+test "a freeze and a failing heater add up, and both stay when the room is drained" {
+  with_site(january, site => {
+    expect not is_heated_at(site, 6.0) and is_heated_at(site, 0.5) and listing(site) == "unlisted"
+    expect is_heated_at(site, 0.0)
+    expect listing(site) == "5000 frozen_pipes(台所) failing_heater(台所)"
+    visit(site, :drain)
+    expect listing(site) == "5000 frozen_pipes(台所) failing_heater(台所)"
+  })
+}
+
+test "a heater that the budget refused isn't failing" {
+  with_site(january, site => {
+    expect site.owner.put("{site.house}/budget", `{"daily_budget_wh":0}`).status() == 204
+    for _ in 0..3 { expect not is_heated_at(site, 0.5) }
+    expect listing(site) == "2000 no_frost_protection(台所)"
+  })
+}
+
+test "a heater isn't failing if its room was drained after the order" {
+  with_site(january, site => {
+    expect is_heated_at(site, 3.0)
+    visit(site, :drain)
+    expect not is_heated_at(site, -2.0) and listing(site) == "unlisted"
+  })
+}
