@@ -387,3 +387,58 @@ test "a house's heat and priority follow from its history of draining" (
     expect priority(house, midnight) == expected
   }
 }
+
+table Warmth | celsius: Celsius {
+  freezing   | -2
+  at_limit   | 1
+  just_above | 1.1
+  mild       | 8
+}
+
+type Turn =
+  | report(Warmth)
+  | hard_frost
+  | set_budget(TinyBudget)
+  | refit(Setup)
+  | inspect
+  | drain
+  | turn_on
+
+// This goes only by what the monitors sent and were told, and by what the caretakers did.
+test "a room that's 1 °C or less after an order for heat is named until it's inspected" (
+  turns: List<(TestRoom, Hours, Turn)>,
+) {
+  ids = ["kitchen", "bath"]
+  var house = house_with(ids.map(name => Setup { ..kitchen, name })), time = 0s
+  var was_heated = [0, 1].map(at => indoors(edit house, at, 3, 60) == :pipe_heater)
+  var is_drained = [false; 2], is_failing = [false; 2]
+  for (at, hours, turn) in turns {
+    time += 1h * hours
+    match turn {
+      :report(warmth) => {
+        if was_heated[at] and warmth.celsius <= 1 and not is_drained[at] { is_failing[at] = true }
+        was_heated[at] = indoors(edit house, at, warmth.celsius, 60, time) == :pipe_heater
+      }
+      :hard_frost => outdoors(edit house, -12, 60, time)
+      :set_budget(budget) => house.budget = budget
+      :refit(setup) => house.refit_room(ids[at], setup)
+      :inspect => {
+        house.record_visit(visit_to(ids[at]))
+        is_failing[at] = false
+      }
+      :drain => {
+        house.record_visit(plumbing_visit(:off, [ids[at]]))
+        is_drained[at] = true
+      }
+      :turn_on => {
+        house.record_visit(plumbing_visit(:on))
+        is_drained = [false; 2]
+      }
+    }
+
+    named = views.concern_views(house, midnight + time)
+      .filter(shown => shown.kind.name == "failing_heater" and shown.points == 2000)
+      .flat_map(shown => shown.rooms.map(room => room.id))
+    expect ids.map(id => named.has(id)) == is_failing
+  }
+}

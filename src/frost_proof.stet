@@ -1,8 +1,8 @@
-// Proves that losing the outdoor monitor can't stop a heater unnoticed. The server doesn't call
-// this code.
+// Proves that a heater can't stop or fail unnoticed. The server doesn't call this code.
 import ./air { Air }
 import ./concerns
 import ./house { House }
+import ./monitor { Reading }
 
 // A room reports the same air twice, with no word from outdoors in between. If its heater stops
 // while the outdoor monitor is silent, the house is urgent.
@@ -21,4 +21,21 @@ pub fn stopped_heater_is_urgent(
   has_stopped = was_heated and not is_heated and house.outdoors.is_silent(later)
   priority = concerns.priority(house, later)
   proof_only(not has_stopped or priority >= concerns.urgent)
+}
+
+// A room is told to heat, and next reports 1 °C or less. Its house is urgent whenever anyone looks.
+pub fn cold_despite_heat_is_urgent(
+  edit house: House,
+  at: Size,
+  first: Reading,
+  second: Reading,
+  looked_at: Moment,
+) -> ProofOnly<Bool> {
+  require at < house.rooms.size
+  claim result
+
+  was_heated = house.report_room(at, first.air, first.at).pipe_heater
+  _ = house.report_room(at, second.air, second.at)
+  priority = concerns.priority(house, looked_at)
+  proof_only(not was_heated or second.air.temperature > 1 or priority >= concerns.urgent)
 }
