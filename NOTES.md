@@ -25,12 +25,17 @@ None.
 12. Only I and the registry's people can start or end an airing of my house.
 13. An airing ends by itself, at most four hours after it was last asked for, and the usual rules then
     apply again.
+14. A room that reaches 1 °C despite being told to heat keeps my house urgent until it's been inspected or
+    removed. That leaves out a reading that's taken while it's drained.
 
 ## Other rules
 - The budget is a hard limit, even for frost. A heater that can't be paid for stays off.
 - If the outdoor monitor dies in a hard frost, heaters in rooms that aren't near frost stop after 15
   minutes. The house is only listed once that monitor has been silent for an hour.
 - A heater stops when its monitor loses the network, as every appliance does.
+- `failing_heater` goes by the room's previous saved report, however long ago that was, even if its answer
+  was lost, the heater has since been taken out, or the room has no pipes. So a report of 1 °C that's sent
+  twice gives it. An inspection clears it whether or not the heater was mended.
 - A new house is under a frost watch for its first day and three more, and so is one that reports
   after a whole day of silence.
 - Electricity is counted from the appliances' wattages, in whole seconds. An order is paid for in

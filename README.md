@@ -108,9 +108,9 @@ turns the water on, which refills them all. The owner's wish stands until they c
 shows `water` and `water_wanted`, which start as `on` and `either`, and each room shows `drained`.
 
 A drained room gets no heat, and is dried as a room with no heater would be. It has no
-`no_frost_protection` and no new `frozen_pipes`, but its other concerns go on. Once it's refilled,
-`no_frost_protection` goes by all its readings, and by any refusal that hasn't lapsed. Shutting the
-water off alone changes no order or frost warning.
+`no_frost_protection` and no new `frozen_pipes` or `failing_heater`, but its other concerns go on. Once
+it's refilled, `no_frost_protection` goes by all its readings, and by any refusal that hasn't lapsed.
+Shutting the water off alone changes no order or frost warning.
 
 No electricity is kept for a drained room's heater, unless the owner wants the water `on`. **If the
 water comes back after drying has spent the day's budget, the heater is refused,** and the house is
@@ -125,6 +125,7 @@ A house's priority is the sum of its concerns, each counted once, for its worst 
 |-|-|-|-|
 | `frozen_pipes` | 3000 | A room with pipes reached 0 °C | It's inspected |
 | `no_frost_protection` | 2000 | A room may need heat that it isn't getting, as below | |
+| `failing_heater` | 2000 | A room reported 1 °C or less, when its previous report was answered with heat | It's inspected |
 | `suspected_leak` | 1500 | 12 hours at 80% or more, with a fifth more moisture than outdoors | It's inspected |
 | `unchecked_pipes` | 1500 | A visit refilled a drained room, and didn't inspect it | It's inspected, or drained again |
 | `silent` | 100 to 872 | A monitor hasn't reported for an hour, or ever. It's 100, plus 4 an hour for a week, plus 100 if they're all silent | It reports |

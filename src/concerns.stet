@@ -7,6 +7,7 @@ import ./room { Room }
 pub type Concern =
   | frozen_pipes
   | no_frost_protection
+  | failing_heater
   | suspected_leak
   | unchecked_pipes
   | silent
@@ -15,7 +16,7 @@ pub type Concern =
   | to_drain
   | to_turn_on
 
-// The first four concerns are worth at least this, which is more than the rest put together.
+// The first five concerns are worth at least this, which is more than the rest put together.
 pub const urgent = 1500
 
 const wish_points = 60
@@ -48,6 +49,7 @@ pub fn Concern.points_in(self, room: Room, house: House, now: Moment) -> Int {
   match self {
     :frozen_pipes => if room.has_frozen { 3000 } else { 0 }
     :no_frost_protection => if lacks_heat(room, house.outdoors, now) { 2000 } else { 0 }
+    :failing_heater => if room.has_failing_heater { 2000 } else { 0 }
     :suspected_leak => if room.leak.is_suspected { urgent } else { 0 }
     :unchecked_pipes => if room.pipes is :unchecked { urgent } else { 0 }
     :silent => silence_points(room.monitor, now)
@@ -85,6 +87,7 @@ pub fn priority(house: House, now: Moment) -> Int {
   claim if house.has_silent_monitor(now) { result > 0 }
   claim (result >= urgent) == house.rooms.any(room => {
     room.has_frozen
+      or room.has_failing_heater
       or room.leak.is_suspected
       or room.pipes == :unchecked
       or lacks_heat(room, house.outdoors, now)

@@ -58,7 +58,7 @@ test "a freeze is remembered after the thaw, if the room has pipes" {
   expect found(house, 0h) == []
   report_hourly(edit house, 0, 50, 1, 1)
   report_hourly(edit house, 15, 50, 2, 9)
-  expect found(house, 9h) == [:frozen_pipes]
+  expect found(house, 9h) == [:frozen_pipes, :failing_heater]
 
   report_hourly(edit pipeless, -10, 50, 0, 0)
   expect found(pipeless, 0h) == []
@@ -310,7 +310,7 @@ test "whatever happens, a refused heater is listed for just as long as it should
 data Call { water: Water?, drains: TestRoom?, inspects: TestRoom? }
 type Happening = call(Call) | freeze(TestRoom) | thaw(TestRoom) | wish(Wish)
 
-// These three work a room's state out from the house's history, looking back from its end.
+// These work a room's state out from the house's history, looking back from its end.
 fn is_drained_after(history: [Happening], at: TestRoom) -> Bool {
   for happening in reverse history {
     :call(call) = happening else continue
@@ -335,6 +335,21 @@ fn is_frozen_after(history: [Happening], at: TestRoom) -> Bool {
   for i, happening in reverse history {
     if happening is :call(call) and call.inspects == at { return false }
     if happening == :freeze(at) and not is_drained_after(history[..i], at) { return true }
+  }
+
+  false
+}
+
+fn is_kitchen_heated_after(history: [Happening]) -> Bool {
+  last = history.find_last_where(happening => happening is :freeze(0) | :thaw(0)) else return false
+  history[last] == :freeze(0) and not is_drained_after(history[..last], 0)
+}
+
+fn is_heater_failing_after(history: [Happening]) -> Bool {
+  for i, happening in reverse history {
+    if happening is :call(call) and call.inspects == 0 { return false }
+    is_cold = happening == :freeze(0) and not is_drained_after(history[..i], 0)
+    if is_cold and is_kitchen_heated_after(history[..i]) { return true }
   }
 
   false
@@ -381,6 +396,7 @@ test "a house's heat and priority follow from its history of draining" (
     var expected = 0
     if [0, 1].any(at => is_frozen_after(history, at)) { expected += 3000 }
     if is_toilet_cold and not is_drained_after(history, 1) { expected += 2000 }
+    if is_heater_failing_after(history) { expected += 2000 }
     if [0, 1].any(at => is_unchecked_after(history, at)) { expected += 1500 }
     if wish == :drained and not [0, 1].all(at => is_drained_after(history, at)) { expected += 60 }
     if wish == :on and water == :off { expected += 60 }

@@ -149,6 +149,7 @@ spec fn is_after_visit(room: Room, was: Room, visit: Visit) -> Bool {
   room.id == was.id
     and room.monitor == was.monitor
     and room.has_frozen == (was.has_frozen and is_left)
+    and room.has_failing_heater == (was.has_failing_heater and is_left)
     and room.leak.is_suspected == (was.leak.is_suspected and is_left)
     and room.is_drained()
       == (visit.drained_rooms.has(was.id) or (was.is_drained() and visit.water != :on))
@@ -405,6 +406,12 @@ pub fn House.report_room(edit self, at: Size, air: Air, now: Moment) -> Orders {
   spec holds_water = was.setup.has_pipes and was.pipes != :drained
   claim @rooms[at].has_frozen == (was.has_frozen or (holds_water and air.temperature <= 0))
   claim if was.leak.is_suspected { @rooms[at].leak.is_suspected }
+
+  // A heater is failing once its room is 1 °C or less at the report after an order for heat.
+  spec is_cold_despite_heat = was.outcome == :ordered(:pipe_heater) and air.temperature <= 1
+  claim (@rooms[at].outcome == :ordered(:pipe_heater)) == result.pipe_heater
+  claim @rooms[at].has_failing_heater
+    == (was.has_failing_heater or (is_cold_despite_heat and was.pipes != :drained))
 
   // A report changes no other room, and nothing that a person has set.
   claim @rooms == (old @rooms).with_item_at(at, @rooms[at])

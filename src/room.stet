@@ -68,6 +68,7 @@ pub type Room {
   pub readonly damp_for: Duration = 0s,
   pub readonly is_near_frost: Bool = false,
   pub readonly has_frozen: Bool = false,
+  pub readonly has_failing_heater: Bool = false,
   pub readonly mold: Mold = Mold(),
   pub readonly leak: LeakWatch = LeakWatch(),
   pub readonly outcome: Outcome = :idle,
@@ -83,6 +84,9 @@ pub type Room {
 
   // Nor can a reading or a visit change what's been paid for.
   claim every method except [mark_paid, refit] { @paid_until == old @paid_until }
+
+  // No visit or refit forgets what the last report was told.
+  claim every method except [record_outcome] { @outcome == old @outcome }
 
   // A visit can't clear a refused heater.
   claim every method except [record_outcome, refit] { @heat_refusal == old @heat_refusal }
@@ -122,6 +126,8 @@ pub fn Room.observe(edit self, air: Air, outdoors: Air?, now: Moment) {
   @leak.observe(air, outdoors, elapsed)
   @monitor.record(air, now)
   if @setup.has_pipes and not @is_drained() and air.temperature <= 0 { @has_frozen = true }
+  was_heated = @outcome == :ordered(:pipe_heater)
+  if was_heated and not @is_drained() and air.temperature <= 1 { @has_failing_heater = true }
   if @is_damp { @damp_for += elapsed }
 
   // Each ends further off than it starts, so that appliances don't flick on and off.
@@ -207,6 +213,7 @@ pub fn Room.mark_paid(edit self, measure: Measure, now: DayTime) {
 // If the trouble goes on, new readings will show it again.
 pub fn Room.inspect(edit self) {
   @has_frozen = false
+  @has_failing_heater = false
   @leak = LeakWatch()
   @damp_for = 0s
   if @pipes is :unchecked { @pipes = :full }

@@ -101,7 +101,7 @@ pub State is saved_state.Stored {
       was.rooms.all(room => keeps_signs(room, now) or adds_inspection(before, after, id, room.id))
     })
 
-    kept_listed = tx.keeps_rule("only a room's inspection clears its leak or freeze", stays_listed)
+    kept_listed = tx.keeps_rule("only a room's inspection clears its signs", stays_listed)
     proved require kept_listed
 
     stays_refused = all_edited_houses(before, after, (_, was, now) => {
@@ -220,10 +220,11 @@ fn keeps_watch(was: FrostWatch, now: FrostWatch, today: Day) -> Bool {
 // Whether a room still has its signs in `house`, or has been removed. Each sign is kept by itself,
 // so that one can't take the other's place.
 fn keeps_signs(was: Room, house: House) -> Bool {
-  if not was.has_frozen and not was.leak.is_suspected { return true }
+  if not (was.has_frozen or was.has_failing_heater or was.leak.is_suspected) { return true }
   house.rooms.all(room => room.id != was.id) or house.rooms.any(room => {
     room.id == was.id
       and (room.has_frozen or not was.has_frozen)
+      and (room.has_failing_heater or not was.has_failing_heater)
       and (room.leak.is_suspected or not was.leak.is_suspected)
   })
 }

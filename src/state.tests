@@ -52,13 +52,14 @@ test "only a caretaker records a visit" {
   expect not is_allowed("ann", state => state.visits.put(("h", "v"), Private("ann", inspection)))
 }
 
-type Sign = freeze | leak
+type Sign = freeze | failing_heater | leak
 
 // A house whose two rooms both have these signs.
 fn house_showing(signs: [Sign]) -> House {
   var house = samples.house_with([samples.kitchen, Setup { name: "bath" }])
   for at in 0..2 {
-    if signs.has(:freeze) { _ = samples.indoors(edit house, at, -1, 50) }
+    _ = samples.indoors(edit house, at, if signs.has(:freeze) { -1 } else { 2 }, 50)
+    if signs.has(:failing_heater) { _ = samples.indoors(edit house, at, 1, 50) }
     if signs.has(:leak) { samples.soak(edit house, at) }
   }
 
@@ -79,7 +80,7 @@ fn may_replace(was: House, now: House, visits: [((Text, Text), Visit)] = []) -> 
   tx.broken_rule is none
 }
 
-test "only a room's inspection clears its leak or freeze" {
+test "only a room's inspection clears its signs" {
   was = house_showing([each(Sign.all)])
   var now = copy was
   now.record_visit(inspection)
@@ -92,10 +93,10 @@ test "only a room's inspection clears its leak or freeze" {
   expect not may_replace(was, now, [(("h", "new"), only_cleaned)])
 }
 
-test "one sign can join the other, but not take its place" {
-  (frozen, leaking) = (house_showing([:freeze]), house_showing([:leak]))
-  expect not may_replace(frozen, leaking) and not may_replace(leaking, frozen)
-  expect may_replace(each(frozen, leaking), house_showing(Sign.all))
+test "one sign can join another, but not take its place" {
+  (first, second) = (each(Sign.all), each(Sign.all))
+  expect may_replace(house_showing([first]), house_showing([second])) == (first == second)
+  expect may_replace(house_showing([first]), house_showing([first, second]))
 }
 
 test "only a registrar adds, refits or removes a room" {

@@ -111,10 +111,12 @@ fn monitor_view(monitor: Monitor, now: Moment) -> MonitorView {
 pub data RoomName { id: Text, name: Text }
 pub data ConcernView { kind: Concern, points: Int, rooms: List<RoomName> }
 
-// Whether each room's freeze, suspected leak and unchecked pipes are among these concerns.
+// Whether each room's freeze, failing heater, suspected leak and unchecked pipes are among these
+// concerns.
 pub spec fn shows_every_sign(concerns: [ConcernView], house: House) -> Bool {
   every room in house.rooms {
     (not room.has_frozen or names_room(concerns, :frozen_pipes, room))
+      and (not room.has_failing_heater or names_room(concerns, :failing_heater, room))
       and (not room.leak.is_suspected or names_room(concerns, :suspected_leak, room))
       and (room.pipes != :unchecked or names_room(concerns, :unchecked_pipes, room))
   }
@@ -149,6 +151,7 @@ fn concern_view(kind: Concern, house: House, now: Moment) -> ConcernView? {
 
 spec fn has_sign(room: Room, kind: Concern) -> Bool {
   (kind == :frozen_pipes and room.has_frozen)
+    or (kind == :failing_heater and room.has_failing_heater)
     or (kind == :suspected_leak and room.leak.is_suspected)
     or (kind == :unchecked_pipes and room.pipes == :unchecked)
 }

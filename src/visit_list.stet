@@ -28,8 +28,8 @@ pub fn page(state: State, viewer: Viewer, skip: Size, limit: Size, now: Moment) 
     entry.house_id == ranked[skip + i].id and entry.priority == ranked[skip + i].priority
   }
 
-  // A house with a silent monitor is shown as unknown, and no room's freeze, leak or unchecked
-  // pipes are left out.
+  // A house with a silent monitor is shown as unknown, and no room's freeze, failing heater, leak
+  // or unchecked pipes are left out.
   claim every entry in result.houses {
     access.visible_house(state, viewer, entry.house_id) is some(house)
       and (entry.condition is :unknown or house.has_heard_every_monitor(now))
