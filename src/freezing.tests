@@ -1,7 +1,9 @@
 // Scenes of pipes that could freeze because something has broken. Each has one house, whose kitchen
 // has pipes and all three appliances.
 import json
-import server/scenarios { move_clock }
+import server/scenarios { Reply, TestClient, move_clock }
+import ./orders { Measure, Orders }
+import ./samples
 import ./scenes { Site, send }
 
 with scenarios
@@ -90,5 +92,77 @@ test "a heater isn't failing if its room was drained after the order" {
     expect is_heated_at(site, 3.0)
     visit(site, :drain)
     expect not is_heated_at(site, -2.0) and listing(site) == "unlisted"
+  })
+}
+
+fn send_temperature(monitor: TestClient, temperature: F64) -> Reply {
+  monitor.post("/readings", json.object().put("temperature_c", temperature).finish())
+}
+
+fn ordered(reply: Reply) -> Measure? {
+  expect reply.status() == 200
+  samples.running(json.decode<Orders>(reply.body))
+}
+
+test "a room whose humidity sensor is broken gets its heat, and its freeze is noticed" {
+  body = each(
+    `{"temperature_c":-2,"humidity_percent":null}`,
+    `{"temperature_c":-2}`,
+    `{"temperature_c":-2,"humidity_percent":-0.1}`,
+    `{"temperature_c":-2,"humidity_percent":110.1}`,
+  )
+
+  with_site(january, site => {
+    expect not is_heated_at(site, 6.0)
+    expect ordered(site.indoors.post("/readings", body)) == :pipe_heater
+    expect listing(site) == "3100 frozen_pipes(台所) silent(台所)"
+
+    view = site.view()
+    expect view.text_at("condition") == "unknown" and view.text_at("rooms.0.condition") == "unknown"
+    fields = [
+      "silent", "latest.temperature_c", "latest.humidity_percent", "latest.moisture_g_per_m3",
+    ]
+    expect fields.map(field => view.json_at("rooms.0.monitor.{field}"))
+      == ["false", "-2.0", "null", "null"]
+
+    expect not is_heated_at(site, 6.0)
+    expect site.view().text_at("condition") == "dry" and listing(site) == "3000 frozen_pipes(台所)"
+  })
+}
+
+test "a damp room isn't dried or aired while it reports no humidity, and is still damp afterward" {
+  with_site("2027-06-07 09:00", site => {
+    _ = send(site.outdoors, 15.0, 60.0)
+    expect ordered(send(site.indoors, 20.0, 85.0)) == :fan
+    for airing in [`{"minutes":30}`, `{"minutes":0}`] {
+      expect site.owner.put("{site.house}/airing", airing).status() == 204
+      expect ordered(send_temperature(site.indoors, 20.0)) is none
+      expect site.view().text_at("condition") == "unknown" and listing(site) == "100 silent(台所)"
+    }
+
+    expect ordered(send(site.indoors, 20.0, 67.0)) == :fan
+    expect site.view().text_at("condition") == "damp" and listing(site) == "unlisted"
+  })
+}
+
+test "no fan runs while the outdoor monitor reports no humidity" {
+  with_site("2027-06-07 09:00", site => {
+    expect site.owner.put("{site.house}/airing", each(`{"minutes":0}`, `{"minutes":30}`)).status()
+      == 204
+    _ = send(site.outdoors, 15.0, 60.0)
+    expect ordered(send_temperature(site.outdoors, 15.0)) is none
+    move_clock(1m)
+    expect ordered(send(site.indoors, 20.0, 85.0)) == :dehumidifier
+    expect listing(site) == "100 silent()"
+
+    view = site.view()
+    expect view.text_at("condition") == "unknown" and view.text_at("rooms.0.condition") == "damp"
+  })
+}
+
+test "a hard frost outside starts a heater, even if it's reported with no humidity" {
+  with_site(january, site => {
+    expect ordered(send_temperature(site.outdoors, -10.0)) is none
+    expect is_heated_at(site, 6.0) and listing(site) == "100 silent()"
   })
 }
