@@ -61,6 +61,61 @@ test "indoors and out, a humidity from 100 to 110 is taken as 100, and a higher 
   })
 }
 
+// The JSON of a report. A value that's empty is left out.
+fn report_body(temperature: Str, humidity: Str) -> Text {
+  fields = [("temperature_c", temperature), ("humidity_percent", humidity)]
+    .filter(((_, value)) => value != "")
+    .map(((name, value)) => "\"{name}\":{value}")
+  "\{{fields.join(",")}}"
+}
+
+const faulty_humidities: List<Text> = [
+  "", "null", "-0.1", "-0.000001", "110.000001", "110.04", "110.1", "255", "-999", "1e300", "1e999",
+  "-1e999", "99999999999999999999",
+]
+
+test "indoors and out, a good temperature is kept beside any faulty humidity" {
+  with_server(() => {
+    site = set_up_site()
+    (monitor, shown) =
+      each((site.indoors, "rooms.0.monitor.latest"), (site.outdoors, "outdoors.latest"))
+    for humidity in faulty_humidities {
+      expect send(monitor, 20.0, 0.0).status() == 200
+      expect site.view().json_at("{shown}.humidity_percent") == "0.0"
+      for temperature in ["-50.0", "2.5", "70.0"] {
+        expect monitor.post("/readings", report_body(temperature, humidity)).status() == 200
+        view = site.view()
+        expect view.json_at("{shown}.temperature_c") == temperature
+        expect view.json_at("{shown}.humidity_percent") == "null"
+        expect view.json_at("{shown}.moisture_g_per_m3") == "null"
+      }
+    }
+  })
+}
+
+test "a report with a bad temperature, or a humidity that isn't a number, records nothing" {
+  with_server(() => {
+    site = set_up_site()
+    monitor = each(site.indoors, site.outdoors)
+    for temperature in ["", "null", "-50.1", "70.1", `"2"`] {
+      for humidity in ["60", "", "null", "110.1"] {
+        expect monitor.post("/readings", report_body(temperature, humidity)).status() == 400
+      }
+    }
+
+    for humidity in [`"60"`, `""`, `"NaN"`, "true", "[60]", `{}`] {
+      reply = monitor.post("/readings", report_body("2", humidity))
+      expect reply.status() == 400 and reply.text_at("field") == "humidity_percent"
+    }
+
+    for body in [`{"temperature_c":2,"humidity":60}`, report_body("2", "NaN")] {
+      expect monitor.post("/readings", body).status() == 400
+    }
+
+    expect not site.view().contains("temperature_c")
+  })
+}
+
 test "people can't report, and monitors can't do anything else" {
   with_server(() => {
     site = set_up_site()
