@@ -27,6 +27,8 @@ None.
     apply again.
 14. A room that reaches 1 °C despite being told to heat keeps my house urgent until it's been inspected or
     removed. That leaves out a reading that's taken while it's drained.
+15. A faulty humidity sensor never costs a room its heat or hides a freeze. No fan is ordered, and nothing
+    is shown as dry, on a reading with no humidity.
 
 ## Other rules
 - The budget is a hard limit, even for frost. A heater that can't be paid for stays off.
@@ -62,6 +64,9 @@ None.
 - A fast clock can clear a refused heater early. One that's refused under a future date stays listed
   past that date, unless it's refused again, the budget is raised or the heater is taken out.
 - Only a monitor's latest reading is kept. It counts toward mold, damp and leaks for at most an hour.
+- The time between a report with no humidity and the one before it counts toward none of those. The time
+  until the next counts toward damp and leaks if that one has a humidity, and never toward mold.
+- A humidity is tested against 0 to 110 before it's rounded, so -0.04 counts as none.
 - Time without the sign of a leak is taken off its 12 hours. A wet room's count waits while there's
   no fresh outdoor reading.
 - A room with a suspected leak isn't shown as dry, and a house with no rooms is `unknown`.

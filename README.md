@@ -49,7 +49,7 @@ Monitors' keys go on working when the registrar who issued them is dismissed.
 | `PUT /houses/:id/rooms/:room_id` | registrar | The same, which replaces all of them |
 | `DELETE /houses/:id/rooms/:room_id` | registrar | |
 | `POST /houses/:id/rooms/:room_id/key`, `POST /houses/:id/outdoors/key` | registrar | `password`, unless they logged in during the last ten minutes. Returns a `key` that replaces the monitor's last |
-| `POST /readings` | monitor | `temperature_c` (-50 to 70), `humidity_percent` (0 to 110, and over 100 is taken as 100) |
+| `POST /readings` | monitor | `temperature_c` (-50 to 70), `humidity_percent` (0 to 110, and over 100 is taken as 100). A faulty humidity isn't refused, as below |
 | `GET /houses`, `GET /houses/:id` | its owner, caretaker | A list takes `?limit=`, and `?from=` with the last page's `next` |
 | `PUT /houses/:id/budget` | its owner | `daily_budget_wh` (0 to 1,000,000) |
 | `PUT /houses/:id/water` | its owner | `wanted`: `drained`, `on` or `either` |
@@ -79,6 +79,11 @@ report is safe to send again. A room gets the first of these that it has and tha
 
 A room is damp from 70% until it's below 65%. Moisture is compared both as vapor pressure and as
 grams in a cubic meter.
+
+**A report has no humidity** if that's null, left out, or a number outside 0 to 110. Its temperature
+counts as usual, and its monitor has been heard from, but mold, damp and leaks wait. While it's a room's
+latest reading, that room is `unknown`, and gets no fan or dehumidifier. While it's the latest outdoors,
+no room gets a fan. The reading shows a null humidity and moisture.
 
 **The budget** is for a day, from midnight in Japan, and nothing is ordered beyond it. Every house
 is under a *frost watch* from 1 October through 30 April, and a reading below 10 °C starts one for
@@ -128,7 +133,7 @@ A house's priority is the sum of its concerns, each counted once, for its worst 
 | `failing_heater` | 2000 | A room reported 1 °C or less, when its previous report was answered with heat | It's inspected |
 | `suspected_leak` | 1500 | 12 hours at 80% or more, with a fifth more moisture than outdoors | It's inspected |
 | `unchecked_pipes` | 1500 | A visit refilled a drained room, and didn't inspect it | It's inspected, or drained again |
-| `silent` | 100 to 872 | A monitor hasn't reported for an hour, or ever. It's 100, plus 4 an hour for a week, plus 100 if they're all silent | It reports |
+| `silent` | 100 to 872 | A monitor hasn't reported for an hour, or ever. It's 100, plus 4 an hour for a week, plus 100 if they're all silent. Otherwise it's 100 if a monitor's latest reading has no humidity | It reports a humidity |
 | `mold` | 4 × the score | The score is 50 or more | It's cleaned, or the score falls |
 | `still_damp` | 150 | Damp for 48 hours | It dries, or is inspected |
 | `to_drain` | 60 | `drained` is wanted, and the water is on or a room with pipes or a heater isn't drained. It names those rooms | That's done, or the wish changes |
@@ -144,7 +149,8 @@ none of them.
 | It has a heater and a silent monitor, and was near frost or it's freezing outside | It reports, or neither is so |
 | It has a heater, and the outdoor monitor went silent after reporting -4 °C or colder | That monitor reports |
 
-A house's `condition` is `dry`, `damp`, or `unknown` if any monitor is silent.
+A house's `condition` is `dry`, `damp`, or `unknown` if any monitor is silent or last reported no
+humidity.
 
 ## What's proved, and what's only tested
 

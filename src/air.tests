@@ -4,7 +4,7 @@ fn air(temperature: Celsius, humidity: Percent) -> Air { Air { temperature, humi
 fn buck_pressure(sample: Air) -> F64 {
   celsius = F64(sample.temperature.units) / 10.0
   saturated = 611.21 * ((18.678 - celsius / 234.5) * (celsius / (257.14 + celsius))).exp()
-  saturated * F64(sample.humidity.units) / 1000.0
+  saturated * F64(sample.humidity?.units else panic("this air has no humidity")) / 1000.0
 }
 
 fn buck_grams(sample: Air) -> F64 {
@@ -21,7 +21,8 @@ test "saturated air holds what the published tables say" {
 test "at every temperature, the vapor pressure is within 1.5% of Buck's" {
   for tenths in -500..=700 {
     sample = air(Tenths.units(tenths), 100)
-    expect (F64(sample.vapor_pressure()) / 1e6 / buck_pressure(sample) - 1.0).abs() < 0.015
+    expect sample.vapor_pressure() is some(pressure)
+      and (F64(pressure) / 1e6 / buck_pressure(sample) - 1.0).abs() < 0.015
   }
 }
 

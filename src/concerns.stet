@@ -22,7 +22,10 @@ pub const urgent = 1500
 const wish_points = 60
 
 fn silence_points(monitor: Monitor, now: Moment) -> Int {
-  if not monitor.is_silent(now) { return 0 }
+  if not monitor.is_silent(now) {
+    return if monitor.lacks_humidity() { 100 } else { 0 }
+  }
+
   100 + 4 * min(monitor.silence(now).seconds() / 3600, 7 * 24)
 }
 
@@ -85,6 +88,7 @@ pub fn Concern.points(self, house: House, now: Moment) -> Int {
 // A house is on the visit list if this is above 0.
 pub fn priority(house: House, now: Moment) -> Int {
   claim if house.has_silent_monitor(now) { result > 0 }
+  claim house.has_every_humidity() or result > 0
   claim (result >= urgent) == house.rooms.any(room => {
     room.has_frozen
       or room.has_failing_heater
@@ -144,10 +148,12 @@ pub proof fn silence_raises_priority(house: House, earlier: Moment, later: Momen
     Concern.silent.points(house, later) > Concern.silent.points(house, earlier)
   }
 
-  prove house.has_silent_monitor(earlier) or Concern.silent.points(house, earlier) == 0
+  prove house.has_silent_monitor(earlier) or Concern.silent.points(house, earlier) <= 100
 
-  // So the first monitor to go silent adds points.
-  prove if house.has_silent_monitor(later) { Concern.silent.points(house, later) > 0 }
+  // So the first monitor to go silent adds points, even to those for a missing humidity.
+  prove if house.has_silent_monitor(later) and not house.has_silent_monitor(earlier) {
+    Concern.silent.points(house, later) > 100
+  }
 }
 
 proof fn priority_gains_what_silence_does(house: House, earlier: Moment, later: Moment) {

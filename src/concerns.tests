@@ -135,6 +135,13 @@ test "silence counts for more each hour, for a week" {
   expect points == [0, 204, 208, 296, 872, 872]
 }
 
+test "a missing humidity counts for 100 until silence is worth more, and isn't itself silence" {
+  var house = house_with([kitchen])
+  outdoors(edit house, -10, none)
+  expect indoors(edit house, 0, 2, none) == :pipe_heater
+  expect [0h, 1h, 61m].map(time => priority(house, midnight + time)) == [100, 100, 2204]
+}
+
 test "a monitor that has never reported is silent, outdoors too" {
   var house = house_with([kitchen])
   _ = indoors(edit house, 0, 20, 50)

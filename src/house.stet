@@ -191,6 +191,10 @@ pub spec fn House.has_heard_every_monitor(self, now: Moment) -> Bool {
     and every room in @rooms { room.monitor.reported_within(1h, now) }
 }
 
+pub spec fn House.has_every_humidity(self) -> Bool {
+  @outdoors.has_humidity() and every room in @rooms { room.monitor.has_humidity() }
+}
+
 pub fn House.has_silent_monitor(self, now: Moment) -> Bool {
   claim result == not @has_heard_every_monitor(now)
 
@@ -207,6 +211,10 @@ pub fn House.is_wholly_silent(self, now: Moment) -> Bool {
 
 pub fn House.condition(self, now: Moment) -> Condition {
   if @rooms.is_empty() or @has_silent_monitor(now) { return :unknown }
+  if @outdoors.lacks_humidity() or @rooms.any(room => room.monitor.lacks_humidity()) {
+    return :unknown
+  }
+
   if @rooms.all(room => room.condition(now) is :dry) { :dry } else { :damp }
 }
 
@@ -290,7 +298,9 @@ pub fn House.report_room(edit self, at: Size, air: Air, now: Moment) -> Orders {
   claim if result.fan {
     @outdoors.latest is some(outside)
       and 0s <= now - outside.at <= 15m
-      and not outside.air.is_moister_than(air)
+      and outside.air.humidity is not none
+      and air.humidity is not none
+      and not outside.air.may_be_moister_than(air)
   }
 
   // Nothing runs unless the day's meter, with this order on it, is within the budget.
@@ -376,7 +386,8 @@ pub fn House.report_room(edit self, at: Size, air: Air, now: Moment) -> Orders {
     and outside.temperature >= 5
     and outside.is_clearly_drier_than(air)
   spec can_dry = can_air or was.setup.dehumidifier_watts is not none
-  claim if air.humidity >= 70 and air.temperature >= 5 and can_dry and not needs_heat {
+  spec is_damp = air.humidity is some(humidity) and humidity >= 70
+  claim if is_damp and air.temperature >= 5 and can_dry and not needs_heat {
     result.fan or result.dehumidifier or @rooms[at].outcome is :over_budget(_)
   }
 
@@ -387,14 +398,15 @@ pub fn House.report_room(edit self, at: Size, air: Air, now: Moment) -> Orders {
     air.temperature >= 5 and @outdoors.latest is some(outside) and outside.air.temperature >= 5
   }
 
-  claim if result.fan and not is_airing { can_air and air.humidity >= 65 }
-  claim if result.dehumidifier { air.humidity >= 65 }
+  spec may_be_damp = air.humidity is some(humidity) and humidity >= 65
+  claim if result.fan and not is_airing { can_air and may_be_damp }
+  claim if result.dehumidifier { may_be_damp }
 
   // During an airing, only the budget holds back a fan that the weather allows.
   spec can_change_air = was.setup.fan_watts is not none
     and (old @outdoors).current_air(now) is some(outside)
     and outside.temperature >= 5
-    and not outside.is_moister_than(air)
+    and not outside.may_be_moister_than(air)
   claim if is_airing and air.temperature >= 5 and can_change_air {
     result.fan or @rooms[at].outcome == :over_budget(:fan)
   }

@@ -376,6 +376,30 @@ test "each room has its own mold score, and a month's silence doesn't wear it of
   expect house.rooms[0].mold.score() == 23
 }
 
+test "mold, damp and a leak's count wait while a room reports no humidity" {
+  var house = house_with([kitchen])
+  for hour in 0..=11 {
+    outdoors(edit house, 15, 60, 1h * hour)
+    _ = indoors(edit house, 0, 25, 95, 1h * hour)
+  }
+
+  was = house.rooms[0]
+  for hour in 12..=100 {
+    outdoors(edit house, 15, 60, 1h * hour)
+    expect indoors(edit house, 0, 25, none, 1h * hour) is none
+    room = house.rooms[0]
+    expect (room.mold, room.leak, room.is_damp, room.damp_for) == (was.mold, was.leak, true, 11h)
+  }
+
+  for minutes in [30, 60] {
+    outdoors(edit house, 15, 60, 100h + 1m * minutes)
+    _ = indoors(edit house, 0, 25, 95, 100h + 1m * minutes)
+    room = house.rooms[0]
+    expect room.damp_for == 11h + 1m * minutes and room.leak.is_suspected == (minutes == 60)
+    expect (room.mold == was.mold) == (minutes == 30)
+  }
+}
+
 test "a leak is suspected in the room that stays wet in fair weather" {
   var house = house_with([kitchen, parlor])
   for hour in 0..=12 {
@@ -445,4 +469,53 @@ test "a house that version 1 saved keeps everything, and remembers a refused hea
       expect rooms[at] == was
     }
   }
+}
+
+type Chill = Int where -6 <= it <= 12
+type Dampness = Int where 55 <= it <= 95
+
+data Sample {
+  gap_seconds: Gap,
+  is_outdoors: Bool,
+  temperature: Chill,
+  humidity: Dampness,
+  is_faulty: Bool,
+}
+
+// Two houses have the same weather, but the sensors in one of them sometimes give no humidity.
+test "a faulty humidity sensor changes nothing about frost, and nothing is dried or dry by it" (
+  minutes: AiringMinutes,
+  reports: List<Sample>,
+) {
+  var sound = house_with([kitchen]), now = samples.midnight
+  sound.set_airing(minutes, now)
+  var faulty = copy sound, is_room_faulty = false, is_outdoors_faulty = false
+  for report in reports {
+    now += 1s * report.gap_seconds
+    real = Air {
+      temperature: air.Tenths(report.temperature),
+      humidity: air.Tenths(report.humidity),
+    }
+
+    sent = if report.is_faulty { Air { ..real, humidity: none } } else { real }
+    if report.is_outdoors {
+      is_outdoors_faulty = report.is_faulty
+      expect faulty.report_outdoors(sent, now) == sound.report_outdoors(real, now)
+    } else {
+      is_room_faulty = report.is_faulty
+      given = faulty.report_room(0, sent, now)
+      expect given.pipe_heater == sound.report_room(0, real, now).pipe_heater
+      if given.fan or given.dehumidifier { expect not is_room_faulty }
+      if given.fan { expect not is_outdoors_faulty }
+    }
+
+    expect frost_concerns(faulty, now) == frost_concerns(sound, now)
+    expect faulty.frost_watch == sound.frost_watch
+    if is_room_faulty or is_outdoors_faulty { expect faulty.condition(now) == :unknown }
+  }
+}
+
+fn frost_concerns(house: House, now: Moment) -> List<views.ConcernView> {
+  views.concern_views(house, now)
+    .filter(shown => shown.kind is :frozen_pipes | :no_frost_protection | :failing_heater)
 }

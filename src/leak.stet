@@ -11,10 +11,10 @@ pub LeakWatch is store.Row
 
 pub fn LeakWatch.new() -> LeakWatch { LeakWatch {} }
 
-// Returns none if it takes an outdoor reading to tell, and there isn't one.
+// Returns none if it takes a humidity to tell, indoors or out, and there isn't one.
 fn suggests_leak(room: Air, outdoors: Air?) -> Bool? {
-  if room.humidity < 80 { return false }
-  room.vapor_pressure() * 100 >= (try outdoors).vapor_pressure() * 120
+  if (try room.humidity) < 80 { return false }
+  (try room.vapor_pressure()) * 100 >= (try outdoors?.vapor_pressure()) * 120
 }
 
 // `elapsed` is the time since the last reading. Time without the sign counts against a leak, but

@@ -42,3 +42,10 @@ test "the sign is 80% or more, with a fifth more moisture than outdoors" {
   expect suspects_after([(room, Air { temperature: 18, humidity: 75 }, 12)])
   expect not suspects_after([(room, Air { temperature: 18, humidity: 75.1 }, 12)])
 }
+
+test "an outdoor reading with no humidity is as good as none" (start: LeakWatch, room: Air) {
+  var watch = copy start, other = copy start
+  watch.observe(room, Air { ..fair, humidity: none }, 1h)
+  other.observe(room, none, 1h)
+  expect watch == other
+}

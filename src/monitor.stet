@@ -47,3 +47,12 @@ pub fn Monitor.is_silent(self, now: Moment) -> Bool {
 pub spec fn Monitor.reported_within(self, span: Duration, now: Moment) -> Bool {
   @latest is some(reading) and now - reading.at <= span and reading.at - now <= span
 }
+
+// Whether there's a latest reading, and it came with no humidity.
+pub fn Monitor.lacks_humidity(self) -> Bool {
+  @latest is some(reading) and reading.air.humidity is none
+}
+
+pub spec fn Monitor.has_humidity(self) -> Bool {
+  @latest is some(reading) and reading.air.humidity is not none
+}

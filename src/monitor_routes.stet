@@ -7,7 +7,7 @@ import server/members
 import server/rules
 import server/verbs { Verbs }
 import ./access { Place }
-import ./air { Air, Tenths }
+import ./air { Air, Percent, Tenths }
 import ./state { database }
 
 pub fn add_routes(edit router: http.Router<Text>) {
@@ -59,11 +59,17 @@ fn issue_key(registrar: Staff<Text>, request: Request, place: Place) -> Response
 // Sensors send any number of places, so these are floats until they're rounded.
 type SentCelsius = F64 where -50.0 <= it <= 70.0
 type SentPercent = F64 where 0.0 <= it <= 110.0
-data Report is Json { temperature_c: SentCelsius, humidity_percent: SentPercent }
+
+// A faulty humidity sensor may send any number at all, even one that's too large for a float.
+data Report is Json { temperature_c: SentCelsius, humidity_percent: json.Number? }
 
 fn Report.air(self) -> Air {
-  humidity = min(to_tenths(@humidity_percent), 100)  // A wet sensor reads a little over.
-  Air { temperature: to_tenths(@temperature_c), humidity }
+  Air { temperature: to_tenths(@temperature_c), humidity: @humidity() }
+}
+
+fn Report.humidity(self) -> Percent? {
+  percent = try SentPercent.of(try @humidity_percent?.float())
+  min(to_tenths(percent), 100)  // A wet sensor reads a little over.
 }
 
 fn to_tenths(value: F64) -> Tenths {

@@ -120,19 +120,21 @@ pub fn Room.refit(edit self, take setup: Setup) {
   @setup = setup
 }
 
+// Frost and damp each end further off than they start, so that appliances don't flick on and off.
 pub fn Room.observe(edit self, air: Air, outdoors: Air?, now: Moment) {
-  elapsed = @monitor.time_covered(now)
-  if @monitor.latest is some(last) { @mold.expose(last.air, elapsed) }
-  @leak.observe(air, outdoors, elapsed)
+  (previous, elapsed) = (@monitor.latest, @monitor.time_covered(now))
   @monitor.record(air, now)
   if @setup.has_pipes and not @is_drained() and air.temperature <= 0 { @has_frozen = true }
   was_heated = @outcome == :ordered(:pipe_heater)
   if was_heated and not @is_drained() and air.temperature <= 1 { @has_failing_heater = true }
-  if @is_damp { @damp_for += elapsed }
-
-  // Each ends further off than it starts, so that appliances don't flick on and off.
-  @is_damp = air.humidity >= if @is_damp { 65 } else { 70 }
   @is_near_frost = if @is_near_frost { air.temperature < 5 } else { air.temperature <= 3 }
+
+  // Mold, leaks and damp wait for a reading with a humidity.
+  humidity = air.humidity else return
+  if previous is some(last) { @mold.expose(last.air, elapsed) }
+  @leak.observe(air, outdoors, elapsed)
+  if @is_damp { @damp_for += elapsed }
+  @is_damp = humidity >= if @is_damp { 65 } else { 70 }
   if not @is_damp { @damp_for = 0s }
 }
 
@@ -141,6 +143,7 @@ pub fn Room.wanted_measure(self, air: Air, outdoors: Air?, is_airing: Bool) -> M
   is_hard_frost = outdoors is some(outside) and outside.is_hard_frost()
   could_freeze = (@is_near_frost or is_hard_frost) and not @is_drained()
   if could_freeze and @setup.pipe_heater_watts is not none { return :pipe_heater }
+  if air.humidity is none { return none }
 
   // In a colder room, a dehumidifier ices up and mold doesn't grow.
   if air.temperature < 5 { return none }
@@ -232,6 +235,6 @@ pub fn Room.refill(edit self) {
 pub type Condition = dry | damp | unknown
 
 pub fn Room.condition(self, now: Moment) -> Condition {
-  if @monitor.is_silent(now) { return :unknown }
+  if @monitor.is_silent(now) or @monitor.lacks_humidity() { return :unknown }
   if @is_damp or @leak.is_suspected { :damp } else { :dry }
 }

@@ -50,13 +50,13 @@ pub fn indoors(
   edit house: House,
   at: Size,
   temperature: Celsius,
-  humidity: Percent,
+  humidity: Percent?,
   time: Duration = 0s,
 ) -> Measure? {
   running(house.report_room(at, Air { temperature, humidity }, midnight + time))
 }
 
-pub fn outdoors(edit house: House, temperature: Celsius, humidity: Percent, time: Duration = 0s) {
+pub fn outdoors(edit house: House, temperature: Celsius, humidity: Percent?, time: Duration = 0s) {
   expect running(house.report_outdoors(Air { temperature, humidity }, midnight + time)) is none
 }
 

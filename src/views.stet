@@ -29,11 +29,13 @@ pub data HouseView {
 pub HouseView is Json { writes_null = true }
 
 pub fn house_view(id: Str, owner_id: Str, house: House, now: Moment) -> HouseView {
-  // A house is only shown as dry if it has rooms, and every monitor has reported in the last hour.
+  // A house is only shown as dry if it has rooms, and every monitor has reported in the last hour,
+  // most recently with a humidity.
   claim if result.condition is :dry {
     house.rooms.size > 0
       and house.outdoors.reported_within(1h, now)
       and every room in house.rooms { room.monitor.reported_within(1h, now) }
+      and house.has_every_humidity()
   }
 
   claim result.rooms == house.rooms.map(room => room_view(room, now))
@@ -73,7 +75,9 @@ pub data RoomView {
 pub RoomView is Json { writes_null = true }
 
 fn room_view(room: Room, now: Moment) -> RoomView {
-  claim if result.condition is :dry { room.monitor.reported_within(1h, now) }
+  claim if result.condition is :dry {
+    room.monitor.reported_within(1h, now) and room.monitor.has_humidity()
+  }
 
   RoomView {
     id: room.id,
@@ -90,9 +94,11 @@ fn room_view(room: Room, now: Moment) -> RoomView {
 pub data ReadingView {
   at: Moment,
   temperature_c: Tenths,
-  humidity_percent: Tenths,
-  moisture_g_per_m3: Tenths,
+  humidity_percent: Tenths?,
+  moisture_g_per_m3: Tenths?,
 }
+
+pub ReadingView is Json { writes_null = true }
 
 pub data MonitorView { silent: Bool, latest: ReadingView? }
 pub MonitorView is Json { writes_null = true }

@@ -28,11 +28,12 @@ pub fn page(state: State, viewer: Viewer, skip: Size, limit: Size, now: Moment) 
     entry.house_id == ranked[skip + i].id and entry.priority == ranked[skip + i].priority
   }
 
-  // A house with a silent monitor is shown as unknown, and no room's freeze, failing heater, leak
-  // or unchecked pipes are left out.
+  // A house with a silent monitor or a missing humidity is shown as unknown, and no room's freeze,
+  // failing heater, leak or unchecked pipes are left out.
   claim every entry in result.houses {
     access.visible_house(state, viewer, entry.house_id) is some(house)
-      and (entry.condition is :unknown or house.has_heard_every_monitor(now))
+      and (entry.condition is :unknown
+        or (house.has_heard_every_monitor(now) and house.has_every_humidity()))
       and views.shows_every_sign(entry.concerns, house)
   }
 
@@ -47,7 +48,8 @@ pub fn page(state: State, viewer: Viewer, skip: Size, limit: Size, now: Moment) 
 
 fn entry_for(rank: Rank, house: House, now: Moment) -> Entry {
   claim result.house_id == rank.id and result.priority == rank.priority
-  claim result.condition is :unknown or house.has_heard_every_monitor(now)
+  claim result.condition is :unknown
+    or (house.has_heard_every_monitor(now) and house.has_every_humidity())
   claim views.shows_every_sign(result.concerns, house)
 
   Entry {
