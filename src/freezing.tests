@@ -166,3 +166,67 @@ test "a hard frost outside starts a heater, even if it's reported with no humidi
     expect is_heated_at(site, 6.0) and listing(site) == "100 silent()"
   })
 }
+
+// A session doesn't last for months, so this logs in again.
+fn listing_at(time: Str) -> Text {
+  scenes.set_clock(time)
+  scenes.listing(scenes.log_in("registrar"))
+}
+
+fn report_both(site: Site, inside: F64, outside: F64) {
+  expect send(site.outdoors, outside, 60.0).status() == 200
+  expect send(site.indoors, inside, 60.0).status() == 200
+}
+
+fn refit(site: Site, body: Str) { expect site.registrar.put(site.room, body).status() == 204 }
+
+test "pipes or a heater that go silent on a mild November day are urgent from the next" {
+  with_site("2027-11-12 12:00", site => {
+    refit(
+      site,
+      each(
+        `{"name":"台所","pipe_heater_watts":60}`,
+        `{"name":"台所","pipe_heater_watts":null}`,
+        `{"name":"台所","pipe_heater_watts":60,"has_pipes":false}`,
+      ),
+    )
+
+    report_both(site, 8.0, 4.0)
+    expect listing_at("2027-11-13 11:59") == "292 silent(台所)"
+    expect listing_at("2027-11-13 12:01") == "2296 no_frost_protection(台所) silent(台所)"
+    for time in ["2027-12-30 12:00", "2028-06-01 12:00"] {
+      expect listing_at(time) == "2872 no_frost_protection(台所) silent(台所)"
+    }
+
+    report_both(site, 8.0, 8.0)
+    expect listing_at("2028-06-01 12:01") == "unlisted"
+  })
+}
+
+test "a winter's silence isn't urgent in a drained room, or one with neither pipes nor a heater" {
+  with_site("2027-11-12 12:00", site => {
+    if each(true, false) {
+      visit(site, :drain)
+    } else {
+      refit(site, `{"name":"台所","pipe_heater_watts":null,"has_pipes":false}`)
+    }
+
+    report_both(site, 8.0, 4.0)
+    for time in ["2027-12-30 12:00", "2028-06-01 12:00"] {
+      expect listing_at(time) == "872 silent(台所)"
+    }
+
+    report_both(site, 8.0, 8.0)
+    expect listing_at("2028-06-01 12:01") == "unlisted"
+  })
+}
+
+test "a house that has been silent all September is urgent from 1 October in Japan" {
+  with_site("2027-09-01 12:00", site => {
+    report_both(site, 20.0, 20.0)
+    expect listing_at("2027-09-30 23:59") == "872 silent(台所)"
+    expect listing_at("2027-10-01 00:00") == "2872 no_frost_protection(台所) silent(台所)"
+    report_both(site, 8.0, 8.0)
+    expect listing_at("2027-10-01 00:01") == "unlisted"
+  })
+}
