@@ -1,4 +1,5 @@
 import error
+import time as calendar
 import ./air { Celsius, Percent }
 import ./energy { Watts }
 import ./room { Setup }
@@ -126,6 +127,24 @@ test "a lack of frost protection counts once, and names each room that has it" {
   shown = views.concern_views(house, midnight + 61m)
   expect shown.map(one => (one.kind, one.points)) == [(:no_frost_protection, 2000), (:silent, 104)]
   expect shown[0].rooms.map(room => room.name) == ["kitchen", "bath", "shed"]
+}
+
+// The silence starts at each noon of two years, with a mild report or with the room being added.
+test "whenever silence starts, it's urgent once it's over a day long and has met October to April" {
+  has_reported = each(true, false)
+  for start in 0..731 {
+    heard = midnight + 24h * start + 12h
+    var house = house_with([]), has_met_winter = false
+    house.add_room("kitchen", kitchen, if has_reported { midnight } else { heard })
+    if has_reported { _ = indoors(edit house, 0, 20, 50, heard - midnight) }
+    for days in 0..400 {
+      noon = heard + 24h * days
+      if calendar.date(noon + 9h).month is not 5..=9 { has_met_winter = true }
+      for now in [noon, noon + 1ms] {
+        expect (priority(house, now) >= urgent) == (has_met_winter and now - heard > 24h)
+      }
+    }
+  }
 }
 
 test "silence counts for more each hour, for a week" {
