@@ -57,7 +57,8 @@ None.
 - Readings are rounded to a tenth, and dated by the server's clock, which is trusted. Each time
   that's set back, up to six minutes of each appliance may be left off the meter, or counted twice.
 - If a monitor dies with its last reading dated in the future, that reading looks fresh when its time
-  comes. It can then run a fan for 15 minutes, and show the house as dry for two hours.
+  comes. It can then run a fan for 15 minutes, and show the house as dry for two hours. While it's over a day
+  ahead, it counts as a day's silence, and so can give `no_frost_protection` from October through April.
 - An order counts against the date on that clock, right or wrong. The last four dates with orders
   keep their counts, so a date that comes twice has one budget.
 - Putting a wrong date right can start a frost watch, for at most that day and five more.

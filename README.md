@@ -147,6 +147,7 @@ none of them.
 | The budget refused its heater | It sends a report whose heater isn't refused, once the next day has ended or the budget is higher. Or the heater is taken out |
 | It has pipes and no heater, and reported 3 °C or less | It reports 5 °C or more |
 | It has a heater and a silent monitor, and was near frost or it's freezing outside | It reports, or neither is so |
+| It has pipes or a heater, and nothing has been heard from its monitor for over 24 hours, any of that time from October through April | It reports |
 | It has a heater, and the outdoor monitor went silent after reporting -4 °C or colder | That monitor reports |
 
 A house's `condition` is `dry`, `damp`, or `unknown` if any monitor is silent or last reported no

@@ -265,7 +265,8 @@ test "data from before airing opens with none, and with its drained rooms, warni
     expect view.json_at("airing_until") == "null" and view.text_at("water") == "off"
     expect view.json_at("rooms.0.drained") == "true" and view.json_at("rooms.1.drained") == "false"
     kinds = List.filled_by(view.int_at("concerns.size"), i => view.text_at("concerns.{i}.kind"))
-    expect kinds == ["frozen_pipes", "silent"]
+    expect kinds == ["frozen_pipes", "no_frost_protection", "silent"]
+    expect view.int_at("concerns.1.rooms.size") == 1  // The second has been silent since January.
     expect chief.get("{old_house}/visits").text_at("visits.0.note") == "drained"
 
     expect send(monitor_with(old_outdoor_key), 15.0, 60.0).status() == 200

@@ -1,4 +1,6 @@
 // Where the automatic measures aren't working, and how urgently a house needs a visit.
+import ./energy { in_japan }
+import ./frost_watch
 import ./house { House }
 import ./monitor { Monitor }
 import ./room { Room }
@@ -29,11 +31,23 @@ fn silence_points(monitor: Monitor, now: Moment) -> Int {
   100 + 4 * min(monitor.silence(now).seconds() / 3600, 7 * 24)
 }
 
+fn may_hold_water(room: Room) -> Bool {
+  (room.setup.has_pipes or room.setup.pipe_heater_watts is not none) and not room.is_drained()
+}
+
+// Whether a monitor has been silent for over a day, some of it from October through April. A last
+// reading that's dated in the future says nothing of when that began, so only today then counts.
+fn is_lost_in_winter(monitor: Monitor, now: Moment) -> Bool {
+  since = in_japan(min(monitor.last_heard(), now))
+  monitor.silence(now) > 24h and frost_watch.first_in_season_from(since.day) <= in_japan(now).day
+}
+
 // A silent monitor's heater is off, and a silent outdoor monitor starts no heater in a hard frost.
 // This goes by the last readings however old they are, so that a house can't fall down the list
 // while nobody hears from it.
 fn lacks_heat(room: Room, outdoors: Monitor, now: Moment) -> Bool {
-  if room.is_drained() { return false }
+  if not may_hold_water(room) { return false }
+  if is_lost_in_winter(room.monitor, now) { return true }
   if room.setup.pipe_heater_watts is none { return room.setup.has_pipes and room.is_near_frost }
   is_cold =
     room.is_near_frost or (outdoors.latest is some(outside) and outside.air.temperature <= 0)
@@ -41,10 +55,6 @@ fn lacks_heat(room: Room, outdoors: Monitor, now: Moment) -> Bool {
   room.heat_refusal is not none
     or (is_cold and room.monitor.is_silent(now))
     or (is_hard_frost and outdoors.is_silent(now))
-}
-
-fn needs_draining(room: Room) -> Bool {
-  (room.setup.has_pipes or room.setup.pipe_heater_watts is not none) and not room.is_drained()
 }
 
 // Returns 0 if the concern doesn't apply to this room.
@@ -58,7 +68,7 @@ pub fn Concern.points_in(self, room: Room, house: House, now: Moment) -> Int {
     :silent => silence_points(room.monitor, now)
     :mold => if room.mold.score() >= 50 { 4 * room.mold.score() } else { 0 }
     :still_damp => if room.damp_for >= 48h { 150 } else { 0 }
-    :to_drain => if house.water_wanted is :drained and needs_draining(room) {
+    :to_drain => if house.water_wanted is :drained and may_hold_water(room) {
       wish_points
     } else {
       0

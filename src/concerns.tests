@@ -129,6 +129,8 @@ test "a lack of frost protection counts once, and names each room that has it" {
   expect shown[0].rooms.map(room => room.name) == ["kitchen", "bath", "shed"]
 }
 
+fn is_winter(moment: Moment) -> Bool { calendar.date(moment + 9h).month is not 5..=9 }
+
 // The silence starts at each noon of two years, with a mild report or with the room being added.
 test "whenever silence starts, it's urgent once it's over a day long and has met October to April" {
   has_reported = each(true, false)
@@ -139,7 +141,7 @@ test "whenever silence starts, it's urgent once it's over a day long and has met
     if has_reported { _ = indoors(edit house, 0, 20, 50, heard - midnight) }
     for days in 0..400 {
       noon = heard + 24h * days
-      if calendar.date(noon + 9h).month is not 5..=9 { has_met_winter = true }
+      if is_winter(noon) { has_met_winter = true }
       for now in [noon, noon + 1ms] {
         expect (priority(house, now) >= urgent) == (has_met_winter and now - heard > 24h)
       }
@@ -147,11 +149,35 @@ test "whenever silence starts, it's urgent once it's over a day long and has met
   }
 }
 
+test "a silence that began in the last moment of April is urgent, and one from 1 May isn't" {
+  var house = house_with([kitchen])
+  (may, early) = (samples.japan_time("2028-05-01 00:00") - midnight, each(0ms, 1ms))
+  _ = indoors(edit house, 0, 20, 50, may - early)
+  expect found(house, may + 25h).has(:no_frost_protection) == (early > 0ms)
+}
+
+test "a winter's silence names only its own room, and any report ends it, but no visit does" {
+  var house = house_with([kitchen, Setup { name: "bath" }])
+  december = samples.japan_time("2027-12-01 00:00") - midnight
+  _ = indoors(edit house, 0, 8, each(some(60), none), december)
+  house.record_visit(visit_to("bath"))
+  shown = views.concern_views(house, midnight + december)[0]
+  expect shown.kind == :no_frost_protection and shown.rooms.map(room => room.name) == ["bath"]
+}
+
+test "a monitor that died while the clock was a year fast is still urgent in winter" {
+  var house = house_with([kitchen])
+  report_hourly(edit house, 20, 50, 9000, 9000)
+  october = samples.japan_time("2027-10-01 00:00") - midnight
+  expect found(house, october - 1ms) == [:silent]
+  expect found(house, october) == [:no_frost_protection, :silent]
+}
+
 test "silence counts for more each hour, for a week" {
   var house = house_with([kitchen])
   report_hourly(edit house, 20, 50, 0, 0)
-  points = [1h, 61m, 2h, 24h, 168h, 9000h].map(time => priority(house, midnight + time))
-  expect points == [0, 204, 208, 296, 872, 872]
+  points = [1h, 61m, 2h, 24h, 168h, 2000h, 9000h].map(time => priority(house, midnight + time))
+  expect points == [0, 204, 208, 296, 872, 872, 2000 + 872]  // The last is after a winter.
 }
 
 test "a missing humidity counts for 100 until silence is worth more, and isn't itself silence" {
@@ -258,7 +284,7 @@ test "a wish doesn't lift the worst of the lesser concerns to an urgent one's po
   report_hourly(edit house, 25, 95, 0, 200)
   house.record_visit(plumbing_visit(:off))
   house.water_wanted = each(:drained, :on)
-  expect priority(house, midnight + 9000h) == 872 + 400 + 150 + 60 < urgent
+  expect priority(house, midnight + 2000h) == 872 + 400 + 150 + 60 < urgent
 }
 
 type TestRoom = Int where 0 <= it <= 1
@@ -273,6 +299,7 @@ data Step { after_hours: Hours, room: TestRoom, event: Event }
 // What an onlooker knows of a room. `refused` has the day and the budget of an unsettled refusal.
 data Seen {
   has_heater: Bool = true,
+  heard_at_hour: Int = 0,
   cold_at_hour: Int? = none,
   refused: (Int, Int)? = none,
   is_drained: Bool = false,
@@ -291,6 +318,7 @@ test "whatever happens, a refused heater is listed for just as long as it should
     match step.event {
       :report(is_cold) => {
         given = indoors(edit house, step.room, if is_cold { 2 } else { 8 }, 60, 1h * hour)
+        seen.heard_at_hour = hour
         seen.cold_at_hour = if is_cold { hour } else { none }
         if is_cold and seen.has_heater and not seen.is_drained and given is none {
           seen.refused = (hour / 24, budget)
@@ -326,8 +354,11 @@ test "whatever happens, a refused heater is listed for just as long as it should
 
     for at, room in rooms {
       has_stopped = room.has_heater and room.cold_at_hour is some(last) and hour > last + 1
+      is_lost = room.has_heater
+        and hour > room.heard_at_hour + 24
+        and any past in room.heard_at_hour..=hour { is_winter(midnight + 1h * past) }
       points = Concern.no_frost_protection.points_in(house.rooms[at], house, midnight + 1h * hour)
-      is_listed = (room.refused is not none or has_stopped) and not room.is_drained
+      is_listed = (room.refused is not none or has_stopped or is_lost) and not room.is_drained
       expect points == if is_listed { 2000 } else { 0 }
     }
   }

@@ -41,11 +41,13 @@ pub fn cold_despite_heat_is_urgent(
   proof_only(not was_heated or second.air.temperature > 1 or priority >= concerns.urgent)
 }
 
-// A room with pipes or a heater hasn't been heard from for over a day, and `winter` is any moment of
-// that time from October through April. Whatever was last reported, its house is urgent.
+// A room with pipes or a heater hasn't been heard from for over a day, and `winter` is any moment
+// of that time from October through April. Whatever was last reported, its house is urgent.
 pub proof fn winter_silence_is_urgent(house: House, at: Size, winter: Moment, now: Moment) {
   require at < house.rooms.size
+
   spec room = house.rooms[at]
+
   require room.pipes != :drained
   require room.setup.has_pipes or room.setup.pipe_heater_watts is not none
   require now - room.monitor.last_heard() > 24h

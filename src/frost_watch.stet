@@ -28,6 +28,17 @@ fn is_frost_season(day: Day) -> Bool {
   time.Date.from_day_number(number).month is not 5..=9
 }
 
+// The first day from October through April that isn't before `day`.
+pub fn first_in_season_from(day: Day) -> Day {
+  claim result >= day and is_frost_season(result)
+  claim every between: Day {
+    if day <= between < result { not is_frost_season(between) }
+  }
+
+  if is_frost_season(day) { return day }
+  time.Date { year: time.Date.from_day_number(day).year, month: 10, day: 1 }.day_number()
+}
+
 // It goes by whole days, so that it never ends partway through one budget.
 pub fn FrostWatch.is_on(self, today: Day) -> Bool {
   today <= @last_risk + 3 or is_frost_season(today)
