@@ -230,3 +230,35 @@ test "a house that has been silent all September is urgent from 1 October in Jap
     expect listing_at("2027-10-01 00:01") == "unlisted"
   })
 }
+
+// The kitchen's name, whether it has pipes, and its three wattages.
+fn setup(site: Site) -> Text {
+  view = site.view()
+  ["name", "has_pipes", "fan_watts", "dehumidifier_watts", "pipe_heater_watts"]
+    .map(field => view.json_at("rooms.0.setup.{field}"))
+    .join(" ")
+}
+
+test "a renamed room keeps its heater, and only a null takes that out" {
+  with_site(january, site => {
+    report_both(site, 6.0, -10.0)
+    refit(site, `{"name":"new"}`)
+    expect setup(site) == `"new" true 30 300 60`
+    expect is_heated_at(site, 6.0)
+
+    for body in [`{"has_pipes":false}`, `{"fan_watts":40}`, `{}`] { refit(site, body) }
+    expect site.registrar.put(site.room, `{"name":null,"fan_watts":50}`).status() == 400
+    expect setup(site) == `"new" false 40 300 60`
+    refit(site, `{"pipe_heater_watts":null}`)
+    expect setup(site) == `"new" false 40 300 null`
+  })
+}
+
+test "renaming a room doesn't clear its refused heater" {
+  with_site(january, site => {
+    expect site.owner.put("{site.house}/budget", `{"daily_budget_wh":0}`).status() == 204
+    expect not is_heated_at(site, 2.0) and not is_heated_at(site, 8.0)
+    refit(site, `{"name":"new"}`)
+    expect listing(site) == "2000 no_frost_protection(new)"
+  })
+}
