@@ -1,3 +1,4 @@
+import tasks
 import server/scenarios { anonymous, kill, start, stored_rows }
 import ./scenes { add_house, log_in, new_house, sign_up, with_server }
 
@@ -77,6 +78,55 @@ test "a registrar adds, refits and removes a room" {
     expect registrar.delete(kitchen).status() == 204
     expect registrar.delete(kitchen).status() == 404
     expect ann.client.get(house).text_at("rooms.0.setup.name") == "hall"
+  })
+}
+
+// Each of a room's fields, with two values that it may have.
+const room_fields: List<(Text, Text, Text)> = [
+  ("name", `"bath"`, `"hall"`),
+  ("has_pipes", "true", "false"),
+  ("fan_watts", "30", "1"),
+  ("dehumidifier_watts", "300", "10000"),
+  ("pipe_heater_watts", "60", "null"),
+]
+
+// The JSON of a room whose fields have these values. One that's empty is left out.
+fn room_body(values: [Text]) -> Text {
+  var members = List<Text>()
+  for i, value in values {
+    if value != "" { members.push("\"{room_fields[i].0}\":{value}") }
+  }
+
+  "\{{members.join(",")}}"
+}
+
+// In `choice`, each field has a digit in base 3, which says if it's left out, null or changed.
+test "changing a room changes only what was sent, whichever fields that is" {
+  with_server(() => {
+    site = scenes.set_up_site()
+    (first, second) = (room_fields.map(field => field.1), room_fields.map(field => field.2))
+    (was, new) = each((first, second), (second, first))
+    for choice in 0..243 {
+      expect site.registrar.put(site.room, room_body(was)).status() == 204
+      sent: List<Text> = List.filled_by(5, i => ["", "null", new[i]][choice / 3.pow(i) % 3])
+      is_refused = sent[..2].has("null")
+      status = site.registrar.put(site.room, room_body(sent)).status()
+      expect status == if is_refused { 400 } else { 204 }
+      kept = List.filled_by(5, i => if is_refused or sent[i] == "" { was[i] } else { sent[i] })
+      expect site.view().json_at("rooms.0.setup") == room_body(kept)
+    }
+  })
+}
+
+test "changes to a room's different fields that arrive together are all kept" {
+  with_server(() => {
+    site = scenes.set_up_site()
+    bodies = [`{"name":"hall"}`, `{"fan_watts":null}`, `{"pipe_heater_watts":90}`]
+    replies =
+      simulate(only: [], () => tasks.map_index(3, i => site.registrar.put(site.room, bodies[i])))
+    expect replies.all(reply => reply.status() == 204)
+    expect site.view().json_at("rooms.0.setup")
+      == room_body([`"hall"`, "true", "null", "300", "90"])
   })
 }
 
