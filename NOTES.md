@@ -29,6 +29,7 @@ None.
     removed. That leaves out a reading that's taken while it's drained.
 15. A faulty humidity sensor never costs a room its heat or hides a freeze. No fan is ordered, and nothing
     is shown as dry, on a reading with no humidity.
+16. Changing a room changes only what was sent.
 
 ## Other rules
 - The budget is a hard limit, even for frost. A heater that can't be paid for stays off.

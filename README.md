@@ -46,7 +46,7 @@ Monitors' keys go on working when the registrar who issued them is dismissed.
 | `POST /houses` | registrar | `owner_id`, `address`, `daily_budget_wh` |
 | `DELETE /houses/:id` | registrar | |
 | `POST /houses/:id/rooms` | registrar | `name`, and optionally `fan_watts`, `dehumidifier_watts`, `pipe_heater_watts`, `has_pipes` (true) |
-| `PUT /houses/:id/rooms/:room_id` | registrar | The same, which replaces all of them |
+| `PUT /houses/:id/rooms/:room_id` | registrar | Any of those. One that's left out keeps its value. A null wattage takes that appliance out, and a null `name` or `has_pipes` gets 400 |
 | `DELETE /houses/:id/rooms/:room_id` | registrar | |
 | `POST /houses/:id/rooms/:room_id/key`, `POST /houses/:id/outdoors/key` | registrar | `password`, unless they logged in during the last ten minutes. Returns a `key` that replaces the monitor's last |
 | `POST /readings` | monitor | `temperature_c` (-50 to 70), `humidity_percent` (0 to 110, and over 100 is taken as 100). A faulty humidity isn't refused, as below |

@@ -8,7 +8,7 @@ import server/saved_state { Tx }
 import server/verbs { Verbs }
 import ./access { Place, Viewer }
 import ./views { HouseView }
-import ./energy { Budget }
+import ./energy { Budget, Watts }
 import ./house { AiringMinutes, House }
 import ./room { Name, Setup }
 import ./state { State, database }
@@ -164,16 +164,43 @@ fn add_room(registrar: Staff<Text>, request: Request, id: Str, setup: Setup) -> 
   })
 }
 
+// A field is none if it was left out. A null wattage is `some(none)`, and nothing else may be null.
+data SetupChanges {
+  name: Name?,
+  has_pipes: Bool?,
+  fan_watts: Watts??,
+  dehumidifier_watts: Watts??,
+  pipe_heater_watts: Watts??,
+}
+
+SetupChanges is Json { null_is_none = false }
+
+fn SetupChanges.applied_to(self, setup: Setup) -> Setup {
+  // A new field won't compile until it's listed here, so it can't be reset to its default.
+  Setup { name, has_pipes, fan_watts, dehumidifier_watts, pipe_heater_watts } = setup
+  Setup {
+    name: @name else name,
+    has_pipes: @has_pipes else has_pipes,
+    fan_watts: @fan_watts else fan_watts,
+    dehumidifier_watts: @dehumidifier_watts else dehumidifier_watts,
+    pipe_heater_watts: @pipe_heater_watts else pipe_heater_watts,
+  }
+}
+
 fn refit_room(
   registrar: Staff<Text>,
   request: Request,
   id: Str,
   room_id: Str,
-  setup: Setup,
+  changes: SetupChanges,
 ) -> Response {
   database.write(request, registrar, (state, tx) => {
     viewer = access.writer_for(tx)
-    access.change_house(edit state, viewer, id, :equip, house => house.refit_room(room_id, setup))
+    access.change_house(edit state, viewer, id, :equip, house => {
+      setup = changes.applied_to(house.rooms[house.find_room(room_id)].setup)
+      house.refit_room(room_id, setup)
+    })
+
     http.empty(204)
   })
 }

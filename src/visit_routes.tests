@@ -247,7 +247,7 @@ test "pipes with no heater are listed from 3 °C until 5 °C, and a room with no
   has_pipes = each(true, false)
   with_server(() => {
     site = set_up_site()
-    setup = json.object().put("name", "bath").put("has_pipes", has_pipes).finish()
+    setup = "\{\"pipe_heater_watts\":null,\"has_pipes\":{has_pipes}}"
     expect site.registrar.put(site.room, setup).status() == 204
     _ = send(site.outdoors, -12.0, 60.0)
     priorities = [3.1, 3.0, 4.9, 5.0, 0.0].map(temperature => {
