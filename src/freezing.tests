@@ -1,10 +1,10 @@
 // Scenes of pipes that could freeze because something has broken. Each has one house, whose kitchen
 // has pipes and all three appliances.
 import json
-import server/scenarios { Reply, TestClient, move_clock }
+import server/scenarios { Reply, TestClient, move_clock, set_disk_fault, wait }
 import ./orders { Measure, Orders }
 import ./samples
-import ./scenes { Site, send }
+import ./scenes { Site, health_a_second_later, send }
 
 with scenarios
 
@@ -260,5 +260,27 @@ test "renaming a room doesn't clear its refused heater" {
     expect not is_heated_at(site, 2.0) and not is_heated_at(site, 8.0)
     refit(site, `{"name":"new"}`)
     expect listing(site) == "2000 no_frost_protection(new)"
+  })
+}
+
+test "/healthz fails while a full or failing disk is stopping the heaters" {
+  with_site(january, site => {
+    expect send(site.indoors, 70.1, 60.0).status() == 400
+    expect send(scenes.monitor_with("key_unknown"), -2.0, 60.0).status() == 401
+    expect health_a_second_later() == 200
+
+    (fault, status) = each((scenarios.DiskFault.full, 507), (scenarios.DiskFault.error, 503))
+    set_disk_fault(fault)
+    for _ in 0..=6 {
+      reply = send(site.indoors, -2.0, 60.0)
+      expect reply.status() == status and not reply.contains("pipe_heater")
+      expect health_a_second_later() == 503
+      wait(5m)
+      expect health_a_second_later() == 503
+    }
+
+    set_disk_fault(:ok)
+    expect ordered(send(site.indoors, -2.0, 60.0)) == :pipe_heater
+    expect health_a_second_later() == 200
   })
 }

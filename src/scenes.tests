@@ -140,3 +140,9 @@ pub fn restart() {
   scenarios.power_loss()
   scenarios.start([])
 }
+
+// The status of /healthz, which may lag by a second.
+pub fn health_a_second_later() -> Int {
+  scenarios.wait(1s)
+  anonymous().get("/healthz").status()
+}
