@@ -1,6 +1,6 @@
 import tasks
-import server/scenarios { anonymous, wait }
-import ./scenes { add_monitor, add_room, send, set_up_site, with_server }
+import server/scenarios { anonymous, set_disk_fault, wait }
+import ./scenes { add_monitor, add_room, health_a_second_later, send, set_up_site, with_server }
 
 with scenarios
 
@@ -308,5 +308,83 @@ test "a spent budget stays spent when the clock jumps to another date and back" 
 
     expect site.view().int_at("used_today_wh") == 6
     expect send(site.indoors, 2.0, 50.0).json_at("pipe_heater") == "false"
+  })
+}
+
+type Drive = sound | full | failing
+type Minutes = Int where 0 <= it <= 11
+type Incident = room(Drive) | outdoors(Drive) | bad_body | bad_key | new_budget | quiet(Minutes)
+
+// Returns whether the report was saved.
+fn report_on(drive: Drive, monitor: scenarios.TestClient) -> Bool {
+  set_disk_fault(match drive {
+    :sound => :ok
+    :full => :full
+    :failing => :error
+  })
+
+  is_saved = send(monitor, -2.0, 60.0).status() == 200
+  set_disk_fault(:ok)
+  is_saved
+}
+
+test "/healthz fails just when the last good report wasn't saved, and came in the last ten minutes" (
+  incidents: [Incident; 8],
+) {
+  with_server(() => {
+    site = set_up_site()
+    var minutes_unwell = 0
+    for incident in incidents {
+      match incident {
+        :room(drive) => minutes_unwell = if report_on(drive, site.indoors) { 0 } else { 10 }
+        :outdoors(drive) => minutes_unwell = if report_on(drive, site.outdoors) { 0 } else { 10 }
+        :bad_body => expect send(site.indoors, 99.0, 60.0).status() == 400
+        :bad_key => expect send(site.owner, 2.0, 60.0).status() == 401
+        :new_budget =>
+          expect site.owner.put("{site.house}/budget", `{"daily_budget_wh":9}`).status() == 204
+        :quiet(minutes) => {
+          wait(1m * minutes)
+          minutes_unwell -= minutes
+        }
+      }
+
+      expect health_a_second_later() == if minutes_unwell > 0 { 503 } else { 200 }
+    }
+  })
+}
+
+test "/healthz recovers ten minutes after a report that wasn't saved, whatever the clock is set to" {
+  with_server(() => {
+    expect not report_on(:full, set_up_site().indoors)
+    scenarios.move_clock(each(-24h, 0h, 24h))
+    wait(10m - 2s)
+    expect health_a_second_later() == 503
+    wait(1s)
+    expect health_a_second_later() == 200
+  })
+}
+
+test "a report whose key ends while it's being handled doesn't fail /healthz" {
+  with_server(() => {
+    site = set_up_site()
+    (report, removal) = simulate(
+      only: [],
+      () => tasks.all(() => send(site.indoors, 2.0, 60.0), () => site.registrar.delete(site.room)),
+    )
+
+    expect report.status() is 200 | 401 and removal.status() == 204
+    expect health_a_second_later() == 200
+  })
+}
+
+test "reports that arrive together fail /healthz on a full disk, and mend it once there's room" {
+  with_server(() => {
+    monitors = three_monitors(set_up_site())
+    for is_full in [true, false] {
+      set_disk_fault(if is_full { :full } else { :ok })
+      replies = tasks.map_index(3, i => send(monitors[i], 2.0, 60.0))
+      expect replies.all(reply => reply.status() == if is_full { 507 } else { 200 })
+      expect health_a_second_later() == if is_full { 503 } else { 200 }
+    }
   })
 }
