@@ -91,6 +91,8 @@ None.
 - An airing goes by the server's clock, so setting that back makes it longer. But it doesn't count while
   its end is over four hours away. Once a room has reported outside those four hours, no change of the
   clock brings it back.
+- `/healthz` counts a report that wasn't saved for any reason but its key or body, such as full memory, and
+  no other request. Its ten minutes don't go by the date. A restart puts it at 200 until a report fails.
 - Houses with the same priority are listed in the order that they were registered.
 - Removing a room or a house deletes its warnings and ends its keys. A house's visits go with it.
 - A house has at most 100 rooms, a name or an address 200 characters, and a note 4,000. An appliance

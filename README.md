@@ -57,7 +57,7 @@ Monitors' keys go on working when the registrar who issued them is dismissed.
 | `GET /visit-list` | caretaker | `?limit=`, `?skip=` |
 | `POST /houses/:id/visits` | caretaker | Optionally `note`, `water` (`off` or `on`), and room ids in `inspected_rooms`, `cleaned_rooms` and `drained_rooms` |
 | `GET /houses/:id/visits` | its owner, caretaker | `?limit=`, `?from=` |
-| `GET /healthz` | anyone | |
+| `GET /healthz` | anyone | Answers 503 while reports can't be saved, as below |
 
 ## Monitors
 
@@ -84,6 +84,11 @@ grams in a cubic meter.
 counts as usual, and its monitor has been heard from, but mold, damp and leaks wait. While it's a room's
 latest reading, that room is `unknown`, and gets no fan or dehumidifier. While it's the latest outdoors,
 no room gets a fan. The reading shows a null humidity and moisture.
+
+**A report that can't be saved gets no orders, so a full or failing disk stops every heater** within six
+minutes. It gets 507 or 503, and a freeze that it showed isn't recorded. `/healthz` answers 503 from such
+a report until one is saved, or ten minutes pass with no such failure, and may lag by a second. Nothing
+else warns of this at once, so have someone alerted when it fails.
 
 **The budget** is for a day, from midnight in Japan, and nothing is ordered beyond it. Every house
 is under a *frost watch* from 1 October through 30 April, and a reading below 10 °C starts one for

@@ -14,6 +14,7 @@ import ./access { Role }
 import ./accounts
 import ./budget_proof
 import ./frost_proof
+import ./health { Health }
 import ./house
 import ./house_routes
 import ./monitor
@@ -52,7 +53,7 @@ fn add_routes(edit router: http.Router<Text>) {
   house_routes.add_routes(edit router)
   monitor_routes.add_routes(edit router)
   visit_routes.add_routes(edit router)
-  router.health("/healthz", () => true)
+  router.health("/healthz", () => Health.is_well(Clock.monotonic()))
 }
 
 fn sign_in(request: http.SignInRequest) -> auth.SignIn<Text> {
@@ -71,7 +72,7 @@ fn main() {
 
   // Check the settings first, since opening the data may upgrade it, and that can't be undone.
   http_config.validate(host)
-  with saved_state.Store = database.open() {
+  with saved_state.Store = database.open(), Health = health.Saving() {
     members.add_admin_from_env("REGISTRAR_NAME", "REGISTRAR_PASSWORD", database, access.chief_rank)
     cores.each(config.core_count(port), _ => {
       http.serve(

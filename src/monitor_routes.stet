@@ -5,9 +5,11 @@ import server/api_keys
 import server/http { Request, Response, SignedIn, Staff }
 import server/members
 import server/rules
+import server/saved_state
 import server/verbs { Verbs }
 import ./access { Place }
 import ./air { Air, Percent, Tenths }
+import ./health { Health }
 import ./state { database }
 
 pub fn add_routes(edit router: http.Router<Text>) {
@@ -79,8 +81,13 @@ fn to_tenths(value: F64) -> Tenths {
 // A report is safe to repeat, and a stored answer would be out of date, so it has no idempotency
 // key.
 fn report(caller: SignedIn<Text>, request: Request, sent: Report) -> Response {
+  // A report only gets orders, or counts as a sign of health, once it has been saved.
+  claim if succeeds { saved_state.Database.write returned _ }
+  claim before Health.note_saved() { saved_state.Database.write returned _ }
+
   air = sent.air()
-  database.write(request, rules.caller(caller).ignore_idempotency_key(), (state, tx) => {
+  author = rules.caller(caller).ignore_idempotency_key()
+  response = database.write(request, author, (state, tx) => {
     orders = access.change_monitored_house(
       edit state,
       tx,
@@ -92,5 +99,12 @@ fn report(caller: SignedIn<Text>, request: Request, sent: Report) -> Response {
     )
 
     http.json_of(200, orders)
-  })
+  }) catch failure {
+    // The key is checked again in the change, and gets 401 if it has just ended.
+    if failure.status != 401 { Health.note_unsaved(Clock.monotonic()) }
+    fail failure
+  }
+
+  Health.note_saved()
+  response
 }
