@@ -126,6 +126,17 @@ try:
         orders = timed("100 dry reports", lambda: [report(key, 20, 60) for key in keys])
         assert all(each["fan"] == (minutes > 0) for each in orders)
 
+    # Every room is renamed, and keeps its heater. Then every humidity sensor and every heater fails.
+    timed("100 renamings", lambda: [call(registrar, "PUT", room, {"name": "𩸽" * 200}, 204) for room in rooms])
+    for _ in range(2):
+        with ThreadPoolExecutor(16) as pool:
+            orders = timed("100 faulty reports", lambda: list(pool.map(lambda key: report(key, 1, None), keys)))
+        assert all(each["pipe_heater"] for each in orders)
+    assert report(keys[0], 1, 10**4000)["pipe_heater"]
+    assert named_rooms(house) == {"failing_heater": ids, "unchecked_pipes": ids, "silent": ids}
+    timed("inspection", lambda: call(registrar, "POST", f"{house}/visits", {"inspected_rooms": ids}, 201))
+    assert named_rooms(house) == {"silent": ids}
+
     # The longest password.
     passwords = {"old_password": "another long password", "new_password": "𠮷" * 1024}
     token = timed("new password", lambda: call(owner["token"], "PUT", "/password", passwords))["token"]

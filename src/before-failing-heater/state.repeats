@@ -1,0 +1,1 @@
+¼ÖŽÒv³ð‘†9£g8;AdWá8°ì]…6¦Å
