@@ -35,7 +35,9 @@ None.
 - The budget is a hard limit, even for frost. A heater that can't be paid for stays off.
 - If the outdoor monitor dies in a hard frost, heaters in rooms that aren't near frost stop after 15
   minutes. The house is only listed once that monitor has been silent for an hour.
-- A heater stops when its monitor loses the network, as every appliance does.
+- A heater stops when its monitor loses the network, as every appliance does. One that gets through just
+  once an hour loses most of its heat, and isn't listed while its room stays above 1 °C.
+- A room's `ordered` is what its last report was told, even if that lapsed days ago.
 - `failing_heater` goes by the room's previous saved report, however long ago that was, even if its answer
   was lost, the heater has since been taken out, or the room has no pipes. So a report of 1 °C that's sent
   twice gives it. An inspection clears it whether or not the heater was mended.
@@ -49,8 +51,8 @@ None.
 - Draining, refilling and the owner's wish also change a room's orders from its next report. So a heater
   may run for six minutes after its room is drained.
 - Raising the budget clears a refused heater only if, when the room next reports, it's above the one
-  that refused it. So after a refusal at 1,200 Wh, going to 1,100 and back doesn't clear it, and nor
-  does going to 1,500 and back between two reports.
+  that refused it. So after a refusal at 1,200 Wh, going to 1,100 and back only clears it if 1,100
+  refused it too. Going to 1,500 and back between two reports doesn't.
 - A budget may be lowered below what's been used that day. Nothing more is then ordered.
 - A pipe heater runs, and has electricity kept for it, even in a room with `has_pipes` false.
 - If the budget can't run every heater, rooms get heat in the order that they report. That holds after
@@ -71,6 +73,8 @@ None.
 - A humidity is tested against 0 to 110 before it's rounded, so -0.04 counts as none.
 - Time without the sign of a leak is taken off its 12 hours. A wet room's count waits while there's
   no fresh outdoor reading.
+- Winter air can look like a leak, as in a room at 4.8 °C and 80%, with 2 °C and 80% outside.
+- One reading below 65% starts the 48 hours of `still_damp` again.
 - A room with a suspected leak isn't shown as dry, and a house with no rooms is `unknown`.
 - A monitor that has never reported has been silent since its room or house was added.
 - Refitting a room keeps its freeze, suspected leak, damp and mold score. An appliance whose wattage
@@ -83,6 +87,8 @@ None.
 - A visit that turns the water on can't drain a room, even if the water was off when it began.
 - A visit's `"water":null` counts as left out, and an empty `drained_rooms` doesn't need the water off.
   A visit may repeat what's already so, such as draining a drained room.
+- A visit that's sent twice counts twice, unless both have the same `Idempotency-Key` header. So a late
+  repeat can mark refilled pipes as drained, and clear a newer freeze or failing heater.
 - A drained room with no pipes gets `unchecked_pipes` too. Shutting the water off again doesn't clear
   that, but an inspection does, even with the water off.
 - The owner's wish refuses no visit. A caretaker may drain a house whose owner wants the water on.
@@ -98,7 +104,8 @@ None.
 - A house has at most 100 rooms, a name or an address 200 characters, and a note 4,000. An appliance
   takes 1 to 10,000 W.
 - Anyone may join, at 600 an hour from one address, and a caretaker may record any number of visits
-  of up to 64 KB. All are kept in memory, so a caretaker's account could fill it.
+  of up to 64 KB. All are kept in memory, so a caretaker's account could fill it. Removing that
+  house can then get 507 too, until `STET_MEMORY` is raised.
 - Every caretaker sees every house.
 - Dismissing a registrar takes their id. No route lists members, though the server's log has each
   change of role.
