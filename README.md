@@ -68,7 +68,8 @@ outdoors. A report is answered with orders:
 
 The monitor runs what's true and stops the rest. **It has to switch everything off after
 `run_for_seconds`,** counted from when it sent the report, unless it has had new orders. A failed
-report is safe to send again. A room gets the first of these that it has and that applies:
+report is safe to send again, though it counts as another reading. A room gets the first of these that
+it has and that applies:
 
 | Appliance | When |
 |-|-|
@@ -169,14 +170,15 @@ A house is *urgent* when its priority is 1,500 or more.
 
 **Fans and drying**
 - A fan is only ordered if the latest outdoor reading is at most 15 minutes old, and no moister than
-  the room's. The order can stand for six minutes, whatever the weather does next. The formula for
-  moisture is only tested, against a second one and published values.
+  the room's. Both have to have a humidity. The order can stand for six minutes, whatever the weather
+  does next. The formula for moisture is only tested, against a second one and published values.
 - A room that's at least 70% and 5 °C, needs no heat, and has a dehumidifier or a fan that the weather
   allows, is dried unless the budget refuses. The budget only refuses an order that doesn't fit beside
   what's kept for the heaters. That the fan comes first, and that drying goes on down to 65%, is only
   tested.
-- No fan is ordered below 5 °C, indoors or out. No dehumidifier is ordered below 65%, and nor is a fan,
-  except during an airing. That a fan otherwise waits for a tenth less moisture outside is only tested.
+- No fan is ordered below 5 °C, indoors or out. No dehumidifier is ordered without a reading of at least
+  65%, and nor is a fan, except during an airing. That a fan otherwise waits for a tenth less moisture
+  outside is only tested.
 
 **Airing,** which counts as drying in what's said of the budget and of frost
 - On every route, only a house's owner, a caretaker or a registrar starts an airing, or changes or ends
@@ -186,7 +188,7 @@ A house is *urgent* when its priority is 1,500 or more.
   `airing_until` until it ends. It isn't proved that changing the rooms, the budget or the wish leaves
   that end alone.
 - During an airing, a room's fan is ordered unless the budget refuses it, if the room and a fresh outdoor
-  reading are both at least 5 °C, and the outdoor air is no moister.
+  reading are both at least 5 °C, and their humidities show that the outdoor air is no moister.
 - A room's report leaves an airing alone if it ends in the next four hours, and forgets any other. So
   setting the clock back can cancel an airing, as well as make it longer.
 
@@ -206,7 +208,8 @@ A house is *urgent* when its priority is 1,500 or more.
 **Frost,** where what's said of a room or its heater leaves it out while it's drained
 - A room's heater is ordered just when it's needed and the order fits in the budget. It's needed
   from 3 °C until the room is back at 5 °C, and while the latest outdoor reading is at most 15 minutes
-  old and -4 °C or colder. A room whose heater is needed isn't dried instead.
+  old and -4 °C or colder. That's so with or without a humidity. A room whose heater is needed isn't
+  dried instead.
 - A reading below 10 °C, indoors or out, turns the frost watch on for that day and three more. On
   every route, none of those days is taken off it. A report after a whole day of silence from all the
   house's monitors starts the watch too, and any other mild reading adds no day.
@@ -227,13 +230,17 @@ A house is *urgent* when its priority is 1,500 or more.
 - A house is urgent while a heater's monitor is silent, if its room had reached 3 °C and wasn't yet back
   at 5 °C. That a frost outside also makes such silence urgent is only tested.
 - A house with a heater is urgent while its outdoor monitor is silent after -4 °C or colder.
+- A house is urgent while a room with pipes or a heater hasn't been heard from for over 24 hours, if any
+  of that time was from October through April.
 - Which rooms `no_frost_protection` names, and that it's absent when it should be, is only tested.
 
-**Leaks and freezes**
-- A reading of 0 °C or less marks a room with pipes as frozen, unless it's drained. Noticing a leak
-  is only tested.
-- On every route, a room keeps its freeze, and keeps its suspected leak, until a new visit inspects
-  that room, or the room or its house is removed.
+**Leaks, freezes and failing heaters**
+- A reading of 0 °C or less, with or without a humidity, marks a room with pipes as frozen, unless it's
+  drained. Noticing a leak is only tested.
+- A report marks a heater as failing just when it's 1 °C or less, the room isn't drained, and its
+  previous report was answered with heat.
+- On every route, a room keeps each of its freeze, its failing heater and its suspected leak, until a new
+  visit inspects that room, or the room or its house is removed.
 
 **Draining**
 - On every route, a room only becomes drained when a new visit names it in `drained_rooms`, and none
@@ -250,14 +257,18 @@ A house is *urgent* when its priority is 1,500 or more.
 
 **Silence and the visit list**
 - `GET /houses`, `GET /houses/:id` and `GET /visit-list` never show a house as dry while any of its
-  monitors is silent, nor a room while its own is.
-- A house with a silent monitor has a priority above 0. While nothing is heard and nobody changes
-  the house, that never falls, and it rises when the first monitor goes silent and when the last does.
-- A house is urgent just when it has `frozen_pipes`, `no_frost_protection`, `suspected_leak` or
-  `unchecked_pipes`, so it outranks any house with none of them.
+  monitors is silent or last reported no humidity, nor a room while that's so of its own.
+- A house with such a monitor has a priority above 0. While nothing is heard and nobody changes a
+  house, that never falls, and it rises when the first monitor goes silent and when the last does.
+- A house is urgent just when it has `frozen_pipes`, `no_frost_protection`, `failing_heater`,
+  `suspected_leak` or `unchecked_pipes`, so it outranks any house with none of them.
 - The list has each house whose priority is above 0, once, with the highest first, and a page is the
-  part that was asked for. An entry names every room that has a freeze, a suspected leak or unchecked
-  pipes. The rest of an entry, each concern's points and the order of ties are only tested.
+  part that was asked for. An entry names every room that has a freeze, a failing heater, a suspected leak
+  or unchecked pipes. The rest of an entry, each concern's points and the order of ties are only tested.
+
+**A disk that fails**
+- A report only gets orders, or ends a 503 from `/healthz`, once the store has said that it's saved. That
+  an unsaved one starts the 503, and how long that lasts, is only tested.
 
 **Who may do what**
 - `GET /houses` lists only houses that the caller owns, unless they're a caretaker or a registrar.
@@ -271,7 +282,7 @@ A house is *urgent* when its priority is 1,500 or more.
 - Only the handler of `POST /readings` records a reading. That it takes a monitor's key, which reports
   only for its own place, is only tested.
 
-**Also only tested:** that a damp room is shown as damp, that mold or lasting damp lists a house, the
-figure in `used_today_wh`, the rates of the mold score, changing a password, opening an earlier
-release's data, and surviving crashes and simultaneous requests. No threshold has been tried on a real
-house.
+**Also only tested:** that a report with a faulty humidity is accepted, that mold, damp and leaks then
+wait, that a damp room is shown as damp, that mold or lasting damp lists a house, the figure in
+`used_today_wh`, the rates of the mold score, changing a password, opening an earlier release's data, and
+surviving crashes and simultaneous requests. No threshold has been tried on a real house.
