@@ -1,7 +1,9 @@
 # Notes
 
 ## Open questions
-None.
+- Does rule 15 allow this? With no humidity from outdoors, a damp room gets its dehumidifier in place of
+  the cheaper fan. Where no heat is being kept back, as in a mild May, that can spend a budget that the fan
+  would have left for a surprise frost. For now the heater is then refused, and the house is urgent.
 
 ## Rules that must always hold
 1. A fan never draws in air that holds more moisture than the room's own, or air that nobody has
