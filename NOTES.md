@@ -1,10 +1,5 @@
 # Notes
 
-## Open questions
-- Does rule 15 allow this? With no humidity from outdoors, a damp room gets its dehumidifier in place of
-  the cheaper fan. Where no heat is being kept back, as in a mild May, that can spend a budget that the fan
-  would have left for a surprise frost. For now the heater is then refused, and the house is urgent.
-
 ## Rules that must always hold
 1. A fan never draws in air that holds more moisture than the room's own, or air that nobody has
    measured lately, even during an airing.
@@ -29,8 +24,9 @@
     apply again.
 14. A room that reaches 1 °C despite being told to heat keeps my house urgent until it's been inspected or
     removed. That leaves out a reading that's taken while it's drained.
-15. A faulty humidity sensor never costs a room its heat or hides a freeze. No fan is ordered, and nothing
-    is shown as dry, on a reading with no humidity.
+15. A faulty humidity sensor never hides a freeze, or stops a heater that the budget can pay for. No fan is
+    ordered, and nothing is shown as dry, on a reading with no humidity. A dehumidifier may run in the fan's
+    place, and outside a frost watch it may spend the whole budget, as any drying may.
 16. Changing a room changes only what was sent.
 
 ## Other rules
