@@ -179,10 +179,10 @@ test "a thief who logs in while the password is being changed keeps no session" 
 test "a registrar's new password leaves their role and their monitors' keys" {
   with_server(() => {
     site = scenes.set_up_site()
-    expect change_password(site.indoors, "registrar password", "plums in spring").status() == 401
+    expect change_password(site.indoors(), "registrar password", "plums in spring").status() == 401
     reply = change_password(site.registrar, "registrar password", "plums in spring")
     expect as_user("registrar").with_login(reply).get("/visit-list").status() == 200
-    expect scenes.send(site.indoors, 20.0, 60.0).status() == 200
+    expect scenes.send(site.indoors(), 20.0, 60.0).status() == 200
   })
 }
 

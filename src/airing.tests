@@ -5,58 +5,27 @@ import time
 import server/scenarios { Reply, TestClient }
 import ./orders { Measure, Orders }
 import ./samples
-import ./scenes { monitor_with, send }
+import ./scenes { Site, cellar, monitor_with, pantry, send, study, with_site }
 
 with scenarios
 
-data Summer {
-  registrar: TestClient,
-  caretaker: TestClient,
-  owner: TestClient,
-  house: Text,
-  monitors: List<TestClient>,
-  outdoors: TestClient,
-}
-
-const parlor = `{"name":"parlor","fan_watts":30}`
-const kitchen = `{"name":"kitchen","fan_watts":30,"dehumidifier_watts":300}`
-const bath = `{"name":"bath","dehumidifier_watts":300}`
+const june = "2027-06-07 09:00"
 
 fn set_time(time_of_day: Str) { scenes.set_clock("2027-06-07 {time_of_day}") }
 
-// Runs a scene with one house, whose rooms have these setups.
-fn with_house(setups: [Str], scene: fn(Summer)) {
-  scenes.with_server(() => {
-    set_time("09:00")
-    (registrar, owner) = (scenes.log_in("registrar"), scenes.sign_up("ann"))
-    house = scenes.add_house(registrar, owner)
-    rooms = setups.map(setup => scenes.add_room(registrar, house, setup))
-    scene(Summer {
-      registrar,
-      caretaker: scenes.appoint_caretaker(registrar, "ken").client,
-      owner: owner.client,
-      house,
-      monitors: rooms.map(room => scenes.add_monitor(registrar, room)),
-      outdoors: scenes.add_monitor(registrar, "{house}/outdoors"),
-    })
-  })
-}
-
-fn Summer.view(self) -> Reply { @owner.get(@house) }
-
-fn Summer.airing_until(self) -> Moment? {
+fn Site.airing_until(self) -> Moment? {
   view = @view()
   if view.json_at("airing_until") == "null" { return none }
   time.parse(view.text_at("airing_until")) else panic("it isn't a time")
 }
 
-fn Summer.try_ask(self, caller: TestClient, minutes: Int) -> Reply {
+fn Site.try_ask(self, caller: TestClient, minutes: Int) -> Reply {
   caller.put("{@house}/airing", json.object().put("minutes", minutes).finish())
 }
 
 // Also checks the end that the house shows. A request takes a few milliseconds, and the airing
 // starts in one of them.
-fn Summer.ask(self, caller: TestClient, minutes: Int) {
+fn Site.ask(self, caller: TestClient, minutes: Int) {
   sent = scenes.server_time()
   expect @try_ask(caller, minutes).status() == 204
   answered = scenes.server_time()
@@ -67,13 +36,13 @@ fn Summer.ask(self, caller: TestClient, minutes: Int) {
   }
 }
 
-fn Summer.skip_to_end(self) {
+fn Site.skip_to_end(self) {
   end = @airing_until() else panic("no airing is under way")
   scenarios.move_clock(end - scenes.server_time())
 }
 
 test "a house with no fans, or no rooms, shows its airing until the moment that it ends" {
-  with_house([bath][..each(0, 1)], site => {
+  with_site(june, [cellar][..each(0, 1)], site => {
     expect site.airing_until() is none
     set_time("10:00")
     site.ask(each(site.owner, site.caretaker, site.registrar), 240)
@@ -87,7 +56,7 @@ test "a house with no fans, or no rooms, shows its airing until the moment that 
 }
 
 test "a bad request, a stranger or a monitor can't start, change or end an airing" {
-  with_house([parlor], site => {
+  with_site(june, [study], site => {
     site.ask(site.owner, each(0, 60))
     until = site.airing_until()
     for minutes in ["-1", "241", "1.5", `"30"`, "null", "99999999999999999999"] {
@@ -98,7 +67,7 @@ test "a bad request, a stranger or a monitor can't start, change or end an airin
     stranger = scenes.sign_up("bo").client
     for minutes in [30, 0] {
       expect site.try_ask(stranger, minutes).status() == 404
-      for caller in [site.monitors[0], site.outdoors, scenarios.anonymous()] {
+      for caller in [site.indoors(), site.outdoors, scenarios.anonymous()] {
         expect site.try_ask(caller, minutes).status() == 401
       }
 
@@ -108,34 +77,34 @@ test "a bad request, a stranger or a monitor can't start, change or end an airin
 }
 
 // Every monitor reports a temperature and a humidity. Returns each room's orders.
-fn Summer.report(self, inside: (F64, F64), outside: (F64, F64)) -> List<Orders> {
+fn Site.report(self, inside: (F64, F64), outside: (F64, F64)) -> List<Orders> {
   expect send(@outdoors, outside.0, outside.1).json_at("fan") == "false"
   @monitors.map(monitor => json.decode<Orders>(send(monitor, inside.0, inside.1).body))
 }
 
-fn Summer.measures(self, inside: (F64, F64), outside: (F64, F64)) -> List<Measure?> {
+fn Site.measures(self, inside: (F64, F64), outside: (F64, F64)) -> List<Measure?> {
   @report(inside, outside).map(given => samples.running(given))
 }
 
 // Every monitor reports on a fair day. Returns how long the first room's fan is told to run.
-fn Summer.fan_seconds(self) -> Int {
+fn Site.fan_seconds(self) -> Int {
   given = @report((20.0, 60.0), (15.0, 60.0))[0]
   if given.fan { given.run_for_seconds } else { 0 }
 }
 
-fn Summer.fan_seconds_at(self, time_of_day: Str) -> Int {
+fn Site.fan_seconds_at(self, time_of_day: Str) -> Int {
   set_time(time_of_day)
   @fan_seconds()
 }
 
-fn Summer.is_dry_and_unvisited(self) -> Bool {
+fn Site.is_dry_and_unvisited(self) -> Bool {
   @view().text_at("condition") == "dry"
     and @caretaker.get("/visit-list").int_at("total") == 0
     and @owner.get("{@house}/visits").int_at("visits.size") == 0
 }
 
 test "an airing runs a dry room's fan, and is neither a visit nor a concern" {
-  with_house([parlor], site => {
+  with_site(june, [study], site => {
     expect site.fan_seconds_at("09:59") == 0 and site.airing_until() is none
     expect site.is_dry_and_unvisited()
     set_time("10:00")
@@ -149,7 +118,7 @@ test "an airing runs a dry room's fan, and is neither a visit nor a concern" {
 }
 
 test "during an airing, a fan needs no margin to take a dehumidifier's place" {
-  with_house([kitchen, bath], site => {
+  with_site(june, [pantry, cellar], site => {
     inside = (20.0, 80.0)
     outside = (20.0, 76.0)
     expect site.measures(inside, outside) == [:dehumidifier, :dehumidifier]
@@ -161,7 +130,7 @@ test "during an airing, a fan needs no margin to take a dehumidifier's place" {
 }
 
 test "each request replaces the last, and 0 ends the airing" {
-  with_house([parlor], site => {
+  with_site(june, [study], site => {
     set_time("10:00")
     site.ask(site.owner, 240)
     set_time("10:10")
@@ -179,7 +148,7 @@ test "each request replaces the last, and 0 ends the airing" {
 
 test "an airing keeps both limits of 5 °C, comes after a heater, and covers a drained room" {
   hall = `{"name":"hall","fan_watts":30,"pipe_heater_watts":60}`
-  with_house([parlor, hall, bath], site => {
+  with_site(june, [study, hall, cellar], site => {
     if each(false, true) {
       ids = [site.view().text_at("rooms.0.id")]
       visit = json.object().put("water", "off").put("drained_rooms", ids).finish()
@@ -196,7 +165,7 @@ test "an airing keeps both limits of 5 °C, comes after a heater, and covers a d
 }
 
 test "an airing lasts past midnight and through a power cut" {
-  with_house([parlor], site => {
+  with_site(june, [study], site => {
     set_time("23:50")
     site.ask(site.owner, 30)
     expect site.fan_seconds_at("23:58") == 120
@@ -214,7 +183,7 @@ test "an airing lasts past midnight and through a power cut" {
 }
 
 test "an airing that was asked for under a fast clock ends when that's put right" {
-  with_house([parlor], site => {
+  with_site(june, [study], site => {
     set_time("19:00")
     site.ask(site.owner, 30)
     expect site.fan_seconds_at("10:05") == 0 and site.airing_until() is none
@@ -223,7 +192,7 @@ test "an airing that was asked for under a fast clock ends when that's put right
 }
 
 test "setting the clock back doesn't bring back an airing that's over" {
-  with_house([parlor], site => {
+  with_site(june, [study], site => {
     site.ask(site.owner, 30)
     expect site.fan_seconds_at("09:35") == 0
     expect site.fan_seconds_at("09:20") == 0 and site.airing_until() is none
@@ -231,14 +200,14 @@ test "setting the clock back doesn't bring back an airing that's over" {
 }
 
 test "of two requests that race each other and a report, one stands" {
-  with_house([parlor], site => {
+  with_site(june, [study], site => {
     expect site.fan_seconds_at("10:00") == 0
     (short, long, report) = simulate(
       only: [],
       () => tasks.all(
         () => site.try_ask(site.owner, 30),
         () => site.try_ask(site.caretaker, 60),
-        () => send(site.monitors[0], 21.0, 60.0),
+        () => send(site.indoors(), 21.0, 60.0),
       ),
     )
 

@@ -23,7 +23,7 @@ fn listing(site: Site) -> Text { scenes.listing(site.registrar) }
 
 // The kitchen reports this temperature.
 fn is_heated_at(site: Site, temperature: F64) -> Bool {
-  send(site.indoors, temperature, 60.0).json_at("pipe_heater") == "true"
+  send(site.indoors(), temperature, 60.0).json_at("pipe_heater") == "true"
 }
 
 type Work = look_around | inspect | drain
@@ -124,7 +124,7 @@ test "a room whose humidity sensor is broken gets its heat, and its freeze is no
 
   with_site(january, site => {
     expect not is_heated_at(site, 6.0)
-    expect ordered(site.indoors.post("/readings", body)) == :pipe_heater
+    expect ordered(site.indoors().post("/readings", body)) == :pipe_heater
     expect listing(site) == "3100 frozen_pipes(台所) silent(台所)"
 
     view = site.view()
@@ -143,14 +143,14 @@ test "a room whose humidity sensor is broken gets its heat, and its freeze is no
 test "a damp room isn't dried or aired while it reports no humidity, and is still damp afterward" {
   with_site("2027-06-07 09:00", site => {
     _ = send(site.outdoors, 15.0, 60.0)
-    expect ordered(send(site.indoors, 20.0, 85.0)) == :fan
+    expect ordered(send(site.indoors(), 20.0, 85.0)) == :fan
     for airing in [`{"minutes":30}`, `{"minutes":0}`] {
       expect site.owner.put("{site.house}/airing", airing).status() == 204
-      expect ordered(send_temperature(site.indoors, 20.0)) is none
+      expect ordered(send_temperature(site.indoors(), 20.0)) is none
       expect site.view().text_at("condition") == "unknown" and listing(site) == "100 silent(台所)"
     }
 
-    expect ordered(send(site.indoors, 20.0, 67.0)) == :fan
+    expect ordered(send(site.indoors(), 20.0, 67.0)) == :fan
     expect site.view().text_at("condition") == "damp" and listing(site) == "unlisted"
   })
 }
@@ -162,7 +162,7 @@ test "no fan runs while the outdoor monitor reports no humidity" {
     _ = send(site.outdoors, 15.0, 60.0)
     expect ordered(send_temperature(site.outdoors, 15.0)) is none
     move_clock(1m)
-    expect ordered(send(site.indoors, 20.0, 85.0)) == :dehumidifier
+    expect ordered(send(site.indoors(), 20.0, 85.0)) == :dehumidifier
     expect listing(site) == "100 silent()"
 
     view = site.view()
@@ -185,10 +185,10 @@ fn listing_at(time: Str) -> Text {
 
 fn report_both(site: Site, inside: F64, outside: F64) {
   expect send(site.outdoors, outside, 60.0).status() == 200
-  expect send(site.indoors, inside, 60.0).status() == 200
+  expect send(site.indoors(), inside, 60.0).status() == 200
 }
 
-fn refit(site: Site, body: Str) { expect site.registrar.put(site.room, body).status() == 204 }
+fn refit(site: Site, body: Str) { expect site.registrar.put(site.room(), body).status() == 204 }
 
 test "pipes or a heater that go silent on a mild November day are urgent from the next" {
   with_site("2027-11-12 12:00", site => {
@@ -257,7 +257,7 @@ test "a renamed room keeps its heater, and only a null takes that out" {
     expect is_heated_at(site, 6.0)
 
     for body in [`{"has_pipes":false}`, `{"fan_watts":40}`, `{}`] { refit(site, body) }
-    expect site.registrar.put(site.room, `{"name":null,"fan_watts":50}`).status() == 400
+    expect site.registrar.put(site.room(), `{"name":null,"fan_watts":50}`).status() == 400
     expect setup(site) == `"new" false 40 300 60`
     refit(site, `{"pipe_heater_watts":null}`)
     expect setup(site) == `"new" false 40 300 null`
@@ -275,14 +275,14 @@ test "renaming a room doesn't clear its refused heater" {
 
 test "/healthz fails while a full or failing disk is stopping the heaters" {
   with_site(january, site => {
-    expect send(site.indoors, 70.1, 60.0).status() == 400
+    expect send(site.indoors(), 70.1, 60.0).status() == 400
     expect send(scenes.monitor_with("key_unknown"), -2.0, 60.0).status() == 401
     expect health_a_second_later() == 200
 
     (fault, status) = each((scenarios.DiskFault.full, 507), (scenarios.DiskFault.error, 503))
     set_disk_fault(fault)
     for _ in 0..=6 {
-      reply = send(site.indoors, -2.0, 60.0)
+      reply = send(site.indoors(), -2.0, 60.0)
       expect reply.status() == status and not reply.contains("pipe_heater")
       expect health_a_second_later() == 503
       wait(5m)
@@ -290,7 +290,7 @@ test "/healthz fails while a full or failing disk is stopping the heaters" {
     }
 
     set_disk_fault(:ok)
-    expect ordered(send(site.indoors, -2.0, 60.0)) == :pipe_heater
+    expect ordered(send(site.indoors(), -2.0, 60.0)) == :pipe_heater
     expect health_a_second_later() == 200
   })
 }

@@ -107,10 +107,10 @@ test "changing a room changes only what was sent, whichever fields that is" {
     (first, second) = (room_fields.map(field => field.1), room_fields.map(field => field.2))
     (was, new) = each((first, second), (second, first))
     for choice in 0..243 {
-      expect site.registrar.put(site.room, room_body(was)).status() == 204
+      expect site.registrar.put(site.room(), room_body(was)).status() == 204
       sent: List<Text> = List.filled_by(5, i => ["", "null", new[i]][choice / 3.pow(i) % 3])
       is_refused = sent[..2].has("null")
-      status = site.registrar.put(site.room, room_body(sent)).status()
+      status = site.registrar.put(site.room(), room_body(sent)).status()
       expect status == if is_refused { 400 } else { 204 }
       kept = List.filled_by(5, i => if is_refused or sent[i] == "" { was[i] } else { sent[i] })
       expect site.view().json_at("rooms.0.setup") == room_body(kept)
@@ -123,7 +123,7 @@ test "changes to a room's different fields that arrive together are all kept" {
     site = scenes.set_up_site()
     bodies = [`{"name":"hall"}`, `{"fan_watts":null}`, `{"pipe_heater_watts":90}`]
     replies =
-      simulate(only: [], () => tasks.map_index(3, i => site.registrar.put(site.room, bodies[i])))
+      simulate(only: [], () => tasks.map_index(3, i => site.registrar.put(site.room(), bodies[i])))
     expect replies.all(reply => reply.status() == 204)
     expect site.view().json_at("rooms.0.setup")
       == room_body([`"hall"`, "true", "null", "300", "90"])
@@ -138,11 +138,11 @@ test "removing a house ends its monitors' keys and its visits, and no other's" {
     expect site.registrar.delete(site.house).status() == 204
 
     expect site.view().status() == 404 and stored_rows("visits").size == 1
-    for monitor in [site.indoors, site.outdoors] {
+    for monitor in [site.indoors(), site.outdoors] {
       expect scenes.send(monitor, 20.0, 50.0).status() == 401
     }
 
-    expect scenes.send(other.indoors, 20.0, 50.0).status() == 200
+    expect scenes.send(other.indoors(), 20.0, 50.0).status() == 200
     expect site.registrar.get("/visit-list").int_at("total") == 1
   })
 }

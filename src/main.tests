@@ -80,18 +80,18 @@ test "no other owner can tell what happens in Ann's house" {
   secret = each(Secret.all)
   two_worlds.run(with_server, worlds => {
     (ann, bo) = (scenes.set_up_site("ann"), scenes.set_up_site("bo"))
-    outsiders = [bo.owner, bo.indoors]
+    outsiders = [bo.owner, bo.indoors()]
     for outsider in outsiders {
       _ = change_password(outsider, "ann password", "plums in spring")
     }
 
     _ = worlds.secretly(owner: ann.owner, outsiders: outsiders, () => match secret {
-      :reading => send(ann.indoors, -1.0, 60.0)
+      :reading => send(ann.indoors(), -1.0, 60.0)
       :budget => ann.owner.put("{ann.house}/budget", `{"daily_budget_wh":0}`)
       :wish => ann.owner.put("{ann.house}/water", `{"wanted":"drained"}`)
       :airing => ann.owner.put("{ann.house}/airing", `{"minutes":30}`)
       :visit => ann.registrar.post("{ann.house}/visits", `{"note":"the key is in the shed"}`)
-      :room => ann.registrar.delete(ann.room)
+      :room => ann.registrar.delete(ann.room())
     })
   })
 }

@@ -7,7 +7,7 @@ with scenarios
 test "each monitor reports for its own place, to a tenth" {
   with_server(() => {
     (site, other) = (set_up_site(), set_up_site("bo"))
-    expect send(site.indoors, 20.04, 49.96).status() == 200
+    expect send(site.indoors(), 20.04, 49.96).status() == 200
     expect send(site.outdoors, -3.5, 80.0).status() == 200
 
     view = site.view()
@@ -23,7 +23,7 @@ test "a temperature that no sensor could give is refused" {
   with_server(() => {
     site = set_up_site()
     for temperature in [-50.1, 70.1] {
-      expect send(site.indoors, temperature, 50.0).status() == 400
+      expect send(site.indoors(), temperature, 50.0).status() == 400
     }
 
     expect not site.view().contains("temperature_c")
@@ -34,7 +34,7 @@ test "a wet sensor's room still gets its heater" {
   with_server(() => {
     site = set_up_site()
     for humidity in [100.04, 110.0] {
-      orders = send(site.indoors, 2.0, humidity)
+      orders = send(site.indoors(), 2.0, humidity)
       expect orders.status() == 200 and orders.json_at("pipe_heater") == "true"
       expect site.view().json_at("rooms.0.monitor.latest.humidity_percent") == "100.0"
     }
@@ -45,7 +45,7 @@ test "indoors and out, a humidity from 100 to 110 is taken as 100" {
   is_indoors = each(true, false)
   with_server(() => {
     site = set_up_site()
-    monitor = if is_indoors { site.indoors } else { site.outdoors }
+    monitor = if is_indoors { site.indoors() } else { site.outdoors }
     shown = "{if is_indoors { "rooms.0.monitor" } else { "outdoors" }}.latest.humidity_percent"
     for hundredths in 10_000..=11_000 by 8 {
       _ = send(monitor, 2.0, 99.9)
@@ -73,7 +73,7 @@ test "indoors and out, a good temperature is kept beside any faulty humidity" {
   with_server(() => {
     site = set_up_site()
     (monitor, shown) =
-      each((site.indoors, "rooms.0.monitor.latest"), (site.outdoors, "outdoors.latest"))
+      each((site.indoors(), "rooms.0.monitor.latest"), (site.outdoors, "outdoors.latest"))
     for humidity in faulty_humidities {
       expect send(monitor, 20.0, 0.0).status() == 200
       expect site.view().json_at("{shown}.humidity_percent") == "0.0"
@@ -91,7 +91,7 @@ test "indoors and out, a good temperature is kept beside any faulty humidity" {
 test "a report with a bad temperature, or a humidity that isn't a number, records nothing" {
   with_server(() => {
     site = set_up_site()
-    monitor = each(site.indoors, site.outdoors)
+    monitor = each(site.indoors(), site.outdoors)
     for temperature in ["", "null", "-50.1", "70.1", `"2"`] {
       for humidity in ["60", "", "null", "110.1"] {
         expect monitor.post("/readings", report_body(temperature, humidity)).status() == 400
@@ -116,20 +116,20 @@ test "people can't report, and monitors can't do anything else" {
     site = set_up_site()
     expect send(anonymous(), 20.0, 50.0).status() == 401
     for person in [site.owner, site.registrar] { expect send(person, 20.0, 50.0).status() == 401 }
-    expect site.indoors.get(site.house).status() == 401
+    expect site.indoors().get(site.house).status() == 401
   })
 }
 
 test "a key ends when it's replaced, or its room is removed" {
   with_server(() => {
     site = set_up_site()
-    replacement = add_monitor(site.registrar, site.room)
-    expect send(site.indoors, 20.0, 50.0).status() == 401
+    replacement = add_monitor(site.registrar, site.room())
+    expect send(site.indoors(), 20.0, 50.0).status() == 401
     expect send(replacement, 20.0, 50.0).status() == 200
 
-    _ = site.registrar.delete(site.room)
+    _ = site.registrar.delete(site.room())
     expect send(replacement, 20.0, 50.0).status() == 401
-    expect site.registrar.post("{site.room}/key", "\{}").status() == 404
+    expect site.registrar.post("{site.room()}/key", "\{}").status() == 404
     expect send(site.outdoors, 20.0, 50.0).status() == 200
   })
 }
@@ -138,8 +138,8 @@ test "an old session needs the password to issue a key" {
   with_server(() => {
     site = set_up_site()
     wait(11m)
-    expect site.registrar.post("{site.room}/key", "\{}").status() == 403
-    expect site.registrar.post("{site.room}/key", `{"password":"registrar password"}`).status()
+    expect site.registrar.post("{site.room()}/key", "\{}").status() == 403
+    expect site.registrar.post("{site.room()}/key", `{"password":"registrar password"}`).status()
       == 201
   })
 }
@@ -148,11 +148,11 @@ test "a damp room is aired while the outdoor reading is fresh, and then dehumidi
   with_server(() => {
     site = set_up_site()
     _ = send(site.outdoors, 15.0, 60.0)
-    expect send(site.indoors, 20.0, 85.0).body
+    expect send(site.indoors(), 20.0, 85.0).body
       == `{"fan":true,"dehumidifier":false,"pipe_heater":false,"run_for_seconds":360,"report_in_seconds":300}`
 
     wait(16m)
-    orders = send(site.indoors, 20.0, 85.0)
+    orders = send(site.indoors(), 20.0, 85.0)
     expect orders.json_at("fan") == "false" and orders.json_at("dehumidifier") == "true"
   })
 }
@@ -160,7 +160,7 @@ test "a damp room is aired while the outdoor reading is fresh, and then dehumidi
 test "a repeated idempotency key doesn't bring back old orders" {
   with_server(() => {
     site = set_up_site()
-    indoors = site.indoors.with_header("idempotency-key", "k")
+    indoors = site.indoors().with_header("idempotency-key", "k")
     _ = send(site.outdoors, 15.0, 60.0)
     expect send(indoors, 20.0, 85.0).json_at("fan") == "true"
     _ = send(site.outdoors, 28.0, 90.0)
@@ -197,24 +197,24 @@ test "whatever fails, an order that was sent is on the meter" {
 test "an owner sees what the budget refused, and raising it takes effect at the next report" {
   with_server(() => {
     site = set_up_site(budget: 0)
-    expect send(site.indoors, 0.0, 50.0).json_at("pipe_heater") == "false"
+    expect send(site.indoors(), 0.0, 50.0).json_at("pipe_heater") == "false"
     expect site.view().text_at("rooms.0.refused_by_budget") == "pipe_heater"
     expect site.view().text_at("concerns.1.kind") == "no_frost_protection"
     expect site.view().text_at("concerns.1.rooms.0.name") == "台所"
 
     _ = site.owner.put("{site.house}/budget", `{"daily_budget_wh":6}`)
-    expect send(site.indoors, 0.0, 50.0).json_at("pipe_heater") == "true"
+    expect send(site.indoors(), 0.0, 50.0).json_at("pipe_heater") == "true"
     expect site.view().text_at("rooms.0.ordered") == "pipe_heater"
 
     expect site.owner.put("{site.house}/budget", `{"daily_budget_wh":5}`).status() == 204
-    expect send(site.indoors, 0.0, 50.0).json_at("pipe_heater") == "false"
+    expect send(site.indoors(), 0.0, 50.0).json_at("pipe_heater") == "false"
   })
 }
 
 test "a house stops being shown as dry when a monitor goes silent" {
   with_server(() => {
     site = set_up_site()
-    for monitor in [site.indoors, site.outdoors] { _ = send(monitor, 20.0, 50.0) }
+    for monitor in [site.indoors(), site.outdoors] { _ = send(monitor, 20.0, 50.0) }
     expect site.view().text_at("condition") == "dry"
 
     scenarios.move_clock(61m)
@@ -225,7 +225,7 @@ test "a house stops being shown as dry when a monitor goes silent" {
       and view.json_at("outdoors.silent") == "false"
     expect site.owner.get("/houses").text_at("houses.0.condition") == "unknown"
 
-    _ = send(site.indoors, 20.0, 50.0)
+    _ = send(site.indoors(), 20.0, 50.0)
     expect site.view().text_at("condition") == "dry"
   })
 }
@@ -234,8 +234,8 @@ test "an owner sees today's electricity rounded up, and whether the frost watch 
   with_server(() => {
     scenes.set_clock("2027-06-07 18:00")
     site = set_up_site()
-    _ = site.registrar.put(site.room, `{"name":"台所","pipe_heater_watts":11}`)
-    _ = send(site.indoors, 2.0, 50.0)  // This orders 1.1 Wh.
+    _ = site.registrar.put(site.room(), `{"name":"台所","pipe_heater_watts":11}`)
+    _ = send(site.indoors(), 2.0, 50.0)  // This orders 1.1 Wh.
     expect site.view().int_at("used_today_wh") == 2
 
     scenarios.move_clock(72h)
@@ -252,7 +252,7 @@ fn site_mild_until(time: Str) -> scenes.Site {
   site = set_up_site()
   for _ in 0..20 {
     scenarios.move_clock(12h)
-    for monitor in [site.outdoors, site.indoors] {
+    for monitor in [site.outdoors, site.indoors()] {
       expect send(monitor, 15.0, 60.0).status() == 200
     }
   }
@@ -298,16 +298,16 @@ test "a spent budget stays spent when the clock jumps to another date and back" 
   jump = each(-48h, 24h)
   with_server(() => {
     site = set_up_site(budget: 6)
-    expect send(site.indoors, 2.0, 50.0).json_at("pipe_heater") == "true"
+    expect send(site.indoors(), 2.0, 50.0).json_at("pipe_heater") == "true"
 
     scenarios.move_clock(jump)
-    expect send(site.indoors, 2.0, 50.0).json_at("pipe_heater") == "true"
+    expect send(site.indoors(), 2.0, 50.0).json_at("pipe_heater") == "true"
     scenarios.power_loss()
     scenarios.start([])
     scenarios.move_clock(10m - jump)
 
     expect site.view().int_at("used_today_wh") == 6
-    expect send(site.indoors, 2.0, 50.0).json_at("pipe_heater") == "false"
+    expect send(site.indoors(), 2.0, 50.0).json_at("pipe_heater") == "false"
   })
 }
 
@@ -336,9 +336,9 @@ test "/healthz fails just when the last good report wasn't saved, and came in th
     var minutes_unwell = 0
     for incident in incidents {
       match incident {
-        :room(drive) => minutes_unwell = if report_on(drive, site.indoors) { 0 } else { 10 }
+        :room(drive) => minutes_unwell = if report_on(drive, site.indoors()) { 0 } else { 10 }
         :outdoors(drive) => minutes_unwell = if report_on(drive, site.outdoors) { 0 } else { 10 }
-        :bad_body => expect send(site.indoors, 99.0, 60.0).status() == 400
+        :bad_body => expect send(site.indoors(), 99.0, 60.0).status() == 400
         :bad_key => expect send(site.owner, 2.0, 60.0).status() == 401
         :new_budget =>
           expect site.owner.put("{site.house}/budget", `{"daily_budget_wh":9}`).status() == 204
@@ -355,7 +355,7 @@ test "/healthz fails just when the last good report wasn't saved, and came in th
 
 test "/healthz recovers ten minutes after a report that wasn't saved, whatever the clock is set to" {
   with_server(() => {
-    expect not report_on(:full, set_up_site().indoors)
+    expect not report_on(:full, set_up_site().indoors())
     scenarios.move_clock(each(-24h, 0h, 24h))
     wait(10m - 2s)
     expect health_a_second_later() == 503
@@ -369,7 +369,10 @@ test "a report whose key ends while it's being handled doesn't fail /healthz" {
     site = set_up_site()
     (report, removal) = simulate(
       only: [],
-      () => tasks.all(() => send(site.indoors, 2.0, 60.0), () => site.registrar.delete(site.room)),
+      () => tasks.all(
+        () => send(site.indoors(), 2.0, 60.0),
+        () => site.registrar.delete(site.room()),
+      ),
     )
 
     expect report.status() is 200 | 401 and removal.status() == 204

@@ -77,7 +77,15 @@ pub fn appoint_caretaker(registrar: TestClient, name: Str) -> Person {
   appoint(registrar, name, "caretaker")
 }
 
-const kitchen = `{"name":"台所","fan_watts":30,"dehumidifier_watts":300,"pipe_heater_watts":60}`
+// The rooms that scenes use, as a registrar sends them. All but the bedroom have pipes.
+pub const kitchen = `{"name":"台所","fan_watts":30,"dehumidifier_watts":300,"pipe_heater_watts":60}`
+pub const bath = `{"name":"bath","pipe_heater_watts":60}`
+pub const laundry = `{"name":"laundry","pipe_heater_watts":60}`
+pub const study = `{"name":"study","fan_watts":30}`
+pub const pantry = `{"name":"pantry","fan_watts":30,"dehumidifier_watts":300}`
+pub const cellar = `{"name":"cellar","dehumidifier_watts":300}`
+pub const toilet = `{"name":"toilet"}`
+pub const bedroom = `{"name":"bedroom","has_pipes":false}`
 
 // Returns the path of a new room.
 pub fn add_room(registrar: TestClient, house: Str, setup: Str = kitchen) -> Text {
@@ -100,23 +108,43 @@ pub fn send(monitor: TestClient, temperature: F64, humidity: F64) -> Reply {
   )
 }
 
-// A house with a monitor in its kitchen and one outdoors.
+// A house with a monitor in each room and one outdoors, and the people who look after it.
 pub data Site {
   registrar: TestClient,
+  caretaker: TestClient,
   owner: TestClient,
   house: Text,
-  room: Text,
-  indoors: TestClient,
+  room_ids: List<Text>,
+  monitors: List<TestClient>,
   outdoors: TestClient,
 }
 
-pub fn set_up_site(name: Str = "ann", budget: Int = 10_000) -> Site {
+pub fn set_up_site(name: Str = "ann", budget: Int = 10_000, setups: [Str] = [kitchen]) -> Site {
   (registrar, owner) = (log_in("registrar"), sign_up(name))
   house = add_house(registrar, owner, budget)
-  room = add_room(registrar, house)
-  (indoors, outdoors) = (add_monitor(registrar, room), add_monitor(registrar, "{house}/outdoors"))
-  Site { registrar, owner: owner.client, house, room, indoors, outdoors }
+  rooms = setups.map(setup => add_room(registrar, house, setup))
+  Site {
+    registrar,
+    caretaker: appoint_caretaker(registrar, "{name}-caretaker").client,
+    owner: owner.client,
+    house,
+    room_ids: rooms.map(room => copy room.trim_prefix("{house}/rooms/")),
+    monitors: rooms.map(room => add_monitor(registrar, room)),
+    outdoors: add_monitor(registrar, "{house}/outdoors"),
+  }
 }
+
+// Runs a scene from a time in Japan, with one house whose rooms have these setups.
+pub fn with_site(time: Str, setups: [Str], scene: fn(Site)) {
+  with_server(() => {
+    set_clock(time)
+    scene(set_up_site(setups: setups))
+  })
+}
+
+// The path and the monitor of the room at a position, which is the first unless it's given.
+pub fn Site.room(self, at: Size = 0) -> Text { "{@house}/rooms/{@room_ids[at]}" }
+pub fn Site.indoors(self, at: Size = 0) -> TestClient { @monitors[at] }
 
 // The house, as its owner sees it.
 pub fn Site.view(self) -> Reply { @owner.get(@house) }

@@ -11,7 +11,7 @@ fn addresses(caretaker: TestClient, query: Str = "") -> List<Text> {
 }
 
 fn report_all(site: Site, temperature: F64) {
-  for monitor in [site.outdoors, site.indoors] {
+  for monitor in [site.outdoors, site.indoors()] {
     expect send(monitor, temperature, 50.0).status() == 200
   }
 }
@@ -19,19 +19,19 @@ fn report_all(site: Site, temperature: F64) {
 test "the list ranks houses by urgency, and leaves out those that are well" {
   with_server(() => {
     (well, quiet, frozen) = (set_up_site("ann"), set_up_site("bo"), set_up_site("cy"))
-    ken = appoint_caretaker(well.registrar, "ken").client
+    caretaker = well.caretaker
     for site in [well, quiet, frozen] { report_all(site, 15.0) }
-    expect addresses(ken) == []
+    expect addresses(caretaker) == []
 
     move_clock(2h)
     report_all(well, 15.0)
     report_all(frozen, -2.0)
-    expect addresses(ken) == ["cy's house", "bo's house"]
-    expect addresses(ken, "?limit=1") == ["cy's house"]
-    expect addresses(ken, "?skip=1") == ["bo's house"]
-    expect addresses(ken, "?skip=9") == []
+    expect addresses(caretaker) == ["cy's house", "bo's house"]
+    expect addresses(caretaker, "?limit=1") == ["cy's house"]
+    expect addresses(caretaker, "?skip=1") == ["bo's house"]
+    expect addresses(caretaker, "?skip=9") == []
 
-    list = ken.get("/visit-list?skip=1")
+    list = caretaker.get("/visit-list?skip=1")
     expect list.int_at("total") == 2 and list.text_at("houses.0.condition") == "unknown"
     expect list.text_at("houses.0.concerns.0.kind") == "silent"
     expect well.owner.get("/visit-list").status() == 403
@@ -56,7 +56,7 @@ test "an entry is dry only while every monitor is reporting" {
     report_all(site, 15.0)
     expect site.registrar.get("/visit-list").text_at("houses.0.condition") == "dry"
 
-    for still_reporting in [site.indoors, site.outdoors] {
+    for still_reporting in [site.indoors(), site.outdoors] {
       move_clock(61m)
       _ = send(still_reporting, 15.0, 50.0)
       list = site.registrar.get("/visit-list")
@@ -65,7 +65,7 @@ test "an entry is dry only while every monitor is reporting" {
       expect list.int_at("houses.0.priority") == 3104
     }
 
-    _ = send(site.indoors, 15.0, 75.0)
+    _ = send(site.indoors(), 15.0, 75.0)
     expect site.registrar.get("/visit-list").text_at("houses.0.condition") == "damp"
   })
 }
@@ -124,7 +124,7 @@ test "a visit, a report and a new budget that arrive together are all kept" {
       only: [],
       () => tasks.all(
         () => site.registrar.post("{site.house}/visits", body),
-        () => send(site.indoors, 15.0, 50.0),
+        () => send(site.indoors(), 15.0, 50.0),
         () => site.owner.put("{site.house}/budget", `{"daily_budget_wh":77}`),
       ),
     )
@@ -142,7 +142,7 @@ test "a cleaning clears the mold score but not a freeze or a leak, and nor does 
     for _ in 0..=12 {
       move_clock(1h)
       _ = send(site.outdoors, 15.0, 60.0)
-      _ = send(site.indoors, 25.0, 95.0)
+      _ = send(site.indoors(), 25.0, 95.0)
     }
 
     expect site.view().int_at("rooms.0.mold_risk") == 6
@@ -188,7 +188,7 @@ fn report_between(site: Site, temperature: F64, first: Str, last: Str) -> Int {
   while time <= samples.japan_time(last) {
     move_clock(time - scenes.server_time())
     _ = send(site.outdoors, 1.0, 60.0)
-    if send(site.indoors, temperature, 60.0).json_at("pipe_heater") == "true" { heated += 1 }
+    if send(site.indoors(), temperature, 60.0).json_at("pipe_heater") == "true" { heated += 1 }
     time += 5m
   }
 
@@ -222,7 +222,7 @@ test "a heater that was refused on Monday is listed all Tuesday, despite a visit
       expect listed_priority(site) == 2000
     }
 
-    _ = send(site.indoors, 8.0, 60.0)
+    _ = send(site.indoors(), 8.0, 60.0)
     expect listed_priority(site) == 0
   })
 }
@@ -237,7 +237,7 @@ test "only a higher budget lets the next report take a refused heater off the li
       expect listed_priority(site) == 2000
 
       move_clock(3m)
-      expect send(site.indoors, 2.0, 60.0).json_at("pipe_heater") == "true"
+      expect send(site.indoors(), 2.0, 60.0).json_at("pipe_heater") == "true"
       expect listed_priority(site) == if budget == 1500 { 0 } else { 2000 }
     }
   })
@@ -248,10 +248,10 @@ test "pipes with no heater are listed from 3 °C until 5 °C, and a room with no
   with_server(() => {
     site = set_up_site()
     setup = "\{\"pipe_heater_watts\":null,\"has_pipes\":{has_pipes}}"
-    expect site.registrar.put(site.room, setup).status() == 204
+    expect site.registrar.put(site.room(), setup).status() == 204
     _ = send(site.outdoors, -12.0, 60.0)
     priorities = [3.1, 3.0, 4.9, 5.0, 0.0].map(temperature => {
-      _ = send(site.indoors, temperature, 60.0)
+      _ = send(site.indoors(), temperature, 60.0)
       listed_priority(site)
     })
 
@@ -265,13 +265,13 @@ test "an outdoor monitor that dies in a hard frost makes the house urgent, until
     site = set_up_site()
     _ = send(site.outdoors, outside, 60.0)
     for _ in 0..12 {
-      _ = send(site.indoors, 6.0, 60.0)
+      _ = send(site.indoors(), 6.0, 60.0)
       expect listed_priority(site) == 0
       move_clock(5m)
     }
 
     move_clock(1m)
-    expect send(site.indoors, 6.0, 60.0).json_at("pipe_heater") == "false"
+    expect send(site.indoors(), 6.0, 60.0).json_at("pipe_heater") == "false"
     expect listed_priority(site) == expected
 
     _ = send(site.outdoors, outside, 60.0)

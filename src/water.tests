@@ -2,57 +2,26 @@
 import json
 import tasks
 import server/scenarios { Reply, TestClient, move_clock }
-import ./scenes { restart, send }
+import ./scenes { Site, bath, bedroom, laundry, restart, send, toilet }
 
 with scenarios
 
-data Winter {
-  registrar: TestClient,
-  caretaker: TestClient,
-  owner: TestClient,
-  house: Text,
-  room_ids: List<Text>,
-  monitors: List<TestClient>,
-  outdoors: TestClient,
-}
-
-const kitchen = `{"name":"kitchen","pipe_heater_watts":60}`
-const bath = `{"name":"bath","pipe_heater_watts":60}`
-const toilet = `{"name":"toilet"}`
-const bedroom = `{"name":"bedroom","has_pipes":false}`
-
-// Runs a scene with one house, whose rooms have these setups and have just reported 12 °C.
-fn with_house(setups: [Str], scene: fn(Winter)) {
-  scenes.with_server(() => {
-    scenes.set_clock("2027-12-06 00:00")
-    (registrar, owner) = (scenes.log_in("registrar"), scenes.sign_up("ann"))
-    house = scenes.add_house(registrar, owner)
-    rooms = setups.map(setup => scenes.add_room(registrar, house, setup))
-    site = Winter {
-      registrar,
-      caretaker: scenes.appoint_caretaker(registrar, "ken").client,
-      owner: owner.client,
-      house,
-      room_ids: rooms.map(room => copy room.trim_prefix("{house}/rooms/")),
-      monitors: rooms.map(room => scenes.add_monitor(registrar, room)),
-      outdoors: scenes.add_monitor(registrar, "{house}/outdoors"),
-    }
-
+// Every room has just reported 12 °C.
+fn in_december(setups: [Str], scene: fn(Site)) {
+  scenes.with_site("2027-12-06 00:00", setups, site => {
     _ = site.report(12.0)
     scene(site)
   })
 }
 
-fn Winter.view(self) -> Reply { @owner.get(@house) }
-
 // Every monitor reports. Returns whether each room's heater was ordered.
-fn Winter.report(self, temperature: F64, outside: F64 = 1.0) -> List<Bool> {
+fn Site.report(self, temperature: F64, outside: F64 = 1.0) -> List<Bool> {
   _ = send(@outdoors, outside, 60.0)
   @monitors.map(monitor => send(monitor, temperature, 60.0).json_at("pipe_heater") == "true")
 }
 
 // The rooms are given by position.
-fn Winter.try_visit(self, water: Str? = none, drain: [Size] = [], inspect: [Size] = []) -> Reply {
+fn Site.try_visit(self, water: Str? = none, drain: [Size] = [], inspect: [Size] = []) -> Reply {
   var body = json.object()
     .put("drained_rooms", drain.map(at => @room_ids[at]))
     .put("inspected_rooms", inspect.map(at => @room_ids[at]))
@@ -60,22 +29,22 @@ fn Winter.try_visit(self, water: Str? = none, drain: [Size] = [], inspect: [Size
   @caretaker.post("{@house}/visits", body.finish())
 }
 
-fn Winter.visit(self, water: Str? = none, drain: [Size] = [], inspect: [Size] = []) {
+fn Site.visit(self, water: Str? = none, drain: [Size] = [], inspect: [Size] = []) {
   expect @try_visit(water, drain, inspect).status() == 201
 }
 
 // The house's water, and whether each room is drained.
-fn Winter.plumbing(self) -> (Text, List<Bool>) {
+fn Site.plumbing(self) -> (Text, List<Bool>) {
   view = @view()
   drained =
     List.filled_by(view.int_at("rooms.size"), i => view.json_at("rooms.{i}.drained") == "true")
   (view.text_at("water"), drained)
 }
 
-fn Winter.listing(self) -> Text { scenes.listing(@caretaker) }
+fn Site.listing(self) -> Text { scenes.listing(@caretaker) }
 
 test "rooms stay drained through visits, a refit and a power cut, until the water is turned on" {
-  with_house([kitchen, bath], site => {
+  in_december([laundry, bath], site => {
     expect site.plumbing() == ("on", [false, false])
     site.visit("off")
     expect site.plumbing() == ("off", [false, false])
@@ -83,10 +52,7 @@ test "rooms stay drained through visits, a refit and a power cut, until the wate
     expect site.plumbing() == ("off", [false, true])
     site.visit("off", drain: [0, 0])
     site.visit(drain: [1], inspect: [0, 1])
-    expect site.registrar.put(
-      "{site.house}/rooms/{site.room_ids[0]}",
-      `{"name":"hall","has_pipes":false}`,
-    ).status() == 204
+    expect site.registrar.put(site.room(0), `{"name":"hall","has_pipes":false}`).status() == 204
     _ = scenes.add_room(site.registrar, site.house)
     restart()
     expect site.plumbing() == ("off", [true, true, false])
@@ -99,7 +65,7 @@ test "rooms stay drained through visits, a refit and a power cut, until the wate
 }
 
 test "a visit shows its water, or null, and the rooms that it drained" {
-  with_house([kitchen], site => {
+  in_december([laundry], site => {
     drained = site.try_visit("off", drain: [0])
     expect drained.text_at("water") == "off"
       and drained.json_at("drained_rooms") == json.encode(site.room_ids)
@@ -114,7 +80,7 @@ test "a visit shows its water, or null, and the rooms that it drained" {
 }
 
 test "draining needs the water off, and a refused visit changes nothing" {
-  with_house([kitchen], site => {
+  in_december([laundry], site => {
     _ = site.report(-2.0)
     for water in [none, some("on")] {
       reply = site.try_visit(water, drain: [0], inspect: [0])
@@ -127,13 +93,13 @@ test "draining needs the water off, and a refused visit changes nothing" {
     }
 
     expect site.try_visit("shut", drain: [0], inspect: [0]).status() == 400
-    expect site.plumbing() == ("on", [false]) and site.listing() == "3000 frozen_pipes(kitchen)"
+    expect site.plumbing() == ("on", [false]) and site.listing() == "3000 frozen_pipes(laundry)"
     expect site.owner.get(visits).int_at("visits.size") == 0
   })
 }
 
 test "one visit can't both turn the water on and drain a room" {
-  with_house([kitchen, bath], site => {
+  in_december([laundry, bath], site => {
     site.visit("off", drain: [0])
     expect site.try_visit("on", drain: [1]).status() == 409
     expect site.plumbing() == ("off", [true, false])
@@ -141,7 +107,7 @@ test "one visit can't both turn the water on and drain a room" {
 }
 
 test "a drained room gets no heat and can't freeze, but an earlier freeze stays until it's inspected" {
-  with_house([kitchen, bath], site => {
+  in_december([laundry, bath], site => {
     site.visit("off", drain: [0])
     expect site.report(-2.0) == [false, true] and site.listing() == "3000 frozen_pipes(bath)"
     site.visit(drain: [1])
@@ -151,42 +117,42 @@ test "a drained room gets no heat and can't freeze, but an earlier freeze stays 
   })
 }
 
-fn Winter.set_budget(self, budget: Int) {
+fn Site.set_budget(self, budget: Int) {
   body = json.object().put("daily_budget_wh", budget).finish()
   expect @owner.put("{@house}/budget", body).status() == 204
 }
 
 // Moves to a later time, when every room reports 8 °C.
-fn Winter.report_mild_at(self, time: Str) {
+fn Site.report_mild_at(self, time: Str) {
   scenes.set_clock(time)
   _ = @report(8.0)
 }
 
-fn Winter.refuse_on_monday_and_drain_on_tuesday(self) {
+fn Site.refuse_on_monday_and_drain_on_tuesday(self) {
   @set_budget(0)
   expect @report(2.0) == [false]
   @report_mild_at("2027-12-07 09:00")
-  expect @listing() == "2000 no_frost_protection(kitchen)"
+  expect @listing() == "2000 no_frost_protection(laundry)"
   @visit("off", drain: [0])
   expect @listing() == "unlisted"
 }
 
 test "a refused heater counts again if the water is back before it has lapsed" {
-  with_house([kitchen], site => {
+  in_december([laundry], site => {
     site.refuse_on_monday_and_drain_on_tuesday()
     site.report_mild_at("2027-12-07 15:00")
     site.visit("on", inspect: [0])
-    expect site.listing() == "2000 no_frost_protection(kitchen)"
+    expect site.listing() == "2000 no_frost_protection(laundry)"
     site.report_mild_at("2027-12-07 23:55")
     scenes.set_clock("2027-12-08 00:00")
-    expect site.listing() == "2000 no_frost_protection(kitchen)"
+    expect site.listing() == "2000 no_frost_protection(laundry)"
     _ = site.report(8.0)
     expect site.listing() == "unlisted"
   })
 }
 
 test "a refused heater lapses while its room is drained" {
-  with_house([kitchen], site => {
+  in_december([laundry], site => {
     site.refuse_on_monday_and_drain_on_tuesday()
     site.report_mild_at("2027-12-08 15:00")
     site.visit("on", inspect: [0])
@@ -195,18 +161,18 @@ test "a refused heater lapses while its room is drained" {
 }
 
 test "a cold room's silence isn't urgent until its water is back" {
-  with_house([kitchen], site => {
+  in_december([laundry], site => {
     site.visit("off", drain: [0])
     _ = site.report(-3.0)
     move_clock(61m)
     _ = send(site.outdoors, 1.0, 60.0)
-    expect site.view().text_at("condition") == "unknown" and site.listing() == "104 silent(kitchen)"
+    expect site.view().text_at("condition") == "unknown" and site.listing() == "104 silent(laundry)"
     site.visit("on", inspect: [0])
-    expect site.listing() == "2104 no_frost_protection(kitchen) silent(kitchen)"
+    expect site.listing() == "2104 no_frost_protection(laundry) silent(laundry)"
   })
 }
 
-fn Winter.drain_toilet_through_frost(self) {
+fn Site.drain_toilet_through_frost(self) {
   _ = @report(2.0)
   expect @listing() == "2000 no_frost_protection(toilet)"
   @visit("off", drain: [0])
@@ -216,7 +182,7 @@ fn Winter.drain_toilet_through_frost(self) {
 }
 
 test "a refilled room is urgent until it's inspected, despite a refit or a power cut" {
-  with_house([toilet], site => {
+  in_december([toilet], site => {
     site.drain_toilet_through_frost()
     site.visit("on")
     expect site.listing() == "3500 no_frost_protection(toilet) unchecked_pipes(toilet)"
@@ -224,7 +190,7 @@ test "a refilled room is urgent until it's inspected, despite a refit or a power
     expect site.listing() == "1500 unchecked_pipes(toilet)"
     expect site.view().text_at("condition") == "dry"
 
-    expect site.registrar.put("{site.house}/rooms/{site.room_ids[0]}", bedroom).status() == 204
+    expect site.registrar.put(site.room(0), bedroom).status() == 204
     restart()
     expect site.listing() == "1500 unchecked_pipes(bedroom)"
     site.visit(inspect: [0])
@@ -233,7 +199,7 @@ test "a refilled room is urgent until it's inspected, despite a refit or a power
 }
 
 test "the visit that turns the water on can inspect the pipes" {
-  with_house([toilet], site => {
+  in_december([toilet], site => {
     site.drain_toilet_through_frost()
     site.visit("on", inspect: [0])
     expect site.listing() == "2000 no_frost_protection(toilet)"
@@ -241,35 +207,35 @@ test "the visit that turns the water on can inspect the pipes" {
 }
 
 test "unchecked pipes count once, until each room is inspected, drained again or removed" {
-  with_house([kitchen, bath, bedroom, toilet], site => {
+  in_december([laundry, bath, bedroom, toilet], site => {
     site.visit("off", drain: [0, 1, 2])
     for water in ["on", "on", "off"] {
       site.visit(water)
-      expect site.listing() == "1500 unchecked_pipes(kitchen, bath, bedroom)"
+      expect site.listing() == "1500 unchecked_pipes(laundry, bath, bedroom)"
     }
 
     site.visit(drain: [0], inspect: [1])
     expect site.listing() == "1500 unchecked_pipes(bedroom)"
-    expect site.registrar.delete("{site.house}/rooms/{site.room_ids[2]}").status() == 204
+    expect site.registrar.delete(site.room(2)).status() == 204
     expect site.listing() == "unlisted"
   })
 }
 
-fn Winter.try_wish(self, caller: TestClient, wanted: Str) -> Reply {
+fn Site.try_wish(self, caller: TestClient, wanted: Str) -> Reply {
   caller.put("{@house}/water", json.object().put("wanted", wanted).finish())
 }
 
-fn Winter.wish(self, wanted: Str) { expect @try_wish(@owner, wanted).status() == 204 }
+fn Site.wish(self, wanted: Str) { expect @try_wish(@owner, wanted).status() == 204 }
 
 test "a wish to be drained outlasts water that's turned on for a viewing" {
-  with_house([kitchen, bath, bedroom], site => {
+  in_december([laundry, bath, bedroom], site => {
     site.wish("drained")
-    expect site.listing() == "60 to_drain(kitchen, bath)"
+    expect site.listing() == "60 to_drain(laundry, bath)"
     site.visit("off", drain: [0, 1])
     expect site.listing() == "unlisted"
     restart()
     site.visit("on", inspect: [0, 1])
-    expect site.listing() == "60 to_drain(kitchen, bath)"
+    expect site.listing() == "60 to_drain(laundry, bath)"
     expect site.view().text_at("water_wanted") == "drained"
     site.wish("either")
     expect site.listing() == "unlisted"
@@ -277,7 +243,7 @@ test "a wish to be drained outlasts water that's turned on for a viewing" {
 }
 
 test "only the owner sets the wish, and to one of its three values" {
-  with_house([kitchen], site => {
+  in_december([laundry], site => {
     for staff in [site.caretaker, site.registrar, scenes.log_in("chief")] {
       expect site.try_wish(staff, "drained").status() == 403
     }
@@ -292,14 +258,14 @@ test "only the owner sets the wish, and to one of its three values" {
 }
 
 // The first room reports damp air. Returns whether its dehumidifier was ordered.
-fn Winter.is_dried_at(self, time: Str) -> Bool {
+fn Site.is_dried_at(self, time: Str) -> Bool {
   scenes.set_clock(time)
-  send(@monitors[0], 12.0, 85.0).json_at("dehumidifier") == "true"
+  send(@indoors(), 12.0, 85.0).json_at("dehumidifier") == "true"
 }
 
 test "no electricity is kept for a drained room's heater, unless the owner wants the water on" {
   hall = `{"name":"hall","dehumidifier_watts":300,"pipe_heater_watts":60}`
-  with_house([hall, kitchen, bath], site => {
+  in_december([hall, laundry, bath], site => {
     site.set_budget(3000)
     site.visit("off")
     expect not site.is_dried_at("2027-12-06 00:00")
@@ -310,19 +276,19 @@ test "no electricity is kept for a drained room's heater, unless the owner wants
     site.wish("on")
     expect not site.is_dried_at("2027-12-06 00:10")
     expect site.view().text_at("rooms.0.refused_by_budget") == "dehumidifier"
-    expect site.listing() == "60 to_turn_on(kitchen, bath)"
+    expect site.listing() == "60 to_turn_on(laundry, bath)"
   })
 }
 
 test "a room is never left drained by a visit that races the water coming on" {
-  with_house([kitchen, bath], site => {
+  in_december([laundry, bath], site => {
     site.visit("off", drain: [0])
     (draining, refilling, report, wish) = simulate(
       only: [],
       () => tasks.all(
         () => site.try_visit(drain: [1]),
         () => site.try_visit("on"),
-        () => send(site.monitors[1], 2.0, 60.0),
+        () => send(site.indoors(1), 2.0, 60.0),
         () => site.try_wish(site.owner, "on"),
       ),
     )
@@ -330,9 +296,9 @@ test "a room is never left drained by a visit that races the water coming on" {
     expect (refilling.status(), report.status(), wish.status()) == (201, 200, 204)
     expect site.plumbing() == ("on", [false, false]) and site.view().text_at("water_wanted") == "on"
     if draining.status() == 201 {
-      expect site.listing() == "1500 unchecked_pipes(kitchen, bath)"
+      expect site.listing() == "1500 unchecked_pipes(laundry, bath)"
     } else {
-      expect draining.status() == 409 and site.listing() == "1500 unchecked_pipes(kitchen)"
+      expect draining.status() == 409 and site.listing() == "1500 unchecked_pipes(laundry)"
     }
 
     expect site.report(4.0) == [false, true]  // The bath's 2 °C was kept.
@@ -340,7 +306,7 @@ test "a room is never left drained by a visit that races the water coming on" {
 }
 
 // The last release without draining wrote these, and their padding has been cut. Ann's house had
-// one visit, and then its kitchen froze with a budget of 0.
+// one visit, and then its laundry froze with a budget of 0.
 const old_files = embed "before-draining/"
 const old_house = "/houses/06648615b120c84f8c1feff12ef2a3e5"
 const old_key = "key_4ee46b3c0044ad0c191ed24065aca47d"
