@@ -97,8 +97,7 @@ test "a new password ends the old one and every session, even after a power cut"
       expect statuses == [401, 401, 200, 200]
       expect send_login("/login", "ann", "ann password").status() == 401
       expect send_login("/login", "ann", "plums in spring").status() == 200
-      scenarios.power_loss()
-      scenarios.start([])
+      scenes.restart()
     }
   })
 }

@@ -4,7 +4,6 @@ import tasks
 import time
 import server/scenarios { Reply, TestClient }
 import ./orders { Measure, Orders }
-import ./samples
 import ./scenes { Site, cellar, monitor_with, pantry, send, study, with_site }
 
 with scenarios
@@ -76,19 +75,10 @@ test "a bad request, a stranger or a monitor can't start, change or end an airin
   })
 }
 
-// Every monitor reports a temperature and a humidity. Returns each room's orders.
-fn Site.report(self, inside: (F64, F64), outside: (F64, F64)) -> List<Orders> {
-  expect send(@outdoors, outside.0, outside.1).json_at("fan") == "false"
-  @monitors.map(monitor => json.decode<Orders>(send(monitor, inside.0, inside.1).body))
-}
-
-fn Site.measures(self, inside: (F64, F64), outside: (F64, F64)) -> List<Measure?> {
-  @report(inside, outside).map(given => samples.running(given))
-}
-
-// Every monitor reports on a fair day. Returns how long the first room's fan is told to run.
+// The first room reports on a fair day. Returns how long its fan is told to run.
 fn Site.fan_seconds(self) -> Int {
-  given = @report((20.0, 60.0), (15.0, 60.0))[0]
+  expect scenes.ordered(send(@outdoors, 15.0, 60.0)) is none
+  given = json.decode<Orders>(send(@indoors(), 20.0, 60.0).body)
   if given.fan { given.run_for_seconds } else { 0 }
 }
 
@@ -117,15 +107,18 @@ test "an airing runs a dry room's fan, and is neither a visit nor a concern" {
   })
 }
 
+// The outdoor air is drier, but not by the tenth that drying needs.
+fn Site.report_damp_day(self) -> List<Measure?> {
+  @report(20.0, humidity: 80.0, outside: 20.0, outside_humidity: 76.0)
+}
+
 test "during an airing, a fan needs no margin to take a dehumidifier's place" {
   with_site(june, [pantry, cellar], site => {
-    inside = (20.0, 80.0)
-    outside = (20.0, 76.0)
-    expect site.measures(inside, outside) == [:dehumidifier, :dehumidifier]
+    expect site.report_damp_day() == [:dehumidifier, :dehumidifier]
     site.ask(site.owner, 30)
-    expect site.measures(inside, outside) == [:fan, :dehumidifier]
+    expect site.report_damp_day() == [:fan, :dehumidifier]
     site.skip_to_end()
-    expect site.measures(inside, outside) == [:dehumidifier, :dehumidifier]
+    expect site.report_damp_day() == [:dehumidifier, :dehumidifier]
   })
 }
 
@@ -149,18 +142,13 @@ test "each request replaces the last, and 0 ends the airing" {
 test "an airing keeps both limits of 5 °C, comes after a heater, and covers a drained room" {
   hall = `{"name":"hall","fan_watts":30,"pipe_heater_watts":60}`
   with_site(june, [study, hall, cellar], site => {
-    if each(false, true) {
-      ids = [site.view().text_at("rooms.0.id")]
-      visit = json.object().put("water", "off").put("drained_rooms", ids).finish()
-      expect site.caretaker.post("{site.house}/visits", visit).status() == 201
-    }
-
+    if each(false, true) { site.visit("off", drain: [0]) }
     site.ask(site.owner, 30)
-    expect site.measures((20.0, 60.0), (4.9, 60.0)) == [none, none, none]
-    expect site.measures((20.0, 60.0), (5.0, 60.0)) == [:fan, :fan, none]
-    expect site.measures((5.0, 60.0), (5.0, 20.0)) == [:fan, :fan, none]
-    expect site.measures((4.9, 60.0), (5.0, 20.0)) == [none, none, none]
-    expect site.measures((2.0, 60.0), (5.0, 20.0)) == [none, :pipe_heater, none]
+    expect site.report(20.0, outside: 4.9) == [none, none, none]
+    expect site.report(20.0, outside: 5.0) == [:fan, :fan, none]
+    expect site.report(5.0, outside: 5.0, outside_humidity: 20.0) == [:fan, :fan, none]
+    expect site.report(4.9, outside: 5.0, outside_humidity: 20.0) == [none, none, none]
+    expect site.report(2.0, outside: 5.0, outside_humidity: 20.0) == [none, :pipe_heater, none]
   })
 }
 
@@ -173,8 +161,7 @@ test "an airing lasts past midnight and through a power cut" {
     expect site.fan_seconds() == 360
 
     scenes.set_clock("2027-06-08 00:05")
-    scenarios.power_loss()
-    scenarios.start([])
+    scenes.restart()
     scenes.set_clock("2027-06-08 00:15")
     expect site.fan_seconds() == 360
     scenes.set_clock("2027-06-08 00:21")

@@ -302,8 +302,7 @@ test "a spent budget stays spent when the clock jumps to another date and back" 
 
     scenarios.move_clock(jump)
     expect send(site.indoors(), 2.0, 50.0).json_at("pipe_heater") == "true"
-    scenarios.power_loss()
-    scenarios.start([])
+    scenes.restart()
     scenarios.move_clock(10m - jump)
 
     expect site.view().int_at("used_today_wh") == 6

@@ -3,6 +3,7 @@
 import json
 import server/scenarios { Reply, TestClient, anonymous, as_user }
 import ./main
+import ./orders { Measure, Orders }
 import ./samples
 
 // The server starts with the member "chief", who appoints the ordinary "registrar".
@@ -108,6 +109,17 @@ pub fn send(monitor: TestClient, temperature: F64, humidity: F64) -> Reply {
   )
 }
 
+// Sends a report with no humidity.
+pub fn send_temperature(monitor: TestClient, temperature: F64) -> Reply {
+  monitor.post("/readings", json.object().put("temperature_c", temperature).finish())
+}
+
+// What a report was told to run. It has to have been accepted.
+pub fn ordered(reply: Reply) -> Measure? {
+  expect reply.status() == 200
+  samples.running(json.decode<Orders>(reply.body))
+}
+
 // A house with a monitor in each room and one outdoors, and the people who look after it.
 pub data Site {
   registrar: TestClient,
@@ -142,12 +154,71 @@ pub fn with_site(time: Str, setups: [Str], scene: fn(Site)) {
   })
 }
 
+// Runs a scene with one house, which has just a kitchen. It's 1 °C outside.
+pub fn in_january(scene: fn(Site)) {
+  with_site("2028-01-10 09:00", [kitchen], site => {
+    _ = send(site.outdoors, 1.0, 60.0)
+    scene(site)
+  })
+}
+
 // The path and the monitor of the room at a position, which is the first unless it's given.
 pub fn Site.room(self, at: Size = 0) -> Text { "{@house}/rooms/{@room_ids[at]}" }
 pub fn Site.indoors(self, at: Size = 0) -> TestClient { @monitors[at] }
 
 // The house, as its owner sees it.
 pub fn Site.view(self) -> Reply { @owner.get(@house) }
+
+// The outdoor monitor reports, and then each room's. Returns what each room was told to run.
+pub fn Site.report(
+  self,
+  inside: F64,
+  humidity: F64 = 60.0,
+  outside: F64 = 1.0,
+  outside_humidity: F64 = 60.0,
+) -> List<Measure?> {
+  expect ordered(send(@outdoors, outside, outside_humidity)) is none
+  @monitors.map(monitor => ordered(send(monitor, inside, humidity)))
+}
+
+// Only the first room reports.
+pub fn Site.is_heated_at(self, temperature: F64) -> Bool {
+  ordered(send(@indoors(), temperature, 60.0)) == :pipe_heater
+}
+
+pub fn Site.set_budget(self, budget: Int) {
+  body = json.object().put("daily_budget_wh", budget).finish()
+  expect @owner.put("{@house}/budget", body).status() == 204
+}
+
+// Changes the first room.
+pub fn Site.refit(self, body: Str) { expect @registrar.put(@room(), body).status() == 204 }
+
+// The caretaker records a visit. The rooms are given by position.
+pub fn Site.try_visit(
+  self,
+  water: Str? = none,
+  drain: [Size] = [],
+  inspect: [Size] = [],
+  clean: [Size] = [],
+) -> Reply {
+  var body = json.object()
+    .put("drained_rooms", drain.map(at => @room_ids[at]))
+    .put("inspected_rooms", inspect.map(at => @room_ids[at]))
+    .put("cleaned_rooms", clean.map(at => @room_ids[at]))
+  if water is some(sent) { body = body.put("water", sent) }
+  @caretaker.post("{@house}/visits", body.finish())
+}
+
+pub fn Site.visit(
+  self,
+  water: Str? = none,
+  drain: [Size] = [],
+  inspect: [Size] = [],
+  clean: [Size] = [],
+) {
+  expect @try_visit(water, drain, inspect, clean).status() == 201
+}
 
 // The first house's priority on the visit list, followed by each concern and the rooms that it
 // names.
@@ -164,6 +235,9 @@ pub fn listing(caretaker: TestClient) -> Text {
   "{list.int_at("houses.0.priority")} {concerns.join(" ")}"
 }
 
+pub fn Site.listing(self) -> Text { listing(@caretaker) }
+
+// Cuts the power, and starts the server again.
 pub fn restart() {
   scenarios.power_loss()
   scenarios.start([])

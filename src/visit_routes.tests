@@ -10,22 +10,16 @@ fn addresses(caretaker: TestClient, query: Str = "") -> List<Text> {
   List.filled_by(list.int_at("houses.size"), i => list.text_at("houses.{i}.address"))
 }
 
-fn report_all(site: Site, temperature: F64) {
-  for monitor in [site.outdoors, site.indoors()] {
-    expect send(monitor, temperature, 50.0).status() == 200
-  }
-}
-
 test "the list ranks houses by urgency, and leaves out those that are well" {
   with_server(() => {
     (well, quiet, frozen) = (set_up_site("ann"), set_up_site("bo"), set_up_site("cy"))
     caretaker = well.caretaker
-    for site in [well, quiet, frozen] { report_all(site, 15.0) }
+    for site in [well, quiet, frozen] { _ = site.report(15.0, outside: 15.0) }
     expect addresses(caretaker) == []
 
     move_clock(2h)
-    report_all(well, 15.0)
-    report_all(frozen, -2.0)
+    _ = well.report(15.0, outside: 15.0)
+    _ = frozen.report(-2.0, outside: -2.0)
     expect addresses(caretaker) == ["cy's house", "bo's house"]
     expect addresses(caretaker, "?limit=1") == ["cy's house"]
     expect addresses(caretaker, "?skip=1") == ["bo's house"]
@@ -41,9 +35,9 @@ test "the list ranks houses by urgency, and leaves out those that are well" {
 test "the longer a house is silent, the higher it is" {
   with_server(() => {
     (ann, bo) = (set_up_site("ann"), set_up_site("bo"))
-    report_all(bo, 15.0)
+    _ = bo.report(15.0, outside: 15.0)
     move_clock(5h)
-    report_all(ann, 15.0)
+    _ = ann.report(15.0, outside: 15.0)
     move_clock(2h)
     expect addresses(ann.registrar) == ["bo's house", "ann's house"]
   })
@@ -52,8 +46,8 @@ test "the longer a house is silent, the higher it is" {
 test "an entry is dry only while every monitor is reporting" {
   with_server(() => {
     site = set_up_site()
-    report_all(site, -2.0)  // The freeze keeps it on the list.
-    report_all(site, 15.0)
+    _ = site.report(-2.0, outside: -2.0)  // The freeze keeps it on the list.
+    _ = site.report(15.0, outside: 15.0)
     expect site.registrar.get("/visit-list").text_at("houses.0.condition") == "dry"
 
     for still_reporting in [site.indoors(), site.outdoors] {
@@ -89,8 +83,8 @@ test "a freeze stays on the list until its room is inspected, and the owner sees
   with_server(() => {
     site = set_up_site()
     ken = appoint_caretaker(site.registrar, "ken")
-    report_all(site, -2.0)
-    report_all(site, 15.0)
+    _ = site.report(-2.0, outside: -2.0)
+    _ = site.report(15.0, outside: 15.0)
     visits = "{site.house}/visits"
     expect site.owner.post(visits, inspection(site)).status() == 403
     expect ken.client.post(visits, `{"inspected_rooms":["attic"]}`).status() == 400
@@ -118,7 +112,7 @@ test "a visit doesn't take a silent house off the list" {
 test "a visit, a report and a new budget that arrive together are all kept" {
   with_server(() => {
     site = set_up_site()
-    report_all(site, -2.0)
+    _ = site.report(-2.0, outside: -2.0)
     body = inspection(site)
     _ = simulate(
       only: [],
@@ -138,7 +132,7 @@ test "a visit, a report and a new budget that arrive together are all kept" {
 test "a cleaning clears the mold score but not a freeze or a leak, and nor does a power cut" {
   with_server(() => {
     site = set_up_site()
-    report_all(site, -2.0)
+    _ = site.report(-2.0, outside: -2.0)
     for _ in 0..=12 {
       move_clock(1h)
       _ = send(site.outdoors, 15.0, 60.0)
@@ -151,8 +145,7 @@ test "a cleaning clears the mold score but not a freeze or a leak, and nor does 
     cleaning = json.object().put("cleaned_rooms", [site.view().text_at("rooms.0.id")]).finish()
     expect site.registrar.post(visits, cleaning).status() == 201
 
-    scenarios.power_loss()
-    scenarios.start([])
+    scenes.restart()
     expect site.view().int_at("rooms.0.mold_risk") == 0
     list = site.registrar.get("/visit-list")
     expect list.text_at("houses.0.concerns.0.kind") == "frozen_pipes"
@@ -187,8 +180,7 @@ fn report_between(site: Site, temperature: F64, first: Str, last: Str) -> Int {
   var time = samples.japan_time(first), heated = 0
   while time <= samples.japan_time(last) {
     move_clock(time - scenes.server_time())
-    _ = send(site.outdoors, 1.0, 60.0)
-    if send(site.indoors(), temperature, 60.0).json_at("pipe_heater") == "true" { heated += 1 }
+    if site.report(temperature) == [:pipe_heater] { heated += 1 }
     time += 5m
   }
 
@@ -211,8 +203,7 @@ test "a heater that was refused on Monday is listed all Tuesday, despite a visit
     expect site.view().text_at("concerns.0.kind") == "no_frost_protection"
 
     expect site.registrar.post("{site.house}/visits", inspection(site)).status() == 201
-    scenarios.power_loss()
-    scenarios.start([])
+    scenes.restart()
     expect listed_priority(site) == 2000
 
     _ = report_between(site, 8.0, "2027-03-09 09:05", "2027-03-09 23:55")
@@ -232,12 +223,11 @@ test "only a higher budget lets the next report take a refused heater off the li
     site = site_refused_on_monday()
     for budget in [1200, 1100, 1200, 1500] {
       move_clock(2m)
-      body = json.object().put("daily_budget_wh", budget).finish()
-      expect site.owner.put("{site.house}/budget", body).status() == 204
+      site.set_budget(budget)
       expect listed_priority(site) == 2000
 
       move_clock(3m)
-      expect send(site.indoors(), 2.0, 60.0).json_at("pipe_heater") == "true"
+      expect site.is_heated_at(2.0)
       expect listed_priority(site) == if budget == 1500 { 0 } else { 2000 }
     }
   })
@@ -247,8 +237,7 @@ test "pipes with no heater are listed from 3 °C until 5 °C, and a room with no
   has_pipes = each(true, false)
   with_server(() => {
     site = set_up_site()
-    setup = "\{\"pipe_heater_watts\":null,\"has_pipes\":{has_pipes}}"
-    expect site.registrar.put(site.room(), setup).status() == 204
+    site.refit("\{\"pipe_heater_watts\":null,\"has_pipes\":{has_pipes}}")
     _ = send(site.outdoors, -12.0, 60.0)
     priorities = [3.1, 3.0, 4.9, 5.0, 0.0].map(temperature => {
       _ = send(site.indoors(), temperature, 60.0)
@@ -271,7 +260,7 @@ test "an outdoor monitor that dies in a hard frost makes the house urgent, until
     }
 
     move_clock(1m)
-    expect send(site.indoors(), 6.0, 60.0).json_at("pipe_heater") == "false"
+    expect not site.is_heated_at(6.0)
     expect listed_priority(site) == expected
 
     _ = send(site.outdoors, outside, 60.0)

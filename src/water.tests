@@ -14,25 +14,6 @@ fn in_december(setups: [Str], scene: fn(Site)) {
   })
 }
 
-// Every monitor reports. Returns whether each room's heater was ordered.
-fn Site.report(self, temperature: F64, outside: F64 = 1.0) -> List<Bool> {
-  _ = send(@outdoors, outside, 60.0)
-  @monitors.map(monitor => send(monitor, temperature, 60.0).json_at("pipe_heater") == "true")
-}
-
-// The rooms are given by position.
-fn Site.try_visit(self, water: Str? = none, drain: [Size] = [], inspect: [Size] = []) -> Reply {
-  var body = json.object()
-    .put("drained_rooms", drain.map(at => @room_ids[at]))
-    .put("inspected_rooms", inspect.map(at => @room_ids[at]))
-  if water is some(sent) { body = body.put("water", sent) }
-  @caretaker.post("{@house}/visits", body.finish())
-}
-
-fn Site.visit(self, water: Str? = none, drain: [Size] = [], inspect: [Size] = []) {
-  expect @try_visit(water, drain, inspect).status() == 201
-}
-
 // The house's water, and whether each room is drained.
 fn Site.plumbing(self) -> (Text, List<Bool>) {
   view = @view()
@@ -40,8 +21,6 @@ fn Site.plumbing(self) -> (Text, List<Bool>) {
     List.filled_by(view.int_at("rooms.size"), i => view.json_at("rooms.{i}.drained") == "true")
   (view.text_at("water"), drained)
 }
-
-fn Site.listing(self) -> Text { scenes.listing(@caretaker) }
 
 test "rooms stay drained through visits, a refit and a power cut, until the water is turned on" {
   in_december([laundry, bath], site => {
@@ -61,6 +40,13 @@ test "rooms stay drained through visits, a refit and a power cut, until the wate
     expect site.plumbing() == ("on", [false, false, false])
     site.visit("off")
     expect site.plumbing() == ("off", [false, false, false])
+  })
+}
+
+test "a registrar can drain a room, as a caretaker can" {
+  in_december([laundry], site => {
+    Site { ..site, caretaker: site.registrar }.visit("off", drain: [0])
+    expect site.plumbing() == ("off", [true])
   })
 }
 
@@ -109,17 +95,12 @@ test "one visit can't both turn the water on and drain a room" {
 test "a drained room gets no heat and can't freeze, but an earlier freeze stays until it's inspected" {
   in_december([laundry, bath], site => {
     site.visit("off", drain: [0])
-    expect site.report(-2.0) == [false, true] and site.listing() == "3000 frozen_pipes(bath)"
+    expect site.report(-2.0) == [none, :pipe_heater] and site.listing() == "3000 frozen_pipes(bath)"
     site.visit(drain: [1])
-    expect site.report(-2.0) == [false, false] and site.listing() == "3000 frozen_pipes(bath)"
+    expect site.report(-2.0) == [none, none] and site.listing() == "3000 frozen_pipes(bath)"
     site.visit(inspect: [1])
-    expect site.report(-10.0, outside: -10.0) == [false, false] and site.listing() == "unlisted"
+    expect site.report(-10.0, outside: -10.0) == [none, none] and site.listing() == "unlisted"
   })
-}
-
-fn Site.set_budget(self, budget: Int) {
-  body = json.object().put("daily_budget_wh", budget).finish()
-  expect @owner.put("{@house}/budget", body).status() == 204
 }
 
 // Moves to a later time, when every room reports 8 °C.
@@ -130,7 +111,7 @@ fn Site.report_mild_at(self, time: Str) {
 
 fn Site.refuse_on_monday_and_drain_on_tuesday(self) {
   @set_budget(0)
-  expect @report(2.0) == [false]
+  expect @report(2.0) == [none]
   @report_mild_at("2027-12-07 09:00")
   expect @listing() == "2000 no_frost_protection(laundry)"
   @visit("off", drain: [0])
@@ -301,7 +282,7 @@ test "a room is never left drained by a visit that races the water coming on" {
       expect draining.status() == 409 and site.listing() == "1500 unchecked_pipes(laundry)"
     }
 
-    expect site.report(4.0) == [false, true]  // The bath's 2 °C was kept.
+    expect site.report(4.0) == [none, :pipe_heater]  // The bath's 2 °C was kept.
   })
 }
 
