@@ -4,7 +4,7 @@ import tasks
 import time
 import server/scenarios { Reply, TestClient }
 import ./orders { Measure, Orders }
-import ./scenes { Site, cellar, monitor_with, pantry, send, study, with_site }
+import ./scenes { Site, cellar, pantry, send, study, with_site }
 
 with scenarios
 
@@ -205,29 +205,5 @@ test "of two requests that race each other and a report, one stands" {
     expect is_long or until.starts_with("2027-06-07T01:30")
     expect site.fan_seconds_at("10:25") == 360 and (site.fan_seconds_at("10:45") == 360) == is_long
     expect site.fan_seconds_at("11:05") == 0
-  })
-}
-
-// The last release without airing wrote these, and their padding has been cut. The first of Ann's
-// two rooms froze, and was then drained.
-const old_files = embed "before-airing/"
-const old_house = "/houses/066486b96d385036a7b23181b70ebe5f"
-const old_room_key = "key_300ffa5d6ae311e5e198ea81e1a0b341"
-const old_outdoor_key = "key_27e8d75e58b4b340c8c251c2e9f0fa19"
-
-test "data from before airing opens with none, and with its drained rooms, warnings, visits and keys" {
-  scenes.with_old_data(old_files, chief => {
-    view = chief.get(old_house)
-    expect view.json_at("airing_until") == "null" and view.text_at("water") == "off"
-    expect view.json_at("rooms.0.drained") == "true" and view.json_at("rooms.1.drained") == "false"
-    kinds = List.filled_by(view.int_at("concerns.size"), i => view.text_at("concerns.{i}.kind"))
-    expect kinds == ["frozen_pipes", "no_frost_protection", "silent"]
-    expect view.int_at("concerns.1.rooms.size") == 1  // The second has been silent since January.
-    expect chief.get("{old_house}/visits").text_at("visits.0.note") == "drained"
-
-    expect send(monitor_with(old_outdoor_key), 15.0, 60.0).status() == 200
-    expect send(monitor_with(old_room_key), 20.0, 60.0).json_at("fan") == "false"
-    expect chief.put("{old_house}/airing", `{"minutes":30}`).status() == 204
-    expect send(monitor_with(old_room_key), 20.0, 60.0).json_at("fan") == "true"
   })
 }

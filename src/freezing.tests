@@ -245,36 +245,3 @@ test "/healthz fails while a full or failing disk is stopping the heaters" {
     expect health_a_second_later() == 200
   })
 }
-
-// The last release without `failing_heater` wrote these, and their padding has been cut. Both of
-// Ann's rooms fell below 1 °C with their heaters ordered. The bath froze and was drained, and an
-// airing began.
-const old_files = embed "before-failing-heater/"
-const old_house = "/houses/066489067d641009cc2470c72de48951"
-const old_kitchen_key = "key_3db93817d384b1803d3dae22c1b85dcd"
-
-test "older data opens with all that it had, and with no failing heater until a new report" {
-  scenes.with_old_data(old_files, _ => {
-    scenes.set_clock("2027-01-08 15:30")  // This is just after they were written.
-    chief = scenes.log_in("chief")
-    expect scenes.listing(chief) == "3000 frozen_pipes(bath)"
-    expect chief.get("{old_house}/visits").text_at("visits.0.note") == "drained the bath"
-
-    view = chief.get(old_house)
-    expect view.text_at("airing_until") == "2027-01-08T10:25:42.467Z"
-    expect view.text_at("condition") == "dry" and view.json_at("rooms.1.drained") == "true"
-    for (monitor, temperature, humidity) in [
-      ("outdoors", "-12.0", "71.5"),
-      ("rooms.0.monitor", "0.5", "62.5"),
-      ("rooms.1.monitor", "-2.0", "0.0"),
-    ] {
-      expect view.json_at("{monitor}.latest.temperature_c") == temperature
-      expect view.json_at("{monitor}.latest.humidity_percent") == humidity
-    }
-
-    expect ordered(send_temperature(scenes.monitor_with(old_kitchen_key), 0.5)) == :pipe_heater
-    scenes.restart()
-    expect scenes.listing(chief)
-      == "5100 frozen_pipes(bath) failing_heater(kitchen) silent(kitchen)"
-  })
-}

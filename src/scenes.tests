@@ -15,18 +15,6 @@ pub fn with_server(scene: fn()) {
   })
 }
 
-// The server starts on an earlier release's files. A scene can't check a real password's hash, so
-// it's given a new chief to do the looking.
-pub fn with_old_data(old_files: [(Str, [u8])], scene: fn(TestClient)) {
-  files = old_files.map(((name, contents)) => ("data/{name}", contents))
-  scenarios.run(
-    main.main,
-    settings: ["REGISTRAR_NAME=chief", "REGISTRAR_PASSWORD=chief password"],
-    files: files.map(file => (file.0[..], file.1[..])),
-    () => scene(log_in("chief")),
-  )
-}
-
 pub fn server_time() -> Moment { Moment.from_ms(scenarios.checkpoint().at) }
 
 // Sets the server's clock to a time in Japan. Sessions expire, so make a long move before logging

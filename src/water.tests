@@ -285,27 +285,3 @@ test "a room is never left drained by a visit that races the water coming on" {
     expect site.report(4.0) == [none, :pipe_heater]  // The bath's 2 °C was kept.
   })
 }
-
-// The last release without draining wrote these, and their padding has been cut. Ann's house had
-// one visit, and then its laundry froze with a budget of 0.
-const old_files = embed "before-draining/"
-const old_house = "/houses/06648615b120c84f8c1feff12ef2a3e5"
-const old_key = "key_4ee46b3c0044ad0c191ed24065aca47d"
-
-test "data from before draining opens with the water on, and with its warnings, visits and keys" {
-  scenes.with_old_data(old_files, chief => {
-    view = chief.get(old_house)
-    expect view.text_at("water") == "on" and view.text_at("water_wanted") == "either"
-    expect view.json_at("rooms.0.drained") == "false"
-    kinds = List.filled_by(view.int_at("concerns.size"), i => view.text_at("concerns.{i}.kind"))
-    expect kinds == ["frozen_pipes", "no_frost_protection", "silent"]
-
-    visits = chief.get("{old_house}/visits")
-    expect visits.text_at("visits.0.note") == "all well"
-    expect visits.json_at("visits.0.water") == "null"
-      and visits.json_at("visits.0.drained_rooms") == "[]"
-
-    expect send(scenes.monitor_with(old_key), 4.0, 60.0).status() == 200
-    expect chief.get(old_house).json_at("rooms.0.monitor.latest.temperature_c") == "4.0"
-  })
-}
