@@ -245,3 +245,17 @@ test "/healthz fails while a full or failing disk is stopping the heaters" {
     expect health_a_second_later() == 200
   })
 }
+
+test "a restart mends /healthz, and the freeze that wasn't saved stays unknown" {
+  in_january(site => {
+    set_disk_fault(:full)
+    expect send(site.indoors(), -2.0, 60.0).status() == 507
+    expect health_a_second_later() == 503
+
+    set_disk_fault(:ok)
+    scenes.restart()
+    expect health_a_second_later() == 200
+    view = site.view()
+    expect view.status() == 200 and not view.contains("frozen_pipes")
+  })
+}

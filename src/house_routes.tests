@@ -1,3 +1,4 @@
+import json
 import tasks
 import server/scenarios { anonymous, kill, start, stored_rows }
 import ./scenes { add_house, log_in, new_house, sign_up, with_server }
@@ -78,6 +79,24 @@ test "a registrar adds, refits and removes a room" {
     expect registrar.delete(kitchen).status() == 204
     expect registrar.delete(kitchen).status() == 404
     expect ann.client.get(house).text_at("rooms.0.setup.name") == "hall"
+  })
+}
+
+test "a name, a wattage, a note and a budget are taken at their limits, and refused beyond them" {
+  excess = each(0, 1)
+  scenes.in_january(site => {
+    name = json.object().put("name", "間".repeat(200 + excess)).finish()
+    fan = json.object().put("name", "hall").put("fan_watts", 10_000 + excess).finish()
+    note = json.object().put("note", "雪".repeat(4000 + excess)).finish()
+    budget = json.object().put("daily_budget_wh", 1_000_000 + excess).finish()
+    statuses = [
+      site.registrar.post("{site.house}/rooms", name).status(),
+      site.registrar.post("{site.house}/rooms", fan).status(),
+      site.caretaker.post("{site.house}/visits", note).status(),
+      site.owner.put("{site.house}/budget", budget).status(),
+    ]
+
+    expect statuses == if excess == 0 { [201, 201, 201, 204] } else { [400; 4] }
   })
 }
 

@@ -30,6 +30,15 @@ test "a temperature that no sensor could give is refused" {
   })
 }
 
+test "a reading is rounded before it's compared with a threshold" {
+  scenes.in_january(site => {
+    heated = [3.06, 3.04, 4.94, 4.96].map(temperature => site.is_heated_at(temperature))
+    expect heated == [false, true, true, false]
+    expect site.report(8.0, humidity: 69.94) == [none]
+    expect site.report(8.0, humidity: 69.96) == [:dehumidifier]
+  })
+}
+
 test "a wet sensor's room still gets its heater" {
   with_server(() => {
     site = set_up_site()
@@ -227,6 +236,17 @@ test "a house stops being shown as dry when a monitor goes silent" {
 
     _ = send(site.indoors(), 20.0, 50.0)
     expect site.view().text_at("condition") == "dry"
+  })
+}
+
+test "a silent room still shows its last order, days after that has lapsed" {
+  scenes.in_january(site => {
+    expect site.is_heated_at(2.0)
+    scenarios.move_clock(72h + 5m)
+    view = site.view()
+    expect view.text_at("condition") == "unknown"
+    expect site.listing() == "2488 no_frost_protection(台所) silent(台所)"
+    expect view.text_at("rooms.0.ordered") == "pipe_heater" and view.int_at("used_today_wh") == 0
   })
 }
 

@@ -1,7 +1,7 @@
 import tasks
 import server/scenarios { TestClient, move_clock }
 import ./samples
-import ./scenes { Site, appoint_caretaker, send, set_up_site, with_server }
+import ./scenes { Site, appoint_caretaker, in_january, kitchen, send, set_up_site, with_server }
 
 with scenarios
 
@@ -168,6 +168,73 @@ test "a house's history has only its own visits" {
   })
 }
 
+test "a house's visits come a page at a time, newest first" {
+  in_january(site => {
+    visits = "{site.house}/visits"
+    for note in ["a", "b", "c"] {
+      expect site.caretaker.post(visits, json.object().put("note", note).finish()).status() == 201
+    }
+
+    page = site.owner.get("{visits}?limit=2")
+    expect page.int_at("visits.size") == 2
+    expect page.text_at("visits.0.note") == "c" and page.text_at("visits.1.note") == "b"
+    rest = site.owner.get("{visits}?limit=2&from={page.text_at("next")}")
+    expect rest.int_at("visits.size") == 1
+    expect rest.text_at("visits.0.note") == "a" and rest.json_at("next") == "null"
+  })
+}
+
+test "every list takes a limit from 1 to 200" {
+  in_january(site => {
+    lists: List<Text> = ["/houses", "{site.house}/visits", "/visit-list"]
+    for list in lists {
+      statuses = [0, 1, 200, 201].map(limit => site.caretaker.get("{list}?limit={limit}").status())
+      expect statuses == [400, 200, 200, 400]
+    }
+  })
+}
+
+test "a visit that's sent again counts twice, unless it has an idempotency key" {
+  has_key = each(true, false)
+  in_january(site => {
+    keyed = Site { ..site, caretaker: site.caretaker.with_header("Idempotency-Key", "k") }
+    sender = if has_key { keyed } else { site }
+    first = sender.try_visit("off", drain: [0], inspect: [0])
+    site.visit("on")
+    expect site.is_heated_at(-1.0)
+    warnings = "4500 frozen_pipes(台所) unchecked_pipes(台所)"
+    expect site.listing() == warnings
+
+    again = sender.try_visit("off", drain: [0], inspect: [0])
+    expect again.status() == 201 and (again.text_at("id") == first.text_at("id")) == has_key
+    expect site.owner.get("{site.house}/visits").int_at("visits.size")
+      == if has_key { 2 } else { 3 }
+    expect site.listing() == if has_key { warnings } else { "unlisted" }
+  })
+}
+
+// Both monitors report 15 °C and 75%, after each of this many half hours.
+fn stay_damp(site: Site, half_hours: Int) {
+  for _ in 0..half_hours {
+    move_clock(30m)
+    _ = site.report(15.0, humidity: 75.0, outside: 15.0, outside_humidity: 75.0)
+  }
+}
+
+test "one dry reading starts the two days of still_damp again" {
+  scenes.with_site("2027-06-07 09:00", [kitchen], site => {
+    stay_damp(site, half_hours: 94)
+    move_clock(30m)  // It's now 47 hours since the first report.
+    _ = site.report(15.0, humidity: 64.0, outside: 15.0, outside_humidity: 75.0)
+    stay_damp(site, half_hours: 1)  // The count starts again here.
+
+    stay_damp(site, half_hours: 95)
+    expect site.listing() == "unlisted"
+    stay_damp(site, half_hours: 2)
+    expect site.listing() == "150 still_damp(台所)"
+  })
+}
+
 // The priority of the only house, or 0 if it isn't listed.
 fn listed_priority(site: Site) -> Int {
   list = site.registrar.get("/visit-list")
@@ -230,6 +297,28 @@ test "only a higher budget lets the next report take a refused heater off the li
       expect site.is_heated_at(2.0)
       expect listed_priority(site) == if budget == 1500 { 0 } else { 2000 }
     }
+  })
+}
+
+test "putting a budget back clears a refused heater, if the lower one refused it too" {
+  in_january(site => {
+    for budget in [5, 4] {
+      site.set_budget(budget)
+      expect not site.is_heated_at(2.0)
+    }
+
+    site.set_budget(5)
+    expect listed_priority(site) == 2000
+    expect not site.is_heated_at(8.0) and listed_priority(site) == 0
+  })
+}
+
+test "a budget that's raised and put back between two reports clears no refused heater" {
+  in_january(site => {
+    site.set_budget(5)
+    expect not site.is_heated_at(2.0)
+    for budget in [1500, 5] { site.set_budget(budget) }
+    expect not site.is_heated_at(8.0) and listed_priority(site) == 2000
   })
 }
 
