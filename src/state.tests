@@ -5,39 +5,26 @@ import ./house { AiringMinutes }
 import ./room { Setup }
 import ./samples { plumbing_visit }
 
-// Returns whether the rules let a member with no role make this edit, starting from a State in
-// which Ann has one house.
-fn is_allowed(user_id: Str, make_edit: fn(edit State)) -> Bool {
-  var before = State {}
-  before.houses.put("h", Private("ann", farmhouse()))
-  var after = copy before, tx = saved_state.fake_tx(user_id, samples.midnight)
-  make_edit(edit after)
+data Caller { id: Text, role: Role = :owner }
+
+const ann = Caller { id: "ann" }
+const stranger = Caller { id: "bo" }
+const caretaker = Caller { id: "ken", role: :caretaker }
+const registrar = Caller { id: "rei", role: :registrar }
+
+// Returns whether the rules let this caller make this change, at time 0.
+fn is_allowed(caller: Caller, before: State, after: State) -> Bool {
+  var tx = saved_state.fake_tx(caller.id, samples.midnight, caller.role.rank)
   saved_state.run_rules(before, after, edit tx)
   tx.broken_rule is none
 }
 
-fn farmhouse(budget: Budget = 1000) -> House { samples.house_with([samples.kitchen], budget) }
-
-test "only a registrar adds, removes or hands over a house" {
-  expect is_allowed("ann", state => state.houses.put("h", Private("ann", farmhouse())))
-  expect not is_allowed("ann", state => state.houses.put("new", Private("ann", farmhouse())))
-  expect not is_allowed("ann", state => state.houses.remove("h"))
-  expect not is_allowed("bo", state => state.houses.put("h", Private("bo", farmhouse())))
-}
-
-test "only its owner changes a house's budget" {
-  thrifty = Private("ann", farmhouse(budget: 0))
-  expect is_allowed("ann", state => state.houses.put("h", thrifty))
-  expect not is_allowed("bo", state => state.houses.put("h", thrifty))
-}
-
-test "nothing is ordered beyond the day's budget" {
-  var house = farmhouse()
-  _ = samples.indoors(edit house, 0, 0, 50)  // This orders 6 Wh of heat.
-  house.budget = 6
-  expect is_allowed("ann", state => state.houses.put("h", Private("ann", house)))
-  house.budget = 5
-  expect not is_allowed("ann", state => state.houses.put("h", Private("ann", house)))
+// This state, with `house` as the house "h", and with these visits. They're all Ann's.
+fn State.with_house(self, house: House, visits: [((Text, Text), Visit)] = []) -> State {
+  var state = copy self
+  state.houses.put("h", Private("ann", house))
+  for (key, visit) in visits { state.visits.put(key, Private("ann", visit)) }
+  state
 }
 
 const inspection = Visit {
@@ -48,8 +35,50 @@ const inspection = Visit {
   cleaned_rooms: [],
 }
 
+// Returns whether the caller may replace Ann's house `was` with `house`, while saving these visits.
+// The house "h" starts with the visit "old", which inspected its kitchen.
+fn may_replace(
+  was: House,
+  house: House,
+  visits: [((Text, Text), Visit)] = [],
+  caller: Caller = caretaker,
+) -> Bool {
+  var before = State {}.with_house(was, [(("h", "old"), inspection)])
+  before.houses.put("next door", Private("ann", was))
+  is_allowed(caller, before, before.with_house(house, visits))
+}
+
+fn farmhouse(budget: Budget = 1000) -> House { samples.house_with([samples.kitchen], budget) }
+
+test "only a registrar adds, removes or hands over a house" {
+  before = State {}.with_house(farmhouse())
+  var added = copy before, removed = copy before, handed_over = copy before
+  added.houses.put("new", Private("ann", farmhouse()))
+  removed.houses.remove("h")
+  handed_over.houses.put("h", Private("bo", farmhouse()))
+  expect is_allowed(ann, before, before.with_house(farmhouse()))
+  expect not is_allowed(ann, before, added)
+  expect not is_allowed(ann, before, removed)
+  expect not is_allowed(stranger, before, handed_over)
+}
+
+test "only its owner changes a house's budget" {
+  expect may_replace(farmhouse(), farmhouse(budget: 0), caller: ann)
+  expect not may_replace(farmhouse(), farmhouse(budget: 0), caller: stranger)
+}
+
+test "nothing is ordered beyond the day's budget" {
+  var house = farmhouse()
+  _ = samples.indoors(edit house, 0, 0, 50)  // This orders 6 Wh of heat.
+  house.budget = 6
+  expect may_replace(farmhouse(), house, caller: ann)
+  house.budget = 5
+  expect not may_replace(farmhouse(), house, caller: ann)
+}
+
 test "only a caretaker records a visit" {
-  expect not is_allowed("ann", state => state.visits.put(("h", "v"), Private("ann", inspection)))
+  before = State {}.with_house(farmhouse())
+  expect not is_allowed(ann, before, before.with_house(farmhouse(), [(("h", "v"), inspection)]))
 }
 
 type Sign = freeze | failing_heater | leak
@@ -66,31 +95,17 @@ fn house_showing(signs: [Sign]) -> House {
   house
 }
 
-// Returns whether the rules let a caretaker replace Ann's house `was` with `now`, while saving
-// these visits. The house "h" starts with the visit "old", which inspected its kitchen.
-fn may_replace(was: House, now: House, visits: [((Text, Text), Visit)] = []) -> Bool {
-  var before = State {}
-  before.houses.put("h", Private("ann", was))
-  before.houses.put("next door", Private("ann", was))
-  before.visits.put(("h", "old"), Private("ann", inspection))
-  var after = copy before, tx = saved_state.fake_tx("ken", samples.midnight, Role.caretaker.rank)
-  after.houses.put("h", Private("ann", now))
-  for (key, visit) in visits { after.visits.put(key, Private("ann", visit)) }
-  saved_state.run_rules(before, after, edit tx)
-  tx.broken_rule is none
-}
-
 test "only a room's inspection clears its signs" {
   was = house_showing([each(Sign.all)])
-  var now = copy was
-  now.record_visit(inspection)
-  expect may_replace(was, now, [(("h", "new"), inspection)])
+  var house = copy was
+  house.record_visit(inspection)
+  expect may_replace(was, house, [(("h", "new"), inspection)])
 
-  expect not may_replace(was, now)
-  expect not may_replace(was, now, [(("next door", "new"), inspection)])
-  expect not may_replace(was, now, [(("h", "old"), Visit { ..inspection, note: "edited" })])
+  expect not may_replace(was, house)
+  expect not may_replace(was, house, [(("next door", "new"), inspection)])
+  expect not may_replace(was, house, [(("h", "old"), Visit { ..inspection, note: "edited" })])
   only_cleaned = Visit { ..inspection, inspected_rooms: ["bath"], cleaned_rooms: ["kitchen"] }
-  expect not may_replace(was, now, [(("h", "new"), only_cleaned)])
+  expect not may_replace(was, house, [(("h", "new"), only_cleaned)])
 }
 
 test "one sign can join another, but not take its place" {
@@ -108,7 +123,7 @@ test "only a registrar adds, refits or removes a room" {
   expect not may_replace(was, each(added, refitted, removed))
 }
 
-// A house whose heater was ordered at these times. The rules are run at time 0.
+// A house whose heater was ordered at these times.
 fn heated_at(times: [Duration]) -> House {
   var house = farmhouse()
   for time in times { _ = samples.indoors(edit house, 0, 2, 50, time) }
@@ -153,7 +168,7 @@ test "a refused heater stays listed all the next day" {
 test "only its owner changes the wish for a house's water" {
   var house = farmhouse()
   house.water_wanted = :drained
-  expect is_allowed("ann", state => state.houses.put("h", Private("ann", house)))
+  expect may_replace(farmhouse(), house, caller: ann)
   expect not may_replace(farmhouse(), house)
 }
 
@@ -176,42 +191,31 @@ test "only a visit turns the water off or on" {
 }
 
 test "only a visit that names a room drains it" {
-  (was, now) = (
+  (was, house) = (
     visited_by([plumbing_visit(:off, ["bath"])]),
     visited_by([plumbing_visit(:off, ["bath"]), draining]),
   )
-  expect may_replace(was, now, [(("h", "new"), draining)]) and may_replace(now, now)
+  expect may_replace(was, house, [(("h", "new"), draining)]) and may_replace(house, house)
 
-  expect not may_replace(was, now)
-  expect not may_replace(was, now, [(("h", "new"), plumbing_visit(:off, ["bath"]))])
-  expect not may_replace(was, now, [(("next door", "new"), draining)])
-  expect not may_replace(was, now, [(("h", "old"), draining)])
+  expect not may_replace(was, house)
+  expect not may_replace(was, house, [(("h", "new"), plumbing_visit(:off, ["bath"]))])
+  expect not may_replace(was, house, [(("next door", "new"), draining)])
+  expect not may_replace(was, house, [(("h", "old"), draining)])
 }
 
 test "a house can't be registered with a drained room" {
   is_drained = each(true, false)
-  var after = State {}, tx = saved_state.fake_tx("rei", samples.midnight, Role.registrar.rank)
-  after.houses.put(
-    "h",
-    Private("ann", if is_drained { visited_by([draining]) } else { farmhouse() }),
-  )
-  saved_state.run_rules(State {}, after, edit tx)
-  expect (tx.broken_rule is not none) == is_drained
+  house = if is_drained { visited_by([draining]) } else { farmhouse() }
+  expect is_allowed(registrar, State {}, State {}.with_house(house)) == not is_drained
 }
 
 // No method makes such a house, so it's generated.
 test "no room is drained while the water is on" (house: House) {
-  var after = State {}, tx = saved_state.fake_tx("rei", samples.midnight, Role.registrar.rank)
   var funded = copy house
   funded.budget = 1_000_000
   funded.set_airing(0, samples.midnight)  // A generated end would break another rule.
-  after.houses.put("h", Private("ann", funded))
-  after.visits.put(
-    ("h", "v"),
-    Private("ann", plumbing_visit(none, house.rooms.map(room => room.id))),
-  )
-  saved_state.run_rules(State {}, after, edit tx)
-  expect (tx.broken_rule is none)
+  visit = plumbing_visit(none, house.rooms.map(room => room.id))
+  expect is_allowed(registrar, State {}, State {}.with_house(funded, [(("h", "v"), visit)]))
     == (house.water == :off or house.rooms.all(room => room.pipes != :drained))
 }
 
@@ -228,31 +232,22 @@ test "a refilled room is unchecked until it's inspected" {
   }
 }
 
-// A house whose airing was asked for at this time. The rules are run at time 0.
+// A house whose airing was asked for at this time.
 fn aired(minutes: AiringMinutes, time: Duration = 0s) -> House {
   var house = farmhouse()
   house.set_airing(minutes, samples.midnight + time)
   house
 }
 
-// Returns whether the rules let a caller with no role replace Ann's house `was` with `now`.
-fn member_may_replace(user_id: Str, was: House, now: House) -> Bool {
-  var before = State {}, after = State {}, tx = saved_state.fake_tx(user_id, samples.midnight)
-  before.houses.put("h", Private("ann", was))
-  after.houses.put("h", Private("ann", now))
-  saved_state.run_rules(before, after, edit tx)
-  tx.broken_rule is none
-}
-
 test "only its owner or the registry changes a house's airing" {
   (from, to) = each((0, 30), (30, 60), (30, 5), (30, 0), (240, 0))
-  expect member_may_replace("ann", aired(from), aired(to)) and may_replace(aired(from), aired(to))
-  expect not member_may_replace(each("bo", ""), aired(from), aired(to))
+  expect may_replace(aired(from), aired(to), caller: ann) and may_replace(aired(from), aired(to))
+  expect not may_replace(aired(from), aired(to), caller: each(stranger, Caller { id: "" }))
 }
 
 test "any change may forget an airing that isn't under way" {
-  expect member_may_replace("bo", each(aired(30, -30m), aired(240, 1ms)), farmhouse())
-  expect not member_may_replace("bo", aired(30, 1ms - 30m), farmhouse())
+  expect may_replace(each(aired(30, -30m), aired(240, 1ms)), farmhouse(), caller: stranger)
+  expect not may_replace(aired(30, 1ms - 30m), farmhouse(), caller: stranger)
 }
 
 test "an airing is set to end within four hours" {
