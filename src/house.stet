@@ -100,7 +100,8 @@ pub fn House.remove_room(edit self, id: Str) {
 // Fails with 400 if the visit names a room that isn't in this house, or else with 409 if it drains
 // one and leaves the water on.
 pub fn House.record_visit(edit self, visit: Visit) {
-  // A visit clears the signs of just the rooms that it inspected, and it ends no silence.
+  // A visit clears the signs of just the rooms that it inspected, and it ends no silence or
+  // refusal.
   claim @rooms.size == old @rooms.size
     and self == House { ..old self, rooms: @rooms, water: @water }
   claim if succeeds {
@@ -148,6 +149,7 @@ spec fn is_after_visit(room: Room, was: Room, visit: Visit) -> Bool {
   is_left = not visit.inspected_rooms.has(was.id)
   room.id == was.id
     and room.monitor == was.monitor
+    and room.heat_refusal == was.heat_refusal
     and room.has_frozen == (was.has_frozen and is_left)
     and room.has_failing_heater == (was.has_failing_heater and is_left)
     and room.leak.is_suspected == (was.leak.is_suspected and is_left)
