@@ -77,8 +77,8 @@ pub fn House.refit_room(edit self, id: Str, setup: Setup) {
     room.id != id or room.setup.pipe_heater_watts == setup.pipe_heater_watts
   } {
     every now: DayTime {
-      (@keeps_heat_for(now) or not (old self).keeps_heat_for(now))
-        and (@keeps_heat_to_refill(now) or not (old self).keeps_heat_to_refill(now))
+      (@keeps_heat_for_undrained(now) or not (old self).keeps_heat_for_undrained(now))
+        and (@keeps_heat_for_all(now) or not (old self).keeps_heat_for_all(now))
     }
   }
 
@@ -120,11 +120,13 @@ pub fn House.record_visit(edit self, visit: Visit) {
   // It can only leave the heaters short by refilling a room that had nothing kept for it.
   spec refills = visit.water == :on and any room in old @rooms { room.pipes == :drained }
   claim every now: DayTime {
-    if (old self).keeps_heat_for(now) and not refills { @keeps_heat_for(now) }
+    if (old self).keeps_heat_for_undrained(now) and not refills { @keeps_heat_for_undrained(now) }
   }
 
   claim every now: DayTime {
-    if (old self).keeps_heat_to_refill(now) { @keeps_heat_to_refill(now) and @keeps_heat_for(now) }
+    if (old self).keeps_heat_for_all(now) {
+      @keeps_heat_for_all(now) and @keeps_heat_for_undrained(now)
+    }
   }
 
   named = visit.inspected_rooms + visit.cleaned_rooms + visit.drained_rooms
@@ -242,21 +244,21 @@ spec fn House.heat_for_undrained(self, now: DayTime) -> Int {
 // The frost watch is on, and what's left of the budget can run the heater of every room that isn't
 // drained for the rest of the day. The owner's wish has no part in this, so changing it can't end
 // it.
-spec fn House.keeps_heat_for(self, now: DayTime) -> Bool {
+spec fn House.keeps_heat_for_undrained(self, now: DayTime) -> Bool {
   @frost_watch.is_on(now.day)
     and @meter.used_on(now.day) + @heat_for_undrained(now) <= @budget * 3600
 }
 
 // The same, with enough for the drained rooms' heaters too.
-spec fn House.keeps_heat_to_refill(self, now: DayTime) -> Bool {
+spec fn House.keeps_heat_for_all(self, now: DayTime) -> Bool {
   @frost_watch.is_on(now.day) and @meter.used_on(now.day) + @heat_for_all(now) <= @budget * 3600
 }
 
 pub proof fn heat_is_kept_as_the_day_goes_on(house: House, now: DayTime, later: DayTime) {
   require later.day == now.day and later.second >= now.second
 
-  claim if house.keeps_heat_for(now) { house.keeps_heat_for(later) }
-  claim if house.keeps_heat_to_refill(now) { house.keeps_heat_to_refill(later) }
+  claim if house.keeps_heat_for_undrained(now) { house.keeps_heat_for_undrained(later) }
+  claim if house.keeps_heat_for_all(now) { house.keeps_heat_for_all(later) }
 }
 
 pub fn House.report_outdoors(edit self, air: Air, now: Moment) -> Orders {
@@ -264,8 +266,11 @@ pub fn House.report_outdoors(edit self, air: Air, now: Moment) -> Orders {
   claim @rooms == old @rooms and @budget == old @budget and @meter == old @meter
   claim not (result.fan or result.dehumidifier or result.pipe_heater)
   claim @frost_watch.follows(old @frost_watch, air, in_japan(now).day)
-  claim if (old self).keeps_heat_for(in_japan(now)) { @keeps_heat_for(in_japan(now)) }
-  claim if (old self).keeps_heat_to_refill(in_japan(now)) { @keeps_heat_to_refill(in_japan(now)) }
+  claim if (old self).keeps_heat_for_undrained(in_japan(now)) {
+    @keeps_heat_for_undrained(in_japan(now))
+  }
+
+  claim if (old self).keeps_heat_for_all(in_japan(now)) { @keeps_heat_for_all(in_japan(now)) }
 
   time = in_japan(now)
   @frost_watch.observe(air, time.day)
@@ -288,13 +293,48 @@ spec fn pipes_need_heat(room: Room, air: Air, outdoors: Monitor, now: Moment) ->
     and (is_near_frost_after(room, air) or is_hard_frost)
 }
 
-// Records a reading from the room at position `at`, and decides what should run there.
+// Whether a room has a fan, and the outdoor air is mild and clearly drier than its own `air`.
+spec fn fan_can_dry(room: Room, air: Air, outdoors: Monitor, now: Moment) -> Bool {
+  room.setup.fan_watts is not none
+    and outdoors.current_air(now) is some(outside)
+    and outside.temperature >= 5
+    and outside.is_clearly_drier_than(air)
+}
+
+// The same for an airing, whose outdoor air only has to be no moister.
+spec fn fan_can_air(room: Room, air: Air, outdoors: Monitor, now: Moment) -> Bool {
+  room.setup.fan_watts is not none
+    and outdoors.current_air(now) is some(outside)
+    and outside.temperature >= 5
+    and not outside.may_be_moister_than(air)
+}
+
+// Records a reading from the room at position `at`, and decides what should run there. Its claims
+// are in six groups, and `stet doc src/house.stet --code` shows the code without them.
 pub fn House.report_room(edit self, at: Size, air: Air, now: Moment) -> Orders {
   require at < @rooms.size
   spec was = old @rooms[at]
   spec start = in_japan(now)
+  spec is_airing = (old self).is_airing(now)
+  spec needs_heat = pipes_need_heat(was, air, old @outdoors, now)
+
+  // 1. What's recorded, and what's left alone.
+
   claim @rooms[at].monitor.latest == Reading { air, at: now } and @outdoors == old @outdoors
   claim @frost_watch.follows(old @frost_watch, air, start.day)
+  claim @rooms[at].is_near_frost == is_near_frost_after(was, air)
+
+  // A report neither starts an airing nor moves its end, and one that's over stays over.
+  claim @airing_end == if is_airing { old @airing_end } else { none }
+
+  // A report changes no other room, and nothing that a person has set.
+  claim @rooms == (old @rooms).with_item_at(at, @rooms[at])
+  claim @rooms[at].id == was.id and @rooms[at].setup == was.setup and @budget == old @budget
+  claim @rooms[at].pipes == was.pipes
+    and @water == old @water
+    and @water_wanted == old @water_wanted
+
+  // 2. Fans and dehumidifiers.
 
   // A fan only draws in air that was measured lately, and that's no moister than the room's.
   claim if result.fan {
@@ -304,6 +344,37 @@ pub fn House.report_room(edit self, at: Size, air: Air, now: Moment) -> Orders {
       and air.humidity is not none
       and not outside.air.may_be_moister_than(air)
   }
+
+  // A fan never chills the pipes, and a room that needs heat isn't dried or aired instead.
+  claim if result.fan {
+    air.temperature >= 5 and @outdoors.latest is some(outside) and outside.air.temperature >= 5
+  }
+
+  claim if needs_heat { not result.fan and not result.dehumidifier }
+
+  // Outside an airing, a fan only runs to dry a damp room. A dehumidifier never runs for anything
+  // else.
+  spec may_be_damp = air.humidity is some(humidity) and humidity >= 65
+  claim if result.fan and not is_airing {
+    fan_can_dry(was, air, old @outdoors, now) and may_be_damp
+  }
+
+  claim if result.dehumidifier { may_be_damp }
+
+  // A damp room is never just left, if it has an appliance that could dry it.
+  spec can_dry =
+    fan_can_dry(was, air, old @outdoors, now) or was.setup.dehumidifier_watts is not none
+  spec is_damp = air.humidity is some(humidity) and humidity >= 70
+  claim if is_damp and air.temperature >= 5 and can_dry and not needs_heat {
+    result.fan or result.dehumidifier or @rooms[at].outcome is :over_budget(_)
+  }
+
+  // During an airing, only the budget holds back a fan that the weather allows.
+  claim if is_airing and air.temperature >= 5 and fan_can_air(was, air, old @outdoors, now) {
+    result.fan or @rooms[at].outcome == :over_budget(:fan)
+  }
+
+  // 3. Orders and the meter.
 
   // Nothing runs unless the day's meter, with this order on it, is within the budget.
   claim if result.fan or result.dehumidifier or result.pipe_heater {
@@ -333,16 +404,16 @@ pub fn House.report_room(edit self, at: Size, air: Air, now: Moment) -> Orders {
       }
   }
 
-  // The heater runs just when the pipes need it and its order fits in the budget. A refusal is
-  // recorded, and the room isn't dried instead.
-  spec needs_heat = pipes_need_heat(was, air, old @outdoors, now)
+  // 4. The heater.
+
+  // The heater runs just when the pipes need it and its order fits in the budget. The order or
+  // its refusal is recorded.
   spec heat_joules = was.joules_for(:pipe_heater, start, min(360, 86_400 - start.second))
   claim result.pipe_heater
     == (needs_heat and old @meter.used_on(start.day) + heat_joules <= @budget * 3600)
+  claim (@rooms[at].outcome == :ordered(:pipe_heater)) == result.pipe_heater
   claim (@rooms[at].outcome == :over_budget(:pipe_heater))
     == (needs_heat and not result.pipe_heater)
-  claim if needs_heat { not result.fan and not result.dehumidifier }
-  claim @rooms[at].is_near_frost == is_near_frost_after(was, air)
 
   // A report whose heater isn't refused clears the last refusal just when the day after it has
   // ended, or the budget is higher than it was.
@@ -357,21 +428,23 @@ pub fn House.report_room(edit self, at: Size, air: Air, now: Moment) -> Orders {
           none
         }
 
+  // 5. Heat comes before drying and airing in the budget.
+
   // From October through April, and under any other frost watch, drying is only ordered if it
   // leaves enough for the heaters. No later report takes that away, and while it's there, no heater
   // is refused.
   claim if result.fan or result.dehumidifier {
     if frost_watch.is_october_to_april(now) or @frost_watch.is_on(start.day) {
-      @keeps_heat_for(start) and (@water_wanted != :on or @keeps_heat_to_refill(start))
+      @keeps_heat_for_undrained(start) and (@water_wanted != :on or @keeps_heat_for_all(start))
     }
   }
 
-  claim if (old self).keeps_heat_for(start) {
-    @keeps_heat_for(start) and @rooms[at].outcome != :over_budget(:pipe_heater)
+  claim if (old self).keeps_heat_for_undrained(start) {
+    @keeps_heat_for_undrained(start) and @rooms[at].outcome != :over_budget(:pipe_heater)
   }
 
-  claim if @water_wanted == :on and (old self).keeps_heat_to_refill(start) {
-    @keeps_heat_to_refill(start)
+  claim if @water_wanted == :on and (old self).keeps_heat_for_all(start) {
+    @keeps_heat_for_all(start)
   }
 
   // Drying is only refused if it doesn't fit in the budget, less what's kept for the heaters.
@@ -382,39 +455,7 @@ pub fn House.report_room(edit self, at: Size, air: Air, now: Moment) -> Orders {
       > @budget * 3600
   }
 
-  // A damp room is never just left, if it has an appliance that could dry it.
-  spec can_air = was.setup.fan_watts is not none
-    and (old @outdoors).current_air(now) is some(outside)
-    and outside.temperature >= 5
-    and outside.is_clearly_drier_than(air)
-  spec can_dry = can_air or was.setup.dehumidifier_watts is not none
-  spec is_damp = air.humidity is some(humidity) and humidity >= 70
-  claim if is_damp and air.temperature >= 5 and can_dry and not needs_heat {
-    result.fan or result.dehumidifier or @rooms[at].outcome is :over_budget(_)
-  }
-
-  // A fan never chills the pipes. Outside an airing, it only runs to dry a damp room, and a
-  // dehumidifier never runs for anything else.
-  spec is_airing = (old self).is_airing(now)
-  claim if result.fan {
-    air.temperature >= 5 and @outdoors.latest is some(outside) and outside.air.temperature >= 5
-  }
-
-  spec may_be_damp = air.humidity is some(humidity) and humidity >= 65
-  claim if result.fan and not is_airing { can_air and may_be_damp }
-  claim if result.dehumidifier { may_be_damp }
-
-  // During an airing, only the budget holds back a fan that the weather allows.
-  spec can_change_air = was.setup.fan_watts is not none
-    and (old @outdoors).current_air(now) is some(outside)
-    and outside.temperature >= 5
-    and not outside.may_be_moister_than(air)
-  claim if is_airing and air.temperature >= 5 and can_change_air {
-    result.fan or @rooms[at].outcome == :over_budget(:fan)
-  }
-
-  // A report neither starts an airing nor moves its end, and one that's over stays over.
-  claim @airing_end == if is_airing { old @airing_end } else { none }
+  // 6. Signs that a caretaker has to inspect.
 
   // No reading clears a sign of frozen pipes or of a leak, even while the room has the other one.
   spec holds_water = was.setup.has_pipes and was.pipes != :drained
@@ -423,16 +464,8 @@ pub fn House.report_room(edit self, at: Size, air: Air, now: Moment) -> Orders {
 
   // A heater is failing once its room is 1 °C or less at the report after an order for heat.
   spec is_cold_despite_heat = was.outcome == :ordered(:pipe_heater) and air.temperature <= 1
-  claim (@rooms[at].outcome == :ordered(:pipe_heater)) == result.pipe_heater
   claim @rooms[at].has_failing_heater
     == (was.has_failing_heater or (is_cold_despite_heat and was.pipes != :drained))
-
-  // A report changes no other room, and nothing that a person has set.
-  claim @rooms == (old @rooms).with_item_at(at, @rooms[at])
-  claim @rooms[at].id == was.id and @rooms[at].setup == was.setup and @budget == old @budget
-  claim @rooms[at].pipes == was.pipes
-    and @water == old @water
-    and @water_wanted == old @water_wanted
 
   time = in_japan(now)
   @frost_watch.observe(air, time.day)
@@ -453,13 +486,11 @@ pub fn House.report_room(edit self, at: Size, air: Air, now: Moment) -> Orders {
 // Puts a measure on the meter, if the budget allows it.
 fn House.order(edit self, at: Size, measure: Measure, now: DayTime) -> Outcome {
   proved require measure != :pipe_heater or not @rooms[at].is_drained()
-  claim if (old self).keeps_heat_for(now) {
-    @keeps_heat_for(now) and result != :over_budget(:pipe_heater)
+  claim if (old self).keeps_heat_for_undrained(now) {
+    @keeps_heat_for_undrained(now) and result != :over_budget(:pipe_heater)
   }
 
-  claim if @water_wanted == :on and (old self).keeps_heat_to_refill(now) {
-    @keeps_heat_to_refill(now)
-  }
+  claim if @water_wanted == :on and (old self).keeps_heat_for_all(now) { @keeps_heat_for_all(now) }
 
   joules = @meter.used_on(now.day) + @rooms[at].cost(measure, now, orders.end_of_orders(now))
   must_leave_heat = measure is not :pipe_heater and @frost_watch.is_on(now.day)
