@@ -23,14 +23,23 @@ pub const urgent = 1500
 
 const wish_points = 60
 
-fn silence_points(monitor: Monitor, now: Moment) -> Int {
-  if not monitor.is_silent(now) {
-    return if monitor.lacks_humidity() { 100 } else { 0 }
+// The parts of the concern `silent`.
+const no_humidity_points = 100
+const silent_monitor_points = 100
+const points_per_silent_hour = 4
+const wholly_silent_points = 100
+
+// The points for what a monitor leaves unknown, by being silent or by reporting no humidity.
+fn missing_data_points(monitor: Monitor, now: Moment) -> Int {
+  if monitor.is_silent(now) {
+    hours = min(monitor.silence(now).seconds() / 3600, 7 * 24)
+    return silent_monitor_points + points_per_silent_hour * hours
   }
 
-  100 + 4 * min(monitor.silence(now).seconds() / 3600, 7 * 24)
+  if monitor.lacks_humidity() { no_humidity_points } else { 0 }
 }
 
+// A room with a heater is taken to have pipes, whatever its setup says.
 fn may_hold_water(room: Room) -> Bool {
   (room.setup.has_pipes or room.setup.pipe_heater_watts is not none) and not room.is_drained()
 }
@@ -42,22 +51,40 @@ fn is_lost_in_winter(monitor: Monitor, now: Moment) -> Bool {
   monitor.silence(now) > 24h and frost_watch.first_in_season_from(since.day) <= in_japan(now).day
 }
 
-// A silent monitor's heater is off, and a silent outdoor monitor starts no heater in a hard frost.
-// This goes by the last readings however old they are, so that a house can't fall down the list
-// while nobody hears from it.
-fn lacks_heat(room: Room, outdoors: Monitor, now: Moment) -> Bool {
-  if not may_hold_water(room) { return false }
-  if is_lost_in_winter(room.monitor, now) { return true }
-  if room.setup.pipe_heater_watts is none { return room.setup.has_pipes and room.is_near_frost }
-  is_cold =
-    room.is_near_frost or (outdoors.latest is some(outside) and outside.air.temperature <= 0)
-  is_hard_frost = outdoors.latest is some(outside) and outside.air.is_hard_frost()
-  room.heat_refusal is not none
-    or (is_cold and room.monitor.is_silent(now))
-    or (is_hard_frost and outdoors.is_silent(now))
+// Whether a room's monitor is silent, after it was near frost or it was freezing outside.
+fn is_silent_in_cold(room: Room, outdoors: Monitor, now: Moment) -> Bool {
+  is_freezing = outdoors.latest is some(outside) and outside.air.temperature <= 0
+  (room.is_near_frost or is_freezing) and room.monitor.is_silent(now)
 }
 
-// Returns 0 if the concern doesn't apply to this room.
+fn is_silent_in_hard_frost(outdoors: Monitor, now: Moment) -> Bool {
+  outdoors.latest is some(outside) and outside.air.is_hard_frost() and outdoors.is_silent(now)
+}
+
+// Whether a room's pipes may need heat that they aren't getting. This goes by the last readings
+// however old they are, so that a house can't fall down the list while nobody hears from it.
+fn lacks_heat(room: Room, outdoors: Monitor, now: Moment) -> Bool {
+  if not may_hold_water(room) { return false }
+
+  // After a day, even a mild reading says nothing of how cold the room is.
+  if is_lost_in_winter(room.monitor, now) { return true }
+
+  // With no heater, only a caretaker can protect cold pipes.
+  if room.setup.pipe_heater_watts is none { return room.is_near_frost }
+
+  // A budget that refused the heater is likely to do so again.
+  if room.heat_refusal is not none { return true }
+
+  // A silent monitor gets no orders, so its heater is off.
+  if is_silent_in_cold(room, outdoors, now) { return true }
+
+  // A hard frost only starts a heater while the outdoor monitor goes on reporting it.
+  is_silent_in_hard_frost(outdoors, now)
+}
+
+fn needs_turning_on(house: House) -> Bool { house.water_wanted is :on and house.water is :off }
+
+// Returns 0 if the concern doesn't apply to this room. A concern names the rooms that have points.
 pub fn Concern.points_in(self, room: Room, house: House, now: Moment) -> Int {
   match self {
     :frozen_pipes => if room.has_frozen { 3000 } else { 0 }
@@ -65,7 +92,7 @@ pub fn Concern.points_in(self, room: Room, house: House, now: Moment) -> Int {
     :failing_heater => if room.has_failing_heater { 2000 } else { 0 }
     :suspected_leak => if room.leak.is_suspected { urgent } else { 0 }
     :unchecked_pipes => if room.pipes is :unchecked { urgent } else { 0 }
-    :silent => silence_points(room.monitor, now)
+    :silent => missing_data_points(room.monitor, now)
     :mold => if room.mold.score() >= 50 { 4 * room.mold.score() } else { 0 }
     :still_damp => if room.damp_for >= 48h { 150 } else { 0 }
     :to_drain => if house.water_wanted is :drained and may_hold_water(room) {
@@ -73,15 +100,16 @@ pub fn Concern.points_in(self, room: Room, house: House, now: Moment) -> Int {
     } else {
       0
     }
-    :to_turn_on => if room.is_drained() { @points_outside(house, now) } else { 0 }
+    :to_turn_on => if needs_turning_on(house) and room.is_drained() { wish_points } else { 0 }
   }
 }
 
 // The points for the outdoor monitor and the water main, which are in no room.
 fn Concern.points_outside(self, house: House, now: Moment) -> Int {
-  match (self, house.water_wanted, house.water) {
-    (:silent, _, _) => silence_points(house.outdoors, now)
-    (:to_drain, :drained, :on) | (:to_turn_on, :on, :off) => wish_points
+  match self {
+    :silent => missing_data_points(house.outdoors, now)
+    :to_drain if house.water_wanted is :drained and house.water is :on => wish_points
+    :to_turn_on if needs_turning_on(house) => wish_points
     else => 0
   }
 }
@@ -92,7 +120,7 @@ pub fn Concern.points(self, house: House, now: Moment) -> Int {
   worst = max(outside, house.rooms.map(room => @points_in(room, house, now)).max() else 0)
 
   // One monitor that died long ago mustn't hide the day that the rest do.
-  if self is :silent and house.is_wholly_silent(now) { worst + 100 } else { worst }
+  if self is :silent and house.is_wholly_silent(now) { worst + wholly_silent_points } else { worst }
 }
 
 // A house is on the visit list if this is above 0.
@@ -158,11 +186,12 @@ pub proof fn silence_raises_priority(house: House, earlier: Moment, later: Momen
     Concern.silent.points(house, later) > Concern.silent.points(house, earlier)
   }
 
-  prove house.has_silent_monitor(earlier) or Concern.silent.points(house, earlier) <= 100
+  prove house.has_silent_monitor(earlier)
+    or Concern.silent.points(house, earlier) <= no_humidity_points
 
   // So the first monitor to go silent adds points, even to those for a missing humidity.
   prove if house.has_silent_monitor(later) and not house.has_silent_monitor(earlier) {
-    Concern.silent.points(house, later) > 100
+    Concern.silent.points(house, later) > no_humidity_points
   }
 }
 

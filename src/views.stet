@@ -39,7 +39,7 @@ pub fn house_view(id: Str, owner_id: Str, house: House, now: Moment) -> HouseVie
   }
 
   claim result.rooms == house.rooms.map(room => room_view(room, now))
-  claim shows_every_sign(result.concerns, house)
+  claim names_rooms_to_inspect(result.concerns, house)
   claim result.airing_until == if house.is_airing(now) { house.airing_end } else { none }
 
   today = energy.in_japan(now).day
@@ -119,7 +119,7 @@ pub data ConcernView { kind: Concern, points: Int, rooms: List<RoomName> }
 
 // Whether each room's freeze, failing heater, suspected leak and unchecked pipes are among these
 // concerns.
-pub spec fn shows_every_sign(concerns: [ConcernView], house: House) -> Bool {
+pub spec fn names_rooms_to_inspect(concerns: [ConcernView], house: House) -> Bool {
   every room in house.rooms {
     (not room.has_frozen or names_room(concerns, :frozen_pipes, room))
       and (not room.has_failing_heater or names_room(concerns, :failing_heater, room))
@@ -133,14 +133,14 @@ spec fn names_room(concerns: [ConcernView], kind: Concern, room: Room) -> Bool {
 }
 
 pub fn concern_views(house: House, now: Moment) -> List<ConcernView> {
-  claim shows_every_sign(result, house)
+  claim names_rooms_to_inspect(result, house)
 
   Concern.all.filter_map(kind => concern_view(kind, house, now))
 }
 
 fn concern_view(kind: Concern, house: House, now: Moment) -> ConcernView? {
   claim every room in house.rooms {
-    if has_sign(room, kind) {
+    if needs_inspecting_for(room, kind) {
       result is some(shown) and shown.kind == kind and shown.rooms.any(named => named.id == room.id)
     }
   }
@@ -155,7 +155,7 @@ fn concern_view(kind: Concern, house: House, now: Moment) -> ConcernView? {
   }
 }
 
-spec fn has_sign(room: Room, kind: Concern) -> Bool {
+spec fn needs_inspecting_for(room: Room, kind: Concern) -> Bool {
   (kind == :frozen_pipes and room.has_frozen)
     or (kind == :failing_heater and room.has_failing_heater)
     or (kind == :suspected_leak and room.leak.is_suspected)

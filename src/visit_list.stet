@@ -34,7 +34,7 @@ pub fn page(state: State, viewer: Viewer, skip: Size, limit: Size, now: Moment) 
     access.visible_house(state, viewer, entry.house_id) is some(house)
       and (entry.condition is :unknown
         or (house.has_heard_every_monitor(now) and house.has_every_humidity()))
-      and views.shows_every_sign(entry.concerns, house)
+      and views.names_rooms_to_inspect(entry.concerns, house)
   }
 
   all = rank_houses(state, viewer, now)
@@ -50,7 +50,7 @@ fn entry_for(rank: Rank, house: House, now: Moment) -> Entry {
   claim result.house_id == rank.id and result.priority == rank.priority
   claim result.condition is :unknown
     or (house.has_heard_every_monitor(now) and house.has_every_humidity())
-  claim views.shows_every_sign(result.concerns, house)
+  claim views.names_rooms_to_inspect(result.concerns, house)
 
   Entry {
     house_id: rank.id,
