@@ -6,10 +6,11 @@ import server/http { Created, Reply, Request, Response, SignedIn, Staff }
 import server/private_rows { Private }
 import server/saved_state { Tx }
 import server/verbs { Verbs }
-import ./access { Place, Viewer }
+import ./access { Action, Place, Viewer }
 import ./views { HouseView }
 import ./energy { Budget, Watts }
 import ./house { AiringMinutes, House }
+import ./paging { WantedPage }
 import ./room { Name, Setup }
 import ./state { State, database }
 import ./water { Wish }
@@ -39,9 +40,6 @@ fn register(registrar: Staff<Text>, request: Request, new: NewHouse) -> Response
     Created(Added { id }).respond()
   })
 }
-
-pub type PageSize = Int where 1 <= it <= 200
-pub data WantedPage is http.Query { from: Text = "", limit: PageSize = 50 }
 
 data Houses { houses: List<HouseView>, next: Text? }
 Houses is Json { writes_null = true }
@@ -107,46 +105,43 @@ fn remove(registrar: Staff<Text>, request: Request, id: Str) -> Response {
 
 fn revoke_key(edit tx: Tx, place: Place) { api_keys.revoke_team_keys(edit tx, place.key_owner()) }
 
+// A new value for one of a house's settings. Its case decides both who may set it and what changes.
+type Setting = budget(Budget) | wish(Wish) | airing(AiringMinutes)
+
+fn change_setting(caller: SignedIn<Text>, request: Request, id: Str, setting: Setting) -> Response {
+  database.write(request, caller, (state, tx) => {
+    action: Action = match setting {
+      :budget(_) => :set_budget
+      :wish(_) => :set_wish
+      :airing(_) => :set_airing
+    }
+
+    access.change_house(edit state, access.writer_for(tx), id, action, house => match setting {
+      :budget(budget) => house.budget = budget
+      :wish(wish) => house.water_wanted = wish
+      :airing(minutes) => house.set_airing(minutes, tx.now)
+    })
+
+    http.empty(204)
+  })
+}
+
 data NewBudget is Json { daily_budget_wh: Budget }
 
 fn set_budget(caller: SignedIn<Text>, request: Request, id: Str, new: NewBudget) -> Response {
-  database.write(request, caller, (state, tx) => {
-    viewer = access.writer_for(tx)
-    access.change_house(
-      edit state,
-      viewer,
-      id,
-      :set_budget,
-      house => house.budget = new.daily_budget_wh,
-    )
-    http.empty(204)
-  })
+  change_setting(caller, request, id, :budget(new.daily_budget_wh))
 }
 
 data NewWish is Json { wanted: Wish }
 
 fn set_wish(caller: SignedIn<Text>, request: Request, id: Str, new: NewWish) -> Response {
-  database.write(request, caller, (state, tx) => {
-    viewer = access.writer_for(tx)
-    access.change_house(edit state, viewer, id, :set_wish, house => house.water_wanted = new.wanted)
-    http.empty(204)
-  })
+  change_setting(caller, request, id, :wish(new.wanted))
 }
 
 data NewAiring is Json { minutes: AiringMinutes }
 
 fn set_airing(caller: SignedIn<Text>, request: Request, id: Str, new: NewAiring) -> Response {
-  database.write(request, caller, (state, tx) => {
-    viewer = access.writer_for(tx)
-    access.change_house(
-      edit state,
-      viewer,
-      id,
-      :set_airing,
-      house => house.set_airing(new.minutes, tx.now),
-    )
-    http.empty(204)
-  })
+  change_setting(caller, request, id, :airing(new.minutes))
 }
 
 fn add_room(registrar: Staff<Text>, request: Request, id: Str, setup: Setup) -> Response {

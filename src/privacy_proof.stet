@@ -2,7 +2,8 @@
 // server doesn't call this code.
 import error
 import ./access { Viewer }
-import ./house_routes { WantedPage }
+import ./house_routes
+import ./paging { WantedPage }
 import ./state { State }
 import ./visit_routes
 

@@ -4,7 +4,7 @@ import server/http { Created, Reply, Request, Response, SignedIn }
 import server/private_rows { Private }
 import server/verbs { Verbs }
 import ./access { Caretaker, Viewer }
-import ./house_routes { PageSize, WantedPage }
+import ./paging { PageSize, WantedPage }
 import ./state { State, database }
 import ./visit { Note, Visit }
 import ./visit_list { VisitList }
