@@ -81,7 +81,7 @@ test "a heater that the budget refuses brings a visit" {
   report_hourly(edit house, 2, 50, 0, 0)
   expect found(house, 0h) == [:no_frost_protection] and priority(house, midnight) == 2000
 
-  // Looking at it doesn't turn it on.
+  // Looking at it doesn't event it on.
   house.record_visit(visit_to("kitchen"))
   expect found(house, 0h) == [:no_frost_protection]
 }
@@ -292,12 +292,12 @@ type Hours = Int where 0 <= it <= 25
 type TinyBudget = Int where 0 <= it <= 13  // An order for a 60 W heater costs 6 Wh.
 type Heater = removed | weak | strong
 
-// A report may be cold.
-type Event = report(Bool) | set_budget(TinyBudget) | visit | refit(Heater) | drain | turn_on
-data Step { after_hours: Hours, room: TestRoom, event: Event }
+// The model of how long a refused heater is listed. A report may be cold.
+type RefusalEvent = report(Bool) | set_budget(TinyBudget) | visit | refit(Heater) | drain | turn_on
+data RefusalStep { after_hours: Hours, room: TestRoom, event: RefusalEvent }
 
 // What an onlooker knows of a room. `refused` has the day and the budget of an unsettled refusal.
-data Seen {
+data RefusalModel {
   has_heater: Bool = true,
   heard_at_hour: Int = 0,
   cold_at_hour: Int? = none,
@@ -307,10 +307,10 @@ data Seen {
 
 // The rooms have no pipes, so that one without a heater has no concern.
 test "whatever happens, a refused heater is listed for just as long as it should be" (
-  steps: List<Step>,
+  steps: List<RefusalStep>,
 ) {
   setups = ["hall", "porch"].map(name => Setup { name, has_pipes: false, pipe_heater_watts: 60 })
-  var house = house_with(setups, budget: 5), budget = 5, hour = 0, rooms = [Seen {}; 2]
+  var house = house_with(setups, budget: 5), budget = 5, hour = 0, rooms = [RefusalModel {}; 2]
   for step in steps {
     hour += step.after_hours
     id = setups[step.room].name
@@ -364,13 +364,14 @@ test "whatever happens, a refused heater is listed for just as long as it should
   }
 }
 
+// The model of draining and refilling. A call is a caretaker's visit.
 data Call { water: Water?, drains: TestRoom?, inspects: TestRoom? }
-type Happening = call(Call) | freeze(TestRoom) | thaw(TestRoom) | wish(Wish)
+type DrainingEvent = call(Call) | freeze(TestRoom) | thaw(TestRoom) | wish(Wish)
 
 // These work a room's state out from the house's history, looking back from its end.
-fn is_drained_after(history: [Happening], at: TestRoom) -> Bool {
-  for happening in reverse history {
-    :call(call) = happening else continue
+fn is_drained_after(history: [DrainingEvent], at: TestRoom) -> Bool {
+  for event in reverse history {
+    :call(call) = event else continue
     if call.water == :on { return false }
     if call.drains == at { return true }
   }
@@ -378,9 +379,9 @@ fn is_drained_after(history: [Happening], at: TestRoom) -> Bool {
   false
 }
 
-fn is_unchecked_after(history: [Happening], at: TestRoom) -> Bool {
-  for i, happening in reverse history {
-    :call(call) = happening else continue
+fn is_unchecked_after(history: [DrainingEvent], at: TestRoom) -> Bool {
+  for i, event in reverse history {
+    :call(call) = event else continue
     if call.inspects == at or call.drains == at { return false }
     if call.water == :on and is_drained_after(history[..i], at) { return true }
   }
@@ -388,24 +389,24 @@ fn is_unchecked_after(history: [Happening], at: TestRoom) -> Bool {
   false
 }
 
-fn is_frozen_after(history: [Happening], at: TestRoom) -> Bool {
-  for i, happening in reverse history {
-    if happening is :call(call) and call.inspects == at { return false }
-    if happening == :freeze(at) and not is_drained_after(history[..i], at) { return true }
+fn is_frozen_after(history: [DrainingEvent], at: TestRoom) -> Bool {
+  for i, event in reverse history {
+    if event is :call(call) and call.inspects == at { return false }
+    if event == :freeze(at) and not is_drained_after(history[..i], at) { return true }
   }
 
   false
 }
 
-fn is_kitchen_heated_after(history: [Happening]) -> Bool {
-  last = history.find_last_where(happening => happening is :freeze(0) | :thaw(0)) else return false
+fn is_kitchen_heated_after(history: [DrainingEvent]) -> Bool {
+  last = history.find_last_where(event => event is :freeze(0) | :thaw(0)) else return false
   history[last] == :freeze(0) and not is_drained_after(history[..last], 0)
 }
 
-fn is_heater_failing_after(history: [Happening]) -> Bool {
-  for i, happening in reverse history {
-    if happening is :call(call) and call.inspects == 0 { return false }
-    is_cold = happening == :freeze(0) and not is_drained_after(history[..i], 0)
+fn is_heater_failing_after(history: [DrainingEvent]) -> Bool {
+  for i, event in reverse history {
+    if event is :call(call) and call.inspects == 0 { return false }
+    is_cold = event == :freeze(0) and not is_drained_after(history[..i], 0)
     if is_cold and is_kitchen_heated_after(history[..i]) { return true }
   }
 
@@ -414,14 +415,14 @@ fn is_heater_failing_after(history: [Happening]) -> Bool {
 
 // The kitchen has a heater, and the toilet doesn't.
 test "a house's heat and priority follow from its history of draining" (
-  happenings: List<Happening>,
+  events: List<DrainingEvent>,
 ) {
   setups = [kitchen, Setup { name: "toilet" }]
-  var house = house_with(setups), history = List<Happening>()
+  var house = house_with(setups), history = List<DrainingEvent>()
   var water = Water.on, wish = Wish.either, is_toilet_cold = false
   report_hourly(edit house, 12, 60, 0, 0)
-  for happening in happenings {
-    match happening {
+  for event in events {
+    match event {
       :call(call) => {
         var visit = plumbing_visit(call.water)
         if call.drains is some(at) { visit.drained_rooms.push(setups[at].name) }
@@ -449,7 +450,7 @@ test "a house's heat and priority follow from its history of draining" (
       }
     }
 
-    history.push(happening)
+    history.push(event)
     var expected = 0
     if [0, 1].any(at => is_frozen_after(history, at)) { expected += 3000 }
     if is_toilet_cold and not is_drained_after(history, 1) { expected += 2000 }
@@ -461,6 +462,7 @@ test "a house's heat and priority follow from its history of draining" (
   }
 }
 
+// The model of a failing heater.
 table Warmth | celsius: Celsius {
   freezing   | -2
   at_limit   | 1
@@ -468,7 +470,7 @@ table Warmth | celsius: Celsius {
   mild       | 8
 }
 
-type Turn =
+type FailingHeaterEvent =
   | report(Warmth)
   | hard_frost
   | set_budget(TinyBudget)
@@ -479,15 +481,15 @@ type Turn =
 
 // This goes only by what the monitors sent and were told, and by what the caretakers did.
 test "a room that's 1 °C or less after an order for heat is named until it's inspected" (
-  turns: List<(TestRoom, Hours, Turn)>,
+  events: List<(TestRoom, Hours, FailingHeaterEvent)>,
 ) {
   ids = ["kitchen", "bath"]
   var house = house_with(ids.map(name => Setup { ..kitchen, name })), time = 0s
   var was_heated = [0, 1].map(at => indoors(edit house, at, 3, 60) == :pipe_heater)
   var is_drained = [false; 2], is_failing = [false; 2]
-  for (at, hours, turn) in turns {
+  for (at, hours, event) in events {
     time += 1h * hours
-    match turn {
+    match event {
       :report(warmth) => {
         if was_heated[at] and warmth.celsius <= 1 and not is_drained[at] { is_failing[at] = true }
         was_heated[at] = indoors(edit house, at, warmth.celsius, 60, time) == :pipe_heater
@@ -510,7 +512,7 @@ test "a room that's 1 °C or less after an order for heat is named until it's in
     }
 
     named = views.concern_views(house, midnight + time)
-      .filter(shown => shown.kind.name == "failing_heater" and shown.points == 2000)
+      .filter(shown => shown.kind is :failing_heater and shown.points == 2000)
       .flat_map(shown => shown.rooms.map(room => room.id))
     expect ids.map(id => named.has(id)) == is_failing
   }

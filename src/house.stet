@@ -470,7 +470,7 @@ pub fn House.report_room(edit self, at: Size, air: Air, now: Moment) -> Orders {
   time = in_japan(now)
   @frost_watch.observe(air, time.day)
   outdoors = @outdoors.current_air(now)
-  @rooms[at].observe(air, outdoors, now)
+  @rooms[at].observe(air, outdoors, now)  // This reads the last outcome, so it comes first.
 
   // An airing that's over is forgotten, so that a change of the clock can't bring it back.
   @airing_end = @airing_until(now)

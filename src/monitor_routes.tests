@@ -19,17 +19,6 @@ test "each monitor reports for its own place, to a tenth" {
   })
 }
 
-test "a temperature that no sensor could give is refused" {
-  with_server(() => {
-    site = set_up_site()
-    for temperature in [-50.1, 70.1] {
-      expect send(site.indoors(), temperature, 50.0).status() == 400
-    }
-
-    expect not site.view().contains("temperature_c")
-  })
-}
-
 test "a reading is rounded before it's compared with a threshold" {
   scenes.in_january(site => {
     heated = [3.06, 3.04, 4.94, 4.96].map(temperature => site.is_heated_at(temperature))

@@ -120,13 +120,18 @@ pub fn Room.refit(edit self, take setup: Setup) {
   @setup = setup
 }
 
-// Frost and damp each end further off than they start, so that appliances don't flick on and off.
+// Records a reading, and all that follows from it: a freeze, a failing heater, whether the room is
+// near frost or damp, its mold score and the evidence of a leak.
+//
+// Call this before `record_outcome`, since `was_heated` needs the outcome of the previous report.
 pub fn Room.observe(edit self, air: Air, outdoors: Air?, now: Moment) {
   (previous, elapsed) = (@monitor.latest, @monitor.time_covered(now))
   @monitor.record(air, now)
   if @setup.has_pipes and not @is_drained() and air.temperature <= 0 { @has_frozen = true }
   was_heated = @outcome == :ordered(:pipe_heater)
   if was_heated and not @is_drained() and air.temperature <= 1 { @has_failing_heater = true }
+
+  // Frost and damp each end further off than they start, so that appliances don't flick on and off.
   @is_near_frost = if @is_near_frost { air.temperature < 5 } else { air.temperature <= 3 }
 
   // Mold, leaks and damp wait for a reading with a humidity.
