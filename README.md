@@ -1,20 +1,37 @@
 # Empty House Airing Service
 
-An HTTP service that tells monitors in vacant houses when to ventilate or guard against frost, and
-sends caretakers where the automatic measures aren't working.
+This HTTP service is for a rural Japanese registry that looks after empty houses until new residents
+are found. It decides when each room's fan, dehumidifier or pipe heater should run, within a daily
+budget of electricity. Where that isn't working, it puts the house on a ranked list of visits.
+
+## Who uses it
+
+- A **monitor** is a device that reports the temperature and humidity every five minutes. Each room has
+  one, which also switches that room's appliances, and each house has one outdoors.
+- An **owner** sees their own houses, sets their budgets, and says whether they want the water drained
+  or on. They can also have a house aired.
+- A **caretaker** sees every house and the visit list, records visits, and can have any house aired.
+- A **registrar** can do all that a caretaker can. They also register houses and rooms, give monitors
+  their keys, and appoint caretakers and registrars. A **chief** registrar can dismiss registrars too.
+
+Every person with an account is a *member*, and joins as an owner.
 
 ## Running it
 
-    stet build
-    REGISTRAR_NAME=registry REGISTRAR_PASSWORD='snow on the thatch' tmp/main
+Build the server, and start it with the name and password of its first chief registrar:
 
-It listens on `HOST` and `PORT` (127.0.0.1:8080), and keeps its data in the folder `DATA` (data/).
-The two settings above add a *chief registrar*, unless that name has been used. So to give existing
-data a chief, start with a new name. In another shell, set up a house and report from it:
+```sh
+stet build
+REGISTRAR_NAME=registry REGISTRAR_PASSWORD='snow on the thatch' tmp/main
+```
+
+Then run this in another shell, which needs curl and Python 3. It registers a house with a kitchen, and
+reports as its two monitors would. It's for a new server, since Hanako can only join once.
 
 ```sh
 field() { python3 -c "import json, sys; print(json.load(sys.stdin)['$1'])"; }
-post() { curl -s "127.0.0.1:8080$2" -H "Authorization: Bearer $1" -H 'Content-Type: application/json' -d "$3"; }
+get() { curl -s -w '\n' "127.0.0.1:8080$2" -H "Authorization: Bearer $1"; }
+post() { curl -s -w '\n' "127.0.0.1:8080$2" -H "Authorization: Bearer $1" -H 'Content-Type: application/json' -d "$3"; }
 
 registrar=$(curl -s 127.0.0.1:8080/login -d 'name=registry&password=snow on the thatch' | field token)
 owner=$(curl -s 127.0.0.1:8080/join -d 'name=hanako&password=persimmons in autumn' | field id)
@@ -24,17 +41,30 @@ outdoors=$(post $registrar /houses/$house/outdoors/key '{}' | field key)
 kitchen=$(post $registrar /houses/$house/rooms/$room/key '{}' | field key)
 
 post $outdoors /readings '{"temperature_c":15,"humidity_percent":60}'
-post $kitchen /readings '{"temperature_c":20,"humidity_percent":85}'   # "fan":true
-post $kitchen /readings '{"temperature_c":-1,"humidity_percent":60}'   # "pipe_heater":true
-curl -s 127.0.0.1:8080/visit-list -H "Authorization: Bearer $registrar"  # "kind":"frozen_pipes"
+post $kitchen /readings '{"temperature_c":20,"humidity_percent":85}'
+post $kitchen /readings '{"temperature_c":-1,"humidity_percent":60}'
+get $registrar /visit-list
 ```
 
+It prints these four answers, though your ids will differ:
+
+```json
+{"fan":false,"dehumidifier":false,"pipe_heater":false,"run_for_seconds":360,"report_in_seconds":300}
+{"fan":true,"dehumidifier":false,"pipe_heater":false,"run_for_seconds":360,"report_in_seconds":300}
+{"fan":false,"dehumidifier":false,"pipe_heater":true,"run_for_seconds":360,"report_in_seconds":300}
+{"houses":[{"house_id":"06648975a779986b0d55a1b4c58f3cb0","address":"神山町1-2","priority":3000,"condition":"dry","concerns":[{"kind":"frozen_pipes","points":3000,"rooms":[{"id":"06648975a8b9e843c898f3b3cf01f83f","name":"台所"}]}]}],"total":1}
+```
+
+The outdoor monitor has nothing to run. The damp kitchen gets its fan, because the outdoor air is drier.
+At -1 °C it gets its pipe heater instead, and the house goes on the visit list for frozen pipes.
+
+The server listens on `HOST` and `PORT` (127.0.0.1:8080), and keeps its data in the folder `DATA` (data/).
+It only adds the chief if nobody has that name, so to give existing data a chief, start with a new name.
 Data from an earlier release is upgraded as it's opened. Going back needs a backup from before that.
 
 ## Routes
 
-Bodies are JSON, and callers send `Authorization: Bearer` with a token or a monitor's key. Everyone
-joins as an owner. A registrar may also do what a caretaker may, and a chief what a registrar may.
+Bodies are JSON, and callers send `Authorization: Bearer` with a member's token or a monitor's key.
 Monitors' keys go on working when the registrar who issued them is dismissed.
 
 | Route | Who | Body or query |
@@ -46,7 +76,7 @@ Monitors' keys go on working when the registrar who issued them is dismissed.
 | `POST /houses` | registrar | `owner_id`, `address`, `daily_budget_wh` |
 | `DELETE /houses/:id` | registrar | |
 | `POST /houses/:id/rooms` | registrar | `name`, and optionally `fan_watts`, `dehumidifier_watts`, `pipe_heater_watts`, `has_pipes` (true) |
-| `PUT /houses/:id/rooms/:room_id` | registrar | Any of those. One that's left out keeps its value. A null wattage takes that appliance out, and a null `name` or `has_pipes` gets 400 |
+| `PUT /houses/:id/rooms/:room_id` | registrar | Any of those, which *refits* the room. One that's left out keeps its value. A null wattage takes that appliance out, and a null `name` or `has_pipes` gets 400 |
 | `DELETE /houses/:id/rooms/:room_id` | registrar | |
 | `POST /houses/:id/rooms/:room_id/key`, `POST /houses/:id/outdoors/key` | registrar | `password`, unless they logged in during the last ten minutes. Returns a `key` that replaces the monitor's last |
 | `POST /readings` | monitor | `temperature_c` (-50 to 70), `humidity_percent` (0 to 110, and over 100 is taken as 100). A faulty humidity isn't refused, as below |
@@ -59,21 +89,27 @@ Monitors' keys go on working when the registrar who issued them is dismissed.
 | `GET /houses/:id/visits` | its owner, caretaker | `?limit=`, `?from=` |
 | `GET /healthz` | anyone | Answers 503 while reports can't be saved, as below |
 
+**A visit that may be sent twice needs an `Idempotency-Key` header,** with a value of its own that's the
+same each time. For a day, a repeat is then not recorded again. Without the header it counts as a new
+visit, so a late repeat can mark refilled pipes as drained, and clear a newer freeze or failing heater.
+
+In a house's view, a room's `ordered` and `refused_by_budget` are only what came of its last report. They
+don't say what's running now, and may be days old.
+
 ## Monitors
 
-Each room has a monitor, which goes beside the pipes if there are any, and each house has one
-outdoors. A report is answered with orders:
+A room's monitor goes beside the pipes, if there are any. Each report is answered with orders:
 
     {"fan":true,"dehumidifier":false,"pipe_heater":false,"run_for_seconds":360,"report_in_seconds":300}
 
 The monitor runs what's true and stops the rest. **It has to switch everything off after
 `run_for_seconds`,** counted from when it sent the report, unless it has had new orders. A failed
 report is safe to send again, though it counts as another reading. A room gets the first of these that
-it has and that applies:
+it has and that applies, or nothing if the budget refuses that one:
 
 | Appliance | When |
 |-|-|
-| Pipe heater | From 3 °C until the room is back at 5 °C, or while it's -4 °C or colder outside. Never in a drained room |
+| Pipe heater | From 3 °C until the room is back at 5 °C, or while a reading from the last 15 minutes shows -4 °C or colder outside. Never in a drained room |
 | Fan | The room is damp, both it and the outdoors are at least 5 °C, and a reading from the last 15 minutes shows a tenth less moisture outside |
 | Fan, during an airing | Both the room and the outdoors are at least 5 °C, and a reading from the last 15 minutes shows no more moisture outside |
 | Dehumidifier | The room is damp and at least 5 °C |
@@ -91,12 +127,15 @@ minutes. It gets 507 or 503, and a freeze that it showed isn't recorded. `/healt
 a report until one is saved, or ten minutes pass with no such failure, and may lag by a second. Nothing
 else warns of this at once, so have someone alerted when it fails.
 
-**The budget** is for a day, from midnight in Japan, and nothing is ordered beyond it. Every house
-is under a *frost watch* from 1 October through 30 April, and a reading below 10 °C starts one for
-that day and three more. Under one, drying only gets what would be left after running every pipe
-heater until midnight (for drained rooms, see below). **From May through September, a frost that
+**The budget** is for a day, from midnight in Japan. The service adds up the electricity that it orders
+for each house, and that count is the house's *meter*. It comes from the appliances' wattages, and isn't
+measured. Nothing is ordered that would take the meter over the budget, even for frost.
+
+Every house is under a *frost watch* from 1 October through 30 April, and a reading below 10 °C, indoors or
+out, starts one for that day and three more. Under one, drying only gets what would be left after running
+every pipe heater until midnight (for drained rooms, see below). **From May through September, a frost that
 follows three mild days can still find the budget spent on drying.** The heater is then refused, and
-the house is urgent.
+the house goes on the visit list as urgent.
 
 **Mold risk** is a score from 0 to 100. A day at 70%, 80% or 90% adds 1, 3 or 6, or twice that at 20
 to 35 °C, and nothing below 5 °C. A day below 65% takes 1 off.
@@ -130,7 +169,8 @@ avoid that, ask for the water `on` by the day before.
 
 ## The visit list
 
-A house's priority is the sum of its concerns, each counted once, for its worst room.
+A house's priority is the sum of its concerns, each counted once, for its worst room. A house is *urgent*
+at 1,500 points, which it reaches just when it has one of the first five.
 
 | Concern | Points | When | Until |
 |-|-|-|-|
@@ -159,130 +199,52 @@ none of them.
 A house's `condition` is `dry`, `damp`, or `unknown` if any monitor is silent or last reported no
 humidity.
 
-## What's proved, and what's only tested
+## What's proved
 
-The proofs are for requests that don't panic, and for a clock that isn't set back, unless they
-mention one. Days and ages are by that clock. They trust the server library's store and sign-in.
-What's said of *every route* is proved of each change to the stored data, and checked again as the
-server runs. The other proofs are about the functions that routes call. That a route passes them the
-right caller, room and time, and just what was sent, and that it sends their answer, is only tested.
-A house is *urgent* when its priority is 1,500 or more.
+`stet prove --thorough` proves these for every input. The proofs leave out requests that panic and a clock
+that's set back, and they trust the server library's store and sign-in.
 
-**Fans and drying**
-- A fan is only ordered if the latest outdoor reading is at most 15 minutes old, and no moister than
-  the room's. Both have to have a humidity. The order can stand for six minutes, whatever the weather
-  does next. The formula for moisture is only tested, against a second one and published values.
-- A room that's at least 70% and 5 °C, needs no heat, and has a dehumidifier or a fan that the weather
-  allows, is dried unless the budget refuses. The budget only refuses an order that doesn't fit beside
-  what's kept for the heaters. That the fan comes first, and that drying goes on down to 65%, is only
-  tested.
-- No fan is ordered below 5 °C, indoors or out. No dehumidifier is ordered without a reading of at least
-  65%, and nor is a fan, except during an airing. That a fan otherwise waits for a tenth less moisture
-  outside is only tested.
+- **Fans.** A fan is only ordered if the latest outdoor reading is at most 15 minutes old, and no moister
+  than the room's. Both have to have a humidity, and be at least 5 °C.
+- **Drying.** A room that's at least 70% and 5 °C, needs no heat, and has a dehumidifier or a fan that the
+  weather allows, is dried unless the budget refuses.
+- **Airing.** An airing is only set to end within four hours. During one, only the budget holds back a fan
+  that the weather allows.
+- **The budget.** No order takes the meter over the budget. On a day when nothing happens but reports,
+  appliances that obey their orders stay within the budget, counted in whole seconds, even if answers are lost.
+- **Heat.** A heater is ordered just when the table of appliances says so and its order fits in the budget,
+  with or without a humidity.
+- **Frost before drying.** Under a frost watch, drying and airing leave enough to run the heater of every
+  undrained room until midnight. No later report takes that away.
+- **Missing heat.** Pipes near frost with no heater make a house urgent, unless their room is drained. So
+  does a refused heater, or over a day's silence in October to April from a room with pipes or a heater.
+- **Inspections.** A freeze, a failing heater or a suspected leak keeps its house urgent until that room is
+  inspected or removed.
+- **Draining.** Only a visit that names a room drains it, and none is drained while the water is on. A refilled
+  room keeps its house urgent until it's inspected, drained again or removed.
+- **Silence.** A house is never shown as dry while a monitor is silent or last reported no humidity, and
+  its priority is then above 0. That never falls while nothing is heard and nobody changes the house.
+- **The visit list.** It has each house whose priority is above 0, once, with the highest first.
+- **Privacy.** An owner's list has nobody else's house. If they ask for one, or for its visits, they're
+  refused just as if it didn't exist.
+- **Who may change what.** Only registrars add or remove houses and change their rooms, and only they and
+  caretakers record visits. Only a house's owner changes its budget or its wish for the water, and no other
+  owner starts or ends its airing.
 
-**Airing,** which counts as drying in what's said of the budget and of frost
-- On every route, only a house's owner, a caretaker or a registrar starts an airing, or changes or ends
-  one that's under way. That each of them can is only tested.
-- On every route, an airing's end is only ever set to a time in the next four hours.
-- A request starts an airing at once, for just the minutes that were asked for, and the house shows
-  `airing_until` until it ends. It isn't proved that changing the rooms, the budget or the wish leaves
-  that end alone.
-- During an airing, a room's fan is ordered unless the budget refuses it, if the room and a fresh outdoor
-  reading are both at least 5 °C, and their humidities show that the outdoor air is no moister.
-- A room's report leaves an airing alone if it ends in the next four hours, and forgets any other. So
-  setting the clock back can cancel an airing, as well as make it longer.
+## What's only tested
 
-**The budget**
-- An order adds to the day's meter the watts and seconds that the monitor is told to run, less any
-  of those seconds that an earlier order paid for.
-- On every route, the meter never falls within a day and never rises above the budget, and only a
-  house's owner changes the budget.
-- Appliances that obey their orders use no more than the budget in a day, whatever is reported and
-  whichever answers are lost. That's counted in whole seconds, for a day on which the budget and the
-  rooms stay as they are.
-- A refit keeps what was paid for each appliance whose wattage stays the same, and for no other.
-- If the clock is set back, an appliance's next order leaves it no credit beyond that order. On every
-  route, when the meter moves to another date, it keeps the count of the one that it left. That four
-  dates are kept, and that each step back loses at most six minutes, is only tested.
+`stet test --thorough --scripts` tests the rest, including these:
 
-**Frost,** where what's said of a room or its heater leaves it out while it's drained
-- A room's heater is ordered just when it's needed and the order fits in the budget. It's needed
-  from 3 °C until the room is back at 5 °C, and while the latest outdoor reading is at most 15 minutes
-  old and -4 °C or colder. That's so with or without a humidity. A room whose heater is needed isn't
-  dried instead.
-- A reading below 10 °C, indoors or out, turns the frost watch on for that day and three more. On
-  every route, none of those days is taken off it. A report after a whole day of silence from all the
-  house's monitors starts the watch too, and any other mild reading adds no day.
-- From May through September, whatever the clock has done, a report leaves the watch on for at most
-  five more days. That a new house starts the watch, and that one lasts its time once a wrong clock is
-  put right, is only tested.
-- Once drying has been ordered on a date from October through April, or under any other frost watch,
-  the budget refuses no heater for the rest of that day, so long as the budget and the rooms stay as
-  they are. A refit that leaves the heater alone doesn't end that, and nor does a new wish or a visit
-  that refills no room. A refill doesn't either, if the owner has wanted the water on since before
-  that drying.
-- A heater that the budget refuses makes its house urgent. On every route, that lasts until the next
-  day has ended, unless the budget is above the one that last refused it, or the heater is gone. After
-  that day, or with that higher budget, the room's first report whose heater isn't refused clears it.
-  So if a lowered budget refuses the heater too, putting the budget back counts as raising it. That an
-  earlier release's refusals are kept is only tested.
-- Pipes with no heater make their house urgent from a reading of 3 °C or less until one of 5 °C or more.
-- A house is urgent while a heater's monitor is silent, if its room had reached 3 °C and wasn't yet back
-  at 5 °C. That a frost outside also makes such silence urgent is only tested.
-- A house with a heater is urgent while its outdoor monitor is silent after -4 °C or colder.
-- A house is urgent while a room with pipes or a heater hasn't been heard from for over 24 hours, if any
-  of that time was from October through April.
-- Which rooms `no_frost_protection` names, and that it's absent when it should be, is only tested.
+- Each route passes on the right caller, room, time and values to the proved code, and sends its answer.
+- The formula for moisture, which the proofs about fans rely on, matches a second one and published values.
+- Leaks, mold and lasting damp are noticed, and a damp room is shown as damp.
+- Drying goes on down to 65%, and uses a fan before a dehumidifier if there's a tenth less moisture outside.
+- Appliances stay within the budget on a day that also has visits, wishes or airings.
+- Each concern has the points in its table, names just the right rooms, and ends when it should.
+- A report with a faulty humidity is accepted, and a refit changes only what was sent.
+- A monitor's key reports only for its own place, no other reply gives a house away, and roles and passwords
+  change as the table of routes says.
+- `/healthz` fails while reports can't be saved, and then recovers.
+- The server opens earlier releases' data, and copes with crashes, wrong clocks and simultaneous requests.
 
-**Leaks, freezes and failing heaters**
-- A reading of 0 °C or less, with or without a humidity, marks a room with pipes as frozen, unless it's
-  drained. Noticing a leak is only tested.
-- A report marks a heater as failing just when it's 1 °C or less, the room isn't drained, and its
-  previous report was answered with heat.
-- On every route, a room keeps each of its freeze, its failing heater and its suspected leak, until a new
-  visit inspects that room, or the room or its house is removed.
-
-**Draining**
-- On every route, a room only becomes drained when a new visit names it in `drained_rooms`, and none
-  is drained while the water is on. The water only goes off or on when a new visit says so.
-- On every route, a room that stops being drained has unchecked pipes until a new visit inspects it or
-  drains it again, or the room or its house is removed. The visit that turns the water on can be that
-  inspection, and no earlier one can.
-- A house refuses a visit just when it names an unknown room, or drains one and leaves the water on,
-  and is then unchanged. Otherwise its water is as the visit says, the named rooms are drained, and
-  others stay drained unless the water was turned on. Which refusal is sent is only tested.
-- No reading or refit drains or refills a room.
-- A house is on the list while its owner's wish isn't met. That it then leaves, and which rooms are
-  named, is only tested.
-
-**Silence and the visit list**
-- `GET /houses`, `GET /houses/:id` and `GET /visit-list` never show a house as dry while any of its
-  monitors is silent or last reported no humidity, nor a room while that's so of its own.
-- A house with such a monitor has a priority above 0. While nothing is heard and nobody changes a
-  house, that never falls, and it rises when the first monitor goes silent and when the last does.
-- A house is urgent just when it has `frozen_pipes`, `no_frost_protection`, `failing_heater`,
-  `suspected_leak` or `unchecked_pipes`, so it outranks any house with none of them.
-- The list has each house whose priority is above 0, once, with the highest first, and a page is the
-  part that was asked for. An entry names every room that has a freeze, a failing heater, a suspected leak
-  or unchecked pipes. The rest of an entry, each concern's points and the order of ties are only tested.
-
-**A disk that fails**
-- A report only gets orders, or ends a 503 from `/healthz`, once the store has said that it's saved. That
-  an unsaved one starts the 503, and how long that lasts, is only tested.
-
-**Who may do what**
-- `GET /houses` lists only houses that the caller owns, unless they're a caretaker or a registrar.
-  That it lists all of those is only tested.
-- `GET /houses/:id` is answered for its owner, a caretaker or a registrar. Any other member who asks
-  for it or its visits is refused just as if there were no such house. That no other reply gives away
-  a house, or what happens in it, is only tested. How long a reply takes isn't checked.
-- On every route, only a registrar adds or removes a house or changes its rooms, and only a caretaker
-  or a registrar records a visit. Only a house's owner changes the wish for its water.
-- No route gives a role above a registrar's. Whose role each member may change is only tested.
-- Only the handler of `POST /readings` records a reading. That it takes a monitor's key, which reports
-  only for its own place, is only tested.
-
-**Also only tested:** that a report with a faulty humidity is accepted, that mold, damp and leaks then
-wait, that a damp room is shown as damp, that mold or lasting damp lists a house, the figure in
-`used_today_wh`, the rates of the mold score, changing a password, opening an earlier release's data, and
-surviving crashes and simultaneous requests. No threshold has been tried on a real house.
+No threshold has been tried on a real house, and nothing checks whether a reply's timing gives a house away.
