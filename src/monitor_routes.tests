@@ -166,16 +166,15 @@ test "a repeated idempotency key doesn't bring back old orders" {
   })
 }
 
-// Returns the monitors of three rooms, each with a heater whose orders cost 6 Wh.
-fn three_monitors(site: scenes.Site) -> List<scenarios.TestClient> {
-  List.filled_by(3, _ => add_monitor(site.registrar, add_room(site.registrar, site.house)))
+// Each room has a heater whose orders cost 6 Wh.
+fn three_room_site(budget: Int = 10_000) -> scenes.Site {
+  set_up_site(budget: budget, setups: [scenes.kitchen; 3])
 }
 
 test "rooms that report at once can't spend the same electricity" {
   with_server(() => {
-    site = set_up_site(budget: 15)
-    monitors = three_monitors(site)
-    replies = simulate(only: [], () => tasks.map_index(3, i => send(monitors[i], 0.0, 50.0)))
+    site = three_room_site(budget: 15)
+    replies = simulate(only: [], () => tasks.map_index(3, i => send(site.indoors(i), 0.0, 50.0)))
     expect replies.count(reply => reply.json_at("pipe_heater") == "true") == 2
     expect site.view().int_at("used_today_wh") == 12
   })
@@ -183,9 +182,8 @@ test "rooms that report at once can't spend the same electricity" {
 
 test "whatever fails, an order that was sent is on the meter" {
   with_server(() => {
-    site = set_up_site(budget: 15)
-    monitors = three_monitors(site)
-    replies = simulate(() => tasks.map_index(3, i => send(monitors[i], 0.0, 50.0)))
+    site = three_room_site(budget: 15)
+    replies = simulate(() => tasks.map_index(3, i => send(site.indoors(i), 0.0, 50.0)))
     sent =
       replies.count(reply => reply.end is :status(200) and reply.json_at("pipe_heater") == "true")
     expect 6 * sent <= site.view().int_at("used_today_wh") <= 15
@@ -390,10 +388,10 @@ test "a report whose key ends while it's being handled doesn't fail /healthz" {
 
 test "reports that arrive together fail /healthz on a full disk, and mend it once there's room" {
   with_server(() => {
-    monitors = three_monitors(set_up_site())
+    site = three_room_site()
     for is_full in [true, false] {
       set_disk_fault(if is_full { :full } else { :ok })
-      replies = tasks.map_index(3, i => send(monitors[i], 2.0, 60.0))
+      replies = tasks.map_index(3, i => send(site.indoors(i), 2.0, 60.0))
       expect replies.all(reply => reply.status() == if is_full { 507 } else { 200 })
       expect health_a_second_later() == if is_full { 503 } else { 200 }
     }
